@@ -1,0 +1,107 @@
+// When each spot of a run falls. A spot is a place where lines end, and time is counted in beats. A
+// beat is how long one domino takes to topple the next.
+
+pub type Count = Int where 0 <= it
+
+// Every push is toppled by hand at beat 0. A joint is one domino that sets off every line that
+// touches it, which makes it a fork or a meeting point. A tower falls, and sets off nothing.
+pub type Role = push | joint | tower
+
+// A line of dominoes between two spots. A front can run along it in either direction.
+pub data Link { from: Size, to: Size, pieces: Count }
+
+pub data Network { roles: List<Role>, links: List<Link> }
+  where links.all(link => link.from < roles.size and link.to < roles.size)
+
+// The beat at which a front leaves a spot, or none if none ever does.
+pub fn departure(roles: [Role], beats: [Count?], spot: Size) -> Count? {
+  if roles[spot] == :tower { none } else { beats[spot] }
+}
+
+// Whether a front from `source` gets across `pieces` dominoes by the time that `target` falls.
+spec fn reaches(roles: [Role], beats: [Count?], source: Size, target: Size, pieces: Int) -> Bool {
+  departure(roles, beats, source) is some(left)
+    and beats[target] is some(fell)
+    and left + pieces + 1 <= fell
+}
+
+// Whether `target` has fallen by the time that any front from `source` gets there.
+spec fn is_down(roles: [Role], beats: [Count?], source: Size, target: Size, pieces: Int) -> Bool {
+  if departure(roles, beats, source) is some(left) {
+    beats[target] is some(fell) and fell <= left + pieces + 1
+  }
+}
+
+spec fn is_settled(roles: [Role], beats: [Count?], link: Link) -> Bool {
+  is_down(roles, beats, link.from, link.to, link.pieces)
+    and is_down(roles, beats, link.to, link.from, link.pieces)
+}
+
+// The pushes fall at beat 0, and no other spot falls before a front has reached it.
+spec fn has_causes(network: Network, beats: [Count?]) -> Bool {
+  roles = network.roles
+  beats.size == roles.size and every spot in 0..roles.size {
+    if roles[spot] == :push {
+      beats[spot] == 0
+    } else {
+      beats[spot] is none or any link in network.links {
+        (link.to == spot and reaches(roles, beats, link.from, spot, link.pieces))
+          or (link.from == spot and reaches(roles, beats, link.to, spot, link.pieces))
+      }
+    }
+  }
+}
+
+// The beat at which each spot falls, or none for one that stays up.
+pub fn Network.beats(self) -> List<Count?> {
+  // Together, these say that a spot falls just when the first front reaches it.
+  claim has_causes(self, result)
+  claim every link in @links { is_settled(@roles, result, link) }
+
+  var beats: List<Count?> = @roles.map(role => if role == :push { some(0) } else { none })
+  loop {
+    invariant has_causes(self, beats)
+
+    var has_changed = false
+    for at, link in @links {
+      invariant has_causes(self, beats)
+      invariant has_changed or every done in @links[..at] { is_settled(@roles, beats, done) }
+
+      if hasten(@roles, edit beats, link.from, link.to, link.pieces) { has_changed = true }
+      if hasten(@roles, edit beats, link.to, link.from, link.pieces) { has_changed = true }
+    }
+
+    if not has_changed { return beats }
+  }
+}
+
+// Brings the target's fall forward if a front from the source gets there sooner, and says if so.
+fn hasten(
+  roles: [Role],
+  edit beats: List<Count?>,
+  source: Size,
+  target: Size,
+  pieces: Count,
+) -> Bool {
+  left = departure(roles, beats, source) else return false
+  arrival = left + pieces + 1
+  if beats[target] is some(known) and known <= arrival { return false }
+  beats[target] = arrival
+  true
+}
+
+// The beats at which the towers fall, leaving out those that stay up.
+pub fn Network.finales(self) -> List<Count> {
+  var finales = List<Count>()
+  for spot, beat in @beats() {
+    if @roles[spot] == :tower and beat is some(fell) { finales.push(fell) }
+  }
+
+  finales
+}
+
+// The beats between the first tower's fall and the last's.
+pub fn Network.spread(self) -> Int {
+  finales = @finales()
+  (finales.max() else 0) - (finales.min() else 0)
+}
