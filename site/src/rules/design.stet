@@ -1,0 +1,113 @@
+// A run as numbers: what it takes from the box, and how long each line's detour is.
+import ./network { Count, Link, Network, Role }
+import ./sweep
+
+// `straight` is the run without detours. Each of its links has a detour, and room for so many
+// dominoes in that.
+pub type Design {
+  pub readonly straight: Network,
+  pub readonly detours: List<Count>,
+  pub readonly rooms: List<Count>,
+  pub readonly tower_pieces: Count,
+  pub readonly box: Count,
+}
+  claim @detours.size == @straight.links.size and @rooms.size == @straight.links.size
+  claim every line in 0..@detours.size { @detours[line] <= @rooms[line] }
+
+// A design that has no detours yet.
+pub fn Design.new(straight: Network, rooms: [Count], tower_pieces: Count, box: Count) -> Design {
+  require rooms.size == straight.links.size
+
+  Design { straight, detours: List.filled(rooms.size, 0), rooms, tower_pieces, box }
+}
+
+// Where the dominoes go. There are `spare` left in the box, or else it's `short` of some.
+pub data Tally { lines: Int, detours: Int, spots: Int, towers: Int, spare: Int, short: Int }
+
+pub fn Tally.needed(self) -> Int { @lines + @detours + @spots + @towers }
+
+// The run with its detours.
+pub fn Design.network(self) -> Network {
+  claim result.roles == @straight.roles and result.links.size == @detours.size
+  claim every line, link in @straight.links {
+    result.links[line] == Link { ..link, pieces: link.pieces + @detours[line] }
+  }
+
+  Network {
+    roles: @straight.roles,
+    links: List.filled_by(@detours.size, line => Link {
+      ..@straight.links[line],
+      pieces: @straight.links[line].pieces + @detours[line],
+    }),
+  }
+}
+
+fn Design.pieces_in(self, role: Role) -> Count {
+  if role == :tower { @tower_pieces } else { 1 }
+}
+
+pub fn Design.tally(self) -> Tally {
+  // The total is every line's own count, one domino for each push and joint, and the towers.
+  claim result.needed()
+    == @network().links.sum(link => link.pieces) + @straight.roles.sum(role => @pieces_in(role))
+
+  // Every domino is on the floor or in the box, unless the box is short, and then it's empty.
+  claim result.needed() + result.spare == @box + result.short
+  claim min(result.spare, result.short) == 0
+
+  var lines = 0, detours = 0, spots = 0, towers = 0
+  for line, link in @straight.links {
+    invariant lines + detours == @network().links[..line].sum(it => it.pieces)
+
+    lines += link.pieces
+    detours += @detours[line]
+  }
+
+  for spot, role in @straight.roles {
+    invariant spots + towers == @straight.roles[..spot].sum(it => @pieces_in(it))
+
+    if role == :tower { towers += @tower_pieces } else { spots += 1 }
+  }
+
+  left = @box - (lines + detours + spots + towers)
+  Tally { lines, detours, spots, towers, spare: max(left, 0), short: max(-left, 0) }
+}
+
+pub fn Design.fits_the_box(self) -> Bool { @tally().needed() <= @box }
+
+// How many of the run's dominoes are down at a beat, counting a tower's when it falls.
+pub fn Design.fallen(self, beat: Int) -> Int {
+  run = @network()
+  var count = sweep.sweeps(run).sum(line => line.fallen(beat).total())
+  for spot, fall in run.beats() {
+    if fall is some(fell) and fell <= beat { count += @pieces_in(run.roles[spot]) }
+  }
+
+  count
+}
+
+// Gives a line a detour of so many dominoes, or of as many as there's room for.
+pub fn Design.set_detour(edit self, line: Size, pieces: Int) {
+  @detours[line] = pieces.clamp(0, @rooms[line])
+}
+
+pub fn Design.with_detour(self, line: Size, pieces: Int) -> Design {
+  var changed = self
+  changed.set_detour(line, pieces)
+  changed
+}
+
+pub fn Design.straightened(self) -> Design { Design(@straight, @rooms, @tower_pieces, @box) }
+
+// The shortest detour with which a line's clip ends at `beat`, or as near to it as it can. That
+// isn't a domino for each beat, since two fronts that meet head on topple two in a beat.
+pub fn Design.detour_ending_at(self, line: Size, beat: Int) -> Int {
+  var low = 0, high: Int = @rooms[line]
+  while low < high {
+    middle = (low + high) / 2
+    end = sweep.sweeps(@with_detour(line, middle).network())[line].end()
+    if end < beat { low = middle + 1 } else { high = middle }
+  }
+
+  low
+}
