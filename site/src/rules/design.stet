@@ -46,6 +46,13 @@ fn Design.pieces_in(self, role: Role) -> Count {
   if role == :tower { @tower_pieces } else { 1 }
 }
 
+// How many dominoes it takes to build a design.
+pub spec fn needs(design: Design) -> Int {
+  design.straight.links.sum(link => link.pieces)
+    + design.detours.sum()
+    + design.straight.roles.sum(role => design.pieces_in(role))
+}
+
 pub fn Design.tally(self) -> Tally {
   // The total is every line's own count, one domino for each push and joint, and the towers.
   claim result.needed()
@@ -54,10 +61,13 @@ pub fn Design.tally(self) -> Tally {
   // Every domino is on the floor or in the box, unless the box is short, and then it's empty.
   claim result.needed() + result.spare == @box + result.short
   claim min(result.spare, result.short) == 0
+  claim result.needed() == needs(self)
 
   var lines = 0, detours = 0, spots = 0, towers = 0
   for line, link in @straight.links {
     invariant lines + detours == @network().links[..line].sum(it => it.pieces)
+    invariant lines == @straight.links[..line].sum(it => it.pieces)
+      and detours == @detours[..line].sum()
 
     lines += link.pieces
     detours += @detours[line]
@@ -73,7 +83,11 @@ pub fn Design.tally(self) -> Tally {
   Tally { lines, detours, spots, towers, spare: max(left, 0), short: max(-left, 0) }
 }
 
-pub fn Design.fits_the_box(self) -> Bool { @tally().needed() <= @box }
+pub fn Design.fits_the_box(self) -> Bool {
+  claim result == (needs(self) <= @box)
+
+  @tally().short == 0
+}
 
 // How many of the run's dominoes are down at a beat, counting a tower's when it falls.
 pub fn Design.fallen(self, beat: Int) -> Int {

@@ -105,3 +105,40 @@ pub fn Network.spread(self) -> Int {
   finales = @finales()
   (finales.max() else 0) - (finales.min() else 0)
 }
+
+// The tower that falls first, and its beat.
+pub fn Network.earliest_tower(self) -> (Size, Count)? {
+  var earliest: (Size, Count)? = none
+  for spot, beat in @beats() {
+    fell = beat else continue
+    if @roles[spot] == :tower
+        and (earliest is none or earliest is some((_, known)) and fell < known) {
+      earliest = (spot, fell)
+    }
+  }
+
+  earliest
+}
+
+// The links that the first front to reach a spot came along, from that spot back to a push.
+pub fn Network.route_to(self, spot: Size) -> List<Size> {
+  beats = @beats()
+  var route = List<Size>(), here = spot
+  while @links.find_where(link => link.toppled(@roles, beats) == here) is some(line) {
+    route.push(line)
+    here = if @links[line].to == here { @links[line].from } else { @links[line].to }
+  }
+
+  route
+}
+
+// The spot that this link's front topples, unless another front gets there sooner.
+pub fn Link.toppled(self, roles: [Role], beats: [Count?]) -> Size? {
+  for (source, target) in [(@from, @to), (@to, @from)] {
+    if departure(roles, beats, source) is some(left) and beats[target] == left + @pieces + 1 {
+      return target
+    }
+  }
+
+  none
+}
