@@ -1,0 +1,36 @@
+// What the builders have, and what they measured in their trial.
+import json { Json }
+
+pub type BoxSize = Int where 1 <= it <= 99_999, "must be from 1 to 99,999"
+pub type TowerSize = Int where 0 <= it <= 999, "must be from 0 to 999"
+pub type FloorWidth = Int where 120 <= it <= 600, "must be from 120 to 600"
+pub type Spacing = Int where 15 <= it <= 60, "must be from 15 to 60"
+pub type TrialSize = Int where 5 <= it <= 999, "must be from 5 to 999"
+pub type Hundredths = Decimal(2)
+pub type TrialTime = Hundredths where 0.10 <= it <= 99.00, "must be from 0.1 to 99"
+
+pub data Supplies {
+  box: BoxSize = 300,
+  tower_pieces: TowerSize = 9,
+  floor_cm: FloorWidth = 240,
+  spacing_mm: Spacing = 25,  // From the front of one domino to the front of the next.
+  trial_pieces: TrialSize = 30,
+  trial_seconds: TrialTime = 1.16,  // From when the first one tips until the last one does.
+}
+
+pub Supplies is Json
+
+// In a trial of 30 dominoes, the fall is handed on 29 times.
+pub fn Supplies.beats_a_second(self) -> F64 {
+  F64(@trial_pieces - 1) * 100.0 / F64(@trial_seconds.units)
+}
+
+pub fn Supplies.seconds(self, beats: F64) -> F64 { beats / @beats_a_second() }
+
+pub fn Supplies.cm_a_second(self) -> F64 { @beats_a_second() * F64(@spacing_mm) / 10.0 }
+
+test "the speed comes from the trial" {
+  supplies = Supplies { trial_pieces: 41, trial_seconds: 2.00, spacing_mm: 30 }
+  expect supplies.beats_a_second() == 20.0 and supplies.cm_a_second() == 60.0
+  expect supplies.seconds(50.0) == 2.5
+}

@@ -1,0 +1,27 @@
+// A position or a direction on the floor, with y pointing down.
+pub data Vector { x: F64 = 0.0, y: F64 = 0.0 }
+pub Vector is vector
+
+pub fn Vector.dot(self, other: Vector) -> F64 { @x * other.x + @y * other.y }
+pub fn Vector.length(self) -> F64 { @dot(self).sqrt() }
+pub fn Vector.distance_to(self, other: Vector) -> F64 { (other - self).length() }
+pub fn Vector.degrees(self) -> F64 { @y.atan2(@x).to_degrees() }
+
+// A quarter turn clockwise, as it's seen on the screen.
+pub fn Vector.turned(self) -> Vector { Vector { x: -@y, y: @x } }
+
+// The same direction with a length of 1. A vector that has no direction is taken to point right.
+pub fn Vector.unit(self) -> Vector {
+  if @length() < 0.000001 { Vector { x: 1.0 } } else { self / @length() }
+}
+
+// The point that's a fraction of the way to another.
+pub fn Vector.toward(self, other: Vector, fraction: F64) -> Vector {
+  self + (other - self) * fraction
+}
+
+pub fn Vector.distance_to_segment(self, start: Vector, end: Vector) -> F64 {
+  direction = (end - start).unit()
+  along = (self - start).dot(direction).clamp(0.0, start.distance_to(end))
+  @distance_to(start + direction * along)
+}
