@@ -1,0 +1,176 @@
+// What has been drawn on the floor, and the ways to change it. This is all that the page saves.
+import json { Json }
+import ./curve
+import ./network { Count, Role }
+import ./supplies { Supplies }
+import ./vector { Vector }
+
+// A drawing is in units of its own, so that it can be fitted to a floor of any size.
+pub const width = 2400.0
+pub const depth = 1200.0
+
+const margin = 40.0
+const bend_step = 20.0
+const shortest_line = 60.0
+
+// An end that's put this close to a spot or a line is joined to it.
+pub const spot_reach = 50.0
+const line_reach = 20.0
+
+pub data Point { x: Int, y: Int } where 0 <= x <= 2400 and 0 <= y <= 1200
+
+// The nearest point that's clear of the walls.
+pub fn Point.new(near: Vector) -> Point {
+  Point {
+    x: near.x.clamp(margin, width - margin).round().to_int_clamped(0, 2400),
+    y: near.y.clamp(margin, depth - margin).round().to_int_clamped(0, 1200),
+  }
+}
+
+pub fn Point.vector(self) -> Vector { Vector { x: F64(@x), y: F64(@y) } }
+
+// Towers and lines each have a number, which stays the same when others are erased.
+pub data Spot { at: Point, role: Role = :joint, tower_number: Count = 0 }
+pub data Line { number: Count, from: Size, to: Size, bends: List<Point>, detour: Count = 0 }
+
+pub type Plan {
+  pub readonly spots: List<Spot> = [],
+  pub readonly lines: List<Line> = [],
+  pub supplies: Supplies = Supplies {},
+}
+  claim every line in @lines { line.from < @spots.size and line.to < @spots.size }
+
+pub Plan is Json
+
+pub fn Plan.new(supplies: Supplies) -> Plan { Plan { supplies } }
+
+// The line as it was drawn, from one spot to the other.
+pub fn Plan.curve_of(self, line: Line) -> List<Vector> {
+  var points: List<Vector> = [@spots[line.from].at.vector()]
+  for bend in line.bends { points.push(bend.vector()) }
+  points.push(@spots[line.to].at.vector())
+  points
+}
+
+pub fn Plan.spot_near(self, point: Vector, reach: F64) -> Size? {
+  curve.nearest(@spots.map(spot => spot.at.vector()), point, reach)
+}
+
+// The nearest bend of any line, as the line's position and the bend's.
+fn Plan.bend_near(self, point: Vector, reach: F64) -> (Size, Size)? {
+  var found: (Size, Size)? = none, least = reach
+  for i, line in @lines {
+    bend = curve.nearest(line.bends.map(it => it.vector()), point, least) else continue
+    (found, least) = ((i, bend), line.bends[bend].vector().distance_to(point))
+  }
+
+  found
+}
+
+// Adds a line along a stroke, and returns its number. An end that's on another line makes a fork or
+// a meeting point there. A stroke that's too short for a line changes nothing.
+pub fn Plan.draw(edit self, stroke: [Vector]) -> Count? {
+  on_floor = stroke.map(point => Point(point).vector())
+  if on_floor.size < 2 or curve.length(on_floor) < shortest_line { return none }
+  var plan = self
+  from = plan.spot_for(on_floor[0])
+  to = plan.spot_for(on_floor[on_floor.size - 1])
+
+  // A run needs a push, so the first line on the floor comes with one.
+  if @lines.is_empty()
+      and not @spots.any(spot => spot.role == :push)
+      and plan.spots[from].role == :joint {
+    plan.spots[from].role = :push
+  }
+
+  var points = on_floor
+  points[0] = plan.spots[from].at.vector()
+  points[points.size - 1] = plan.spots[to].at.vector()
+  smooth = curve.smoothed(curve.spaced(points, bend_step), 12)
+  if curve.length(smooth) < shortest_line { return none }
+  number = lowest_unused(plan.lines.map(line => line.number))
+  plan.lines.push(Line { number, from, to, bends: bends_of(smooth) })
+  self = plan
+  number
+}
+
+fn bends_of(points: [Vector]) -> List<Point> {
+  even = curve.spaced(points, bend_step)
+  even[1..even.size - 1].map(point => Point(point))
+}
+
+fn lowest_unused(numbers: [Count]) -> Count {
+  var number = 1
+  while numbers.has(number) { number += 1 }
+
+  number
+}
+
+// The spot that's at a point. If there's none, this makes one, and cuts any line there in two.
+fn Plan.spot_for(edit self, point: Vector) -> Size {
+  claim result < @spots.size and @spots.size >= (old @spots).size
+
+  if @spot_near(point, spot_reach) is some(spot) { return spot }
+  if @bend_near(point, line_reach) is some((line, bend)) { return @cut(line, bend) }
+  @spots.push(Spot { at: Point(point) })
+  @spots.size - 1
+}
+
+// Turns a line's bend into a joint. The two halves share the detour by their lengths.
+fn Plan.cut(edit self, index: Size, bend: Size) -> Size {
+  claim result == (old @spots).size and @spots.size == result + 1
+
+  line = copy @lines[index]
+  joint = @spots.size
+  @spots.push(Spot { at: line.bends[bend] })
+  kept = line.detour * (bend + 1) / (line.bends.size + 1)
+  @lines[index] = Line { ..line, to: joint, bends: line.bends[..bend], detour: kept }
+  @lines.insert(index + 1, Line {
+    number: lowest_unused(@lines.map(it => it.number)),
+    from: joint,
+    to: line.to,
+    bends: line.bends[bend + 1..],
+    detour: line.detour - kept,
+  })
+
+  joint
+}
+
+// Puts a push or a tower at a point, in place of whatever spot is there.
+pub fn Plan.place(edit self, point: Vector, role: Role) {
+  spot = @spot_for(Point(point).vector())
+  if @spots[spot].role == role { return }
+  number = if role == :tower { lowest_unused(@spots.map(it => it.tower_number)) } else { 0 }
+  @spots[spot] = Spot { at: @spots[spot].at, role, tower_number: number }
+}
+
+pub fn Plan.set_detours(edit self, detours: [Count]) {
+  for line, pieces in detours { @lines[line].detour = pieces }
+}
+
+pub fn Plan.erase_line(edit self, line: Size) {
+  _ = @lines.remove(line)
+  @drop_loose_joints()
+}
+
+// Erasing a push or a tower leaves a joint in its place. Erasing a joint takes its lines with it.
+pub fn Plan.erase_spot(edit self, spot: Size) {
+  if @spots[spot].role == :joint { @lines.retain(line => line.from != spot and line.to != spot) }
+  @spots[spot] = Spot { at: @spots[spot].at }
+  @drop_loose_joints()
+}
+
+fn Plan.drop_loose_joints(edit self) {
+  for spot in reverse 0..@spots.size {
+    if @spots[spot].role != :joint or @lines.any(line => line.from == spot or line.to == spot) {
+      continue
+    }
+
+    _ = @spots.remove(spot)
+    @lines = @lines.map(line => Line {
+      ..line,
+      from: if line.from > spot { line.from - 1 } else { line.from },
+      to: if line.to > spot { line.to - 1 } else { line.to },
+    })
+  }
+}
