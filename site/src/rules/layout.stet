@@ -1,0 +1,66 @@
+// Turns a plan into dominoes: where they stand, and the numbers that the timing is worked out from.
+import math { tau }
+import ./bays { Ground }
+import ./curve
+import ./design { Design }
+import ./network { Link, Network }
+import ./plan { Line, Plan }
+import ./track { Track }
+import ./vector { Vector }
+
+// A line stops this far from the middle of a tower.
+pub const tower_radius = 50.0
+
+// `gap` is the dominoes' spacing in the plan's units. There's a track for each of the plan's lines.
+pub data Layout { gap: F64, tracks: List<Track>, design: Design }
+
+pub fn Layout.new(drawn: Plan) -> Layout {
+  supplies = drawn.supplies
+  gap = plan.width * F64(supplies.spacing_mm) / F64(supplies.floor_cm * 10)
+  var tracks = drawn.lines.map(line => Track {
+    points: curve.spaced(between_towers(drawn, line).map(point => point / gap), 1.0),
+    bays: [],
+  })
+
+  bays.share_out(edit tracks, ground(drawn, gap))
+  straight = Network {
+    roles: drawn.spots.map(spot => spot.role),
+    links: List.filled_by(tracks.size, i => Link {
+      from: drawn.lines[i].from,
+      to: drawn.lines[i].to,
+      pieces: tracks[i].straight_pieces(),
+    }),
+  }
+
+  var numbers = Design(straight, tracks.map(it => it.room()), supplies.tower_pieces, supplies.box)
+  for i, line in drawn.lines { numbers.set_detour(i, line.detour) }
+
+  Layout { gap, tracks, design: numbers }
+}
+
+// A line's curve, without the parts that are under the towers at its ends.
+fn between_towers(drawn: Plan, line: Line) -> List<Vector> {
+  step = 10.0
+  points = curve.spaced(drawn.curve_of(line), step)
+  covered = min((tower_radius / step).to_int_clamped(0) - 1, (points.size - 2) / 2)
+  first = if drawn.spots[line.from].role == :tower { covered } else { 0 }
+  last = if drawn.spots[line.to].role == :tower { covered } else { 0 }
+  points[first..points.size - last]
+}
+
+// Detours keep off every spot, and off the rim of each tower.
+fn ground(drawn: Plan, gap: F64) -> Ground {
+  var obstacles = drawn.spots.map(spot => spot.at.vector())
+  for spot in drawn.spots {
+    if spot.role != :tower { continue }
+    for i in 0..16 {
+      angle = tau * F64(i) / 16.0
+      obstacles.push(spot.at.vector() + Vector { x: angle.cos(), y: angle.sin() } * tower_radius)
+    }
+  }
+
+  Ground {
+    corner: Vector { x: plan.width, y: plan.depth } / gap,
+    obstacles: obstacles.map(point => point / gap),
+  }
+}

@@ -1,0 +1,78 @@
+import ./supplies { Supplies }
+
+fn at(x: F64, y: F64) -> Vector { Vector { x, y } }
+
+fn one_line(supplies: Supplies) -> Plan {
+  var drawn = Plan(supplies)
+  _ = drawn.draw([at(200, 600), at(1200, 600)])
+  drawn
+}
+
+fn straight_pieces(drawn: Plan) -> Int { Layout(drawn).design.straight.links[0].pieces }
+
+// The line is a meter long on the usual floor, and the spots at its ends aren't counted.
+test "a line's count follows the spacing and the size of the floor" {
+  expect straight_pieces(one_line(Supplies {})) == 39
+  expect straight_pieces(one_line(Supplies { spacing_mm: 50 })) == 19
+  expect straight_pieces(one_line(Supplies { floor_cm: 480 })) == 79
+}
+
+test "a line stops at the foot of a tower" {
+  var drawn = one_line(Supplies {})
+  drawn.place(at(1200, 600), :tower)
+  expect straight_pieces(drawn) == 37
+}
+
+test "a line that's hemmed in has no room, and loses its detour" {
+  var drawn = one_line(Supplies {})
+  drawn.set_detours([30])
+  expect Layout(drawn).design.detours == [30]
+  _ = drawn.draw([at(200, 530), at(1200, 530)])
+  _ = drawn.draw([at(200, 670), at(1200, 670)])
+  expect Layout(drawn).design.rooms[0] == 0 and Layout(drawn).design.detours[0] == 0
+}
+
+type Step = Int where 0 <= it <= 12
+data Stroke { corners: [(Step, Step); 3], has_tower: Bool }
+
+fn scribbled(strokes: [Stroke], supplies: Supplies) -> Plan {
+  var drawn = Plan(supplies)
+  for stroke in strokes {
+    corners = stroke.corners.map(((x, y)) => at(F64(x) * 200.0, F64(y) * 100.0))
+    _ = drawn.draw(corners)
+    if stroke.has_tower { drawn.place(corners[2], :tower) }
+  }
+
+  drawn
+}
+
+fn distance_to_any(point: Vector, others: [Vector]) -> F64 {
+  others.map(other => point.distance_to(other)).min() else F64.infinity()
+}
+
+test "the longest detours stay on the floor, and clear of each other" (strokes: [Stroke; 4]) {
+  layout = Layout(scribbled(strokes, Supplies {}))
+  stretched = layout.tracks.map(it => it.pieces(it.room()).map(piece => piece.at))
+  for line, pieces in stretched {
+    for i, piece in pieces {
+      expect 0.5 < piece.x < 95.5 and 0.5 < piece.y < 47.5
+
+      // Lines can be drawn touching, so this is only about the dominoes that a detour has moved.
+      if distance_to_any(piece, layout.tracks[line].points) < 1.5 { continue }
+      expect piece.distance_to(pieces[i - 1]).is_near(1.0, 0.1)
+      for other, theirs in stretched {
+        far_along = if other == line { theirs[..max(i - 3, 0)] } else { theirs[..] }
+        expect distance_to_any(piece, far_along) > 1.3
+      }
+    }
+  }
+}
+
+test "a detour changes nothing else about the layout" (strokes: [Stroke; 3]) {
+  var drawn = scribbled(strokes, Supplies { spacing_mm: 40 })
+  before = Layout(drawn)
+  drawn.set_detours(before.design.rooms)
+  after = Layout(drawn)
+  expect after.tracks == before.tracks and after.design.straightened() == before.design
+  expect after.design.detours == before.design.rooms
+}
