@@ -1,0 +1,17 @@
+// What the page calls things.
+import ./network { Count }
+import ./supplies { Supplies }
+
+// Lines are lettered like a spreadsheet's columns, so that AA comes after Z.
+pub fn line_name(number: Count) -> Text {
+  if number == 0 { return "" }
+  "{line_name((number - 1) / 26)}{Char(u8(65 + (number - 1) % 26))}"
+}
+
+pub fn dominoes(count: Int) -> Text { count.with_noun("domino", "dominoes") }
+
+pub fn time(supplies: Supplies, beats: Int) -> Text {
+  "{supplies.seconds(F64(beats)).to_fixed(2)} s"
+}
+
+expect [1, 26, 27, 53].map(number => line_name(number)) == ["A", "Z", "AA", "BA"]

@@ -1,0 +1,57 @@
+// The floor, seen from above.
+import ../rules/plan
+import ../state/store
+import ./floor_line
+import ./floor_spot
+
+const tile_cm = 20.0
+
+pub view Floor() {
+  <section class="floor" aria-label="Floor">
+    <svg
+      id="floor"
+      viewBox="0 0 {plan.width} {plan.depth}"
+      role="img"
+      aria-label="The run, from above"
+    >
+      <Tiles/>
+      for i, line in store.plan.lines key line.number {
+        <floor_line.Dominoes
+          number={line.number}
+          track={store.laid.tracks[i]}
+          detour={store.design.detours[i]}
+          sweep={store.sweeps[i]}
+          gap={store.laid.gap}
+        />
+      }
+      for i, spot in store.plan.spots key i {
+        <floor_spot.Marker spot={spot} falls_at={store.beats[i]}/>
+      }
+      for i, line in store.plan.lines key line.number {
+        <floor_line.Tag
+          number={line.number}
+          track={store.laid.tracks[i]}
+          sweep={store.sweeps[i]}
+          gap={store.laid.gap}
+        />
+      }
+    </svg>
+  </section>
+}
+
+// The tiles have a real size, so that the plan can be copied onto a real floor.
+view Tiles() {
+  live tile = plan.width * tile_cm / F64(store.supplies.floor_cm)
+
+  <defs>
+    <pattern id="tiles" width={@tile * 2.0} height={@tile * 2.0} patternUnits="userSpaceOnUse">
+      <rect class="tile" width={@tile} height={@tile}/>
+      <rect class="tile" x={@tile} y={@tile} width={@tile} height={@tile}/>
+    </pattern>
+  </defs>
+  <rect class="ground" width={plan.width} height={plan.depth}/>
+  <rect fill="url(#tiles)" width={plan.width} height={plan.depth}/>
+  <text class="scale" x={plan.width - 24.0} y={plan.depth - 28.0}>
+    "Each square is {tile_cm.to_fixed(0)} cm"
+  </text>
+}

@@ -1,0 +1,10 @@
+.shadow { fill: #2b1a08; opacity: 0.25 }
+.standing { fill: var(--tone); stroke: color-mix(in oklab, var(--tone), black 35%); stroke-width: 1.2; stroke-linejoin: round }
+.stray .standing { fill: var(--floor); stroke: var(--floor-ink); stroke-width: 1.8 }
+.stray .shadow { display: none }
+
+.tag rect { fill: var(--card); stroke: var(--tone); stroke-width: 3 }
+.tag text { font-size: 29px; text-anchor: middle; dominant-baseline: central; fill: var(--foreground) }
+.tag .name { font-weight: 800 }
+.tag.stray rect { stroke: var(--alarm); stroke-dasharray: 8 6 }
+.tag.stray text { fill: var(--alarm) }
