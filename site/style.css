@@ -24,7 +24,7 @@
 .tone-6 { --tone: #c73a82 }
 .tone-7 { --tone: #6b7a14 }
 
-body { background: var(--paper) }
+html, body { background: var(--paper) }
 
 .app { max-width: 1560px; margin-inline: auto; padding: 0 20px 32px }
 

@@ -1,5 +1,6 @@
 // The page's frame.
 import ./views/floor { Floor }
+import ./views/transport { Transport }
 
 view Page() {
   <div class="app">
@@ -12,6 +13,7 @@ view Page() {
     </header>
     <main>
       <Floor/>
+      <Transport/>
     </main>
   </div>
 }

@@ -52,6 +52,11 @@ pub fn Plan.curve_of(self, line: Line) -> List<Vector> {
   points
 }
 
+// Whether a line passes just under a spot, where its caption would go.
+pub fn Plan.has_line_below(self, spot: Size) -> Bool {
+  @bend_near(@spots[spot].at.vector() + Vector { y: 85.0 }, 60.0) is not none
+}
+
 pub fn Plan.spot_near(self, point: Vector, reach: F64) -> Size? {
   curve.nearest(@spots.map(spot => spot.at.vector()), point, reach)
 }

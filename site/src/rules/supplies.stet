@@ -10,7 +10,7 @@ pub type Hundredths = Decimal(2)
 pub type TrialTime = Hundredths where 0.10 <= it <= 99.00, "must be from 0.1 to 99"
 
 pub data Supplies {
-  box: BoxSize = 300,
+  box: BoxSize = 350,
   tower_pieces: TowerSize = 9,
   floor_cm: FloorWidth = 240,
   spacing_mm: Spacing = 25,  // From the front of one domino to the front of the next.

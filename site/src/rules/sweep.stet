@@ -75,6 +75,15 @@ pub fn Sweep.fallen(self, beat: Int) -> Shares {
   }
 }
 
+// The pieces that are falling on this very beat, of which there's one for each moving front.
+pub fn Sweep.fronts(self, beat: Int) -> List<Int> {
+  (before, now) = (@fallen(beat - 1), @fallen(beat))
+  var pieces = List<Int>()
+  if now.head > before.head { pieces.push(now.head - 1) }
+  if now.tail > before.tail { pieces.push(@pieces - now.tail) }
+  pieces
+}
+
 // A domino never stands up again, so it can't fall a second time.
 pub proof fn stays_down(sweep: Sweep, earlier: Int, later: Int) {
   require earlier <= later

@@ -5,6 +5,8 @@ test "fronts that meet head on share the line, and the earlier one gets more" {
   sweep = Sweep { pieces: 10, head: 3, tail: 7 }
   expect sweep.is_head_on() and sweep.shares() == Shares { head: 7, tail: 3 }
   expect sweep.fallen(8) == Shares { head: 5, tail: 1 }
+  expect [3, 4, 8, 11].map(beat => sweep.fronts(beat).map(it => "{it}").join(" "))
+    == ["", "0", "4 9", ""]
   expect (sweep.start(), sweep.end()) == (3, 10)
 }
 

@@ -25,7 +25,11 @@ pub view Floor() {
         />
       }
       for i, spot in store.plan.spots key i {
-        <floor_spot.Marker spot={spot} falls_at={store.beats[i]}/>
+        <floor_spot.Marker
+          spot={spot}
+          falls_at={store.beats[i]}
+          has_line_below={store.plan.has_line_below(i)}
+        />
       }
       for i, line in store.plan.lines key line.number {
         <floor_line.Tag

@@ -1,5 +1,8 @@
 .shadow { fill: #2b1a08; opacity: 0.25 }
 .standing { fill: var(--tone); stroke: color-mix(in oklab, var(--tone), black 35%); stroke-width: 1.2; stroke-linejoin: round }
+.fallen { fill: color-mix(in oklab, var(--tone) 32%, var(--floor)); stroke: color-mix(in oklab, var(--tone) 70%, var(--floor)); stroke-width: 1.6 }
+.front { fill: #fff3b0; fill-opacity: 0.45; stroke: var(--tone); stroke-width: 5 }
+.clash { fill: #ffd84d; stroke: var(--tone); stroke-width: 4; stroke-linejoin: round }
 .stray .standing { fill: var(--floor); stroke: var(--floor-ink); stroke-width: 1.8 }
 .stray .shadow { display: none }
 

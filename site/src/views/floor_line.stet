@@ -1,23 +1,59 @@
 // One line of dominoes on the floor.
 import ../rules/network { Count }
+import ../rules/plan
 import ../rules/sweep { Sweep }
-import ../rules/track { Track, loop_width }
+import ../rules/track { Piece, Track, loop_width }
 import ../rules/vector { Vector }
 import ../rules/words
+import ../state/playhead
 import ./shapes
+
+// How far a fallen domino is drawn to lean, in gaps, and how many beats it takes to get there.
+const full_lean = 0.46
+const tipping_beats = 2.0
 
 pub view Dominoes(number: Count, track: Track, detour: Count, sweep: Sweep, gap: F64) {
   live pieces = track.pieces(detour)
-  live standing = @pieces.map(piece => shapes.domino(piece, gap)).join("")
+
+  // This stops changing outside the line's own clip, so that only the busy lines are redrawn.
+  live moment = playhead.moment.clamp(F64(sweep.start()), F64(sweep.end()) + tipping_beats)
+  live down = sweep.fallen(@moment.floor().to_int_clamped())
+  live standing = shapes.dominoes(@pieces[@down.head..@pieces.size - @down.tail], gap)
 
   <g
     class="line tone-{shapes.tone(number)}"
     class.stray={not sweep.is_toppled()}
     data-line={number}
   >
+    <path class="fallen" d={fallen_path(@pieces, sweep, @moment, gap)}/>
     <path class="shadow" d={@standing} transform="translate({gap * 0.2} {gap * 0.3})"/>
     <path class="standing" d={@standing}/>
+    for piece in sweep.fronts(playhead.beat) {
+      <circle class="front" transform={shapes.translate(@pieces[piece].at * gap)} r={gap + 12.0}/>
+    }
+    if sweep.is_head_on() and playhead.beat >= sweep.end() {
+      meeting = @pieces[max(sweep.shares().head - 1, 0)]
+      <path
+        class="clash"
+        d={shapes.burst}
+        transform={shapes.translate((meeting.at + meeting.heading / 2.0) * gap)}
+      />
+    }
   </g>
+}
+
+// Each fallen domino leans away from the front that toppled it.
+fn fallen_path(pieces: [Piece], sweep: Sweep, moment: F64, gap: F64) -> Text {
+  var path = ""
+  from_head = sweep.shares().head
+  for i, piece in pieces {
+    since = moment - F64(sweep.beat_of(i) else break)
+    if since < 0.0 { continue }
+    lean = full_lean * min(since / tipping_beats, 1.0)
+    path.add(shapes.domino(piece, gap, lean: if i < from_head { lean } else { -lean }))
+  }
+
+  path
 }
 
 // A line's name and its count.
@@ -45,5 +81,8 @@ fn tag_place(track: Track, gap: F64, width: F64) -> Vector {
   }
 
   place = point * gap + away * (gap + 26.0 + away.x.abs() * (width / 2.0 - 23.0))
-  Vector { x: place.x.clamp(width / 2.0, 2400.0 - width / 2.0), y: place.y.clamp(26.0, 1174.0) }
+  Vector {
+    x: place.x.clamp(width / 2.0, plan.width - width / 2.0),
+    y: place.y.clamp(26.0, plan.depth - 26.0),
+  }
 }

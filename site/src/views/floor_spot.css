@@ -2,9 +2,8 @@
 .push { fill: var(--floor-ink) }
 .push-arrow { fill: var(--floor) }
 
-.mat { fill: var(--gold); fill-opacity: 0.4; stroke: var(--gold); stroke-width: 4 }
-.block { fill: #fffaf0; stroke: #3d2c1c; stroke-width: 3 }
-.stray .mat { fill: none; stroke: var(--alarm); stroke-dasharray: 10 8 }
+.fell .joint { fill: var(--floor-ink) }
+.stray :global(.mat) { fill: none; stroke: var(--alarm); stroke-dasharray: 10 8 }
 
 .caption {
   font-size: 30px;

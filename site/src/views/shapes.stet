@@ -20,5 +20,13 @@ pub fn domino(piece: Piece, gap: F64, lean: F64 = 0.0) -> Text {
   "{path_through([back - side, front - side, front + side, back + side].map(it => it * gap))}Z"
 }
 
+pub fn dominoes(pieces: [Piece], gap: F64) -> Text {
+  pieces.map(piece => domino(piece, gap)).join("")
+}
+
+// A star, for the place where two fronts meet.
+pub const burst =
+  "M0 -30L7 -13L24 -19L16 -3L31 7L13 11L13 29L0 16L-13 29L-13 11L-31 7L-16 -3L-24 -19L-7 -13Z"
+
 // The class that gives a line its color, both on the floor and on the timeline.
 pub fn tone(number: Int) -> Int { (number + 7) % 8 }

@@ -1,0 +1,57 @@
+// The moment of the run that's on show, and playing from there.
+import ./store
+
+pub table Pace | label: Str | factor: F64 {
+  slow         | "¼×"       | 0.25
+  half         | "½×"       | 0.5
+  real         | "1×"       | 1.0
+}
+
+// How many beats a tower takes to come down, in the picture.
+pub const collapse_beats = 12
+
+// In beats since the push.
+pub var position = 0.0
+pub var is_playing = false
+pub var pace = Pace.real
+
+// At the very start, the push hasn't been given yet, so nothing is down.
+pub live moment = if @position == 0.0 { -1.0 } else { @position }
+pub live beat = @moment.floor().to_int_clamped()
+
+pub live last_fall = max(
+  store.beats.filter_map(it => it).max() else 0,
+  store.sweeps.filter(it => it.is_toppled()).map(it => it.end()).max() else 0,
+)
+
+pub live end = @last_fall + collapse_beats
+
+pub fn scrub_to(beats: Int) {
+  @is_playing = false
+  @position = F64(beats.clamp(0, @end))
+}
+
+pub fn rewind() { scrub_to(0) }
+
+pub fn play_or_pause() {
+  if @position >= F64(@end) { @position = 0.0 }
+  @is_playing = not @is_playing
+}
+
+pub fn set_pace(chosen: Pace) { @pace = chosen }
+
+task play {
+  run while @is_playing
+
+  var last_frame = await Window.next_frame()
+  while @position < F64(@end) {
+    now = await Window.next_frame()
+
+    // A hidden tab gets no frames, so a long gap counts as a short one.
+    seconds = min(now - last_frame, 100.0) / 1000.0 * @pace.factor
+    @position = min(@position + seconds * store.supplies.beats_a_second(), F64(@end))
+    last_frame = now
+  }
+
+  @is_playing = false
+}

@@ -1,0 +1,42 @@
+// The buttons that play the run, and where it has got to.
+import icons { Icon }
+import ../state/playhead { Pace }
+import ../state/store
+
+pub view Transport() {
+  live down = store.design.fallen(playhead.beat)
+
+  <div class="transport">
+    <button class="play" disabled={playhead.last_fall == 0} on.click={playhead.play_or_pause()}>
+      if playhead.is_playing {
+        <Icon name={icons.pause}/>"Pause"
+      } else {
+        <Icon name={icons.play}/>"Topple"
+      }
+    </button>
+    <button
+      class="ghost icon"
+      aria-label="Stand them up"
+      data-tip="Stand them up"
+      disabled={playhead.position == 0.0}
+      on.click={playhead.rewind()}
+    >
+      <Icon name={icons.rotate_ccw}/>
+    </button>
+    <div class="segmented" role="group" aria-label="Playing speed">
+      for pace in Pace.all {
+        <button
+          class="small"
+          aria-pressed={pace == playhead.pace}
+          on.click={playhead.set_pace(pace)}
+        >
+          {pace.label}
+        </button>
+      }
+    </div>
+    <p class="readout">
+      <b class="clock">"{store.supplies.seconds(playhead.position).to_fixed(2)} s"</b>
+      <span class="down">"{@down} of {store.design.tally().needed()} down"</span>
+    </p>
+  </div>
+}
