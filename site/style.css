@@ -34,3 +34,7 @@ html, body { background: var(--paper) }
 .masthead p { margin: 0; color: var(--muted-foreground) }
 .logo { width: 40px; flex: none }
 .logo rect { fill: var(--tone) }
+
+main { display: grid; grid-template-columns: minmax(0, 1fr) 20rem; align-items: start; gap: 12px }
+main > * { grid-column: 1 }
+.panel { border: 1px solid var(--border); border-radius: 14px; background: var(--card) }

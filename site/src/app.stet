@@ -1,6 +1,6 @@
 // The page's frame.
 import ./views/floor { Floor }
-import ./views/transport { Transport }
+import ./views/timeline { Timeline }
 
 view Page() {
   <div class="app">
@@ -13,7 +13,7 @@ view Page() {
     </header>
     <main>
       <Floor/>
-      <Transport/>
+      <Timeline/>
     </main>
   </div>
 }

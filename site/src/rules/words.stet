@@ -14,4 +14,10 @@ pub fn time(supplies: Supplies, beats: Int) -> Text {
   "{supplies.seconds(F64(beats)).to_fixed(2)} s"
 }
 
+// Such as "B, C and D".
+pub fn listed(names: [Text]) -> Text {
+  if names.size < 2 { return names.join("") }
+  "{names[..names.size - 1].join(", ")} and {names[names.size - 1]}"
+}
+
 expect [1, 26, 27, 53].map(number => line_name(number)) == ["A", "Z", "AA", "BA"]

@@ -1,0 +1,82 @@
+// What there is to say about each line and each tower, for the timeline and the lists.
+import ./design { Design }
+import ./network { Count, Network }
+import ./plan { Plan }
+import ./sweep { Shares, Sweep }
+import ./words
+
+pub type Outcome =
+  | never_falls
+  | head_on(Shares)
+  | topples(tower: Count)
+  | sets_off(lines: List<Count>)
+  | too_late  // Another front has already toppled the spot at its far end.
+  | dead_end
+
+// `index` is the line's position in the plan.
+pub data LineReport {
+  index: Size,
+  key number: Count,
+  straight: Count,
+  detour: Count,
+  room: Count,
+  sweep: Sweep,
+  outcome: Outcome,
+}
+
+pub data TowerReport { key number: Count, beat: Count? }
+
+// The lines in the order of their names.
+pub fn lines(drawn: Plan, design: Design) -> List<LineReport> {
+  run = design.network()
+  (beats, sweeps) = (run.beats(), sweep.sweeps(run))
+  List
+    .filled_by(drawn.lines.size, index => LineReport {
+      index,
+      number: drawn.lines[index].number,
+      straight: design.straight.links[index].pieces,
+      detour: design.detours[index],
+      room: design.rooms[index],
+      sweep: sweeps[index],
+      outcome: outcome(drawn, run, beats, sweeps, index),
+    })
+    .sorted_by(line => line.number)
+}
+
+pub fn towers(drawn: Plan, beats: [Count?]) -> List<TowerReport> {
+  var found = List<TowerReport>()
+  for i, spot in drawn.spots {
+    if spot.role == :tower {
+      found.push(TowerReport { number: spot.tower_number, beat: beats[i] })
+    }
+  }
+
+  found.sorted_by(tower => tower.number)
+}
+
+fn outcome(drawn: Plan, run: Network, beats: [Count?], sweeps: [Sweep], line: Size) -> Outcome {
+  if not sweeps[line].is_toppled() { return :never_falls }
+  if sweeps[line].is_head_on() { return :head_on(sweeps[line].shares()) }
+  spot = run.links[line].toppled(run.roles, beats) else return :too_late
+  if run.roles[spot] == :tower { return :topples(drawn.spots[spot].tower_number) }
+  var next = List<Count>()
+  for i, link in run.links {
+    shares = sweeps[i].shares()
+    if (link.from == spot and shares.head > 0) or (link.to == spot and shares.tail > 0) {
+      next.push(drawn.lines[i].number)
+    }
+  }
+
+  if next.is_empty() { :dead_end } else { :sets_off(next.sorted()) }
+}
+
+pub fn Outcome.sentence(self) -> Text {
+  match self {
+    :never_falls => "Nothing topples it"
+    :head_on(shares) => "Meets head on, {shares.head} + {shares.tail}"
+    :topples(tower) => "Topples tower {tower}"
+    :sets_off(numbers) => "Sets off {words.listed(numbers.map(it => words.line_name(it)))}"
+    :too_late => "Arrives second"
+    :dead_end => "Ends there"
+  }
+}
