@@ -38,3 +38,6 @@ html, body { background: var(--paper) }
 main { display: grid; grid-template-columns: minmax(0, 1fr) 20rem; align-items: start; gap: 12px }
 main > * { grid-column: 1 }
 .panel { border: 1px solid var(--border); border-radius: 14px; background: var(--card) }
+
+.letter { display: inline-block; min-width: 21px; padding-inline: 3px; border-radius: 5px; background: var(--tone); color: white; font-size: 0.85rem; line-height: 21px; text-align: center }
+.toolbar { --gap: 2px; flex-wrap: nowrap }

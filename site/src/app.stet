@@ -1,20 +1,25 @@
 // The page's frame.
+import widgets/tooltips
+import ./state/gesture
 import ./views/floor { Floor }
 import ./views/timeline { Timeline }
+import ./views/toolbar { Toolbar }
 
 view Page() {
-  <div class="app">
+  <div class="app" on.keydown.escape={gesture.cancel()}>
     <header class="masthead">
       <Logo/>
       <hgroup>
         <h1>"Domino Run Timer"</h1>
         <p>"One box of dominoes, and every tower falls at once."</p>
       </hgroup>
+      <Toolbar/>
     </header>
     <main>
       <Floor/>
       <Timeline/>
     </main>
+    <tooltips.Tooltips/>
   </div>
 }
 

@@ -15,3 +15,6 @@ pub fn clip_beats(tab: BrowserTab, line: Int) -> (Int, Int) {
   beats = percents.map(percent => (percent * span / 100.0).round().to_int_clamped())
   (beats[0], beats[0] + beats[1])
 }
+
+// Each lane's name and count, such as "A 13".
+pub fn lane_counts(tab: BrowserTab) -> List<Text> { tab.texts(css(".lane .name")) }

@@ -1,17 +1,77 @@
-// The plan, and all that follows from it.
+// The plan, and all that follows from it. Each change is saved, and can be undone.
+import storage
+import extra/undo
 import ../rules/examples { Example }
 import ../rules/layout { Layout }
+import ../rules/network { Count }
+import ../rules/plan { Plan }
 import ../rules/report
 import ../rules/supplies { Supplies }
 import ../rules/sweep
+import ./gesture
+import ./playhead
 
-pub var plan = Example.three_towers.plan(Supplies {})
+live slot =
+  storage.slot("plan", Example.three_towers.plan(Supplies {}), on.outside_change: start_afresh())
 
-pub live supplies = @plan.supplies
-pub live laid = Layout(@plan)
+var history = undo.History<Plan>.new(max_steps: 200)
+var selected_number: Count? = none
+
+pub live saved = @slot.value
+pub live saved_layout = Layout(@saved)
+
+// While something is being dragged, the page shows what letting go would do.
+pub live shown = gesture.draft else @saved
+pub live laid = if gesture.draft is some(draft) { Layout(draft) } else { @saved_layout }
+
+pub live supplies = @saved.supplies
 pub live design = @laid.design
 pub live run = @design.network()
 pub live beats = @run.beats()
 pub live sweeps = sweep.sweeps(@run)
-pub live lines = report.lines(@plan, @design)
-pub live towers = report.towers(@plan, @beats)
+pub live lines = report.lines(@shown, @design)
+pub live towers = report.towers(@shown, @beats)
+pub live selected = @lines.first_where(line => line.number == @selected_number)
+
+pub live can_undo = @history.can_undo()
+pub live can_redo = @history.can_redo()
+
+pub fn select(number: Count?) { @selected_number = number }
+
+// Makes a changed plan the saved one, as one step to undo.
+pub fn commit(changed: Plan) {
+  gesture.cancel()
+  if changed == @saved { return }
+  @history.record(@saved)
+  show(changed)
+}
+
+pub fn step_back() {
+  var plan = copy @saved
+  if @history.undo(edit plan) { show(plan) }
+}
+
+pub fn step_forward() {
+  var plan = copy @saved
+  if @history.redo(edit plan) { show(plan) }
+}
+
+fn show(plan: Plan) {
+  gesture.cancel()
+  playhead.rewind()
+  @slot.set(plan)
+}
+
+// Another tab has changed the plan, and undoing a step from before that would erase its work.
+fn start_afresh() {
+  gesture.cancel()
+  playhead.rewind()
+  @history.clear()
+}
+
+// The saved plan with another detour on one line, or with as much of it as there's room for.
+pub fn with_detour(line: Size, pieces: Int) -> Plan {
+  var plan = @saved
+  plan.set_detours(@saved_layout.design.with_detour(line, pieces).detours)
+  plan
+}

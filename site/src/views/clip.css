@@ -1,14 +1,15 @@
 .lane { display: grid; grid-template-columns: var(--names) minmax(0, 1fr); align-items: center; height: 27px; margin: 0 }
 
 .name { display: flex; align-items: center; gap: 6px; font-size: 0.85rem; font-variant-numeric: tabular-nums }
-.name b { min-width: 21px; padding-inline: 3px; border-radius: 5px; background: var(--tone); color: white; line-height: 21px; text-align: center }
+.selected { border-radius: 6px; background: color-mix(in oklab, var(--tone) 12%, transparent) }
 
-.track { position: relative; height: 100%; overflow: hidden; border-bottom: 1px solid var(--muted) }
+.track { position: relative; height: 100%; overflow: hidden; border-bottom: 1px solid var(--muted); touch-action: pan-y; user-select: none; -webkit-user-select: none }
 
 .clip {
   position: absolute;
   inset-block: 3px;
   min-width: 3px;
+  cursor: ew-resize;
   overflow: hidden;
   border-radius: 5px;
   background: repeating-linear-gradient(90deg, transparent 0 6px, #fff2 6px 7px) var(--tone);
@@ -30,6 +31,13 @@
 .stray .clip { border: 1.5px dashed var(--alarm); background: none }
 
 .after { position: absolute; inset-block: 0; display: flex; align-items: center; gap: 6px; padding-left: 16px; pointer-events: none }
+/* The handle is wider than its grip, so that a finger can find it. */
+.handle { position: absolute; inset: 0 auto 0 -17px; width: 28px; border-radius: 6px; outline-offset: -2px; cursor: ew-resize; pointer-events: auto }
+.handle::before { content: ""; position: absolute; inset: 7px auto 7px 8px; width: 5px; border-inline: 1.5px solid white }
+.stray .handle::before { border-color: var(--alarm) }
+.handle.fixed { cursor: not-allowed }
+.handle.fixed::before { content: none }
+
 .ending { display: flex; align-items: center; gap: 3px; font-size: 0.78rem; font-weight: 600; white-space: nowrap }
 .ending :global(svg) { width: 13px; height: 13px }
 .tower :global(svg) { fill: var(--gold) }

@@ -3,20 +3,33 @@ import icons { Icon }
 import ../rules/report { LineReport, Outcome }
 import ../rules/sweep { Sweep }
 import ../rules/words
+import ../state/gesture { Stretch }
+import ../state/playhead
+import ../state/store
 import ./shapes
 
 pub fn percent(beats: Int, span: Int) -> F64 { 100.0 * F64(beats) / F64(max(span, 1)) }
 
 pub view Lane(line: LineReport, span: Int) {
-  live (start, end) = (line.sweep.start(), line.sweep.end())
+  live start = line.sweep.start()
+  live end = line.sweep.end()
 
   <li
     class="lane tone-{shapes.tone(line.number)}"
     class.stray={line.outcome is :never_falls}
+    class.selected={store.selected?.number == line.number}
     data-line={line.number}
   >
-    <span class="name"><b>{words.line_name(line.number)}</b>" {line.sweep.pieces}"</span>
-    <div class="track">
+    <span class="name">
+      <b class="letter">{words.line_name(line.number)}</b>" {line.sweep.pieces}"
+    </span>
+    <div
+      class="track"
+      on.pointerdown={press(event, line, span)}
+      on.pointermove={follow(event, span)}
+      on.pointerup={gesture.finish(event)}
+      on.pointercancel={gesture.cancel()}
+    >
       <div
         class="clip"
         style.left="{percent(@start, span)}%"
@@ -29,9 +42,73 @@ pub view Lane(line: LineReport, span: Int) {
         }
         if line.sweep.is_head_on() { <SecondFront sweep={line.sweep}/> }
       </div>
-      <div class="after" style.left="{percent(@end, span)}%"><Ending outcome={line.outcome}/></div>
+      <div class="after" style.left="{percent(@end, span)}%">
+        <Handle line={line}/>
+        <Ending outcome={line.outcome}/>
+      </div>
     </div>
   </li>
+}
+
+fn beat_under(event: PointerEvent, span: Int) -> F64 { event.x / event.width * F64(span) }
+
+// A drag stretches the clip that it starts on. Anywhere else in the lane, it scrubs.
+fn press(event: PointerEvent, line: LineReport, span: Int) {
+  if event.target_is_self {
+    gesture.begin(event, :scrub)
+    follow(event, span)
+  } else {
+    store.select(line.number)
+    gesture.begin(event, :stretch(Stretch {
+      line: line.index,
+      grabbed_at: beat_under(event, span),
+      span,
+    }))
+  }
+}
+
+fn follow(event: PointerEvent, span: Int) {
+  match gesture.of(event) else return {
+    :scrub => playhead.scrub_to(beat_under(event, span).round().to_int_clamped())
+    :stretch(held) =>
+      stretch(held.line, (beat_under(event, span) - held.grabbed_at).round().to_int_clamped())
+  }
+}
+
+fn stretch(line: Size, beats: Int) {
+  if beats == 0 { return gesture.preview(store.saved) }
+  design = store.saved_layout.design
+  end = sweep.sweeps(design.network())[line].end()
+  gesture.preview(store.with_detour(line, design.detour_ending_at(line, end + beats)))
+}
+
+// The grip at a clip's end, which also takes the keys.
+view Handle(line: LineReport) {
+  <span
+    class="handle"
+    class.fixed={line.room == 0}
+    role="slider"
+    tabindex="0"
+    aria-label="Detour on line {words.line_name(line.number)}"
+    aria-valuemin="0"
+    aria-valuemax={line.room}
+    aria-valuenow={line.detour}
+    aria-valuetext={words.dominoes(line.detour)}
+    on.focus={store.select(line.number)}
+    on.keydown={
+      pieces: Int = match event.key {
+        "ArrowRight" | "ArrowUp" => line.detour + 1
+        "ArrowLeft" | "ArrowDown" => line.detour - 1
+        "PageUp" => line.detour + 10
+        "PageDown" => line.detour - 10
+        "Home" => 0
+        "End" => line.room
+        else => return
+      }
+      event.prevent_default()
+      store.commit(store.with_detour(line.index, pieces))
+    }
+  ></span>
 }
 
 // The part of a clip in which a second front is coming the other way.

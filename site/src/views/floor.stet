@@ -15,7 +15,7 @@ pub view Floor() {
       aria-label="The run, from above"
     >
       <Tiles/>
-      for i, line in store.plan.lines key line.number {
+      for i, line in store.shown.lines key line.number {
         <floor_line.Dominoes
           number={line.number}
           track={store.laid.tracks[i]}
@@ -24,14 +24,14 @@ pub view Floor() {
           gap={store.laid.gap}
         />
       }
-      for i, spot in store.plan.spots key i {
+      for i, spot in store.shown.spots key i {
         <floor_spot.Marker
           spot={spot}
           falls_at={store.beats[i]}
-          has_line_below={store.plan.has_line_below(i)}
+          has_line_below={store.shown.has_line_below(i)}
         />
       }
-      for i, line in store.plan.lines key line.number {
+      for i, line in store.shown.lines key line.number {
         <floor_line.Tag
           number={line.number}
           track={store.laid.tracks[i]}

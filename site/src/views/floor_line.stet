@@ -6,6 +6,7 @@ import ../rules/track { Piece, Track, loop_width }
 import ../rules/vector { Vector }
 import ../rules/words
 import ../state/playhead
+import ../state/store
 import ./shapes
 
 // How far a fallen domino is drawn to lean, in gaps, and how many beats it takes to get there.
@@ -25,6 +26,13 @@ pub view Dominoes(number: Count, track: Track, detour: Count, sweep: Sweep, gap:
     class.stray={not sweep.is_toppled()}
     data-line={number}
   >
+    if store.selected?.number == number {
+      <path
+        class="glow"
+        d={shapes.path_through(@pieces.map(piece => piece.at * gap))}
+        stroke-width={gap * 1.3 + 24.0}
+      />
+    }
     <path class="fallen" d={fallen_path(@pieces, sweep, @moment, gap)}/>
     <path class="shadow" d={@standing} transform="translate({gap * 0.2} {gap * 0.3})"/>
     <path class="standing" d={@standing}/>

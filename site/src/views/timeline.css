@@ -3,7 +3,7 @@ header { display: flex; flex-wrap: wrap; align-items: center; justify-content: s
 .nothing { margin: 0; padding: 36px 0; text-align: center; color: var(--muted-foreground) }
 
 .lanes { position: relative; margin-top: 8px }
-ol { margin: 0; padding: 0; list-style: none }
+ol { position: relative; margin: 0; padding: 0; list-style: none }
 
 .ruler { position: relative; height: 26px; margin-left: var(--names); border-radius: 6px 6px 0 0; background: var(--muted) }
 
@@ -37,7 +37,7 @@ ol { margin: 0; padding: 0; list-style: none }
 .ruler input::-webkit-slider-thumb { appearance: none; width: 14px; height: 26px; margin: 0; border: 0; border-radius: 4px 4px 9px 9px; background: var(--foreground) }
 .ruler input::-moz-range-thumb { width: 14px; height: 26px; border: 0; border-radius: 4px 4px 9px 9px; background: var(--foreground) }
 
-.overlay { position: absolute; inset: 26px 0 0 var(--names); pointer-events: none }
+.overlay { overflow: hidden; position: absolute; inset: 26px 0 0 var(--names); pointer-events: none }
 .overlay div { position: absolute; inset-block: 0; translate: -1px }
 .finale { border-left: 2px dashed var(--gold) }
 .playhead { border-left: 2px solid var(--foreground) }

@@ -1,11 +1,17 @@
 // The run in time, with a clip for each line and a ruler to scrub along.
+import ../state/gesture
 import ../state/playhead
 import ../state/store
 import ./clip { Lane, percent }
+import ./line_bar { LineBar }
 import ./transport { Transport }
 
 // How many beats the timeline is wide. There's room on the right for a clip's label.
-live span = max(playhead.end, store.sweeps.map(it => it.end()).max() else 0) * 6 / 5 + 8
+live span = if gesture.drag is some(:stretch(held)) {
+  held.span
+} else {
+  max(playhead.end, store.sweeps.map(it => it.end()).max() else 0) * 6 / 5 + 8
+}
 
 // The ruler has about ten marks, at round numbers of seconds.
 live marks = {
@@ -18,7 +24,7 @@ live marks = {
 
 pub view Timeline() {
   <section class="timeline panel" aria-label="Timeline">
-    <header><Transport/></header>
+    <header><Transport/><LineBar/></header>
     if store.lines.is_empty() {
       <p class="nothing">"Each line that you draw becomes a clip here."</p>
     } else {

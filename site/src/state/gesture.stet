@@ -1,0 +1,50 @@
+// The one drag that's under way, whether it's on the floor or the timeline. Nothing is saved until
+// it's let go, so one that's interrupted leaves no trace.
+import ../rules/plan { Plan }
+import ./playhead
+import ./store
+
+// `grabbed_at` is where the pointer went down, in beats. The timeline keeps its `span` meanwhile,
+// or it would slide about under the pointer.
+pub data Stretch { line: Size, grabbed_at: F64, span: Int }
+
+pub type Drag = stretch(Stretch) | scrub
+
+pub var drag: Drag? = none
+var pointer = 0
+
+// The plan as it would be if the drag ended now.
+pub var draft: Plan? = none
+
+// A second finger calls off the first one's drag, since it means a pinch or a slip.
+pub fn begin(event: PointerEvent, begun: Drag) {
+  is_second_finger = @drag is not none and event.id != @pointer
+  cancel()
+  if event.button == 0 and not is_second_finger { (@drag, @pointer) = (begun, event.id) }
+}
+
+// The drag that an event belongs to.
+pub fn of(event: PointerEvent) -> Drag? {
+  if event.id == @pointer { @drag } else { none }
+}
+
+pub fn preview(plan: Plan) {
+  if @draft is none and plan == store.saved { return }
+  playhead.rewind()
+  @draft = plan
+}
+
+pub fn finish(event: PointerEvent) {
+  if of(event) is none { return }
+  store.commit(@draft else store.saved)
+}
+
+pub fn cancel() { (@drag, @draft) = (none, none) }
+
+// A button that's let go in another window is never reported.
+task cancel_on_leaving {
+  loop {
+    await Window.wait_for(["blur"])
+    cancel()
+  }
+}

@@ -1,0 +1,87 @@
+import test_tabs { BrowserTab, css, open_tab }
+import ./helpers { clip_beats, drawn, lane_counts }
+
+with test_tabs
+
+// Puts the pointer on a line's lane, at a beat.
+fn point_at_beat(tab: BrowserTab, line: Int, beat: F64) {
+  track = css(".lane[data-line='{line}'] .track")
+  span = tab.attribute("Scrub", "max")?.to_float() else panic("no ruler")
+  tab.point_at(track, tab.bounding_box(track).width * beat / span, 12.0)
+}
+
+fn hold_and_stretch(tab: BrowserTab, line: Int, from: F64, to: F64) {
+  point_at_beat(tab, line, from)
+  tab.pointer_down()
+  point_at_beat(tab, line, to)
+}
+
+test "stretching a clip adds real dominoes, and holds its tower back" {
+  tab = open_tab("/")
+  hold_and_stretch(tab, 2, 62.0, 82.0)
+  expect drawn(tab, 2, "standing") == 68
+  tab.pointer_up()
+  expect clip_beats(tab, 2) == (14, 82) and tab.is_visible("0 of 266 down")
+  expect tab.is_visible("Tower 1 · 3.32 s") and tab.value("Detour") == "20"
+
+  tab.click("Undo")
+  expect drawn(tab, 2, "standing") == 48 and tab.is_disabled("Undo")
+  tab.click("Redo")
+  tab.reload()
+  expect drawn(tab, 2, "standing") == 68
+}
+
+test "stretching an early clip moves the ones that it sets off" {
+  tab = open_tab("/")
+  hold_and_stretch(tab, 4, 40.0, 45.0)
+  tab.pointer_up()
+  expect [2, 5, 7].map(line => clip_beats(tab, line)) == [(14, 62), (53, 74), (75, 93)]
+}
+
+test "a clip can't be made shorter than its line" {
+  tab = open_tab("/")
+  hold_and_stretch(tab, 2, 62.0, 20.0)
+  tab.pointer_up()
+  expect clip_beats(tab, 2) == (14, 62) and tab.is_disabled("Undo")
+}
+
+test "Escape calls off a stretch, even if the pointer goes on moving" {
+  tab = open_tab("/")
+  hold_and_stretch(tab, 2, 62.0, 82.0)
+  tab.press("escape")
+  point_at_beat(tab, 2, 90.0)
+  tab.pointer_up()
+  expect drawn(tab, 2, "standing") == 48 and tab.is_disabled("Undo")
+}
+
+test "dragging beside the clips scrubs" {
+  tab = open_tab("/")
+  hold_and_stretch(tab, 1, 40.0, 50.0)
+  tab.pointer_up()
+  expect tab.texts(css(".clock")) == ["2.00 s"] and tab.is_disabled("Undo")
+}
+
+test "the arrow keys and the field set a detour, up to the room that there is" {
+  tab = open_tab("/")
+  for key in ["right", "right", "right", "left"] { tab.press_in("Detour on line A", key) }
+  expect lane_counts(tab)[0] == "A 15"
+  tab.type("Detour", "999")
+  tab.press("enter")
+  expect tab.is_visible("room for {tab.value("Detour")}")
+  expect tab.value("Detour") == "{drawn(tab, 1, "standing") - 13}"
+}
+
+test "a change in another tab is shown, and can't be undone from this one" {
+  (tab, other) = (open_tab("/"), open_tab("/"))
+  tab.press_in("Detour on line A", "right")
+  other.press_in("Detour on line B", "right")
+  expect lane_counts(tab)[..2] == ["A 14", "B 49"] and tab.is_disabled("Undo")
+}
+
+test "the plan can still be changed when it can't be saved" {
+  tab = open_tab("/")
+  tab.set_storage_full(true)
+  tab.press_in("Detour on line A", "right")
+  tab.press_in("Detour on line A", "right")
+  expect lane_counts(tab)[0] == "A 15"
+}

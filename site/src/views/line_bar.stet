@@ -1,0 +1,34 @@
+// The selected line's numbers, beside the timeline's buttons.
+import ../rules/report { LineReport }
+import ../rules/words
+import ../state/store
+import ./shapes
+
+pub view LineBar() {
+  if store.selected is some(line) {
+    <Selected line={line} key={line.number}/>
+  } else if not store.lines.is_empty() {
+    <p class="hint">"Stretch a clip to add a detour."</p>
+  }
+}
+
+view Selected(line: LineReport) {
+  live name = words.line_name(line.number)
+
+  <div class="bar" role="group" aria-label="Line {@name}">
+    <b class="letter tone-{shapes.tone(line.number)}">{@name}</b>
+    if line.room == 0 {
+      <span class="hint">"No room for a detour"</span>
+    } else {
+      <label>
+        "Detour"
+        <input
+          type="number"
+          value={Int(line.detour)}
+          on.change={store.commit(store.with_detour(line.index, value))}
+        />
+      </label>
+      <span class="hint">"room for {line.room}"</span>
+    }
+  </div>
+}
