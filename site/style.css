@@ -36,7 +36,10 @@ html, body { background: var(--paper) }
 .logo rect { fill: var(--tone) }
 
 main { display: grid; grid-template-columns: minmax(0, 1fr) 20rem; align-items: start; gap: 12px }
-main > * { grid-column: 1 }
+.stage, aside { display: grid; grid-template-columns: minmax(0, 1fr); gap: 12px }
+aside .panel { display: grid; gap: 10px; padding: 14px 16px; font-size: 0.9rem }
+aside h2 { margin: 0; font-size: 1.05rem; font-weight: 750 }
+aside p { margin: 0 }
 .panel { border: 1px solid var(--border); border-radius: 14px; background: var(--card) }
 
 .letter { display: inline-block; min-width: 21px; padding-inline: 3px; border-radius: 5px; background: var(--tone); color: white; font-size: 0.85rem; line-height: 21px; text-align: center }

@@ -1,6 +1,7 @@
 // The page's frame.
 import widgets/tooltips
 import ./state/gesture
+import ./views/finale { Finale }
 import ./views/floor { Floor }
 import ./views/timeline { Timeline }
 import ./views/toolbar { Toolbar }
@@ -16,8 +17,8 @@ view Page() {
       <Toolbar/>
     </header>
     <main>
-      <Floor/>
-      <Timeline/>
+      <div class="stage"><Floor/><Timeline/></div>
+      <aside><Finale/></aside>
     </main>
     <tooltips.Tooltips/>
   </div>

@@ -1,6 +1,7 @@
 // The plan, and all that follows from it. Each change is saved, and can be undone.
 import storage
 import extra/undo
+import ../rules/advice
 import ../rules/examples { Example }
 import ../rules/layout { Layout }
 import ../rules/network { Count }
@@ -19,6 +20,8 @@ var selected_number: Count? = none
 
 pub live saved = @slot.value
 pub live saved_layout = Layout(@saved)
+pub live saved_lines = report.lines(@saved, @saved_layout.design)
+pub live advised = advice.advise(@saved_layout.design)
 
 // While something is being dragged, the page shows what letting go would do.
 pub live shown = gesture.draft else @saved
@@ -31,6 +34,10 @@ pub live beats = @run.beats()
 pub live sweeps = sweep.sweeps(@run)
 pub live lines = report.lines(@shown, @design)
 pub live towers = report.towers(@shown, @beats)
+
+pub live is_together =
+  @towers.size >= 2 and @run.finales().size == @towers.size and @run.spread() == 0
+
 pub live selected = @lines.first_where(line => line.number == @selected_number)
 
 pub live can_undo = @history.can_undo()
@@ -74,4 +81,17 @@ pub fn with_detour(line: Size, pieces: Int) -> Plan {
   var plan = @saved
   plan.set_detours(@saved_layout.design.with_detour(line, pieces).detours)
   plan
+}
+
+pub fn take_advice() {
+  var plan = copy @saved
+  plan.set_detours((@advised.suggestion else return).detours)
+  commit(plan)
+}
+
+// The detour that's suggested for a line, if that's a longer one and nothing is being dragged.
+pub fn proposed_detour(line: Size) -> Count? {
+  if gesture.draft is not none { return none }
+  pieces = try (try @advised.suggestion).detours.get(line)
+  if pieces > @saved_layout.design.detours[line] { pieces } else { none }
 }

@@ -27,6 +27,21 @@
   text-align: center;
 }
 
+.proposal {
+  position: absolute;
+  inset-block: 3px;
+  padding-right: 6px;
+  border: 1.5px dashed var(--tone);
+  border-left: 0;
+  border-radius: 0 5px 5px 0;
+  background: color-mix(in oklab, var(--tone) 10%, transparent);
+  font-size: 0.75rem;
+  font-weight: 650;
+  line-height: 18px;
+  text-align: right;
+  pointer-events: none;
+}
+
 .second-front { position: absolute; inset: auto 0 0 auto; height: 5px; background: #ffd84d }
 .stray .clip { border: 1.5px dashed var(--alarm); background: none }
 
@@ -38,7 +53,7 @@
 .handle.fixed { cursor: not-allowed }
 .handle.fixed::before { content: none }
 
-.ending { display: flex; align-items: center; gap: 3px; font-size: 0.78rem; font-weight: 600; white-space: nowrap }
+.ending { display: flex; padding-inline: 2px; border-radius: 4px; background: color-mix(in oklab, var(--card) 80%, transparent); line-height: 16px; align-items: center; gap: 3px; font-size: 0.78rem; font-weight: 600; white-space: nowrap }
 .ending :global(svg) { width: 13px; height: 13px }
 .tower :global(svg) { fill: var(--gold) }
 .quiet { color: var(--muted-foreground); font-weight: 400 }

@@ -42,6 +42,16 @@ pub view Lane(line: LineReport, span: Int) {
         }
         if line.sweep.is_head_on() { <SecondFront sweep={line.sweep}/> }
       </div>
+      if store.proposed_detour(line.index) is some(pieces) {
+        added = pieces - line.detour
+        <div
+          class="proposal"
+          style.left="{percent(@end, span)}%"
+          style.width="{percent(added, span)}%"
+        >
+          if percent(added, span) > 14.0 { "+{added}" }
+        </div>
+      }
       <div class="after" style.left="{percent(@end, span)}%">
         <Handle line={line}/>
         <Ending outcome={line.outcome}/>

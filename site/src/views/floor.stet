@@ -16,6 +16,14 @@ pub view Floor() {
     >
       <Tiles/>
       for i, line in store.shown.lines key line.number {
+        if store.proposed_detour(i) is some(detour) {
+          <floor_line.Proposed
+            number={line.number}
+            track={store.laid.tracks[i]}
+            detour={detour}
+            gap={store.laid.gap}
+          />
+        }
         <floor_line.Dominoes
           number={line.number}
           track={store.laid.tracks[i]}

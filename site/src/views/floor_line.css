@@ -1,4 +1,5 @@
 .glow { fill: none; stroke: var(--card); stroke-opacity: 0.8; stroke-linecap: round; stroke-linejoin: round }
+.proposed { fill: none; stroke: var(--tone); stroke-width: 6; stroke-dasharray: 1 13; stroke-linecap: round; opacity: 0.7 }
 .shadow { fill: #2b1a08; opacity: 0.25 }
 .standing { fill: var(--tone); stroke: color-mix(in oklab, var(--tone), black 35%); stroke-width: 1.2; stroke-linejoin: round }
 .fallen { fill: color-mix(in oklab, var(--tone) 32%, var(--floor)); stroke: color-mix(in oklab, var(--tone) 70%, var(--floor)); stroke-width: 1.6 }

@@ -64,6 +64,14 @@ fn fallen_path(pieces: [Piece], sweep: Sweep, moment: F64, gap: F64) -> Text {
   path
 }
 
+// The way that a line would go with a suggested detour.
+pub view Proposed(number: Count, track: Track, detour: Count, gap: F64) {
+  <path
+    class="proposed tone-{shapes.tone(number)}"
+    d={shapes.path_through(track.pieces(detour).map(piece => piece.at * gap))}
+  />
+}
+
 // A line's name and its count.
 pub view Tag(number: Count, track: Track, sweep: Sweep, gap: F64) {
   live note = if sweep.is_toppled() { "{sweep.pieces}" } else { "{sweep.pieces} · never falls" }

@@ -36,7 +36,8 @@ pub view Timeline() {
         <div class="overlay" aria-hidden="true">
           for tower in store.towers {
             beat = tower.beat else continue
-            <div class="finale" style.left="{percent(beat, @span)}%"></div>
+            if beat > @span { continue }
+            <div class="tower-falls" style.left="{percent(beat, @span)}%"></div>
           }
           <div class="playhead" style.left="{100.0 * playhead.position / F64(@span)}%"></div>
         </div>

@@ -1,0 +1,41 @@
+import test_tabs { css, open_tab }
+import ./helpers { drawn, lane_counts }
+
+with test_tabs
+
+// The towers fall at beats 63, 89 and 53, and there are 25 beats in a second.
+test "the suggested detours bring the towers together" {
+  tab = open_tab("/")
+  expect tab.is_visible("The towers fall 1.44 s apart")
+  expect tab.texts(css(".finale li"))
+    == ["Tower 1 1.04 s early 2.52 s", "Tower 2 3.56 s", "Tower 3 1.44 s early 2.12 s"]
+  expect tab.texts(css(".change")) == ["B +26", "C +36"]
+  expect tab.texts(css(".proposal")) == ["+26", "+36"] and tab.count(css(".proposed")) == 2
+  expect tab.is_visible("With these detours they fall together, with 42 dominoes to spare.")
+
+  tab.click("Use these detours")
+  expect tab.is_visible("All 3 towers fall together!") and tab.count(css(".proposed")) == 0
+  expect tab.texts(css(".finale li b")) == ["3.56 s", "3.56 s", "3.56 s"]
+  expect drawn(tab, 2, "standing") == 74 and drawn(tab, 3, "standing") == 74
+  tab.click("Undo")
+  expect lane_counts(tab)[1..3] == ["B 48", "C 38"]
+}
+
+test "the advice makes up what's left after a stretch by hand" {
+  tab = open_tab("/")
+  tab.press_in("Detour on line B", "pageup")
+  expect tab.texts(css(".change")) == ["B +16", "C +36"]
+}
+
+test "one domino too many isn't called together" {
+  tab = open_tab("/")
+  tab.click("Use these detours")
+  tab.press_in("Detour on line B", "right")
+  expect tab.is_visible("The towers fall 0.04 s apart")
+}
+
+test "the advice takes out a detour that leaves too few dominoes for the rest" {
+  tab = open_tab("/")
+  for _ in 0..2 { tab.press_in("Detour on line D", "pageup") }
+  expect tab.texts(css(".change")) == ["B +26", "C +36", "D −20"]
+}

@@ -1,0 +1,103 @@
+// When the towers fall, and what would bring them together.
+import icons { Icon }
+import ../rules/advice { Obstacle }
+import ../rules/design { Design }
+import ../rules/words
+import ../state/gesture
+import ../state/store
+import ./shapes
+
+live finales = store.run.finales()
+live last = @finales.max() else 0
+
+live headline = {
+  (falling, count) = (@finales.size, store.towers.size)
+  towers = if falling < count {
+    "{falling} of the {count}"
+  } else if count == 2 {
+    "Both"
+  } else {
+    "All {count}"
+  }
+
+  if count == 0 {
+    "No towers yet"
+  } else if falling == 0 {
+    "No tower falls"
+  } else if falling == 1 {
+    "One tower falls"
+  } else if store.run.spread() == 0 {
+    "{towers} towers fall together{if falling == count { "!" } else { "" }}"
+  } else {
+    "The towers fall {words.time(store.supplies, store.run.spread())} apart"
+  }
+}
+
+pub view Finale() {
+  <section class="panel finale" class.together={store.is_together} aria-label="Finale">
+    <h2 aria-live="polite">{@headline}</h2>
+    <ul>
+      for tower in store.towers {
+        <li class.stray={tower.beat is none}>
+          <Icon name={icons.flag}/>
+          <span>"Tower {tower.number} "</span>
+          if tower.beat is some(beat) {
+            if beat < @last {
+              <small>"{words.time(store.supplies, @last - beat)} early "</small>
+            }
+            <b>{words.time(store.supplies, beat)}</b>
+          } else {
+            <b>"never falls"</b>
+          }
+        </li>
+      }
+    </ul>
+    if store.towers.size < 2 {
+      <p class="muted">
+        "Put a tower at the end of two or more lines, and see if they fall together."
+      </p>
+    }
+    // The advice is for the saved plan, so it's out of date during a drag.
+    <div class="advice" class.stale={gesture.draft is not none}>
+      if store.advised.obstacle is some(obstacle) { <Trouble obstacle={obstacle}/> }
+      if store.advised.suggestion is some(suggestion) { <Suggestion suggestion={suggestion}/> }
+    </div>
+  </section>
+}
+
+view Trouble(obstacle: Obstacle) {
+  <p class="trouble">
+    match obstacle {
+      :box(
+        short
+      ) => "To fall together, they'd need {words.dominoes(short)} more than the box holds."
+      :floor => "There isn't room for long enough detours. Spread the lines out, or move the last tower nearer."
+    }
+  </p>
+}
+
+view Suggestion(suggestion: Design) {
+  live spread = suggestion.network().spread()
+  live result = if @spread == 0 {
+    "together"
+  } else {
+    "{words.time(store.supplies, @spread)} apart"
+  }
+
+  <p class="offer">
+    "With these detours they fall {@result}, with {words.dominoes(suggestion.tally().spare)} to spare."
+  </p>
+  <p class="changes">
+    for line in store.saved_lines {
+      change: Int = suggestion.detours[line.index] - line.detour
+      if change == 0 { continue }
+      <span class="change">
+        <b class="letter tone-{shapes.tone(line.number)}">{words.line_name(line.number)}</b>
+        " {if change > 0 { "+" } else { "−" }}{change.abs()}"
+      </span>
+    }
+  </p>
+  <button class="primary" on.click={store.take_advice()}>
+    <Icon name={icons.wand_sparkles}/>"Use these detours"
+  </button>
+}
