@@ -40,6 +40,10 @@ main { display: grid; grid-template-columns: minmax(0, 1fr) 20rem; align-items: 
 aside .panel { display: grid; gap: 10px; padding: 14px 16px; font-size: 0.9rem }
 aside h2 { margin: 0; font-size: 1.05rem; font-weight: 750 }
 aside p { margin: 0 }
+.fields { display: grid; grid-template-columns: 1fr 1fr; gap: 8px 10px }
+.fields label { gap: 2px; font-size: 0.8rem }
+.fields input { width: 100%; min-width: 0 }
+.fields input:invalid { border-color: var(--alarm) }
 .panel { border: 1px solid var(--border); border-radius: 14px; background: var(--card) }
 
 .letter { display: inline-block; min-width: 21px; padding-inline: 3px; border-radius: 5px; background: var(--tone); color: white; font-size: 0.85rem; line-height: 21px; text-align: center }

@@ -1,10 +1,13 @@
 // The page's frame.
+import widgets/toasts
 import widgets/tooltips
 import ./state/gesture
+import ./views/box { BoxPanel }
 import ./views/finale { Finale }
 import ./views/floor { Floor }
 import ./views/timeline { Timeline }
 import ./views/toolbar { Toolbar }
+import ./views/trial { Trial }
 
 view Page() {
   <div class="app" on.keydown.escape={gesture.cancel()}>
@@ -18,9 +21,10 @@ view Page() {
     </header>
     <main>
       <div class="stage"><Floor/><Timeline/></div>
-      <aside><Finale/></aside>
+      <aside><Finale/><BoxPanel/><Trial/></aside>
     </main>
     <tooltips.Tooltips/>
+    <toasts.ToastList/>
   </div>
 }
 

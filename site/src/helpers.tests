@@ -18,3 +18,8 @@ pub fn clip_beats(tab: BrowserTab, line: Int) -> (Int, Int) {
 
 // Each lane's name and count, such as "A 13".
 pub fn lane_counts(tab: BrowserTab) -> List<Text> { tab.texts(css(".lane .name")) }
+
+pub fn enter(tab: BrowserTab, field: Str, text: Str) {
+  tab.type(field, text)
+  tab.press("enter")
+}

@@ -1,6 +1,7 @@
 // The plan, and all that follows from it. Each change is saved, and can be undone.
 import storage
 import extra/undo
+import widgets/toasts
 import ../rules/advice
 import ../rules/examples { Example }
 import ../rules/layout { Layout }
@@ -9,6 +10,7 @@ import ../rules/plan { Plan }
 import ../rules/report
 import ../rules/supplies { Supplies }
 import ../rules/sweep
+import ../rules/words
 import ./gesture
 import ./playhead
 
@@ -46,11 +48,32 @@ pub live can_redo = @history.can_redo()
 pub fn select(number: Count?) { @selected_number = number }
 
 // Makes a changed plan the saved one, as one step to undo.
-pub fn commit(changed: Plan) {
+pub fn commit(take changed: Plan) {
   gesture.cancel()
   if changed == @saved { return }
+  fit_detours(edit changed)
   @history.record(@saved)
   show(changed)
+}
+
+// A change can take away a line's room. Its detour is then shortened for good, so that it doesn't
+// spring back at some later change.
+fn fit_detours(edit plan: Plan) {
+  fitted = Layout(plan).design.detours
+  var names = List<Text>()
+  for i, line in plan.lines {
+    if fitted[i] < line.detour { names.push(words.line_name(line.number)) }
+  }
+
+  if names.is_empty() { return }
+  toasts.show("There's less room now, so the detour was shortened on {words.listed(names)}.")
+  plan.set_detours(fitted)
+}
+
+pub fn resupply(entered: Supplies) {
+  var plan = @saved
+  plan.supplies = entered
+  commit(plan)
 }
 
 pub fn step_back() {
