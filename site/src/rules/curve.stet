@@ -57,6 +57,11 @@ pub fn smoothed(curve: [Vector], passes: Int) -> List<Vector> {
   points
 }
 
+// Shifts each point by a share that depends on how far along it is, from 0 to 1.
+pub fn pulled(curve: [Vector], shift: Vector, share: fn(F64) -> F64) -> List<Vector> {
+  List.filled_by(curve.size, i => curve[i] + shift * share(F64(i) / F64(curve.size - 1)))
+}
+
 // The position in the list of the point that's nearest to the target, if it's within reach.
 pub fn nearest(points: [Vector], target: Vector, reach: F64) -> Size? {
   var found: Size? = none, least = reach

@@ -61,12 +61,17 @@ pub fn Plan.spot_near(self, point: Vector, reach: F64) -> Size? {
   curve.nearest(@spots.map(spot => spot.at.vector()), point, reach)
 }
 
-// The nearest bend of any line, as the line's position and the bend's.
-fn Plan.bend_near(self, point: Vector, reach: F64) -> (Size, Size)? {
+// The nearest bend of any line, as the line's position and the bend's. The first few bends of the
+// lines that leave the spot `away_from` don't count.
+fn Plan.bend_near(self, point: Vector, reach: F64, away_from: Size? = none) -> (Size, Size)? {
   var found: (Size, Size)? = none, least = reach
   for i, line in @lines {
-    bend = curve.nearest(line.bends.map(it => it.vector()), point, least) else continue
-    (found, least) = ((i, bend), line.bends[bend].vector().distance_to(point))
+    first = if line.from == away_from { 5 } else { 0 }
+    end = line.bends.size - (if line.to == away_from { 5 } else { 0 })
+    for bend in first..end {
+      distance = line.bends[bend].vector().distance_to(point)
+      if distance < least { (found, least) = ((i, bend), distance) }
+    }
   }
 
   found
@@ -95,6 +100,9 @@ pub fn Plan.draw(edit self, stroke: [Vector]) -> Count? {
   if curve.length(smooth) < shortest_line { return none }
   number = lowest_unused(plan.lines.map(line => line.number))
   plan.lines.push(Line { number, from, to, bends: bends_of(smooth) })
+
+  // The stroke may have come round onto itself.
+  if to >= @spots.size and to != from { plan.join(to) }
   self = plan
   number
 }
@@ -151,6 +159,67 @@ pub fn Plan.place(edit self, point: Vector, role: Role) {
 
 pub fn Plan.set_detours(edit self, detours: [Count]) {
   for line, pieces in detours { @lines[line].detour = pieces }
+}
+
+// Moves a spot. Its lines follow, and each bend moves less the further along it is.
+pub fn Plan.move_spot(edit self, spot: Size, to: Vector) {
+  shift = Point(to).vector() - @spots[spot].at.vector()
+  for i in 0..@lines.size {
+    head = if @lines[i].from == spot { 1.0 } else { 0.0 }
+    tail = if @lines[i].to == spot { 1.0 } else { 0.0 }
+    if head + tail == 0.0 { continue }
+    @lines[i].bends =
+      bends_of(curve.pulled(@curve_of(@lines[i]), shift, along => head + (tail - head) * along))
+  }
+
+  @spots[spot].at = Point(to)
+}
+
+// Pulls a line aside by the point that's nearest to `grip`, while its ends stay where they are.
+pub fn Plan.bend_line(edit self, line: Size, grip: Vector, shift: Vector) {
+  points = @curve_of(@lines[line])
+  held = curve.nearest(points, grip, F64.infinity()) else return
+  peak = (F64(held) / F64(points.size - 1)).clamp(0.15, 0.85)
+  pulled = curve.pulled(points, shift, along => {
+    nearness = if along < peak { along / peak } else { (1.0 - along) / (1.0 - peak) }
+    nearness * (2.0 - nearness)
+  })
+
+  @lines[line].bends = bends_of(pulled)
+}
+
+// Joins a spot to the spot or the line that it's lying on, if there is one. Pushes and towers don't
+// swallow each other.
+pub fn Plan.join(edit self, spot: Size) {
+  here = @spots[spot].at.vector()
+  for kept, other in copy @spots {
+    if kept == spot or other.at.vector().distance_to(here) >= spot_reach { continue }
+    if @spots[spot].role == :joint or other.role == :joint { @merge(spot, kept) }
+    return
+  }
+
+  (line, bend) = @bend_near(here, line_reach, away_from: spot) else return
+  joint = @cut(line, bend)
+  @merge(spot, joint)
+}
+
+fn Plan.merge(edit self, moved: Size, kept: Size) {
+  @move_spot(moved, @spots[kept].at.vector())
+  if @spots[kept].role == :joint { @spots[kept] = @spots[moved] }
+  @lines = @lines.map(line => Line {
+    ..line,
+    from: if line.from == moved { kept } else { line.from },
+    to: if line.to == moved { kept } else { line.to },
+  })
+
+  // A line whose ends were brought together has been folded away, unless it makes a real loop.
+  @lines = @lines.filter(line => line.from != line.to or @is_open_loop(line))
+  @spots[moved] = Spot { at: @spots[moved].at }
+  @drop_loose_joints()
+}
+
+fn Plan.is_open_loop(self, line: Line) -> Bool {
+  line.bends.any(bend => bend.vector().distance_to(@spots[line.from].at.vector()) > spot_reach)
 }
 
 pub fn Plan.erase_line(edit self, line: Size) {

@@ -69,3 +69,86 @@ test "a saved plan whose line has lost its spot isn't read" {
   expect json.try_decode<Plan>(text) == one_line()
   expect json.try_decode<Plan>(text.replace(`"to":1`, `"to":2`)) is none
 }
+
+test "a line follows its spot, and stays straight" {
+  var plan = one_line()
+  plan.move_spot(1, at(200, 100))
+  expect plan.lines[0].bends.all(bend => bend.x == 200)
+  expect curve.length(plan.curve_of(plan.lines[0])) == 500.0
+}
+
+test "a line bends where it's pulled, and keeps its ends" {
+  var plan = one_line()
+  plan.bend_line(0, at(700, 600), at(0, 200))
+  expect plan.lines[0].bends.map(bend => bend.y).max() == 800 and plan.spots == one_line().spots
+}
+
+test "a loose end that's dropped on a line or a spot is joined to it" {
+  var plan = one_line()
+  _ = plan.draw([at(700, 1100), at(700, 800)])
+  var on_spot = copy plan
+  plan.move_spot(3, at(700, 605))
+  plan.join(3)
+  expect joins(plan) == [(1, 0, 3), (3, 3, 1), (2, 2, 3)] and plan.spots.size == 4
+  on_spot.move_spot(3, at(200, 600))
+  on_spot.join(3)
+  expect joins(on_spot) == [(1, 0, 1), (2, 2, 0)] and on_spot.spots[0].role == :push
+}
+
+test "a tower that's dropped on a loose end takes its place, but not a push's" {
+  var plan = one_line()
+  plan.place(at(2000, 600), :tower)
+  plan.move_spot(2, at(210, 600))
+  plan.join(2)
+  expect plan.spots.size == 3
+  plan.move_spot(2, at(1210, 600))
+  plan.join(2)
+  expect plan.spots[1..] == [Spot { at: Point { x: 1200, y: 600 }, role: :tower, tower_number: 1 }]
+}
+
+test "a stroke that comes round onto itself makes a loop" {
+  var plan = Plan {}
+  _ = plan.draw([at(200, 600), at(1200, 600), at(1200, 200), at(700, 200), at(700, 600)])
+  expect joins(plan) == [(1, 0, 1), (2, 1, 1)]
+}
+
+type Step = Int where -1 <= it <= 4
+data Place { x: Step, y: Step }
+
+type Edit =
+  | draw(Place, Place, Place)
+  | place(Place, Role)
+  | move(u8, Place)
+  | bend(u8, Place)
+  | erase_line(u8)
+  | erase_spot(u8)
+
+fn Place.vector(self) -> Vector { at(F64(@x) * 90.0, F64(@y) * 45.0) }
+
+fn apply(edit plan: Plan, change: Edit) {
+  (spots, lines) = (plan.spots.size, plan.lines.size)
+  match change {
+    :draw(a, b, c) => _ = plan.draw([a.vector(), b.vector(), c.vector()])
+    :place(where_to, role) => if role != :joint { plan.place(where_to.vector(), role) }
+    :move(i, to) => if spots > 0 {
+      plan.move_spot(Int(i) % spots, to.vector())
+      plan.join(Int(i) % spots)
+    }
+    :bend(i, by) => if lines > 0 { plan.bend_line(Int(i) % lines, at(0, 0), by.vector()) }
+    :erase_line(i) => if lines > 0 { plan.erase_line(Int(i) % lines) }
+    :erase_spot(i) => if spots > 0 { plan.erase_spot(Int(i) % spots) }
+  }
+}
+
+test "in a crowded corner, names stay distinct and no joint is left loose" (changes: List<Edit>) {
+  var plan = Plan {}
+  for change in changes {
+    apply(edit plan, change)
+    towers = plan.spots.filter(spot => spot.role == :tower).map(spot => spot.tower_number)
+    expect Set.of(towers).size == towers.size and not towers.has(0)
+    expect Set.of(plan.lines.map(line => line.number)).size == plan.lines.size
+    for i, spot in plan.spots {
+      expect spot.role != :joint or plan.lines.any(line => line.from == i or line.to == i)
+    }
+  }
+}
