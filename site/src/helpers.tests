@@ -1,5 +1,5 @@
 // Steps and questions that the page tests share.
-import test_tabs { BrowserTab, css }
+import test_tabs { BrowserTab, css, open_blank_tab }
 
 // How many dominoes are drawn in one state, such as "standing", on the line that has this number.
 pub fn drawn(tab: BrowserTab, line: Int, state: Str) -> Int {
@@ -22,4 +22,33 @@ pub fn lane_counts(tab: BrowserTab) -> List<Text> { tab.texts(css(".lane .name")
 pub fn enter(tab: BrowserTab, field: Str, text: Str) {
   tab.type(field, text)
   tab.press("enter")
+}
+
+pub fn open_empty_floor(has_touch: Bool = false) -> BrowserTab {
+  tab = open_blank_tab()
+  if has_touch { tab.add_touch_screen() }
+  tab.visit("/")
+  tab.click("Start over")
+  tab.click("An empty floor")
+  tab
+}
+
+// Points at a place on the floor, which is given in millimeters of the usual floor.
+pub fn point_at(tab: BrowserTab, x: Int, y: Int) { tab.point_at(css("#floor"), F64(x), F64(y)) }
+
+pub fn hold_through(tab: BrowserTab, places: [(Int, Int)]) {
+  for i, (x, y) in places {
+    point_at(tab, x, y)
+    if i == 0 { tab.pointer_down() }
+  }
+}
+
+pub fn drag_through(tab: BrowserTab, places: [(Int, Int)]) {
+  hold_through(tab, places)
+  tab.pointer_up()
+}
+
+pub fn tap_with(tab: BrowserTab, tool: Str, x: Int, y: Int) {
+  tab.click(tool)
+  drag_through(tab, [(x, y)])
 }

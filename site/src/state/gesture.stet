@@ -1,6 +1,7 @@
 // The one drag that's under way, whether it's on the floor or the timeline. Nothing is saved until
 // it's let go, so one that's interrupted leaves no trace.
 import ../rules/plan { Plan }
+import ../rules/tools { Stroke }
 import ./playhead
 import ./store
 
@@ -8,7 +9,7 @@ import ./store
 // or it would slide about under the pointer.
 pub data Stretch { line: Size, grabbed_at: F64, span: Int }
 
-pub type Drag = stretch(Stretch) | scrub
+pub type Drag = stretch(Stretch) | scrub | stroke(Stroke)
 
 pub var drag: Drag? = none
 var pointer = 0
@@ -27,6 +28,8 @@ pub fn begin(event: PointerEvent, begun: Drag) {
 pub fn of(event: PointerEvent) -> Drag? {
   if event.id == @pointer { @drag } else { none }
 }
+
+pub fn carry_on(further: Drag) { @drag = further }
 
 pub fn preview(plan: Plan) {
   if @draft is none and plan == store.saved { return }

@@ -76,6 +76,12 @@ pub fn resupply(entered: Supplies) {
   commit(plan)
 }
 
+// The box and the trial are still the same, so they're kept.
+pub fn start_over(example: Example) {
+  select(none)
+  commit(example.plan(@supplies))
+}
+
 pub fn step_back() {
   var plan = copy @saved
   if @history.undo(edit plan) { show(plan) }

@@ -80,6 +80,7 @@ fn press(event: PointerEvent, line: LineReport, span: Int) {
 fn follow(event: PointerEvent, span: Int) {
   match gesture.of(event) else return {
     :scrub => playhead.scrub_to(beat_under(event, span).round().to_int_clamped())
+    :stroke(_) => {}
     :stretch(held) =>
       stretch(held.line, (beat_under(event, span) - held.grabbed_at).round().to_int_clamped())
   }

@@ -1,54 +1,85 @@
 // The floor, seen from above.
 import ../rules/plan
+import ../state/gesture
+import ../state/pen
 import ../state/store
 import ./floor_line
 import ./floor_spot
+import ./palette
 
 const tile_cm = 20.0
 
 pub view Floor() {
   <section class="floor" aria-label="Floor">
-    <svg
-      id="floor"
-      viewBox="0 0 {plan.width} {plan.depth}"
-      role="img"
-      aria-label="The run, from above"
-    >
-      <Tiles/>
-      for i, line in store.shown.lines key line.number {
-        if store.proposed_detour(i) is some(detour) {
-          <floor_line.Proposed
-            number={line.number}
-            track={store.laid.tracks[i]}
-            detour={detour}
-            gap={store.laid.gap}
-          />
-        }
-        <floor_line.Dominoes
-          number={line.number}
-          track={store.laid.tracks[i]}
-          detour={store.design.detours[i]}
-          sweep={store.sweeps[i]}
-          gap={store.laid.gap}
-        />
-      }
-      for i, spot in store.shown.spots key i {
-        <floor_spot.Marker
-          spot={spot}
-          falls_at={store.beats[i]}
-          has_line_below={store.shown.has_line_below(i)}
-        />
-      }
-      for i, line in store.shown.lines key line.number {
-        <floor_line.Tag
-          number={line.number}
-          track={store.laid.tracks[i]}
-          sweep={store.sweeps[i]}
-          gap={store.laid.gap}
-        />
-      }
-    </svg>
+    <palette.Palette/>
+    <div class="frame panel">
+      <Picture/>
+      <p class="hint">{palette.hint(pen.tool)}</p>
+    </div>
   </section>
+}
+
+view Picture() {
+  <svg
+    id="floor"
+    class="tool-{pen.tool.name}"
+    class.on-something={pen.hover is some(aim) and aim.thing != :floor}
+    viewBox="0 0 {plan.width} {plan.depth}"
+    role="img"
+    aria-label="The run, from above"
+    on.pointerdown={pen.press(event)}
+    on.pointermove={pen.follow(event)}
+    on.pointerup={pen.release(event)}
+    on.pointercancel={gesture.cancel()}
+    on.pointerleave={pen.leave()}
+  >
+    <Tiles/>
+    for i, line in store.shown.lines key line.number {
+      if store.proposed_detour(i) is some(detour) {
+        <floor_line.Proposed
+          number={line.number}
+          track={store.laid.tracks[i]}
+          detour={detour}
+          gap={store.laid.gap}
+        />
+      }
+      <floor_line.Dominoes
+        number={line.number}
+        track={store.laid.tracks[i]}
+        detour={store.design.detours[i]}
+        sweep={store.sweeps[i]}
+        gap={store.laid.gap}
+      />
+    }
+    for i, spot in store.shown.spots key i {
+      <floor_spot.Marker
+        spot={spot}
+        falls_at={store.beats[i]}
+        has_line_below={store.shown.has_line_below(i)}
+      />
+    }
+    for i, line in store.shown.lines key line.number {
+      <floor_line.Tag
+        number={line.number}
+        track={store.laid.tracks[i]}
+        sweep={store.sweeps[i]}
+        gap={store.laid.gap}
+      />
+    }
+    if pen.hover is some(aim) and aim.thing != :floor {
+      <circle
+        class="aim"
+        cx={aim.at.x}
+        cy={aim.at.y}
+        r={if aim.thing is :spot(_) { 42.0 } else { 26.0 }}
+      />
+    }
+    if store.shown.spots.is_empty() {
+      <text class="invitation" x={plan.width / 2.0} y={plan.depth / 2.0}>
+        "Draw your first line of dominoes here"
+      </text>
+    }
+  </svg>
 }
 
 // The tiles have a real size, so that the plan can be copied onto a real floor.

@@ -1,5 +1,7 @@
 // The buttons at the top of the page.
 import icons { Icon }
+import widgets/menus
+import ../rules/examples { Example }
 import ../state/store
 
 pub view Toolbar() {
@@ -22,5 +24,13 @@ pub view Toolbar() {
     >
       <Icon name={icons.redo_2}/>
     </button>
+    <menus.Menu class="ghost" aria-label="Start over">
+      view label() {
+        <Icon name={icons.file_plus}/><span class="wide-only">"Start over"</span>
+      }
+      for example in Example.all {
+        <menus.MenuItem on.click={store.start_over(example)}>{example.title}</menus.MenuItem>
+      }
+    </menus.Menu>
   </div>
 }

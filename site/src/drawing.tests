@@ -1,0 +1,117 @@
+import test_tabs { css, open_tab }
+import ./helpers {
+  drag_through, drawn, hold_through, lane_counts, open_empty_floor, point_at, tap_with,
+}
+
+with test_tabs
+
+test "a run is drawn from nothing, with a fork and two towers" {
+  tab = open_empty_floor()
+  expect tab.is_visible("No towers yet") and tab.is_disabled("Topple")
+  drag_through(tab, [(200, 600), (1200, 600)])
+  expect lane_counts(tab) == ["A 39"] and tab.is_visible("0 of 41 down")
+
+  // The fork takes the place of one domino.
+  drag_through(tab, [(700, 600), (700, 1100)])
+  expect lane_counts(tab) == ["A 19", "B 19", "C 19"] and tab.is_visible("0 of 61 down")
+  tap_with(tab, "Tower", 1200, 600)
+  expect tab.is_visible("One tower falls")
+  tap_with(tab, "Tower", 700, 1100)
+  expect tab.is_visible("Both towers fall together!")
+  expect tab.texts(css(".finale li")) == ["Tower 1 1.52 s", "Tower 2 1.52 s"]
+}
+
+test "a line that nothing would topple is marked, until it's joined on" {
+  tab = open_empty_floor()
+  drag_through(tab, [(200, 200), (1200, 200)])
+  drag_through(tab, [(700, 1000), (700, 500)])
+  expect tab.texts(css(".tag.stray")) == ["B 19 · never falls"]
+  expect tab.texts(css(".lane.stray .ending")) == ["Nothing topples it"]
+  tab.type("Scrub", "50")
+  expect drawn(tab, 1, "fallen") == 39 and drawn(tab, 2, "fallen") == 0
+
+  tab.click("Move")
+  drag_through(tab, [(700, 500), (700, 200)])
+  expect tab.count(css(".stray")) == 0 and lane_counts(tab) == ["A 19", "B 31", "C 19"]
+}
+
+test "a push at each end makes the fronts meet in the middle" {
+  tab = open_empty_floor()
+  drag_through(tab, [(200, 600), (1200, 600)])
+  tap_with(tab, "Push", 1200, 600)
+  expect tab.texts(css(".ending")) == ["Head on"]
+  tab.type("Scrub", "19")
+  expect drawn(tab, 1, "standing") == 1
+  tab.type("Scrub", "20")
+  expect tab.is_visible("41 of 41 down")
+}
+
+test "erasing the push strands everything, and Undo brings it back" {
+  tab = open_tab("/")
+  tap_with(tab, "Erase", 130, 600)
+  expect tab.count(css(".lane.stray")) == 7 and tab.is_visible("No tower falls")
+  tab.click("Undo")
+  expect tab.count(css(".lane.stray")) == 0
+}
+
+test "erasing the quick way round leaves the slow one, and erasing that strands a tower" {
+  tab = open_tab("/")
+  tap_with(tab, "Erase", 1600, 550)
+  expect tab.is_visible("Tower 2 · 4.48 s")
+  tap_with(tab, "Erase", 1560, 800)
+  expect tab.is_visible("Tower 2 · never falls")
+  tab.click("Use these detours")
+  expect tab.is_visible("2 of the 3 towers fall together") and tab.count(css(".together")) == 0
+}
+
+test "a tap chooses a line, and changes nothing" {
+  tab = open_tab("/")
+  tap_with(tab, "Draw", 900, 605)
+  expect tab.texts(css(".lane.selected .name")) == ["D 33"]
+  tap_with(tab, "Move", 1000, 800)
+  expect tab.count(css(".selected")) == 0 and tab.is_disabled("Undo")
+}
+
+test "a stroke is dropped at Escape, or when the window is left" {
+  tab = open_empty_floor()
+  hold_through(tab, [(200, 600), (1200, 600)])
+  expect lane_counts(tab) == ["A 39"]
+  if each(true, false) {
+    tab.press("escape")
+  } else {
+    tab.hide()
+    tab.show()
+  }
+
+  point_at(tab, 1400, 600)
+  tab.pointer_up()
+  expect lane_counts(tab).is_empty()
+}
+
+test "a stroke is dropped when the touch is interrupted, or a second finger lands" {
+  tab = open_empty_floor(has_touch: true)
+  floor = css("#floor")
+  tab.finger_down(floor, 200.0, 200.0)
+  tab.finger_move(floor, 900.0, 200.0)
+  expect lane_counts(tab).size == 1
+  if each(true, false) {
+    tab.cancel_touch()
+  } else {
+    tab.finger_down(floor, 600.0, 600.0, finger: 2)
+    tab.finger_up(finger: 2)
+    tab.finger_up()
+  }
+
+  expect lane_counts(tab).is_empty()
+}
+
+test "a drag is dropped when another tab takes away what it holds" {
+  (tab, other) = (open_tab("/"), open_tab("/"))
+  tab.click("Move")
+  hold_through(tab, [(2230, 280), (2000, 200)])
+  other.click("Start over")
+  other.click("An empty floor")
+  point_at(tab, 1900, 200)
+  tab.pointer_up()
+  expect lane_counts(tab).is_empty() and tab.is_visible("No towers yet")
+}

@@ -1,0 +1,62 @@
+// The tool that's in hand, and its use on the floor.
+import ../rules/plan
+import ../rules/tools { Aim, Stroke, Tool }
+import ../rules/vector { Vector }
+import ./gesture
+import ./store
+
+// How far a pointer can miss by, in pixels on the screen.
+const slack_pixels = 14.0
+
+pub var tool = Tool.draw
+
+// What a press would land on.
+pub var hover: Aim? = none
+
+pub fn pick(chosen: Tool) {
+  gesture.cancel()
+  @tool = chosen
+}
+
+// The floor may be drawn at any size.
+fn point_of(event: PointerEvent) -> Vector {
+  Vector { x: event.x, y: event.y } * (plan.width / event.width)
+}
+
+fn aim_of(event: PointerEvent) -> Aim {
+  tools.aim(
+    store.saved,
+    store.saved_layout,
+    point_of(event),
+    slack_pixels * plan.width / event.width,
+  )
+}
+
+pub fn press(event: PointerEvent) {
+  @hover = none
+  gesture.begin(event, :stroke(Stroke(@tool, point_of(event), aim_of(event))))
+  follow(event)
+}
+
+pub fn follow(event: PointerEvent) {
+  if gesture.drag is none { @hover = aim_of(event) }
+  some(:stroke(begun)) = gesture.of(event) else return
+  var stroke = begun
+  stroke.extend(point_of(event), aim_of(event))
+  gesture.preview(stroke.applied_to(store.saved))
+  gesture.carry_on(:stroke(stroke))
+}
+
+pub fn release(event: PointerEvent) {
+  some(:stroke(stroke)) = gesture.of(event) else return
+  is_choosing = stroke.is_tap() and stroke.tool is :draw | :move
+  if is_choosing and stroke.first.thing is :line(line) {
+    store.select(store.saved.lines[line].number)
+  } else {
+    store.select(none)
+  }
+
+  gesture.finish(event)
+}
+
+pub fn leave() { @hover = none }

@@ -1,0 +1,39 @@
+// The tools, and a line on how to use the one that's in hand.
+import icons { Icon }
+import ../rules/tools { Tool }
+import ../state/pen
+
+pub table label(tool: Tool) -> Str {
+  :draw  => "Draw"
+  :move  => "Move"
+  :push  => "Push"
+  :tower => "Tower"
+  :erase => "Erase"
+}
+
+pub table hint(tool: Tool) -> Str {
+  :draw  => "Drag to draw a line. Start on another line for a fork, or end on one for a meeting point."
+  :move  => "Drag a tower, a joint or the middle of a line. Drop a loose end on a line to join them."
+  :push  => "Tap where the run starts. If there are several pushes, they're all given at once."
+  :tower => "Tap the end of a line to build a tower there. A tower falls, and sets off nothing more."
+  :erase => "Tap a line, a tower or a push to take it away. Erasing a joint takes its lines too."
+}
+
+pub view Palette() {
+  <div class="palette-tools panel" role="group" aria-label="Tools">
+    for tool in Tool.all {
+      <button class="plain" aria-pressed={tool == pen.tool} on.click={pen.pick(tool)}>
+        <Icon
+          name={match tool {
+            :draw => icons.pencil
+            :move => icons.move
+            :push => icons.pointer
+            :tower => icons.flag
+            :erase => icons.eraser
+          }}
+        />
+        {label(tool)}
+      </button>
+    }
+  </div>
+}
