@@ -27,12 +27,23 @@ test "a line that nothing would topple is marked, until it's joined on" {
   drag_through(tab, [(700, 1000), (700, 500)])
   expect tab.texts(css(".tag.stray")) == ["B 19 · never falls"]
   expect tab.texts(css(".lane.stray .ending")) == ["Nothing topples it"]
+  expect tab.has_text(css(".caution"), "Nothing topples line B.")
   tab.type("Scrub", "50")
   expect drawn(tab, 1, "fallen") == 39 and drawn(tab, 2, "fallen") == 0
 
   tab.click("Move")
   drag_through(tab, [(700, 500), (700, 200)])
   expect tab.count(css(".stray")) == 0 and lane_counts(tab) == ["A 19", "B 31", "C 19"]
+}
+
+test "lines that only cross aren't joined, and the crossing is marked" {
+  tab = open_empty_floor()
+  drag_through(tab, [(200, 600), (1200, 600)])
+  drag_through(tab, [(700, 200), (700, 1000)])
+  expect tab.attribute(css(".crossing"), "cx") == "700" and tab.count(css(".lane.stray")) == 1
+  expect tab.has_text(css(".caution"), "There's a crossing on lines A and B.")
+  tap_with(tab, "Erase", 700, 900)
+  expect tab.count(css(".crossing")) == 0 and tab.count(css(".caution")) == 0
 }
 
 test "a push at each end makes the fronts meet in the middle" {
@@ -50,6 +61,7 @@ test "erasing the push strands everything, and Undo brings it back" {
   tab = open_tab("/")
   tap_with(tab, "Erase", 130, 600)
   expect tab.count(css(".lane.stray")) == 7 and tab.is_visible("No tower falls")
+  expect tab.has_text(css(".caution"), "There's no push")
   tab.click("Undo")
   expect tab.count(css(".lane.stray")) == 0
 }

@@ -3,6 +3,7 @@ import storage
 import extra/undo
 import widgets/toasts
 import ../rules/advice
+import ../rules/crossings
 import ../rules/examples { Example }
 import ../rules/layout { Layout }
 import ../rules/network { Count }
@@ -36,6 +37,8 @@ pub live beats = @run.beats()
 pub live sweeps = sweep.sweeps(@run)
 pub live lines = report.lines(@shown, @design)
 pub live towers = report.towers(@shown, @beats)
+
+pub live crossed = crossings.of(@shown)
 
 pub live is_together =
   @towers.size >= 2 and @run.finales().size == @towers.size and @run.spread() == 0

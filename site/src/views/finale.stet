@@ -6,6 +6,7 @@ import ../rules/words
 import ../state/gesture
 import ../state/store
 import ./shapes
+import ./warnings { Warnings }
 
 live finales = store.run.finales()
 live last = @finales.max() else 0
@@ -57,6 +58,7 @@ pub view Finale() {
         "Put a tower at the end of two or more lines, and see if they fall together."
       </p>
     }
+    <Warnings/>
     // The advice is for the saved plan, so it's out of date during a drag.
     <div class="advice" class.stale={gesture.draft is not none}>
       if store.advised.obstacle is some(obstacle) { <Trouble obstacle={obstacle}/> }

@@ -51,6 +51,9 @@ view Picture() {
         gap={store.laid.gap}
       />
     }
+    for i, crossing in store.crossed key i {
+      <circle class="crossing" cx={crossing.at.x} cy={crossing.at.y} r="38"/>
+    }
     for i, spot in store.shown.spots key i {
       <floor_spot.Marker
         spot={spot}

@@ -1,0 +1,35 @@
+// What would go wrong if the run were built as it's drawn.
+import icons { Icon }
+import ../rules/words
+import ../state/store
+
+live stray_names =
+  store.lines.filter(line => line.outcome is :never_falls).map(line => words.line_name(line.number))
+
+live crossing_names = Set.of(store.crossed.flat_map(it => [it.one, it.other]))
+  .keys()
+  .sorted()
+  .map(it => words.line_name(it))
+
+pub view Warnings() {
+  if not @stray_names.is_empty() {
+    <p class="caution stray">
+      <Icon name={icons.triangle_alert}/>
+      if store.shown.spots.any(spot => spot.role == :push) {
+        "Nothing topples {lines(@stray_names)}. Draw a line there from one that falls, or add a push."
+      } else {
+        "There's no push, so nothing falls. Add one with the Push tool."
+      }
+    </p>
+  }
+  if not @crossing_names.is_empty() {
+    <p class="caution">
+      <Icon name={icons.circle_alert}/>
+      "There's a crossing on {lines(@crossing_names)}. The times assume that you build a bridge there."
+    </p>
+  }
+}
+
+fn lines(names: [Text]) -> Text {
+  "{if names.size == 1 { "line" } else { "lines" }} {words.listed(names)}"
+}
