@@ -48,3 +48,10 @@ aside p { margin: 0 }
 
 .letter { display: inline-block; min-width: 21px; padding-inline: 3px; border-radius: 5px; background: var(--tone); color: white; font-size: 0.85rem; line-height: 21px; text-align: center }
 .toolbar { --gap: 2px; flex-wrap: nowrap }
+
+@media print {
+  html, body { background: none }
+  .app { padding: 0; print-color-adjust: exact }
+  main, .app .floor { display: block }
+  .app :is(.toolbar, .palette-tools, .hint, .timeline, .proposed, aside) { display: none }
+}

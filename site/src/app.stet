@@ -5,6 +5,7 @@ import ./state/gesture
 import ./views/box { BoxPanel }
 import ./views/finale { Finale }
 import ./views/floor { Floor }
+import ./views/piece_list { PieceList }
 import ./views/timeline { Timeline }
 import ./views/toolbar { Toolbar }
 import ./views/trial { Trial }
@@ -20,7 +21,7 @@ view Page() {
       <Toolbar/>
     </header>
     <main>
-      <div class="stage"><Floor/><Timeline/></div>
+      <div class="stage"><Floor/><Timeline/><PieceList/></div>
       <aside><Finale/><BoxPanel/><Trial/></aside>
     </main>
     <tooltips.Tooltips/>

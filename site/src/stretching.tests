@@ -1,7 +1,9 @@
-import test_tabs { BrowserTab, css, open_tab }
+import test_tabs { BrowserTab, css, open_tab, role }
 import ./helpers { clip_beats, drawn, lane_counts }
 
 with test_tabs
+
+fn detour_field() -> Text { role(:field, "Detour") }
 
 // Puts the pointer on a line's lane, at a beat.
 fn point_at_beat(tab: BrowserTab, line: Int, beat: F64) {
@@ -22,7 +24,7 @@ test "stretching a clip adds real dominoes, and holds its tower back" {
   expect drawn(tab, 2, "standing") == 68
   tab.pointer_up()
   expect clip_beats(tab, 2) == (14, 82) and tab.is_visible("0 of 266 down")
-  expect tab.is_visible("Tower 1 · 3.32 s") and tab.value("Detour") == "20"
+  expect tab.is_visible("Tower 1 · 3.32 s") and tab.value(detour_field()) == "20"
 
   tab.click("Undo")
   expect drawn(tab, 2, "standing") == 48 and tab.is_disabled("Undo")
@@ -65,10 +67,10 @@ test "the arrow keys and the field set a detour, up to the room that there is" {
   tab = open_tab("/")
   for key in ["right", "right", "right", "left"] { tab.press_in("Detour on line A", key) }
   expect lane_counts(tab)[0] == "A 15"
-  tab.type("Detour", "999")
+  tab.type(detour_field(), "999")
   tab.press("enter")
-  expect tab.is_visible("room for {tab.value("Detour")}")
-  expect tab.value("Detour") == "{drawn(tab, 1, "standing") - 13}"
+  expect tab.is_visible("room for {tab.value(detour_field())}")
+  expect tab.value(detour_field()) == "{drawn(tab, 1, "standing") - 13}"
 }
 
 test "a change in another tab is shown, and can't be undone from this one" {

@@ -2,6 +2,7 @@
 import icons { Icon }
 import widgets/menus
 import ../rules/examples { Example }
+import ../state/playhead
 import ../state/store
 
 pub view Toolbar() {
@@ -32,5 +33,18 @@ pub view Toolbar() {
         <menus.MenuItem on.click={store.start_over(example)}>{example.title}</menus.MenuItem>
       }
     </menus.Menu>
+    <button class="ghost" aria-label="Print" on.click={print()}>
+      <Icon name={icons.printer}/><span class="wide-only">"Print"</span>
+    </button>
   </div>
+}
+
+// The printout is to build from, so it shows the dominoes standing.
+action print() {
+  skip if running
+
+  playhead.rewind()
+  store.select(none)
+  await next_draw()
+  Window.print()
 }

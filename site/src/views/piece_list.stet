@@ -1,0 +1,72 @@
+// How many dominoes to count out for each line.
+import fields
+import extra/data_table
+import ../rules/words
+import ../state/store
+import ./shapes
+
+data Row {
+  number: Int,
+  straight: Int,
+  detour: Int,
+  pieces: Int,
+  start: Int,
+  end: Int,
+  outcome: Text,
+  is_toppled: Bool,
+}
+
+Row is fields.Fields
+
+pub view PieceList() {
+  live rows = store.lines.map(line => Row {
+    number: line.number,
+    straight: line.straight,
+    detour: line.detour,
+    pieces: line.sweep.pieces,
+    start: line.sweep.start(),
+    end: line.sweep.end(),
+    outcome: line.outcome.sentence(),
+    is_toppled: line.sweep.is_toppled(),
+  })
+
+  live columns = [
+    data_table.column("number", "Line", width: 72),
+    data_table.column("straight", "As drawn", width: 116),
+    data_table.column("detour", "Detour", width: 104),
+    data_table.column("pieces", "Dominoes", width: 124),
+    data_table.column("start", "Falls", width: 170),
+    data_table.column("outcome", "What happens", width: 250),
+  ]
+
+  live table = data_table.table(@rows, row => "{row.number}", @columns, is_paged: false)
+  live tally = store.design.tally()
+
+  <section class="panel piece-list" aria-label="Counting out">
+    <h2>"Counting out"</h2>
+    <data_table.Table
+      table={@table}
+      label="Dominoes for each line"
+      empty="There are no lines yet."
+      cards={false}
+    >
+      view cell(row, field) {
+        match field {
+          "number" => <b class="letter tone-{shapes.tone(row.number)}">
+            {words.line_name(max(row.number, 0))}
+          </b>
+          "pieces" => <b>"{row.pieces}"</b>
+          "start" if not row.is_toppled => "Never"
+          "start" => "{words.time(store.supplies, row.start)} to {words.time(store.supplies, row.end)}"
+          "outcome" => <span class.stray={not row.is_toppled}>{row.outcome}</span>
+          else => "{@table.cell_text(row, field)}"
+        }
+      }
+    </data_table.Table>
+    <p class="sum">
+      "{@tally.lines + @tally.detours} in lines + {@tally.spots} for pushes and joints + {@tally.towers} in towers = "
+      <b>{words.dominoes(@tally.needed())}</b>
+      ", set {store.supplies.spacing_mm} mm apart."
+    </p>
+  </section>
+}
