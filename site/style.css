@@ -5,7 +5,7 @@
 :root {
   --radius: 10px;
   --font-heading: ui-rounded, "SF Pro Rounded", "Nunito", "Trebuchet MS", system-ui, sans-serif;
-  --paper: light-dark(#f8f3ea, #191613);
+  --paper: light-dark(#f8f3ea, #0e0c0a);
   --floor: light-dark(#f1e2c6, #352c23);
   --floor-tile: light-dark(#ecdbbb, #3a3026);
   --floor-ink: light-dark(#46331f, #eadbc3);
@@ -49,9 +49,26 @@ aside p { margin: 0 }
 .letter { display: inline-block; min-width: 21px; padding-inline: 3px; border-radius: 5px; background: var(--tone); color: white; font-size: 0.85rem; line-height: 21px; text-align: center }
 .toolbar { --gap: 2px; flex-wrap: nowrap }
 
+/* In one column, the finale comes straight after the timeline, and the list goes last. */
+@media screen and (max-width: 1050px) {
+  main { grid-template-columns: repeat(auto-fit, minmax(min(15rem, 100%), 1fr)); align-items: stretch }
+  .stage, aside { display: contents }
+  .stage > * { grid-column: 1 / -1 }
+  aside .panel { align-content: start }
+  .piece-list { order: 1 }
+  .masthead p { display: none }
+}
+
+@media screen and (max-width: 700px) {
+  .app { padding-inline: 10px }
+  .masthead { gap: 6px }
+  .masthead h1 { font-size: 1rem; line-height: 1.1; white-space: normal }
+  .logo { width: 30px }
+}
+
 @media print {
   html, body { background: none }
   .app { padding: 0; print-color-adjust: exact }
   main, .app .floor { display: block }
-  .app :is(.toolbar, .palette-tools, .hint, .timeline, .proposed, aside) { display: none }
+  .app :is(.toolbar, .palette-tools, .hint, .timeline, .proposed, .zoomable-buttons, aside) { display: none }
 }

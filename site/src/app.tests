@@ -40,3 +40,10 @@ test "slow motion takes four times as long, and pausing holds the run" {
   wait(1s)
   expect drawn(tab, 1, "fallen") == 12
 }
+
+test "the page fits a phone" {
+  tab = open_tab("/")
+  tab.resize(360, 740)
+  tab.focus("Detour on line B")
+  expect not tab.overflows_horizontally(css("html"))
+}

@@ -7,9 +7,9 @@ test "the list gives every line's count, and the sum of them all" {
   tab = open_tab("/")
   tab.click("Use these detours")
   cells = tab.texts(css(".piece-list td"))
-  expect cells[6..12] == ["B", "48", "26", "74", "0.56 s to 3.52 s", "Topples tower 1"]
-  expect cells[30..36] == ["F", "44", "0", "44", "1.92 s to 3.24 s", "Meets head on, 33 + 11"]
-  expect tab.texts(css(".piece-list td:nth-child(4)")) == ["13", "74", "74", "33", "21", "44", "18"]
+  expect cells[6..12] == ["B", "74", "48", "26", "0.56 s to 3.52 s", "Topples tower 1"]
+  expect cells[30..36] == ["F", "44", "44", "0", "1.92 s to 3.24 s", "Meets head on, 33 + 11"]
+  expect tab.texts(css(".piece-list td:nth-child(2)")) == ["13", "74", "74", "33", "21", "44", "18"]
   expect tab.texts(css(".sum"))
     == ["277 in lines + 4 for pushes and joints + 27 in towers = 308 dominoes, set 25 mm apart."]
 }
@@ -19,7 +19,7 @@ test "a stray line is counted, though it never falls" {
   tab.click("Start over")
   tab.click("Two hands and a stray line")
   expect tab.texts(css(".piece-list td"))[30..]
-    == ["F", "28", "0", "28", "Never", "Nothing topples it"]
+    == ["F", "28", "28", "0", "Never", "Nothing topples it"]
 }
 
 test "an empty floor needs no dominoes" {

@@ -1,4 +1,4 @@
-import test_tabs { css, open_tab }
+import test_tabs { css, open_tab, wait }
 import ./helpers {
   drag_through, drawn, hold_through, lane_counts, open_empty_floor, point_at, tap_with,
 }
@@ -126,4 +126,14 @@ test "a drag is dropped when another tab takes away what it holds" {
   point_at(tab, 1900, 200)
   tab.pointer_up()
   expect lane_counts(tab).is_empty() and tab.is_visible("No towers yet")
+}
+
+test "a line is drawn under the pointer when the floor is zoomed in" {
+  tab = open_empty_floor()
+  tab.click("Zoom in")
+  wait(1s)
+  expect tab.bounding_box(css("#floor")).width > 1500.0
+  drag_through(tab, [(800, 600), (1300, 600)])
+  expect lane_counts(tab) == ["A 19"]
+  expect tab.attribute(css(".spot:has(.push)"), "transform") == "translate(800.0 600.0)"
 }

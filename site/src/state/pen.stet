@@ -34,7 +34,16 @@ fn aim_of(event: PointerEvent) -> Aim {
 
 pub fn press(event: PointerEvent) {
   @hover = none
-  gesture.begin(event, :stroke(Stroke(@tool, point_of(event), aim_of(event))))
+  aimed = aim_of(event)
+
+  // With nothing to move, the press is left to the frame round the floor, which pans and zooms.
+  if @tool == :move and aimed.thing == :floor {
+    gesture.cancel()
+    return store.select(none)
+  }
+
+  event.stop_propagation()
+  gesture.begin(event, :stroke(Stroke(@tool, point_of(event), aimed)))
   follow(event)
 }
 

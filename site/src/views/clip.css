@@ -58,3 +58,14 @@
 .tower :global(svg) { fill: var(--gold) }
 .quiet { color: var(--muted-foreground); font-weight: 400 }
 .stray .ending { color: var(--alarm) }
+
+@media (max-width: 700px) {
+  .quiet, .proposal { font-size: 0 }
+  .after { padding-left: 6px }
+}
+
+@media (pointer: coarse) {
+  .lane { height: 36px }
+  .detour { line-height: 29px }
+  .proposal { line-height: 27px }
+}

@@ -1,6 +1,12 @@
 .floor { display: grid; grid-template-columns: 64px minmax(0, 1fr); gap: 8px }
-.frame { overflow: hidden }
-.hint { margin: 0; padding: 6px 14px; color: var(--muted-foreground); font-size: 0.82rem }
+.frame { position: relative; display: grid; grid-template-rows: auto 1fr; overflow: hidden }
+
+/* The zoom buttons sit beside the hint, so that they never cover a line. */
+.frame :global(.zoomable) { position: static }
+.frame :global(.zoomable-buttons) { inset: auto 6px 3px auto; gap: 0 }
+.frame :global(.zoomable-buttons button) { width: 30px; min-width: 0; height: 28px; min-height: 0; background: none; box-shadow: none }
+
+.hint { align-self: center; margin: 0; padding: 7px 104px 7px 14px; color: var(--muted-foreground); font-size: 0.82rem }
 
 svg { display: block; width: 100%; cursor: crosshair; touch-action: none; user-select: none; -webkit-user-select: none }
 .tool-move, .tool-erase { cursor: default }
@@ -14,4 +20,9 @@ svg { display: block; width: 100%; cursor: crosshair; touch-action: none; user-s
 
 .ground { fill: var(--floor) }
 .tile { fill: var(--floor-tile) }
-.scale { font-size: 26px; text-anchor: end; fill: var(--floor-ink); opacity: 0.65 }
+.scale { font-size: 26px; fill: var(--floor-ink); opacity: 0.65 }
+
+@media (max-width: 700px) {
+  .floor { grid-template-columns: minmax(0, 1fr) }
+  .hint { min-height: 4.4em }
+}

@@ -1,4 +1,5 @@
 // The floor, seen from above.
+import extra/zoomable { Zoomable }
 import ../rules/plan
 import ../state/gesture
 import ../state/pen
@@ -13,7 +14,7 @@ pub view Floor() {
   <section class="floor" aria-label="Floor">
     <palette.Palette/>
     <div class="frame panel">
-      <Picture/>
+      <Zoomable label="The floor" most={4.0}><Picture/></Zoomable>
       <p class="hint">{palette.hint(pen.tool)}</p>
     </div>
   </section>
@@ -97,7 +98,5 @@ view Tiles() {
   </defs>
   <rect class="ground" width={plan.width} height={plan.depth}/>
   <rect fill="url(#tiles)" width={plan.width} height={plan.depth}/>
-  <text class="scale" x={plan.width - 24.0} y={plan.depth - 28.0}>
-    "Each square is {tile_cm.to_fixed(0)} cm"
-  </text>
+  <text class="scale" x="24" y={plan.depth - 28.0}>"Each square is {tile_cm.to_fixed(0)} cm"</text>
 }

@@ -13,3 +13,7 @@
 .tag .name { font-weight: 800 }
 .tag.stray rect { stroke: var(--alarm); stroke-dasharray: 8 6 }
 .tag.stray text { fill: var(--alarm) }
+
+@media screen and (max-width: 700px) {
+  .tag > * { transform: scale(1.5) }
+}

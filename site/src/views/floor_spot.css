@@ -18,3 +18,7 @@
 }
 
 .stray .caption { fill: var(--alarm) }
+
+@media screen and (max-width: 700px) {
+  .caption { font-size: 38px }
+}

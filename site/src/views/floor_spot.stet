@@ -45,7 +45,7 @@ pub view Marker(spot: Spot, falls_at: Count?, has_line_below: Bool) {
 
 // Words by a spot, which move aside to stay on the floor.
 view Caption(spot: Spot, text: Str, y: F64) {
-  live half_width = 8.5 * F64(text.char_count())
+  live half_width = 10.0 * F64(text.char_count())
   live x = F64(spot.at.x)
 
   <text class="caption" x={@x.clamp(@half_width, plan.width - @half_width) - @x} y={y}>{text}</text>

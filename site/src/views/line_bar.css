@@ -1,3 +1,3 @@
 .bar, label { display: flex; align-items: center; gap: 8px }
 input { width: 4.6rem }
-.hint { margin: 0; color: var(--muted-foreground); font-size: 0.85rem }
+.hint { margin: 0; line-height: 2.2rem; color: var(--muted-foreground); font-size: 0.85rem }

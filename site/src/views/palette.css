@@ -14,3 +14,8 @@ button {
 button :global(svg) { width: 20px; height: 20px }
 button:hover { background: var(--muted) }
 button[aria-pressed="true"] { background: var(--foreground); color: var(--background) }
+
+@media (max-width: 700px) {
+  .palette-tools { flex-direction: row }
+  button { flex: 1; gap: 2px; padding: 6px 0 4px }
+}

@@ -13,7 +13,7 @@ pub table label(tool: Tool) -> Str {
 
 pub table hint(tool: Tool) -> Str {
   :draw  => "Drag to draw a line. Start on another line for a fork, or end on one for a meeting point."
-  :move  => "Drag a tower, a joint or the middle of a line. Drop a loose end on a line to join them."
+  :move  => "Drag a tower, a joint or a line, or the floor once you zoom in. Drop an end on a line to join them."
   :push  => "Tap where the run starts. If there are several pushes, they're all given at once."
   :tower => "Tap the end of a line to build a tower there. A tower falls, and sets off nothing more."
   :erase => "Tap a line, a tower or a push to take it away. Erasing a joint takes its lines too."

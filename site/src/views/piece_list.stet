@@ -32,9 +32,9 @@ pub view PieceList() {
 
   live columns = [
     data_table.column("number", "Line", width: 72),
+    data_table.column("pieces", "Dominoes", width: 124),
     data_table.column("straight", "As drawn", width: 116),
     data_table.column("detour", "Detour", width: 104),
-    data_table.column("pieces", "Dominoes", width: 124),
     data_table.column("start", "Falls", width: 170),
     data_table.column("outcome", "What happens", width: 250),
   ]

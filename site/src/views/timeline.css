@@ -28,3 +28,8 @@ ol { position: relative; z-index: 1; margin: 0; padding: 0; list-style: none }
 .tower-falls { border-left: 2px dashed var(--gold) }
 .playhead { z-index: 2; border-left: 2px solid var(--foreground) }
 .playhead::before { content: ""; position: absolute; top: -20px; left: -7px; width: 12px; height: 22px; border-radius: 4px 4px 7px 7px; background: var(--foreground) }
+
+@media (max-width: 700px) {
+  .timeline { --names: 3.6rem; padding-inline: 10px }
+  .ruler span:nth-of-type(even) { color: transparent }
+}
