@@ -1,17 +1,17 @@
 // The page's frame.
 import widgets/toasts
 import widgets/tooltips
-import ./state/gesture
 import ./views/box { BoxPanel }
 import ./views/finale { Finale }
 import ./views/floor { Floor }
+import ./views/keys
 import ./views/piece_list { PieceList }
 import ./views/timeline { Timeline }
 import ./views/toolbar { Toolbar }
 import ./views/trial { Trial }
 
 view Page() {
-  <div class="app" on.keydown.escape={gesture.cancel()}>
+  <div class="app" on.keydown={keys.press(event)}>
     <header class="masthead">
       <Logo/>
       <hgroup>
@@ -24,6 +24,7 @@ view Page() {
       <div class="stage"><Floor/><Timeline/><PieceList/></div>
       <aside><Finale/><BoxPanel/><Trial/></aside>
     </main>
+    <keys.Help/>
     <tooltips.Tooltips/>
     <toasts.ToastList/>
   </div>

@@ -1,5 +1,5 @@
 import test_tabs { css, open_tab, wait }
-import ./helpers { drawn }
+import ./helpers { drawn, hold_through, lane_counts, point_at }
 
 with test_tabs
 
@@ -47,3 +47,38 @@ test "the page fits a phone" {
   tab.focus("Detour on line B")
   expect not tab.overflows_horizontally(css("html"))
 }
+
+test "the keys step through the run, pick a tool and undo" {
+  tab = open_tab("/")
+  for key in ["l", "l", "l", "j"] { tab.press(key) }
+  expect drawn(tab, 1, "fallen") == 2
+  tab.press("e")
+  expect tab.attribute("Erase", "aria-pressed") == "true"
+  tab.click("Use these detours")
+  tab.press("ctrl+z")
+  expect lane_counts(tab)[1] == "B 48"
+  tab.press("ctrl+shift+z")
+  expect lane_counts(tab)[1] == "B 74"
+}
+
+test "Undo in the middle of a drag calls the drag off" {
+  tab = open_tab("/")
+  hold_through(tab, [(200, 100), (1000, 100)])
+  tab.pointer_up()
+  tab.click("Move")
+  hold_through(tab, [(1000, 100), (1200, 100)])
+  tab.press("ctrl+z")
+  point_at(tab, 1300, 100)
+  tab.pointer_up()
+  expect lane_counts(tab).size == 7 and tab.is_disabled("Undo")
+}
+
+test "the help opens and closes" {
+  tab = open_tab("/")
+  tab.click("How it works")
+  expect tab.is_visible("Topple or pause")
+  tab.click("Got it")
+  expect not tab.is_visible("Topple or pause")
+}
+
+test "random use never breaks the page" { open_tab("/").run_random_steps(60) }

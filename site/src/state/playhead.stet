@@ -35,7 +35,7 @@ pub fn rewind() { scrub_to(0) }
 
 pub fn play_or_pause() {
   if @position >= F64(@end) { @position = 0.0 }
-  @is_playing = not @is_playing
+  @is_playing = not @is_playing and @last_fall > 0
 }
 
 pub fn set_pace(chosen: Pace) { @pace = chosen }

@@ -4,6 +4,7 @@ import widgets/menus
 import ../rules/examples { Example }
 import ../state/playhead
 import ../state/store
+import ./keys
 
 pub view Toolbar() {
   <div class="row toolbar">
@@ -35,6 +36,14 @@ pub view Toolbar() {
     </menus.Menu>
     <button class="ghost" aria-label="Print" on.click={print()}>
       <Icon name={icons.printer}/><span class="wide-only">"Print"</span>
+    </button>
+    <button
+      class="ghost icon"
+      aria-label="How it works"
+      data-tip="How it works"
+      on.click={keys.open_help()}
+    >
+      <Icon name={icons.circle_question_mark}/>
     </button>
   </div>
 }
