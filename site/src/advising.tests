@@ -39,3 +39,13 @@ test "the advice takes out a detour that leaves too few dominoes for the rest" {
   for _ in 0..2 { tab.press_in("Detour on line D", "pageup") }
   expect tab.texts(css(".change")) == ["B +26", "C +36", "D −20"]
 }
+
+test "there's confetti only when all the towers fall together" {
+  tab = open_tab("/")
+  tab.type("Scrub", "95")
+  expect tab.count(css(".confetti")) == 0
+  tab.click("Use these detours")
+  expect tab.count(css(".confetti")) == 0 and tab.is_visible("0 of 308 down")
+  tab.type("Scrub", "95")
+  expect tab.count(css(".confetti")) == 3
+}

@@ -1,4 +1,5 @@
 // The moment of the run that's on show, and playing from there.
+import ./sound
 import ./store
 
 pub table Pace | label: Str | factor: F64 {
@@ -49,9 +50,17 @@ task play {
 
     // A hidden tab gets no frames, so a long gap counts as a short one.
     seconds = min(now - last_frame, 100.0) / 1000.0 * @pace.factor
+    before = @beat
     @position = min(@position + seconds * store.supplies.beats_a_second(), F64(@end))
     last_frame = now
+    sound_between(before, @beat)
   }
 
   @is_playing = false
+}
+
+fn sound_between(before: Int, now: Int) {
+  toppled = store.sweeps.sum(it => it.fallen(now).total() - it.fallen(before).total())
+  if toppled > 0 { sound.clack(toppled) }
+  if store.towers.any(tower => tower.beat is some(fell) and before < fell <= now) { sound.crash() }
 }

@@ -5,7 +5,7 @@ import ../rules/words
 import ../state/playhead
 import ../state/store
 import ./shapes
-import ./tower { Tower }
+import ./tower { Confetti, Tower }
 
 pub view Marker(spot: Spot, falls_at: Count?, has_line_below: Bool) {
   // From 0 while the spot is standing, to 1 once a tower would have come to rest.
@@ -32,6 +32,7 @@ pub view Marker(spot: Spot, falls_at: Count?, has_line_below: Bool) {
         <Caption spot={spot} text="Push" y={if @is_above { -52.0 } else { 54.0 }}/>
       }
       :tower => {
+        if store.is_together and @collapse > 0.0 { <Confetti collapse={@collapse}/> }
         <Tower collapse={@collapse}/>
         <Caption
           spot={spot}

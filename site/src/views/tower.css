@@ -5,3 +5,4 @@
 .story-0 { fill: #fffaf0 }
 .story-1 { fill: #ffd84d }
 .story-2 { fill: #f08a5d }
+.confetti rect { fill: var(--tone) }

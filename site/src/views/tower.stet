@@ -39,6 +39,24 @@ pub view Tower(collapse: F64) {
   }
 }
 
+// What a tower throws up when all of them fall together.
+pub view Confetti(collapse: F64) {
+  live reach = 1.0 - (1.0 - collapse).powi(3)
+
+  <g class="confetti">
+    for i in 0..36 {
+      angle = 2.4 * F64(i)
+      at = Vector { x: angle.cos(), y: angle.sin() } * (@reach * (80.0 + 4.0 * F64(i)))
+      <rect
+        class="tone-{i % 8}"
+        width="15"
+        height="8"
+        transform="{shapes.translate(at)} rotate({F64(i * 47) + 200.0 * collapse})"
+      />
+    }
+  </g>
+}
+
 // Each block is thrown in an arc to a place of its own, and the higher ones go further.
 fn tumbled(block: Block, index: Int, collapse: F64) -> Text {
   angle = 2.4 * F64(index)

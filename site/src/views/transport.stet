@@ -1,6 +1,7 @@
 // The buttons that play the run, and where it has got to.
 import icons { Icon }
 import ../state/playhead { Pace }
+import ../state/sound
 import ../state/store
 
 pub view Transport() {
@@ -34,6 +35,15 @@ pub view Transport() {
         </button>
       }
     </div>
+    <button
+      class="ghost icon"
+      aria-label="Sound"
+      data-tip="Sound"
+      aria-pressed={sound.is_on}
+      on.click={sound.toggle()}
+    >
+      <Icon name={if sound.is_on { icons.volume_2 } else { icons.volume_x }}/>
+    </button>
     <p class="readout">
       <b class="clock">"{store.supplies.seconds(playhead.position).to_fixed(2)} s"</b>
       <span class="down">"{@down} of {store.design.tally().needed()} down"</span>
