@@ -26,7 +26,8 @@
 
 html, body { background: var(--paper) }
 
-.app { max-width: 1560px; margin-inline: auto; padding: 0 20px 32px }
+/* A low window gets a narrower page, so that the floor and the timeline are both in sight. */
+.app { max-width: clamp(1180px, 200dvh - 316px, 1800px); margin-inline: auto; padding: 0 20px 32px }
 
 .masthead { display: flex; align-items: center; gap: 12px; padding-block: 10px }
 .masthead hgroup { display: flex; align-items: baseline; gap: 14px; margin-inline-end: auto }

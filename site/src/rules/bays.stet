@@ -98,6 +98,13 @@ fn is_free(plots: [Plot], index: Size, height: F64) -> Bool {
   center = plots[index].turn_center(height)
   for i, other in plots {
     if i == index or other.bay.height == 0.0 { continue }
+
+    // On a large floor most bays are far away, and this rules them out cheaply.
+    reach = other.bay.height + 2.0 * turn_radius + clearance
+    if (center.x - other.base.x).abs() > reach or (center.y - other.base.y).abs() > reach {
+      continue
+    }
+
     distance = center.distance_to_segment(other.base, other.turn_center(other.bay.height))
     if distance < 2.0 * turn_radius + clearance { return false }
   }

@@ -16,6 +16,7 @@
 }
 
 .detour {
+  container-type: inline-size;
   position: absolute;
   inset: 0 0 0 auto;
   overflow: hidden;
@@ -25,6 +26,11 @@
   font-weight: 650;
   line-height: 20px;
   text-align: center;
+}
+
+/* A number that's cut short would read as another number. */
+@container (width < 56px) {
+  .added { visibility: hidden }
 }
 
 .proposal {

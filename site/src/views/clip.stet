@@ -37,7 +37,7 @@ pub view Lane(line: LineReport, span: Int) {
       >
         if line.detour > 0 {
           <span class="detour" style.width="{percent(line.detour, line.sweep.pieces)}%">
-            "+{line.detour}"
+            <span class="added">"+{line.detour}"</span>
           </span>
         }
         if line.sweep.is_head_on() { <SecondFront sweep={line.sweep}/> }

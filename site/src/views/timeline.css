@@ -2,10 +2,12 @@
 header { display: flex; flex-wrap: wrap; align-items: center; justify-content: space-between; gap: 8px 16px }
 .nothing { margin: 0; padding: 36px 0; text-align: center; color: var(--muted-foreground) }
 
-.lanes { position: relative; margin-top: 8px }
+/* A long list of lines scrolls by itself, so that the floor stays in sight while a clip is stretched. */
+.scroller { max-height: max(19rem, 38dvh); margin-top: 8px; overflow: hidden auto }
+.lanes { position: relative }
 ol { position: relative; z-index: 1; margin: 0; padding: 0; list-style: none }
 
-.ruler { position: relative; height: 26px; margin-left: var(--names); border-radius: 6px 6px 0 0; background: var(--muted) }
+.ruler { position: sticky; top: 0; z-index: 2; height: 26px; margin-left: var(--names); border-radius: 6px 6px 0 0; background: var(--muted) }
 
 .ruler span {
   position: absolute;

@@ -28,18 +28,20 @@ pub view Timeline() {
     if store.lines.is_empty() {
       <p class="nothing">"Each line that you draw becomes a clip here."</p>
     } else {
-      <div class="lanes">
-        <Ruler/>
-        <ol>
-          for line in store.lines { <Lane line={line} span={@span}/> }
-        </ol>
-        <div class="overlay" aria-hidden="true">
-          for tower in store.towers {
-            beat = tower.beat else continue
-            if beat > @span { continue }
-            <div class="tower-falls" style.left="{percent(beat, @span)}%"></div>
-          }
-          <div class="playhead" style.left="{100.0 * playhead.position / F64(@span)}%"></div>
+      <div class="scroller">
+        <div class="lanes">
+          <Ruler/>
+          <ol>
+            for line in store.lines { <Lane line={line} span={@span}/> }
+          </ol>
+          <div class="overlay" aria-hidden="true">
+            for tower in store.towers {
+              beat = tower.beat else continue
+              if beat > @span { continue }
+              <div class="tower-falls" style.left="{percent(beat, @span)}%"></div>
+            }
+            <div class="playhead" style.left="{100.0 * playhead.position / F64(@span)}%"></div>
+          </div>
         </div>
       </div>
     }
