@@ -84,6 +84,24 @@ test "a tap chooses a line, and changes nothing" {
   expect tab.count(css(".selected")) == 0 and tab.is_disabled("Undo")
 }
 
+test "a shaky tap on a phone is still a tap" {
+  tab = open_tab("/")
+  tab.resize(390, 800)
+  tab.click("Move")
+  drag_through(tab, [(900, 605), (900, 630)])
+  expect tab.texts(css(".lane.selected .name")) == ["D 33"] and tab.is_disabled("Undo")
+}
+
+test "a fork can be drawn from a detour" {
+  tab = open_empty_floor()
+  drag_through(tab, [(200, 600), (1200, 600)])
+  tab.press_in("Detour on line A", "pageup")
+
+  // The detour's first loop hangs below the line, and its tip is at (800, 750).
+  drag_through(tab, [(800, 750), (800, 1100)])
+  expect lane_counts(tab).size == 3 and tab.count(css(".stray")) == 0
+}
+
 test "a stroke is dropped at Escape, or when the window is left" {
   tab = open_empty_floor()
   hold_through(tab, [(200, 600), (1200, 600)])

@@ -49,10 +49,10 @@ fn line_under(laid: Layout, point: Vector, reach: F64) -> Size? {
 
 // A use of a tool so far. `trail` has each point that the pointer has passed, and `first` and
 // `last` are what it was on at the two ends.
-pub data Stroke { tool: Tool, first: Aim, last: Aim, trail: List<Vector> }
+pub data Stroke { tool: Tool, first: Aim, last: Aim, trail: List<Vector>, slack: F64 }
 
-pub fn Stroke.new(tool: Tool, point: Vector, aimed: Aim) -> Stroke {
-  Stroke { tool, first: aimed, last: aimed, trail: [point] }
+pub fn Stroke.new(tool: Tool, point: Vector, aimed: Aim, slack: F64) -> Stroke {
+  Stroke { tool, first: aimed, last: aimed, trail: [point], slack }
 }
 
 pub fn Stroke.extend(edit self, point: Vector, aimed: Aim) {
@@ -61,7 +61,9 @@ pub fn Stroke.extend(edit self, point: Vector, aimed: Aim) {
 }
 
 // A press that hardly moved is a tap.
-pub fn Stroke.is_tap(self) -> Bool { @trail.all(point => point.distance_to(@trail[0]) < 15.0) }
+pub fn Stroke.is_tap(self) -> Bool {
+  @trail.all(point => point.distance_to(@trail[0]) < @slack / 2.0)
+}
 
 pub fn Stroke.applied_to(self, take drawn: Plan) -> Plan {
   match @tool {

@@ -23,13 +23,10 @@ fn point_of(event: PointerEvent) -> Vector {
   Vector { x: event.x, y: event.y } * (plan.width / event.width)
 }
 
+fn slack_of(event: PointerEvent) -> F64 { slack_pixels * plan.width / event.width }
+
 fn aim_of(event: PointerEvent) -> Aim {
-  tools.aim(
-    store.saved,
-    store.saved_layout,
-    point_of(event),
-    slack_pixels * plan.width / event.width,
-  )
+  tools.aim(store.saved, store.saved_layout, point_of(event), slack_of(event))
 }
 
 pub fn press(event: PointerEvent) {
@@ -43,7 +40,7 @@ pub fn press(event: PointerEvent) {
   }
 
   event.stop_propagation()
-  gesture.begin(event, :stroke(Stroke(@tool, point_of(event), aimed)))
+  gesture.begin(event, :stroke(Stroke(@tool, point_of(event), aimed, slack_of(event))))
   follow(event)
 }
 
