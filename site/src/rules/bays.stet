@@ -43,8 +43,8 @@ fn plots_along(tracks: [Track], line: Size, ground: Ground) -> List<Plot> {
     // A loop on a sharp bend would turn too tightly.
     if chord.length() < 0.95 * F64(loop_width) { continue }
     base = points[first + loop_width / 2]
-    nearby =
-      others + points[..max(first - 1, 0)] + points[min(first + loop_width + 2, points.size)..]
+    own = points[..max(first - 1, 0)] + points[min(first + loop_width + 2, points.size)..]
+    nearby = within_reach(others, base) + within_reach(own, base)
     across = chord.unit().turned()
     ahead = clear_height(base, across * side, nearby, ground.corner)
     behind = clear_height(base, across * -side, nearby, ground.corner)
@@ -56,6 +56,10 @@ fn plots_along(tracks: [Track], line: Size, ground: Ground) -> List<Plot> {
   }
 
   plots
+}
+
+fn within_reach(points: [Vector], base: Vector) -> List<Vector> {
+  points.filter(point => point.distance_to(base) < tallest + 2.0 * clearance)
 }
 
 // How far a loop can go from `base` before it gets too near a wall or one of the points.
