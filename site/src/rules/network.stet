@@ -92,6 +92,10 @@ fn hasten(
 
 // The beats at which the towers fall, leaving out those that stay up.
 pub fn Network.finales(self) -> List<Count> {
+  claim every spot, beat in @beats() {
+    if @roles[spot] == :tower and beat is some(fell) { result.has(fell) }
+  }
+
   var finales = List<Count>()
   for spot, beat in @beats() {
     if @roles[spot] == :tower and beat is some(fell) { finales.push(fell) }
@@ -102,6 +106,10 @@ pub fn Network.finales(self) -> List<Count> {
 
 // The beats between the first tower's fall and the last's.
 pub fn Network.spread(self) -> Int {
+  claim every one in @finales() {
+    every other in @finales() { one - other <= result }
+  }
+
   finales = @finales()
   (finales.max() else 0) - (finales.min() else 0)
 }

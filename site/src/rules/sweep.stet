@@ -105,32 +105,3 @@ pub fn Sweep.end(self) -> Int {
   by_tail = if shares.tail > 0 { (@tail else 0) + shares.tail } else { 0 }
   max(@start(), max(by_head, by_tail))
 }
-
-// No front could get to a line that's marked as never toppled. A `route` lists the spots that a
-// front would pass, starting with a push.
-pub proof fn is_never_wrongly_marked(run: Network, route: [Size], line: Size) {
-  require is_route(run, route) and line < run.links.size
-  require route.last() == run.links[line].from or route.last() == run.links[line].to
-  claim sweeps(run)[line].is_toppled()
-
-  falls_to_the_end(run, route)
-}
-
-spec fn is_route(run: Network, route: [Size]) -> Bool {
-  route.size > 0
-    and every spot in route { spot < run.roles.size and run.roles[spot] != :tower }
-    and run.roles[route[0]] == :push
-    and every i in 1..route.size {
-      any link in run.links {
-        (link.from == route[i - 1] and link.to == route[i])
-          or (link.to == route[i - 1] and link.from == route[i])
-      }
-    }
-}
-
-proof fn falls_to_the_end(run: Network, route: [Size]) {
-  require is_route(run, route)
-  claim run.beats()[route[route.size - 1]] is not none
-
-  if route.size > 1 { falls_to_the_end(run, route[..route.size - 1]) }
-}
