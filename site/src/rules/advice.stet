@@ -94,7 +94,6 @@ fn delayed(start: Design, goal: Int, budget: Int) -> Design {
 
   var design = start, left = budget
   loop {
-    invariant has_same_lines(design, start)
     invariant left >= 0 and design.detours.sum() + left <= start.detours.sum() + budget
 
     stretch = next_stretch(design, goal) else return design

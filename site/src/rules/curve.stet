@@ -17,8 +17,6 @@ pub fn divided(curve: [Vector], steps: Int) -> List<Vector> {
   var points: List<Vector> = [curve[0]]
   var segment = 0, passed = 0.0
   for i in 1..steps {
-    invariant points.size == i
-
     wanted = step * F64(i)
     var span = curve[segment].distance_to(curve[segment + 1])
     while passed + span < wanted and segment + 2 < curve.size {

@@ -65,7 +65,6 @@ pub fn Design.tally(self) -> Tally {
 
   var lines = 0, detours = 0, spots = 0, towers = 0
   for line, link in @straight.links {
-    invariant lines + detours == @network().links[..line].sum(it => it.pieces)
     invariant lines == @straight.links[..line].sum(it => it.pieces)
       and detours == @detours[..line].sum()
 

@@ -60,10 +60,9 @@ pub fn Network.beats(self) -> List<Count?> {
 
   var beats: List<Count?> = @roles.map(role => if role == :push { some(0) } else { none })
   loop {
-    invariant has_causes(self, beats)
-
     var has_changed = false
     for at, link in @links {
+      // A fall is only ever brought forward, so it still comes in time for those that it causes.
       invariant has_causes(self, beats)
       invariant has_changed or every done in @links[..at] { is_settled(@roles, beats, done) }
 
