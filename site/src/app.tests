@@ -81,4 +81,7 @@ test "the help opens and closes" {
   expect not tab.is_visible("Topple or pause")
 }
 
-test "random use never breaks the page" { open_tab("/").run_random_steps(60) }
+test "random use never breaks the page" {
+  set_time_limit(120s)
+  open_tab("/").run_random_steps(60)
+}

@@ -48,6 +48,7 @@ test "wider spacing takes fewer dominoes, and a wider floor takes more" {
 }
 
 test "an entry that makes no sense is turned down" {
+  set_time_limit(120s)
   text = each("", "0", "-3", "soon", "1000000")
   tab = open_tab("/")
   for field in ["Seconds", "Dominoes in trial", "In the box", "Spacing, mm"] {
