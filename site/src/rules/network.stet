@@ -89,10 +89,21 @@ fn hasten(
   true
 }
 
+// Whether a spot is a tower that falls at this beat.
+pub spec fn Network.has_finale(self, spot: Size, beat: Int) -> Bool {
+  spot < @roles.size and @roles[spot] == :tower and @beats()[spot] is some(fell) and fell == beat
+}
+
 // The beats at which the towers fall, leaving out those that stay up.
 pub fn Network.finales(self) -> List<Count> {
+  // There's one for each tower that falls, in the order of the spots, and nothing else.
+  claim result == tower_beats(@roles, @beats())
   claim every spot, beat in @beats() {
     if @roles[spot] == :tower and beat is some(fell) { result.has(fell) }
+  }
+
+  claim every beat in result {
+    any spot in 0..@roles.size { @has_finale(spot, beat) }
   }
 
   var finales = List<Count>()
@@ -103,10 +114,24 @@ pub fn Network.finales(self) -> List<Count> {
   finales
 }
 
+spec fn tower_beats(roles: [Role], beats: [Count?]) -> [Count] {
+  range_list(0, min(roles.size, beats.size))
+    .filter_map(spot => if roles[spot] == :tower { beats[spot] } else { none })
+}
+
 // The beats between the first tower's fall and the last's.
 pub fn Network.spread(self) -> Int {
+  // No two towers are further apart than this, and some two are just this far apart.
   claim every one in @finales() {
     every other in @finales() { one - other <= result }
+  }
+
+  claim if @finales().is_empty() {
+    result == 0
+  } else {
+    any one in @finales() {
+      any other in @finales() { one - other == result }
+    }
   }
 
   finales = @finales()

@@ -30,3 +30,18 @@ test "spots fall when they do in the slow model" (roles: [Role; 3], links: List<
   network = small_network(roles, links)
   expect network.beats() == topple_one_by_one(network)[..6]
 }
+
+test "the finales and their spread are those of the slow model" (
+  roles: [Role; 3],
+  links: List<SmallLink>,
+) {
+  network = small_network(roles, links)
+  var falls = List<Count>()
+  for spot, beat in topple_one_by_one(network)[..6] {
+    if network.roles[spot] == :tower and beat is some(fell) { falls.push(fell) }
+  }
+
+  expect network.finales() == falls
+  falls.sort()
+  expect network.spread() == (falls.last() else 0) - (falls.first() else 0)
+}
