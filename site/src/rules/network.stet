@@ -89,6 +89,8 @@ fn hasten(
   true
 }
 
+pub fn Network.tower_count(self) -> Int { @roles.count(role => role == :tower) }
+
 // Whether a spot is a tower that falls at this beat.
 pub spec fn Network.has_finale(self, spot: Size, beat: Int) -> Bool {
   spot < @roles.size and @roles[spot] == :tower and @beats()[spot] is some(fell) and fell == beat
@@ -97,7 +99,7 @@ pub spec fn Network.has_finale(self, spot: Size, beat: Int) -> Bool {
 // The beats at which the towers fall, leaving out those that stay up.
 pub fn Network.finales(self) -> List<Count> {
   // There's one for each tower that falls, in the order of the spots, and nothing else.
-  claim result == tower_beats(@roles, @beats())
+  claim result == tower_beats(@roles, @beats(), @roles.size)
   claim every spot, beat in @beats() {
     if @roles[spot] == :tower and beat is some(fell) { result.has(fell) }
   }
@@ -106,16 +108,28 @@ pub fn Network.finales(self) -> List<Count> {
     any spot in 0..@roles.size { @has_finale(spot, beat) }
   }
 
+  // There are as many as there are towers only if none stays up.
+  claim result.size <= @tower_count()
+  claim if result.size == @tower_count() {
+    every spot, beat in @beats() { @roles[spot] != :tower or beat is not none }
+  }
+
   var finales = List<Count>()
   for spot, beat in @beats() {
+    invariant finales == tower_beats(@roles, @beats(), spot)
+    invariant finales.size <= @roles[..spot].count(role => role == :tower)
+    invariant if finales.size == @roles[..spot].count(role => role == :tower) {
+      every done in 0..spot { @roles[done] != :tower or @beats()[done] is not none }
+    }
+
     if @roles[spot] == :tower and beat is some(fell) { finales.push(fell) }
   }
 
   finales
 }
 
-spec fn tower_beats(roles: [Role], beats: [Count?]) -> [Count] {
-  range_list(0, min(roles.size, beats.size))
+spec fn tower_beats(roles: [Role], beats: [Count?], spots: Int) -> [Count] {
+  range_list(0, min(spots, min(roles.size, beats.size)))
     .filter_map(spot => if roles[spot] == :tower { beats[spot] } else { none })
 }
 

@@ -11,6 +11,7 @@ import ../rules/plan { Plan }
 import ../rules/report
 import ../rules/supplies { Supplies }
 import ../rules/sweep
+import ../rules/verdict
 import ../rules/words
 import ./gesture
 import ./playhead
@@ -40,8 +41,8 @@ pub live towers = report.towers(@shown, @beats)
 
 pub live crossed = crossings.of(@shown)
 
-pub live is_together =
-  @towers.size >= 2 and @run.finales().size == @towers.size and @run.spread() == 0
+pub live finale = verdict.of(@run)
+pub live is_together = @finale is :together(_)
 
 pub live selected = @lines.first_where(line => line.number == @selected_number)
 

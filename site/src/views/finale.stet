@@ -8,30 +8,16 @@ import ../state/store
 import ./shapes
 import ./warnings { Warnings }
 
-live finales = store.run.finales()
-live last = @finales.max() else 0
+live last = store.run.finales().max() else 0
 
-live headline = {
-  (falling, count) = (@finales.size, store.towers.size)
-  towers = if falling < count {
-    "{falling} of the {count}"
-  } else if count == 2 {
-    "Both"
-  } else {
-    "All {count}"
-  }
-
-  if count == 0 {
-    "No towers yet"
-  } else if falling == 0 {
-    "No tower falls"
-  } else if falling == 1 {
-    "One tower falls"
-  } else if store.run.spread() == 0 {
-    "{towers} towers fall together{if falling == count { "!" } else { "" }}"
-  } else {
-    "The towers fall {words.time(store.supplies, store.run.spread())} apart"
-  }
+live headline: Text = match store.finale {
+  :no_towers => "No towers yet"
+  :none_falls => "No tower falls"
+  :one_falls => "One tower falls"
+  :together(2) => "Both towers fall together!"
+  :together(towers) => "All {towers} towers fall together!"
+  :partly_together(falling, towers) => "{falling} of the {towers} towers fall together"
+  :apart(beats) => "The towers fall {words.time(store.supplies, beats)} apart"
 }
 
 pub view Finale() {
