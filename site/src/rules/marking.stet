@@ -1,6 +1,35 @@
 // Proofs that a line is marked as never falling just when no front could get to it.
+import ./design { Design }
 import ./network { Network }
+import ./plan { Plan }
+import ./report
 import ./sweep { sweeps }
+
+// A line that's cut off is named in the warning, and marked in the list and on the timeline.
+pub proof fn is_reported_if_cut_off(drawn: Plan, design: Design, is_dark: [Bool], line: Size) {
+  require line < drawn.lines.size and drawn.lines.size == design.detours.size
+  require is_cut_off(design.network(), is_dark)
+  require is_dark[design.straight.links[line].from] and is_dark[design.straight.links[line].to]
+  claim if report.lines(drawn, design) returns reports {
+    report.strays(reports).has(drawn.lines[line].number)
+      and every listed in reports { listed.index != line or listed.outcome is :never_falls }
+  }
+
+  is_marked_if_cut_off(design.network(), is_dark, line)
+}
+
+// A line that a front could get to isn't marked, so it's never why a number is in the warning.
+pub proof fn is_never_wrongly_reported(drawn: Plan, design: Design, route: [Size], line: Size) {
+  require line < drawn.lines.size and drawn.lines.size == design.detours.size
+  require is_route(design.network(), route)
+  require route.last() == design.straight.links[line].from
+    or route.last() == design.straight.links[line].to
+  claim if report.lines(drawn, design) returns reports {
+    every listed in reports { listed.index != line or listed.outcome is not :never_falls }
+  }
+
+  is_never_wrongly_marked(design.network(), route, line)
+}
 
 // A line is marked if it's cut off. `is_dark` picks out any spots that a front can't pass through:
 // towers, and joints whose only neighbors are dark too.

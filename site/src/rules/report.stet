@@ -26,8 +26,33 @@ pub data LineReport {
 
 pub data TowerReport { key number: Count, beat: Count? }
 
+// Whether a report has the name, the counts and the fronts of the line at its `index`, and says
+// that it never falls just if no front enters it.
+pub spec fn LineReport.is_true_to(self, drawn: Plan, design: Design) -> Bool {
+  @index < drawn.lines.size
+    and @index < design.detours.size
+    and @number == drawn.lines[@index].number
+    and @straight == design.straight.links[@index].pieces
+    and @detour == design.detours[@index]
+    and @room == design.rooms[@index]
+    and @sweep == sweep.sweeps(design.network())[@index]
+    and @sweep.pieces == @straight + @detour
+    and (@outcome is :never_falls) == (@sweep.head is none and @sweep.tail is none)
+}
+
 // The lines in the order of their names.
 pub fn lines(drawn: Plan, design: Design) -> List<LineReport> {
+  require drawn.lines.size == design.detours.size
+  claim every line in result { line.is_true_to(drawn, design) }
+
+  // Each line is listed once, so the counts in the list add up to those in the run.
+  claim result.size == drawn.lines.size
+  claim every index in 0..drawn.lines.size {
+    any line in result { line.index == index }
+  }
+
+  claim result.sum(line => line.sweep.pieces) == design.network().links.sum(link => link.pieces)
+
   run = design.network()
   (beats, sweeps) = (run.beats(), sweep.sweeps(run))
   List
@@ -43,7 +68,27 @@ pub fn lines(drawn: Plan, design: Design) -> List<LineReport> {
     .sorted_by(line => line.number)
 }
 
+// The numbers of the lines that nothing topples.
+pub fn strays(reports: [LineReport]) -> List<Count> {
+  claim every number: Count {
+    result.has(number)
+      == any line in reports { line.number == number and line.outcome is :never_falls }
+  }
+
+  reports.filter(line => line.outcome is :never_falls).map(line => line.number)
+}
+
 pub fn towers(drawn: Plan, beats: [Count?]) -> List<TowerReport> {
+  require beats.size == drawn.spots.size
+
+  // Each tower is listed with its own beat, and nothing else is listed.
+  claim result.size == drawn.spots.count(spot => spot.role == :tower)
+  claim every i, spot in drawn.spots {
+    if spot.role == :tower {
+      result.has(TowerReport { number: spot.tower_number, beat: beats[i] })
+    }
+  }
+
   var found = List<TowerReport>()
   for i, spot in drawn.spots {
     if spot.role == :tower {
@@ -55,6 +100,9 @@ pub fn towers(drawn: Plan, beats: [Count?]) -> List<TowerReport> {
 }
 
 fn outcome(drawn: Plan, run: Network, beats: [Count?], sweeps: [Sweep], line: Size) -> Outcome {
+  require line < sweeps.size
+  claim (result is :never_falls) == (sweeps[line].head is none and sweeps[line].tail is none)
+
   if not sweeps[line].is_toppled() { return :never_falls }
   if sweeps[line].is_head_on() { return :head_on(sweeps[line].shares()) }
   spot = run.links[line].toppled(run.roles, beats) else return :too_late
@@ -71,6 +119,8 @@ fn outcome(drawn: Plan, run: Network, beats: [Count?], sweeps: [Sweep], line: Si
 }
 
 pub fn Outcome.sentence(self) -> Text {
+  claim (result == "Nothing topples it") == (self is :never_falls)
+
   match self {
     :never_falls => "Nothing topples it"
     :head_on(shares) => "Meets head on, {shares.head} + {shares.tail}"

@@ -1,10 +1,10 @@
 // What would go wrong if the run were built as it's drawn.
 import icons { Icon }
+import ../rules/report
 import ../rules/words
 import ../state/store
 
-live stray_names =
-  store.lines.filter(line => line.outcome is :never_falls).map(line => words.line_name(line.number))
+live stray_names = report.strays(store.lines).map(it => words.line_name(it))
 
 live crossing_names = Set.of(store.crossed.flat_map(it => [it.one, it.other]))
   .keys()

@@ -1,0 +1,33 @@
+// Generated drawings. Their lines join a few fixed places, so that they often fork and meet again.
+import ./models { SmallCount, SmallSpot }
+import ./network { Role }
+import ./plan { Plan }
+import ./supplies { Supplies }
+import ./vector { Vector }
+
+pub type Bow = Int where -2 <= it <= 2
+pub data SketchedLine { from: SmallSpot, to: SmallSpot, bow: Bow, detour: SmallCount }
+
+// As in a small network, the first place has a push and the last two have towers.
+pub data Sketch { roles: [Role; 3], lines: [SketchedLine; 7] }
+
+const places = [(300, 600), (900, 300), (900, 900), (1500, 600), (2100, 300), (2100, 1000)]
+
+fn place(spot: Int) -> Vector { Vector { x: F64(places[spot].0), y: F64(places[spot].1) } }
+
+// A detour here may be longer than the room that there is for it.
+pub fn Sketch.plan(self, supplies: Supplies) -> Plan {
+  var drawn = Plan(supplies)
+  for spot, role in [Role.push, @roles[0], @roles[1], @roles[2], :tower, :tower] {
+    if role != :joint { drawn.place(place(spot), role) }
+  }
+
+  for line in @lines {
+    (from, to) = (place(line.from), place(line.to))
+    aside = (to - from).unit().turned() * F64(line.bow) * 130.0
+    _ = drawn.draw([from, from.toward(to, 0.5) + aside, to])
+  }
+
+  drawn.set_detours(List.filled_by(drawn.lines.size, i => @lines[i % 7].detour))
+  drawn
+}
