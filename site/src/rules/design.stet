@@ -63,6 +63,12 @@ pub fn Design.tally(self) -> Tally {
   claim min(result.spare, result.short) == 0
   claim result.needed() == needs(self)
 
+  // Each part is what its name says, so two slips can't cancel out in the total.
+  claim result.lines == @straight.links.sum(link => link.pieces)
+    and result.detours == @detours.sum()
+  claim result.spots == @straight.roles.count(role => role != :tower)
+  claim result.towers == @straight.tower_count() * @tower_pieces
+
   var lines = 0, detours = 0, spots = 0, towers = 0
   for line, link in @straight.links {
     invariant lines == @straight.links[..line].sum(it => it.pieces)
@@ -74,6 +80,8 @@ pub fn Design.tally(self) -> Tally {
 
   for spot, role in @straight.roles {
     invariant spots + towers == @straight.roles[..spot].sum(it => @pieces_in(it))
+    invariant spots == @straight.roles[..spot].count(it => it != :tower)
+    invariant towers == @straight.roles[..spot].count(it => it == :tower) * @tower_pieces
 
     if role == :tower { towers += @tower_pieces } else { spots += 1 }
   }
@@ -101,6 +109,12 @@ pub fn Design.fallen(self, beat: Int) -> Int {
 
 // Gives a line a detour of so many dominoes, or of as many as there's room for.
 pub fn Design.set_detour(edit self, line: Size, pieces: Int) {
+  require line < @detours.size
+  claim self == Design { ..old self, detours: @detours }
+  claim every other, detour in @detours {
+    detour == if other == line { min(max(pieces, 0), @rooms[line]) } else { (old @detours)[other] }
+  }
+
   @detours[line] = pieces.clamp(0, @rooms[line])
 }
 

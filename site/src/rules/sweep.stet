@@ -30,6 +30,14 @@ pub fn Sweep.is_toppled(self) -> Bool { @head is not none or @tail is not none }
 
 // Whether two fronts run into each other among the line's own dominoes.
 pub fn Sweep.is_head_on(self) -> Bool {
+  // Each front gets to the domino at its own end no later than the other does.
+  claim result
+    == (@pieces > 0
+      and @head is some(head)
+      and @tail is some(tail)
+      and @beat_of(0) == head + 1
+      and @beat_of(@pieces - 1) == tail + 1)
+
   @head is some(head) and @tail is some(tail) and (head - tail).abs() < @pieces
 }
 
@@ -77,6 +85,12 @@ pub fn Sweep.fallen(self, beat: Int) -> Shares {
 
 // The pieces that are falling on this very beat, of which there's one for each moving front.
 pub fn Sweep.fronts(self, beat: Int) -> List<Int> {
+  claim every piece in result { 0 <= piece < @pieces and @beat_of(piece) == beat }
+  claim every piece in 0..@pieces { @beat_of(piece) != beat or result.has(piece) }
+
+  // A domino that both fronts reach together is listed once.
+  claim result.size <= 1 or (result.size == 2 and result[0] != result[1])
+
   (before, now) = (@fallen(beat - 1), @fallen(beat))
   var pieces = List<Int>()
   if now.head > before.head { pieces.push(now.head - 1) }
@@ -99,6 +113,9 @@ pub fn Sweep.start(self) -> Int {
 // The beat at which the last of its dominoes falls. A line that stays up is timed as if it were
 // pushed at the start, so that it has a clip too.
 pub fn Sweep.end(self) -> Int {
+  claim if @is_toppled() { @fallen(result).total() == @pieces }
+  claim if @is_toppled() and @pieces > 0 { @fallen(result - 1).total() < @pieces }
+
   if not @is_toppled() { return @pieces }
   shares = @shares()
   by_head = if shares.head > 0 { (@head else 0) + shares.head } else { 0 }
