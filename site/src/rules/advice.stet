@@ -12,7 +12,7 @@ pub data Advice {
 
 pub fn advise(design: Design) -> Advice {
   claim if result.suggestion is some(suggestion) {
-    needs(suggestion) <= design.box and has_same_lines(suggestion, design)
+    needs(suggestion) <= design.box and suggestion.has_same_lines(design)
   }
 
   // Taking the advice never makes things worse, unless the run already needs too many dominoes.
@@ -29,7 +29,7 @@ pub fn advise(design: Design) -> Advice {
     invariant if design.fits_the_box() { to_beat <= design.network().spread() }
     invariant if suggestion is some(best) {
       needs(best) <= design.box
-        and has_same_lines(best, design)
+        and best.has_same_lines(design)
         and best.network().spread() == to_beat
         and if design.fits_the_box() { to_beat < design.network().spread() }
     }
@@ -41,13 +41,6 @@ pub fn advise(design: Design) -> Advice {
   }
 
   Advice { suggestion, obstacle: if to_beat == 0 { none } else { obstacle(design) } }
-}
-
-spec fn has_same_lines(one: Design, other: Design) -> Bool {
-  one.straight == other.straight
-    and one.rooms == other.rooms
-    and one.tower_pieces == other.tower_pieces
-    and one.box == other.box
 }
 
 // Finds out what's in the way by trying again with a box that never runs out.
@@ -65,14 +58,14 @@ fn last_finale(run: Network) -> Int { run.finales().max() else 0 }
 // Holds the early towers back as far as the spare dominoes go. This is none if there aren't any
 // to begin with, because the box is short.
 fn closest_within_box(design: Design) -> Design? {
-  claim if result is some(found) { needs(found) <= design.box and has_same_lines(found, design) }
+  claim if result is some(found) { needs(found) <= design.box and found.has_same_lines(design) }
 
   if not design.fits_the_box() { return none }
   finales = design.network().finales()
   var best = design, reached: Int = finales.min() else 0, limit: Int = finales.max() else 0
   var goal = limit
   while reached < limit {
-    invariant needs(best) <= design.box and has_same_lines(best, design)
+    invariant needs(best) <= design.box and best.has_same_lines(design)
 
     attempt = delayed(design, goal, design.tally().spare)
     if attempt.network().finales().all(beat => beat >= goal) {
@@ -90,7 +83,7 @@ fn closest_within_box(design: Design) -> Design? {
 // Adds up to `budget` dominoes so that no tower falls before `goal`, and stops if it can't go on.
 fn delayed(start: Design, goal: Int, budget: Int) -> Design {
   require budget >= 0
-  claim has_same_lines(result, start) and result.detours.sum() <= start.detours.sum() + budget
+  claim result.has_same_lines(start) and result.detours.sum() <= start.detours.sum() + budget
 
   var design = start, left = budget
   loop {

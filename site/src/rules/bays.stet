@@ -17,6 +17,8 @@ data Plot { line: Size, base: Vector, bay: Bay, limit: F64 }
 
 // Gives bays to tracks that have none.
 pub fn share_out(edit tracks: List<Track>, ground: Ground) {
+  claim tracks.size == (old tracks).size
+
   var plots = List<Plot>()
   for line in 0..tracks.size { plots.append(plots_along(tracks, line, ground)) }
   grow(edit plots)

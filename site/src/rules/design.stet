@@ -21,6 +21,14 @@ pub fn Design.new(straight: Network, rooms: [Count], tower_pieces: Count, box: C
   Design { straight, detours: List.filled(rooms.size, 0), rooms, tower_pieces, box }
 }
 
+// Whether two designs differ in nothing but their detours.
+pub spec fn Design.has_same_lines(self, other: Design) -> Bool {
+  @straight == other.straight
+    and @rooms == other.rooms
+    and @tower_pieces == other.tower_pieces
+    and @box == other.box
+}
+
 // Where the dominoes go. There are `spare` left in the box, or else it's `short` of some.
 pub data Tally { lines: Int, detours: Int, spots: Int, towers: Int, spare: Int, short: Int }
 
@@ -110,7 +118,7 @@ pub fn Design.fallen(self, beat: Int) -> Int {
 // Gives a line a detour of so many dominoes, or of as many as there's room for.
 pub fn Design.set_detour(edit self, line: Size, pieces: Int) {
   require line < @detours.size
-  claim self == Design { ..old self, detours: @detours }
+  claim @has_same_lines(old self)
   claim every other, detour in @detours {
     detour == if other == line { min(max(pieces, 0), @rooms[line]) } else { (old @detours)[other] }
   }

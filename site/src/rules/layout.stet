@@ -15,6 +15,43 @@ pub const tower_radius = 50.0
 pub data Layout { gap: F64, tracks: List<Track>, design: Design }
 
 pub fn Layout.new(drawn: Plan) -> Layout {
+  claim is_true_to(result, drawn)
+  claim result.design.has_same_lines(measured(drawn.straightened()).design)
+
+  // Each line has the detour that it was given, or as much of it as there's room for.
+  claim every i, line in drawn.lines {
+    result.design.detours[i] == min(line.detour, result.design.rooms[i])
+  }
+
+  // The floor is measured without the detours, so that no count or room can depend on them.
+  var laid = measured(drawn.straightened())
+  for i, line in drawn.lines { laid.design.set_detour(i, line.detour) }
+
+  laid
+}
+
+// Whether the numbers have the plan's box, its spots and its joins, and each track's own count and
+// room.
+pub spec fn is_true_to(laid: Layout, drawn: Plan) -> Bool {
+  straight = laid.design.straight
+  laid.design.box == drawn.supplies.box
+    and laid.design.tower_pieces == drawn.supplies.tower_pieces
+    and straight.roles == drawn.spots.map(spot => spot.role)
+    and straight.links.size == drawn.lines.size
+    and laid.tracks.size == drawn.lines.size
+    and every i, line in drawn.lines {
+      straight.links[i]
+          == Link { from: line.from, to: line.to, pieces: laid.tracks[i].straight_pieces() }
+        and laid.design.rooms[i] == laid.tracks[i].room()
+    }
+}
+
+// The plan with each detour cut down to the room that there is for it.
+pub fn fitted(drawn: Plan) -> Plan { drawn.with_detours(Layout(drawn).design.detours) }
+
+pub fn measured(drawn: Plan) -> Layout {
+  claim is_true_to(result, drawn)
+
   supplies = drawn.supplies
   gap = plan.width * F64(supplies.spacing_mm) / F64(supplies.floor_cm * 10)
   var tracks = drawn.lines.map(line => Track {
@@ -32,9 +69,7 @@ pub fn Layout.new(drawn: Plan) -> Layout {
     }),
   }
 
-  var numbers = Design(straight, tracks.map(it => it.room()), supplies.tower_pieces, supplies.box)
-  for i, line in drawn.lines { numbers.set_detour(i, line.detour) }
-
+  numbers = Design(straight, tracks.map(it => it.room()), supplies.tower_pieces, supplies.box)
   Layout { gap, tracks, design: numbers }
 }
 

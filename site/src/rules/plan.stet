@@ -158,8 +158,20 @@ pub fn Plan.place(edit self, point: Vector, role: Role) {
 }
 
 pub fn Plan.set_detours(edit self, detours: [Count]) {
+  require detours.size == @lines.size
+  claim @spots == old @spots and @supplies == old @supplies and @lines.size == detours.size
+  claim every i, line in old @lines { @lines[i] == Line { ..line, detour: detours[i] } }
+
   for line, pieces in detours { @lines[line].detour = pieces }
 }
+
+pub fn Plan.with_detours(self, detours: [Count]) -> Plan {
+  var changed = self
+  changed.set_detours(detours)
+  changed
+}
+
+pub fn Plan.straightened(self) -> Plan { @with_detours(List.filled(@lines.size, 0)) }
 
 // Moves a spot. Its lines follow, and each bend moves less the further along it is.
 pub fn Plan.move_spot(edit self, spot: Size, to: Vector) {

@@ -51,31 +51,31 @@ pub live can_redo = @history.can_redo()
 
 pub fn select(number: Count?) { @selected_number = number }
 
-// Makes a changed plan the saved one, as one step to undo.
-pub fn commit(take changed: Plan) {
+// Makes a changed plan the saved one, as one step to undo. A change can take away a line's room.
+// Its detour is then shortened for good, so that it doesn't spring back at some later change.
+pub fn commit(changed: Plan) {
+  claim before show(plan) { plan == layout.fitted(changed) }
+
   gesture.cancel()
   if changed == @saved { return }
-  fit_detours(edit changed)
+  fitted = layout.fitted(changed)
+  tell_of_shortening(changed, fitted)
   @history.record(@saved)
-  show(changed)
+  show(fitted)
 }
 
-// A change can take away a line's room. Its detour is then shortened for good, so that it doesn't
-// spring back at some later change.
-fn fit_detours(edit plan: Plan) {
-  fitted = Layout(plan).design.detours
+fn tell_of_shortening(wanted: Plan, fitted: Plan) {
   var names = List<Text>()
-  for i, line in plan.lines {
-    if fitted[i] < line.detour { names.push(words.line_name(line.number)) }
+  for i, line in wanted.lines {
+    if fitted.lines[i].detour < line.detour { names.push(words.line_name(line.number)) }
   }
 
   if names.is_empty() { return }
   toasts.show("There's less room now, so the detour was shortened on {words.listed(names)}.")
-  plan.set_detours(fitted)
 }
 
 pub fn resupply(entered: Supplies) {
-  var plan = @saved
+  var plan = copy @saved
   plan.supplies = entered
   commit(plan)
 }
@@ -111,15 +111,16 @@ fn start_afresh() {
 
 // The saved plan with another detour on one line, or with as much of it as there's room for.
 pub fn with_detour(line: Size, pieces: Int) -> Plan {
-  var plan = @saved
-  plan.set_detours(@saved_layout.design.with_detour(line, pieces).detours)
-  plan
+  @saved.with_detours(@saved_layout.design.with_detour(line, pieces).detours)
 }
 
 pub fn take_advice() {
-  var plan = copy @saved
-  plan.set_detours((@advised.suggestion else return).detours)
-  commit(plan)
+  claim before commit(plan) {
+    @advised.suggestion is some(offered) and plan == @saved.with_detours(offered.detours)
+  }
+
+  offered = @advised.suggestion else return
+  commit(@saved.with_detours(offered.detours))
 }
 
 // The detour that's suggested for a line, if that's a longer one and nothing is being dragged.
