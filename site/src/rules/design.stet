@@ -134,6 +134,9 @@ pub fn Design.with_detour(self, line: Size, pieces: Int) -> Design {
 
 pub fn Design.straightened(self) -> Design { Design(@straight, @rooms, @tower_pieces, @box) }
 
+// The design with every detour as long as there's room for.
+pub fn Design.filled(self) -> Design { Design { ..self, detours: @rooms } }
+
 // The shortest detour with which a line's clip ends at `beat`, or as near to it as it can. That
 // isn't a domino for each beat, since two fronts that meet head on topple two in a beat.
 pub fn Design.detour_ending_at(self, line: Size, beat: Int) -> Int {

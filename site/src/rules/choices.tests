@@ -1,0 +1,51 @@
+// Generated designs whose lines fork and meet again, and a slow search through all their detours.
+import ./design { Design }
+import ./models { SmallCount, link }
+import ./network { Count, Network, Role }
+
+pub type Room = Int where 0 <= it <= 3
+pub type End = Int where 0 <= it <= 6
+pub data TangledLine { from: End, to: End, pieces: Room, room: Room, detour: Room }
+
+// Each of the first five lines leads to a new spot, so most towers fall. The rest go anywhere.
+pub data Tangle { second: Role, lines: [TangledLine; 7], spare: SmallCount }
+
+// The box may be two short of what the straight lines need.
+pub fn Tangle.design(self) -> Design {
+  roles: List<Role> = [:push, @second, :joint, :tower, :tower, :tower]
+  links = List.filled_by(7, i => {
+    line = @lines[i]
+    if i >= 5 { return link(line.from % 3, line.to % 6, line.pieces * 2) }
+    source = line.from % min(i + 1, 3)
+    if line.to < 4 { link(source, i + 1, line.pieces) } else { link(i + 1, source, line.pieces) }
+  })
+
+  rooms = @lines.map(line => Count(line.room))
+  needed = Design(Network { roles, links }, rooms, 1, 0).tally().needed()
+  var design = Design(Network { roles, links }, rooms, 1, needed + @spare - 2)
+  for i, line in @lines { design.set_detour(i, line.detour - 1) }
+
+  design
+}
+
+// The spread and the dominoes needed, for every way to lengthen the detours of a design.
+pub fn every_choice(start: Design, from_line: Size = 0) -> List<(Int, Int)> {
+  if from_line == start.rooms.size { return [(start.network().spread(), start.tally().needed())] }
+  var found = List<(Int, Int)>()
+  for pieces in start.detours[from_line]..=start.rooms[from_line] {
+    found.append(every_choice(start.with_detour(from_line, pieces), from_line: from_line + 1))
+  }
+
+  found
+}
+
+// A push, two joints that are also joined to each other, and a tower beyond each joint. The towers
+// can fall together on beat 10, but not on beat 9, when the later one falls as it's drawn.
+pub fn diamond(box: Count) -> Design {
+  straight = Network {
+    roles: [:push, :joint, :joint, :tower, :tower],
+    links: [link(0, 1, 3), link(0, 2, 6), link(1, 2, 1), link(1, 3, 2), link(2, 4, 2)],
+  }
+
+  Design(straight, [2, 1, 4, 1, 3], 0, box)
+}
