@@ -1,6 +1,7 @@
 // Suggests detours that make the towers fall together, or as nearly as the box and the floor allow.
 import ./design { Design, needs }
-import ./network { Network }
+import ./network { Count, Network }
+import ./search
 
 // What keeps the towers apart: a box that's short of some dominoes, or a lack of room for detours.
 pub type Obstacle = box(short: Int) | floor
@@ -25,7 +26,9 @@ pub fn advise(design: Design) -> Advice {
   // Detours that someone made by hand are kept, unless starting again does better.
   var suggestion: Design? = none
   var to_beat = if design.fits_the_box() { design.network().spread() } else { Int.max_value() }
-  for start in [design, design.straightened()] {
+  straight = design.straightened()
+  starts: List<Design> = if design == straight { [design] } else { [design, straight] }
+  for start in starts {
     invariant if design.fits_the_box() { to_beat <= design.network().spread() }
     invariant if suggestion is some(best) {
       needs(best) <= design.box
@@ -40,27 +43,58 @@ pub fn advise(design: Design) -> Advice {
     }
   }
 
-  Advice { suggestion, obstacle: if to_beat == 0 { none } else { obstacle(design) } }
+  if to_beat == 0 { return Advice { suggestion, obstacle: none } }
+
+  // Trying again with a box that never runs out shows what's in the way, if anything is.
+  ideal = without_a_box(design) else return Advice { suggestion, obstacle: :floor }
+  if ideal.fits_the_box() { return Advice { suggestion: ideal, obstacle: none } }
+  Advice { suggestion, obstacle: :box(ideal.tally().short) }
 }
 
-// Finds out what's in the way by trying again with a box that never runs out.
-fn obstacle(design: Design) -> Obstacle {
-  shortfalls = [design, design.straightened()].filter_map(start => {
-    ideal = delayed(start, last_finale(start.network()), start.rooms.sum())
-    if ideal.network().spread() == 0 { some(ideal.tally().short) } else { none }
-  })
+// The fewest dominoes that were found to bring the towers together, however many that is.
+fn without_a_box(design: Design) -> Design? {
+  var best = try search.cheapest(design.straightened(), 0)
 
-  :box(shortfalls.min() else return :floor)
+  // On a very large run the search may have been cut short, and then the quick way can do better.
+  for start in [design, design.straightened()] {
+    quick = delayed(start, last_finale(start.network()), start.rooms.sum())
+    if quick.network().spread() == 0 and quick.detours.sum() < best.detours.sum() { best = quick }
+  }
+
+  best
 }
 
 fn last_finale(run: Network) -> Int { run.finales().max() else 0 }
 
-// Holds the early towers back as far as the spare dominoes go. This is none if there aren't any
-// to begin with, because the box is short.
+// The closest that the towers can be brought with the spare dominoes. This is none if there aren't
+// any to begin with, because the box is short.
 fn closest_within_box(design: Design) -> Design? {
   claim if result is some(found) { needs(found) <= design.box and found.has_same_lines(design) }
 
   if not design.fits_the_box() { return none }
+  var best = held_back(design)
+
+  // Where lines meet again, it can pay to hold back the last tower too, or to change which front
+  // gets to a meeting point first. Usually it doesn't, and then the first try is the only one.
+  var too_close = -1, goal = best.network().spread() - 1
+  while goal > too_close {
+    if search.cheapest(design, goal) is some(found) and found.fits_the_box() {
+      best = found
+    } else {
+      too_close = goal
+    }
+
+    goal = (too_close + best.network().spread()).floor_div(2)
+  }
+
+  best
+}
+
+// Holds the early towers back as far as the spare dominoes go, and leaves the last one as it is.
+fn held_back(design: Design) -> Design {
+  require design.fits_the_box()
+  claim needs(result) <= design.box and result.has_same_lines(design)
+
   finales = design.network().finales()
   var best = design, reached: Int = finales.min() else 0, limit: Int = finales.max() else 0
   var goal = limit

@@ -1,3 +1,4 @@
+import ./choices { Tangle, diamond, every_choice, lattice, ring }
 import ./models { SmallCount, SmallLink, link, small_network }
 import ./network { Count, Role }
 
@@ -104,4 +105,83 @@ test "on lines that only fork, no choice of detours does better" (
   design = Design(straight, rooms.map(room => Count(room)), 0, pieces.sum() + 3 + spare)
   advised = advise(design).suggestion else design
   expect best_by_trying_all(design, 0) == (advised.network().spread(), advised.tally().detours)
+}
+
+test "the floor isn't blamed when holding the last tower back would do" {
+  expect suggested(diamond(23)) == [2, 0, 0, 1, 0] and advise(diamond(23)).obstacle is none
+  expect advise(diamond(20)).obstacle is none
+  expect advise(diamond(19)).obstacle == some(:box(1))
+}
+
+test "the box isn't blamed when a cheaper choice fits it" {
+  straight = Network {
+    roles: [:push, :joint, :joint, :joint, :tower, :tower, :tower],
+    links: [
+      link(0, 1, 1), link(2, 0, 1), link(1, 3, 0), link(3, 2, 2), link(1, 2, 0),
+      link(1, 4, 0), link(2, 5, 2), link(6, 3, 0),
+    ],
+  }
+
+  design = Design(straight, [3, 1, 1, 1, 2, 1, 3, 0], 0, 12)
+  expect suggested(design) == [1, 0, 0, 0, 0, 1, 0, 0] and advise(design).obstacle is none
+}
+
+fn closest_by_trying_all(start: Design) -> Int? {
+  every_choice(start).filter(it => it.1 <= start.box).map(it => it.0).min()
+}
+
+// Compares all that the advice says with what trying every choice shows, and gives the obstacle.
+fn expect_the_best_advice(design: Design) -> Obstacle? {
+  advice = advise(design)
+  if design.network().finales().size < 2 {
+    expect advice == Advice { suggestion: none, obstacle: none }
+    return none
+  }
+
+  fewest = every_choice(design.straightened()).filter(it => it.0 == 0).map(it => it.1).min()
+  expect advice.obstacle == match fewest {
+    none => some(Obstacle.floor)
+    some(needed) if needed > design.box => some(Obstacle.box(needed - design.box))
+    some(_) => none
+  }
+
+  after = advice.suggestion else design
+  closest = closest_by_trying_all(design.straightened())
+  expect closest == if after.fits_the_box() { some(after.network().spread()) } else { none }
+  if closest_by_trying_all(design) == closest {
+    for line, by_hand in design.detours { expect after.detours[line] >= by_hand }
+  }
+
+  // Taking the advice leaves no more to give, and doesn't change what's in the way.
+  expect advise(after) == Advice { suggestion: none, obstacle: advice.obstacle }
+  advice.obstacle
+}
+
+test "where lines meet again, the advice is as close as any choice, and blames rightly" (
+  tangle: Tangle,
+) {
+  _ = expect_the_best_advice(tangle.design())
+}
+
+test "so it is where fronts race round a ring" {
+  set_time_limit(120s)
+  found =
+    List.filled_by(400, seed => expect_the_best_advice(ring(seed).with_detour(seed % 8, seed % 3)))
+  expect found.has(none) and found.has(some(:floor)) and found.has(some(:box(1)))
+}
+
+// These have 60 to 100 lines, which is too many for the search to finish.
+test "on a huge run, a box with the dominoes that were missing brings the towers together" {
+  set_time_limit(120s)
+  meets_again = each(true, false)
+  var blamed = 0
+  for seed in 0..12 {
+    some(:box(short)) = advise(lattice(seed, 6, meets_again, 0)).obstacle else continue
+    blamed += 1
+    advice = advise(lattice(seed, 6, meets_again, Count(short)))
+    expect advice.obstacle is none and advice.suggestion.map(it => it.network().spread()) == 0
+    expect advise(lattice(seed, 6, meets_again, Count(short - 1))).obstacle == some(:box(1))
+  }
+
+  expect blamed > 0
 }

@@ -1,7 +1,8 @@
 // Generated designs whose lines fork and meet again, and a slow search through all their detours.
+import random
 import ./design { Design }
 import ./models { SmallCount, link }
-import ./network { Count, Network, Role }
+import ./network { Count, Link, Network, Role }
 
 pub type Room = Int where 0 <= it <= 3
 pub type End = Int where 0 <= it <= 6
@@ -26,6 +27,42 @@ pub fn Tangle.design(self) -> Design {
   for i, line in @lines { design.set_detour(i, line.detour - 1) }
 
   design
+}
+
+// A ring of a push and three joints, with a line across it and a tower on each joint. Fronts race
+// each other round it, which generated tangles seldom have them do.
+pub fn ring(seed: Int) -> Design {
+  var rng = random.new(u64(seed))
+  ends: List<(Size, Size)> = [(0, 1), (2, 0), (1, 3), (3, 2), (1, 2), (1, 4), (2, 5), (6, 3)]
+  var links = List<Link>(), rooms = List<Count>()
+  for (from, to) in ends {
+    links.push(link(from, to, rng.below(4)))
+    rooms.push(rng.below(4))
+  }
+
+  straight = Network { roles: [:push, :joint, :joint, :joint, :tower, :tower, :tower], links }
+  Design(straight, rooms, 0, links.sum(it => it.pieces) + 4 + rng.below(10))
+}
+
+// Joints in rows of eight, with the push in one corner and twelve towers. Each joint is joined to
+// the one before it or the one above, or to both if the lines are to meet again.
+pub fn lattice(seed: Int, rows: Int, meets_again: Bool, box: Count) -> Design {
+  var rng = random.new(u64(seed))
+  joints = rows * 8
+  var links = List<Link>()
+  for spot in 1..joints {
+    var sources = [spot - 1, spot - 8].filter(it => it >= 0 and (it != spot - 1 or spot % 8 > 0))
+    if not meets_again { sources = [sources[rng.below(sources.size)]] }
+    for source in sources { links.push(link(source, spot, 10 + rng.below(40))) }
+  }
+
+  for tower in 0..12 {
+    links.push(link(rng.below(joints), joints + tower, 10 + rng.below(40)))
+  }
+
+  roles: List<Role> =
+    [Role.push] + List.filled(joints - 1, Role.joint) + List.filled(12, Role.tower)
+  Design(Network { roles, links }, List.filled_by(links.size, _ => Count(rng.below(900))), 0, box)
 }
 
 // The spread and the dominoes needed, for every way to lengthen the detours of a design.
