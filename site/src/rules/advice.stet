@@ -21,6 +21,33 @@ pub fn advise(design: Design) -> Advice {
     suggestion.network().spread() < design.network().spread()
   }
 
+  // The floor is only blamed if no detours that there's room for would bring the towers together.
+  claim if result.obstacle is some(:floor) {
+    every choice: Design {
+      if choice.has_same_lines(design)
+          and choice.network() returns run
+          and run.spread() returns apart {
+        apart > 0
+      }
+    }
+  }
+
+  // The box is only blamed if some detours would, with just so many dominoes more than it holds.
+  claim if result.obstacle is some(:box(short)) {
+    short > 0 and any choice: Design {
+      choice.has_same_lines(design)
+        and choice.network().spread() == 0
+        and needs(choice) == design.box + short
+    }
+  }
+
+  // One of the two is blamed just when following the advice leaves the towers apart, or the box
+  // short.
+  spec followed = result.suggestion else design
+  claim (result.obstacle is none)
+    == (design.network().finales().size < 2
+      or (needs(followed) <= design.box and followed.network().spread() == 0))
+
   if design.network().finales().size < 2 { return Advice { suggestion: none, obstacle: none } }
 
   // Detours that someone made by hand are kept, unless starting again does better.
@@ -30,6 +57,10 @@ pub fn advise(design: Design) -> Advice {
   starts: List<Design> = if design == straight { [design] } else { [design, straight] }
   for start in starts {
     invariant if design.fits_the_box() { to_beat <= design.network().spread() }
+    invariant if suggestion is none {
+      to_beat == if design.fits_the_box() { design.network().spread() } else { Int.max_value() }
+    }
+
     invariant if suggestion is some(best) {
       needs(best) <= design.box
         and best.has_same_lines(design)
@@ -53,15 +84,22 @@ pub fn advise(design: Design) -> Advice {
 
 // The fewest dominoes that were found to bring the towers together, however many that is.
 fn without_a_box(design: Design) -> Design? {
-  var best = try search.cheapest(design.straightened(), 0)
+  claim if result is some(ideal) {
+    ideal.has_same_lines(design)
+      and ideal.network().spread() == 0
+      and ideal.network().spread() returns _
+  }
+
+  claim if result is none { design.straightened().is_stuck_beyond(0) }
+
+  var found: List<Design> = [try search.cheapest(design.straightened(), 0)]
 
   // On a very large run the search may have been cut short, and then the quick way can do better.
   for start in [design, design.straightened()] {
-    quick = delayed(start, last_finale(start.network()), start.rooms.sum())
-    if quick.network().spread() == 0 and quick.detours.sum() < best.detours.sum() { best = quick }
+    found.push(delayed(start, last_finale(start.network()), start.rooms.sum()))
   }
 
-  best
+  found.filter(it => it.network().spread() == 0).min_by(it => it.detours.sum())
 }
 
 fn last_finale(run: Network) -> Int { run.finales().max() else 0 }
@@ -78,6 +116,8 @@ fn closest_within_box(design: Design) -> Design? {
   // gets to a meeting point first. Usually it doesn't, and then the first try is the only one.
   var too_close = -1, goal = best.network().spread() - 1
   while goal > too_close {
+    invariant needs(best) <= design.box and best.has_same_lines(design)
+
     if search.cheapest(design, goal) is some(found) and found.fits_the_box() {
       best = found
     } else {

@@ -29,6 +29,26 @@ pub spec fn Design.has_same_lines(self, other: Design) -> Bool {
     and @box == other.box
 }
 
+// Whether a design is another with some of its detours made longer, or none.
+pub spec fn Design.lengthens(self, start: Design) -> Bool {
+  @has_same_lines(start)
+    and every line in 0..@detours.size { start.detours[line] <= @detours[line] }
+}
+
+// Whether the towers that fall do so within `spread` beats of each other.
+pub spec fn Design.falls_within(self, spread: Int) -> Bool {
+  if @network() returns run and run.spread() returns apart { apart <= spread }
+}
+
+// Whether the towers fall more than `spread` beats apart, however the detours are lengthened.
+pub spec fn Design.is_stuck_beyond(self, spread: Int) -> Bool {
+  every choice: Design {
+    if choice.lengthens(self) and choice.network() returns run and run.spread() returns apart {
+      apart > spread
+    }
+  }
+}
+
 // Where the dominoes go. There are `spare` left in the box, or else it's `short` of some.
 pub data Tally { lines: Int, detours: Int, spots: Int, towers: Int, spare: Int, short: Int }
 

@@ -32,22 +32,27 @@ spec fn is_down(roles: [Role], beats: [Count?], source: Size, target: Size, piec
   }
 }
 
-spec fn is_settled(roles: [Role], beats: [Count?], link: Link) -> Bool {
+pub spec fn is_settled(roles: [Role], beats: [Count?], link: Link) -> Bool {
   is_down(roles, beats, link.from, link.to, link.pieces)
     and is_down(roles, beats, link.to, link.from, link.pieces)
 }
 
+// Whether a front gets to a spot by the time that it falls.
+pub spec fn has_cause(network: Network, beats: [Count?], spot: Size) -> Bool {
+  beats.size == network.roles.size and any link in network.links {
+    (link.to == spot and reaches(network.roles, beats, link.from, spot, link.pieces))
+      or (link.from == spot and reaches(network.roles, beats, link.to, spot, link.pieces))
+  }
+}
+
 // The pushes fall at beat 0, and no other spot falls before a front has reached it.
-spec fn has_causes(network: Network, beats: [Count?]) -> Bool {
+pub spec fn has_causes(network: Network, beats: [Count?]) -> Bool {
   roles = network.roles
   beats.size == roles.size and every spot in 0..roles.size {
     if roles[spot] == :push {
       beats[spot] == 0
     } else {
-      beats[spot] is none or any link in network.links {
-        (link.to == spot and reaches(roles, beats, link.from, spot, link.pieces))
-          or (link.from == spot and reaches(roles, beats, link.to, spot, link.pieces))
-      }
+      beats[spot] is none or has_cause(network, beats, spot)
     }
   }
 }
@@ -114,6 +119,8 @@ pub fn Network.finales(self) -> List<Count> {
     every spot, beat in @beats() { @roles[spot] != :tower or beat is not none }
   }
 
+  claim @beats() returns _
+
   var finales = List<Count>()
   for spot, beat in @beats() {
     invariant finales == tower_beats(@roles, @beats(), spot)
@@ -147,6 +154,9 @@ pub fn Network.spread(self) -> Int {
       any other in @finales() { one - other == result }
     }
   }
+
+  // A proof that knows the spread can speak of what it was worked out from.
+  claim @finales() returns _ and @beats() returns _
 
   finales = @finales()
   (finales.max() else 0) - (finales.min() else 0)

@@ -2,7 +2,7 @@
 // again, that means choosing which of them gets to each meeting point first.
 import ./design { Design }
 import ./network { Count, Network }
-import ./retiming { kept_to }
+import ./retiming { Leeway, kept_to }
 import ./thrift
 import ./timetable { Demands, Limit }
 
@@ -13,10 +13,17 @@ const usual_effort = 200_000
 // This is none if the floor hasn't the room to bring the towers within `spread` beats. The result
 // may need more than the box holds. A search that runs out of effort gives the best that it has.
 pub fn cheapest(start: Design, spread: Count, effort: Count = usual_effort) -> Design? {
+  claim if result is some(found) { found.lengthens(start) and found.falls_within(spread) }
+
+  claim if result is none { start.is_stuck_beyond(spread) }
+
   var best = try retiming.soonest(start, spread)
-  var open: List<Demands> = [retiming.demands(start, spread)]
-  ways = retiming.ways_in(start.network())
+  leeway = Leeway(start)
+  ways = retiming.ways_in(leeway.shortest, leeway.slowest)
+  var open: List<Demands> = [leeway.demands(spread)]
   for _ in 0..effort / max(start.rooms.size, 1).pow(2) {
+    invariant best.lengthens(start) and best.falls_within(spread)
+
     demands = open.pop() else break
     earliest = demands.earliest() else continue
 

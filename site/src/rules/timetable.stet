@@ -10,18 +10,12 @@ pub data Cause { source: Size, beats: Count }
 // Each event has a latest beat, and a list of causes. Unless that's empty, one of them has to come
 // in time for it.
 pub data Demands { latest: List<Count>, causes: List<List<Cause>>, limits: List<Limit> }
-
-pub spec fn Demands.are_well_formed(self) -> Bool {
-  @causes.size == @latest.size
-    and (every limit in @limits { limit.early < @latest.size and limit.late < @latest.size })
-    and every causes in @causes {
-      every cause in causes { cause.source < @latest.size }
-    }
-}
+  where causes.size == latest.size
+    and causes.all(some_causes => some_causes.all(cause => cause.source < latest.size))
+    and limits.all(limit => limit.early < latest.size and limit.late < latest.size)
 
 pub spec fn Demands.are_met_by(self, times: [Count]) -> Bool {
-  @are_well_formed()
-    and times.size == @latest.size
+  times.size == @latest.size
     and (every limit in @limits { limit.is_kept_by(times) })
     and every event in 0..times.size {
       times[event] <= @latest[event] and is_caused(@causes[event], times, event)
@@ -52,7 +46,6 @@ spec fn Demands.force(self, times: [Count]) -> Bool {
 // The timetable in which everything is as early as it can be, or none if there's no timetable.
 // Events begin at beat 0, and each is put off only as far as some demand forces it to be.
 pub fn Demands.earliest(self) -> List<Count>? {
-  proved require @are_well_formed()
   claim if result is some(times) {
     @are_met_by(times)
   } else {
