@@ -56,7 +56,6 @@ pub fn advise(design: Design) -> Advice {
   straight = design.straightened()
   starts: List<Design> = if design == straight { [design] } else { [design, straight] }
   for start in starts {
-    invariant if design.fits_the_box() { to_beat <= design.network().spread() }
     invariant if suggestion is none {
       to_beat == if design.fits_the_box() { design.network().spread() } else { Int.max_value() }
     }
@@ -116,8 +115,6 @@ fn closest_within_box(design: Design) -> Design? {
   // gets to a meeting point first. Usually it doesn't, and then the first try is the only one.
   var too_close = -1, goal = best.network().spread() - 1
   while goal > too_close {
-    invariant needs(best) <= design.box and best.has_same_lines(design)
-
     if search.cheapest(design, goal) is some(found) and found.fits_the_box() {
       best = found
     } else {
@@ -139,8 +136,6 @@ fn held_back(design: Design) -> Design {
   var best = design, reached: Int = finales.min() else 0, limit: Int = finales.max() else 0
   var goal = limit
   while reached < limit {
-    invariant needs(best) <= design.box and best.has_same_lines(design)
-
     attempt = delayed(design, goal, design.tally().spare)
     if attempt.network().finales().all(beat => beat >= goal) {
       (best, reached) = (attempt, goal)

@@ -36,7 +36,6 @@ pub fn soonest(start: Design, spread: Count) -> Design? {
     if found.network() returns run and run.spread() returns _ and run.beats() returns beats {
       prove leeway.allows(run)
       keeps_the_timetable(wanted, leeway, spread, times, leeway.shortest.beats(), run, beats)
-      prove every beat in run.finales() { times[beats.size] <= beat <= times[beats.size] + spread }
     }
   }
 
@@ -142,7 +141,6 @@ pub fn kept_to(start: Design, times: [Count]) -> Design {
   beats = run.beats()
   var design = start
   for line, link in run.links {
-    invariant design.lengthens(start)
     invariant every i, each in run.links {
       design.detours[i]
         == if i < line {

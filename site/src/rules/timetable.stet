@@ -56,6 +56,7 @@ pub fn Demands.earliest(self) -> List<Count>? {
 
   var times: List<Count> = List.filled(@latest.size, 0)
   loop {
+    // Nothing has been put off needlessly, so an event that passes its latest beat has to.
     invariant times.size == @latest.size and @force(times)
     invariant every event in 0..times.size { times[event] <= @latest[event] }
     decreases @latest.sum() - times.sum()
@@ -63,7 +64,6 @@ pub fn Demands.earliest(self) -> List<Count>? {
     spec before = times
     var has_changed = false
     for at, limit in @limits {
-      invariant times.size == @latest.size and @force(times)
       invariant every event in 0..times.size { times[event] <= @latest[event] }
       invariant if has_changed {
         times.sum() > before.sum()
@@ -79,7 +79,6 @@ pub fn Demands.earliest(self) -> List<Count>? {
 
     for event, causes in @causes {
       invariant times.size == @latest.size and @force(times)
-      invariant every each in 0..times.size { times[each] <= @latest[each] }
       invariant if has_changed {
         times.sum() > before.sum()
       } else {

@@ -106,18 +106,17 @@ spec fn are_close(roles: [Role], beats: [Count?], first: Count, spread: Count) -
   }
 }
 
+// If some run brings the towers close enough, then there's a timetable.
 proof fn misses_no_run(wanted: Demands, leeway: Leeway, spread: Count, run: Network) {
   require are_for(wanted, leeway, spread) and leeway.allows(run) and run.spread() <= spread
   require run.beats() returns _ and run.finales() returns _
   claim any times: List<Count> { wanted.are_met_by(times) }
 
   first: Count = run.finales().min() else 0
-  prove are_close(run.roles, run.beats(), first, spread)
-  prove first == 0 or run.beats().has(some(first))
   has_a_timetable(wanted, leeway, spread, run, run.beats(), first)
 }
 
-// If some run brings the towers close enough, then its own beats meet the demands.
+// The timetable is the run's own beats, and then that of its first tower.
 proof fn has_a_timetable(
   wanted: Demands,
   leeway: Leeway,
@@ -133,9 +132,9 @@ proof fn has_a_timetable(
   only_delays(run, beats, leeway.longest, leeway.slowest)
   times: List<Count> = beats.map(beat => Count(beat else 0)) + [first]
   prove every spot in 0..beats.size { times[spot] == (beats[spot] else 0) }
-  prove every limit in wanted.limits { limit.is_kept_by(times) }
-  prove every event in 0..times.size { times[event] <= wanted.latest[event] }
   prove every event in 0..times.size { timetable.is_caused(wanted.causes[event], times, event) }
+
+  // This is the timetable that the claim asks for.
   prove wanted.are_met_by(times)
 }
 
@@ -161,26 +160,17 @@ proof fn keeps_the_timetable(
   claim are_close(run.roles, beats, times[beats.size], spread)
 
   Leeway { shortest, longest, slowest } = leeway
-  prove is_no_longer(shortest, longest)
   only_delays(shortest, quickest, longest, slowest)
   planned: List<Count?> = range_list(0, beats.size)
     .map(spot => if slowest[spot] is none { none } else { some(times[spot]) })
-  prove every line, link in shortest.links {
-    run.links[line].pieces == link.pieces + lag_on(link, run.roles, slowest, times)
-  }
 
+  // No front gets to a spot ahead of the plan, and the one from its cause gets there on time.
   prove every link in run.links { network.is_settled(run.roles, planned, link) }
-  prove every spot in 0..beats.size {
-    if slowest[spot] is not none and run.roles[spot] != :push { not wanted.causes[spot].is_empty() }
-  }
-
   prove every spot in 0..beats.size {
     every cause in wanted.causes[spot] {
       if times[cause.source] + cause.beats <= times[spot] { network.has_cause(run, planned, spot) }
     }
   }
-
-  prove network.has_causes(run, planned)
 
   // A run has only one timing.
   only_delays(run, planned, run, beats)
