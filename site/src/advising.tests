@@ -1,5 +1,5 @@
 import test_tabs { css, open_tab }
-import ./helpers { drawn, lane_counts }
+import ./helpers { drag_through, drawn, enter, lane_counts, open_empty_floor, tap_with }
 
 with test_tabs
 
@@ -48,4 +48,31 @@ test "there's confetti only when all the towers fall together" {
   expect tab.count(css(".confetti")) == 0 and tab.is_visible("0 of 308 down")
   tab.type("Scrub", "95")
   expect tab.count(css(".confetti")) == 3
+}
+
+test "the floor is blamed for a line that's too short to wind, whatever the box holds" {
+  tab = open_empty_floor()
+  drag_through(tab, [(500, 600), (2200, 600)])
+  drag_through(tab, [(500, 600), (300, 600)])
+  tap_with(tab, "Tower", 2200, 600)
+  tap_with(tab, "Tower", 300, 600)
+  for box in ["350", "20"] {
+    enter(tab, "In the box", box)
+    expect tab.has_text(css(".trouble"), "There isn't room for long enough detours.")
+    expect tab.count(css(".offer")) == 0
+  }
+}
+
+test "the dominoes that are said to be missing are just enough" {
+  tab = open_tab("/")
+  enter(tab, "In the box", "307")
+  expect tab.texts(css(".trouble"))
+    == ["To fall together, they'd need 1 domino more than the box holds."]
+
+  // The last beat takes a domino on each of two lines, so one alone is no use.
+  expect tab.is_visible("With these detours they fall 0.04 s apart, with 1 domino to spare.")
+  enter(tab, "In the box", "308")
+  expect tab.count(css(".trouble")) == 0
+  tab.click("Use these detours")
+  expect tab.is_visible("All 3 towers fall together!") and tab.is_visible("0 dominoes to spare")
 }

@@ -1,4 +1,5 @@
 // Generated drawings. Their lines join a few fixed places, so that they often fork and meet again.
+import random
 import ./models { SmallCount, SmallSpot }
 import ./network { Role }
 import ./plan { Plan }
@@ -30,4 +31,16 @@ pub fn Sketch.plan(self, supplies: Supplies) -> Plan {
 
   drawn.set_detours(List.filled_by(drawn.lines.size, i => @lines[i % 7].detour))
   drawn
+}
+
+// For page tests, which are too slow for many generated inputs.
+pub fn random_sketch(seed: Int) -> Sketch {
+  var rng = random.new(u64(seed))
+  var lines = [SketchedLine { from: 0, to: 1, bow: 0, detour: 0 }; 7]
+  for edit line in lines {
+    from = rng.below(6)
+    line = SketchedLine { from, to: (from + 1 + rng.below(5)) % 6, bow: rng.below(5) - 2, detour: rng.below(10) }
+  }
+
+  Sketch { roles: [:joint, :joint, Role.all[rng.below(3)]], lines }
 }
