@@ -113,6 +113,16 @@ test "the floor isn't blamed when holding the last tower back would do" {
   expect advise(diamond(19)).obstacle == some(:box(1))
 }
 
+test "detours made by hand are kept then too" {
+  drawn = diamond(99)
+  var straight = drawn.straight
+  straight.roles[0] = :joint
+  straight.roles.push(:push)
+  straight.links.push(link(5, 0, 4))
+  design = Design(straight, drawn.rooms + [9], 0, 99).with_detour(5, 3)
+  expect suggested(design) == [2, 0, 0, 1, 0, 3]
+}
+
 test "the box isn't blamed when a cheaper choice fits it" {
   straight = Network {
     roles: [:push, :joint, :joint, :joint, :tower, :tower, :tower],
@@ -170,17 +180,17 @@ test "so it is where fronts race round a ring" {
   expect found.has(none) and found.has(some(:floor)) and found.has(some(:box(1)))
 }
 
-// These have 60 to 100 lines, which is too many for the search to finish.
+// These have 62 or 98 lines, which is too many for the search to finish.
 test "on a huge run, a box with the dominoes that were missing brings the towers together" {
   set_time_limit(120s)
   meets_again = each(true, false)
   var blamed = 0
   for seed in 0..12 {
-    some(:box(short)) = advise(lattice(seed, 6, meets_again, 0)).obstacle else continue
+    some(:box(short)) = advise(lattice(seed, 7, meets_again, 0)).obstacle else continue
     blamed += 1
-    advice = advise(lattice(seed, 6, meets_again, Count(short)))
+    advice = advise(lattice(seed, 7, meets_again, Count(short)))
     expect advice.obstacle is none and advice.suggestion.map(it => it.network().spread()) == 0
-    expect advise(lattice(seed, 6, meets_again, Count(short - 1))).obstacle == some(:box(1))
+    expect advise(lattice(seed, 7, meets_again, Count(short - 1))).obstacle == some(:box(1))
   }
 
   expect blamed > 0

@@ -44,25 +44,25 @@ pub fn ring(seed: Int) -> Design {
   Design(straight, rooms, 0, links.sum(it => it.pieces) + 4 + rng.below(10))
 }
 
-// Joints in rows of eight, with the push in one corner and twelve towers. Each joint is joined to
-// the one before it or the one above, or to both if the lines are to meet again.
-pub fn lattice(seed: Int, rows: Int, meets_again: Bool, box: Count) -> Design {
+// Joints in a square, with the push in one corner and two towers for each row. Each joint is joined
+// to the one before it or the one above, or to both if the lines are to meet again.
+pub fn lattice(seed: Int, side: Int, meets_again: Bool, box: Count) -> Design {
   var rng = random.new(u64(seed))
-  joints = rows * 8
+  (joints, towers) = (side * side, side * 2)
   var links = List<Link>()
   for spot in 1..joints {
-    var sources = [spot - 1, spot - 8].filter(it => it >= 0 and (it != spot - 1 or spot % 8 > 0))
+    var sources = List<Int>()
+    if spot % side > 0 { sources.push(spot - 1) }
+    if spot >= side { sources.push(spot - side) }
     if not meets_again { sources = [sources[rng.below(sources.size)]] }
     for source in sources { links.push(link(source, spot, 10 + rng.below(40))) }
   }
 
-  for tower in 0..12 {
-    links.push(link(rng.below(joints), joints + tower, 10 + rng.below(40)))
-  }
+  for tower in 0..towers { links.push(link(rng.below(joints), joints + tower, 10 + rng.below(40))) }
 
-  roles: List<Role> =
-    [Role.push] + List.filled(joints - 1, Role.joint) + List.filled(12, Role.tower)
-  Design(Network { roles, links }, List.filled_by(links.size, _ => Count(rng.below(900))), 0, box)
+  roles = List.filled_by(joints + towers, spot => if spot == 0 { Role.push } else if spot < joints { :joint } else { :tower })
+  rooms = List.filled_by(links.size, _ => Count(rng.below(side * side * 20)))
+  Design(Network { roles, links }, rooms, 0, box)
 }
 
 // The spread and the dominoes needed, for every way to lengthen the detours of a design.
