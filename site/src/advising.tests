@@ -1,4 +1,4 @@
-import test_tabs { css, open_tab }
+import test_tabs { css, open_tab, role }
 import ./helpers { drag_through, drawn, enter, lane_counts, open_empty_floor, tap_with }
 
 with test_tabs
@@ -75,4 +75,18 @@ test "the dominoes that are said to be missing are just enough" {
   expect tab.count(css(".trouble")) == 0
   tab.click("Use these detours")
   expect tab.is_visible("All 3 towers fall together!") and tab.is_visible("0 dominoes to spare")
+}
+
+test "a dotted detour goes through the dominoes that the line would have, and only if it's new" {
+  tab = open_tab("/")
+  tab.press_in("Detour on line C", "home")
+  tab.type(role(:field, "Detour"), "36")
+  tab.press("enter")
+  expect tab.count(css(".proposed")) == 1 and tab.texts(css(".proposal")) == ["+26"]
+  dotted = tab.attribute(css(".proposed"), "d") else panic("nothing is dotted")
+  tab.click("Use these detours")
+
+  // The glow under the chosen line goes through each of its dominoes.
+  tab.focus("Detour on line B")
+  expect dotted.split('L').list().size == 74 and tab.attribute(css(".glow"), "d") == dotted
 }

@@ -72,6 +72,7 @@ test "erasing the quick way round leaves the slow one, and erasing that strands 
   expect tab.is_visible("Tower 2 · 4.48 s")
   tap_with(tab, "Erase", 1560, 800)
   expect tab.is_visible("Tower 2 · never falls")
+  expect tab.texts(css(".spot.stray .caption")) == ["Tower 2 · never falls"]
   tab.click("Use these detours")
   expect tab.is_visible("2 of the 3 towers fall together") and tab.count(css(".together")) == 0
 }
@@ -154,4 +155,22 @@ test "a line is drawn under the pointer when the floor is zoomed in" {
   drag_through(tab, [(800, 600), (1300, 600)])
   expect lane_counts(tab) == ["A 19"]
   expect tab.attribute(css(".spot:has(.push)"), "transform") == "translate(800.0 600.0)"
+}
+
+test "a line that's pulled aside goes the way that it's pulled" {
+  tab = open_empty_floor()
+  drag_through(tab, [(200, 600), (1200, 600)])
+  tab.click("Move")
+  drag_through(tab, [(700, 600), (700, 900)])
+  tap_with(tab, "Erase", 700, 300)
+  expect lane_counts(tab).size == 1
+  tap_with(tab, "Erase", 700, 900)
+  expect lane_counts(tab).is_empty()
+}
+
+test "a line that crosses itself is marked too" {
+  tab = open_empty_floor()
+  drag_through(tab, [(200, 600), (1200, 600), (1200, 200), (700, 200), (700, 1000)])
+  expect tab.count(css(".crossing")) == 1
+  expect tab.has_text(css(".caution"), "There's a crossing on line A.")
 }

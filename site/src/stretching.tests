@@ -1,5 +1,5 @@
 import test_tabs { BrowserTab, css, open_tab, role }
-import ./helpers { clip_beats, drawn, lane_counts }
+import ./helpers { clip_beats, drag_through, drawn, lane_counts, open_empty_floor, tap_with }
 
 with test_tabs
 
@@ -86,4 +86,24 @@ test "the plan can still be changed when it can't be saved" {
   tab.press_in("Detour on line A", "right")
   tab.press_in("Detour on line A", "right")
   expect lane_counts(tab)[0] == "A 15"
+}
+
+// Once a line has been erased, the others' names no longer follow their places in the plan.
+test "every way to stretch finds its own line, after an earlier one is erased" {
+  tab = open_empty_floor()
+  for end in [(1000, 1100), (200, 600), (2200, 600)] { drag_through(tab, [(1000, 600), end]) }
+  tap_with(tab, "Erase", 1000, 900)
+  tap_with(tab, "Tower", 200, 600)
+  tap_with(tab, "Tower", 2200, 600)
+  expect lane_counts(tab) == ["B 29", "C 45"] and tab.texts(css(".change")) == ["B +16"]
+  expect tab.texts(css(".lane[data-line='2'] .proposal")) == ["+16"]
+
+  tab.press_in("Detour on line B", "right")
+  expect lane_counts(tab) == ["B 30", "C 45"]
+  tab.type(detour_field(), "5")
+  tab.press("enter")
+  expect lane_counts(tab) == ["B 34", "C 45"]
+  hold_and_stretch(tab, 2, 30.0, 36.0)
+  tab.pointer_up()
+  expect lane_counts(tab) == ["B 40", "C 45"]
 }

@@ -1,4 +1,4 @@
-import test_tabs { css, open_tab }
+import test_tabs { css, open_tab, wait }
 import ./helpers { clip_beats, drawn }
 
 with test_tabs
@@ -47,4 +47,13 @@ test "scrubbing stops the playing" {
   tab.click("Topple")
   tab.type("Scrub", "25")
   expect tab.is_visible("Topple") and tab.texts(css(".clock")) == ["1.00 s"]
+}
+
+test "toppling a run that's over begins it again" {
+  tab = open_tab("/")
+  tab.type("Scrub", "110")
+  expect tab.is_visible("246 of 246 down")
+  tab.click("Topple")
+  wait(1s)
+  expect drawn(tab, 2, "fallen") == 10
 }

@@ -58,9 +58,18 @@ pub fn lattice(seed: Int, side: Int, meets_again: Bool, box: Count) -> Design {
     for source in sources { links.push(link(source, spot, 10 + rng.below(40))) }
   }
 
-  for tower in 0..towers { links.push(link(rng.below(joints), joints + tower, 10 + rng.below(40))) }
+  for tower in 0..towers {
+    links.push(link(rng.below(joints), joints + tower, 10 + rng.below(40)))
+  }
 
-  roles = List.filled_by(joints + towers, spot => if spot == 0 { Role.push } else if spot < joints { :joint } else { :tower })
+  roles = List.filled_by(joints + towers, spot => if spot == 0 {
+    Role.push
+  } else if spot < joints {
+    :joint
+  } else {
+    :tower
+  })
+
   rooms = List.filled_by(links.size, _ => Count(rng.below(side * side * 20)))
   Design(Network { roles, links }, rooms, 0, box)
 }

@@ -19,7 +19,7 @@ test "a line's count follows the spacing and the size of the floor" {
 
 test "a line stops at the foot of a tower" {
   var drawn = one_line(Supplies {})
-  drawn.place(at(1200, 600), :tower)
+  drawn.place(at(each(200.0, 1200.0), 600), :tower)
   expect straight_pieces(drawn) == 37
 }
 
@@ -75,4 +75,14 @@ test "a detour changes nothing else about the layout" (strokes: [Stroke; 3]) {
   after = Layout(drawn)
   expect after.tracks == before.tracks and after.design.straightened() == before.design
   expect after.design.detours == before.design.rooms
+}
+
+test "the longest detour keeps off a tower that stands beside its line" {
+  var drawn = one_line(Supplies {})
+  tower = at(each(400.0, 500.0, 600.0, 700.0), each(420.0, 780.0))
+  drawn.place(tower, :tower)
+  layout = Layout(drawn)
+  track = layout.tracks[0]
+  pieces = track.pieces(track.room()).map(piece => piece.at * layout.gap)
+  expect track.room() > 0 and distance_to_any(tower, pieces) > tower_radius + layout.gap
 }

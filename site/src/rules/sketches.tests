@@ -39,7 +39,12 @@ pub fn random_sketch(seed: Int) -> Sketch {
   var lines = [SketchedLine { from: 0, to: 1, bow: 0, detour: 0 }; 7]
   for edit line in lines {
     from = rng.below(6)
-    line = SketchedLine { from, to: (from + 1 + rng.below(5)) % 6, bow: rng.below(5) - 2, detour: rng.below(10) }
+    line = SketchedLine {
+      from,
+      to: (from + 1 + rng.below(5)) % 6,
+      bow: rng.below(5) - 2,
+      detour: rng.below(10),
+    }
   }
 
   Sketch { roles: [:joint, :joint, Role.all[rng.below(3)]], lines }
