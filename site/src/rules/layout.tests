@@ -86,3 +86,18 @@ test "the longest detour keeps off a tower that stands beside its line" {
   pieces = track.pieces(track.room()).map(piece => piece.at * layout.gap)
   expect track.room() > 0 and distance_to_any(tower, pieces) > tower_radius + layout.gap
 }
+
+test "a line that doubles back still has its detour's dominoes a gap apart" {
+  layout =
+    Layout(scribbled([Stroke { corners: [(0, 9), (0, 8), (0, 12)], has_tower: true }], Supplies {}))
+  track = layout.tracks[0]
+  expect track.room() > 20
+  for detour in 1..=track.room() {
+    pieces = track.pieces(detour)
+
+    // The first few are at the fold itself.
+    for i in 3..pieces.size {
+      expect pieces[i].at.distance_to(pieces[i - 1].at).is_near(1.0, 0.06)
+    }
+  }
+}

@@ -28,7 +28,7 @@ pub fn Track.straight_pieces(self) -> Count { @points.size - 2 }
 // How many dominoes the longest detour adds.
 pub fn Track.room(self) -> Count {
   longest = curve.length(@winding(@bays.map(bay => bay.height)))
-  ((longest - curve.length(@points)) / @step()).floor().to_int_clamped(0)
+  ((longest - @length_for(0)) / @step()).floor().to_int_clamped(0)
 }
 
 // The dominoes in order, evenly spaced along the line and a detour that's just long enough.
@@ -43,12 +43,19 @@ pub fn Track.pieces(self, detour: Count) -> List<Piece> {
   })
 }
 
-// A line has a whole number of steps, so each is only close to one gap.
-fn Track.step(self) -> F64 { max(curve.length(@points) / F64(@points.size - 1), 0.01) }
+// A line has a whole number of steps, so each is only close to one gap. If they seem shorter than
+// that explains, the line doubles back between two points, and its detour shouldn't be set so
+// tight.
+fn Track.step(self) -> F64 {
+  steps = F64(@points.size - 1)
+  max(curve.length(@points), steps - 0.5) / steps
+}
+
+fn Track.length_for(self, detour: Count) -> F64 { F64(@points.size - 1 + detour) * @step() }
 
 // The loops get longer as the level rises, so halving its range finds the one that's wanted.
 fn Track.heights_for(self, detour: Count) -> List<F64> {
-  wanted = curve.length(@points) + F64(detour) * @step()
+  wanted = @length_for(detour)
   var low = 0.0, high = full_loop * F64(@bays.size) + (@bays.map(bay => bay.height).max() else 0.0)
   for _ in 0..18 {
     level = (low + high) / 2.0
