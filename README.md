@@ -25,26 +25,33 @@ The brief leaves these open, so they were decided here.
 - Lines that cross without a joint don't set each other off. The crossing is marked as needing a bridge.
 - A line's detour is limited to the clear floor beside it. If a change takes that room away, the detour is shortened, and the page says so.
 - You can draw or stretch past what the box holds, and the page says how many you're short. Only suggestions are held to the box.
-- Suggestions keep your own detours, unless starting afresh gets the towers closer. If they can't be brought together, the page offers the closest that it found, and says whether the box or the floor is in the way.
+- Suggestions keep your own detours, unless starting afresh gets the towers closer. If they can't be brought together, the page offers the closest that it found, and says whether the box or the floor is in the way. It names the floor if no box would be enough.
+- Where lines meet again, a suggestion may hold back the last tower too, to let the others catch up.
 - The floor is twice as wide as it's deep.
 
 ## The rules that it keeps
 
-These are proved for any run, once its drawing has been turned into counts. The claims are in site/src/rules. They're about calls that return, so they don't say that a search ends.
+These are proved for any drawing, given the count and the room that the geometry measures for each line. The files are in site/src/rules. The claims are about calls that return, so they don't say that a search ends or that nothing overflows. No claim covers what a view draws.
 
 | Rule | What's proved | Where |
 |-|-|-|
-| Each domino falls at most once, from whichever front reaches it first | A joint or a tower falls just when the first front gets there. A line's domino falls at the earlier of the two fronts' arrivals, is never counted for both, and never stands up again as time goes on. | network.stet, sweep.stet |
-| The counts add up exactly | The total is every line's count, plus the pushes, joints and towers. The total and the spare dominoes make up the box, or else the shortfall is the difference. A line is laid out with as many dominoes as it's counted for, detour included. | design.stet, track.stet |
-| Suggested detours never need more than the box holds | The whole run with a suggestion fits the box, and the suggestion changes only detours. No detour is longer than the room that was measured for it. | advice.stet, design.stet |
-| Lines that nothing would topple are marked | A line is found to stay up if it's cut off from every push, and never if a front could get to it. | marking.stet |
+| Each domino falls at most once, from whichever front reaches it first | A joint or a tower falls just when the first front gets there. A line's domino falls at the earlier of the two fronts' arrivals, is never counted for both, and never stands up again as time goes on. A line's fronts are at just the dominoes that fall on that beat, and the clip of a line that falls ends with its last domino. | network.stet, sweep.stet |
+| The counts add up exactly | The total is every line's count, plus the pushes, joints and towers, and each of those parts is right too. The total and the spare dominoes make up the box, or else the shortfall is the difference. A line is laid out with as many dominoes as it's counted for, detour included, and is listed once with that count. | design.stet, layout.stet, track.stet, report.stet |
+| Suggested detours never need more than the box holds | The whole run with a suggestion fits the box, and the suggestion changes only detours. No detour is longer than the room that was measured for it. The plan that "Use these detours" makes is laid out as the very run that was offered. | advice.stet, taking.stet, and two claims in ../state/store.stet |
+| Lines that nothing would topple are marked | A line is reported as never falling if it's cut off from every push, and never if a front could get to it. The warning's lines, the timeline's mark and "Nothing topples it" are drawn from that report. | marking.stet, report.stet |
+| The headline is true | The towers are said to be all together just when there are two or more, and every one falls on the same beat. The beats that they're apart are exactly those from the first fall to the last. | verdict.stet, network.stet |
+| The advice blames the right thing | If two or more towers fall, an obstacle is named just when following the advice leaves them apart or the box short. It's the floor just when no detours that there's room for could bring them together. If it's the box, some detours would do it with exactly that many more dominoes. A suggestion for a run that fits the box always brings the towers closer. | advice.stet, retiming.stet, timetable.stet |
 
 These are only tested:
 
-- That a suggestion is found, and is a good one. On small generated runs with enough dominoes and room, the towers always end up together. On a small run that only forks, trying every choice does no better. Where lines meet again, a suggestion may use more dominoes than it has to.
-- The geometry: turning strokes into lines and counts, measuring the room, and keeping detours evenly spaced, on the floor and clear of each other.
-- Turning beats into seconds, and the count of dominoes that are down. That count and the fall times are also compared with a slow model that topples one domino at a time.
-- All that the page shows and does. Page tests read back the figures, the lists, the marks, the clips and the drawn dominoes, and try interrupted drags, bad entries, a second tab and full storage.
+- **That the box is never blamed when a cheaper choice fits it,** that its shortfall is the least there is, and that a suggestion is as close as any. On small runs, whether they fork or meet again, these are compared with trying every choice. The search has a limit on its effort, to keep the page quick. On a large run, with dozens of lines, it can stop early, and then the advice may ask for more dominoes than it has to, or leave the towers further apart. The limit never makes it blame the floor.
+- That your own detours are kept. Where lines meet again, a suggestion may also use more of the box than it has to.
+- The geometry: turning strokes into lines and counts, measuring the room, and keeping detours evenly spaced, on the floor, and clear of towers and each other.
+- That lines and towers keep distinct names, and that a plan reads back as it was saved.
+- Turning beats into seconds, the count of dominoes that are down, and what a line that does fall is said to set off or topple. Those last two and the fall times are compared with a slow model that topples one domino at a time.
+- All that the page shows and does, which includes handing the right plan to each rule. Page tests read back the figures, the lists, the marks, the clips and the drawn dominoes, and try interrupted drags, bad entries, a second tab and full storage.
+
+Two things are checked as the page runs: that a saved plan's lines end at real spots and its measurements are in range, when it's read, and that a run's links and a timetable's demands refer to real spots, when they're made.
 
 The sound isn't tested.
 
@@ -53,7 +60,7 @@ The sound isn't tested.
 
 ## The code
 
-- site/src/rules has the plan, the geometry, the timing and the advice, with no vars or views.
+- site/src/rules has the plan, the geometry, the timing and the advice, with no vars or views. The advice first holds the early towers back, which is quick. If that leaves them apart, search.stet looks for better, through timetables of when each spot could fall.
 - site/src/state has the saved plan with its history, the drag that's under way, and the playhead.
 - site/src/views draws them, and each view's styles are beside it.
 

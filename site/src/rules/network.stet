@@ -119,6 +119,7 @@ pub fn Network.finales(self) -> List<Count> {
     every spot, beat in @beats() { @roles[spot] != :tower or beat is not none }
   }
 
+  // A proof that knows the finales can speak of the beats too.
   claim @beats() returns _
 
   var finales = List<Count>()
