@@ -174,3 +174,46 @@ test "a line that crosses itself is marked too" {
   expect tab.count(css(".crossing")) == 1
   expect tab.has_text(css(".caution"), "There's a crossing on line A.")
 }
+
+test "a crossing is still marked when one of its lines gets a fork or a push there" {
+  tab = open_empty_floor()
+  drag_through(tab, [(200, 600), (1200, 600)])
+  drag_through(tab, [(200, 600), (300, 200), (700, 200), (700, 1100)])
+  if each(true, false) {
+    drag_through(tab, [(700, 600), (1100, 1000)])
+  } else {
+    tap_with(tab, "Push", 700, 600)
+  }
+
+  // Line B is still in one piece, so it isn't joined there.
+  expect lane_counts(tab)[..3] == ["A 19", "B 65", "C 19"]
+  expect tab.count(css(".crossing")) == 1
+  expect tab.has_text(css(".caution"), "There's a crossing on lines A, B")
+}
+
+test "a line that runs through a tower is marked" {
+  tab = open_empty_floor()
+  drag_through(tab, [(200, 600), (1200, 600)])
+  tap_with(tab, "Tower", 1200, 600)
+  tab.click("Draw")
+  x = each(1190, 1230)
+  drag_through(tab, [(200, 600), (300, 200), (x, 200), (x, 1100)])
+  expect tab.count(css(".crossing")) == 1
+  expect tab.has_text(css(".caution"), "There's a crossing on lines A and B.")
+}
+
+test "a crossing is marked when it's exactly on a bend" {
+  tab = open_empty_floor()
+  drag_through(tab, [(200, 600), (1200, 600)])
+  drag_through(tab, [(280, 380), (520, 820)])
+  expect tab.count(css(".crossing")) == 1
+}
+
+test "crossings that share a mark have all their lines named" {
+  tab = open_empty_floor()
+  drag_through(tab, [(200, 600), (1200, 600)])
+  drag_through(tab, [(700, 200), (700, 1000)])
+  drag_through(tab, [(740, 100), (740, 1100)])
+  expect tab.count(css(".crossing")) == 1
+  expect tab.has_text(css(".caution"), "There's a crossing on lines A, B and C.")
+}
