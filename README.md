@@ -22,7 +22,7 @@ The brief leaves these open, so they were decided here.
 - Time goes in beats, and one domino topples the next in one beat, on bends too. A trial of 30 dominoes is 29 beats. Real dominoes vary a little.
 - A front can run along a line either way. A push or a joint is one domino, which sets off every line that touches it. All pushes are given at once.
 - A tower is built from the same box, falls on one beat and sets off nothing. "Together" means on the very same beat.
-- Lines that cross without a joint don't set each other off. The crossing is marked as needing a bridge.
+- Lines that cross without a joint don't set each other off. The crossing is marked as needing a bridge, and so is a line that runs over a joint, a push or a tower without ending there.
 - A line's detour is limited to the clear floor beside it. If a change takes that room away, the detour is shortened, and the page says so.
 - You can draw or stretch past what the box holds, and the page says how many you're short. Only suggestions are held to the box.
 - Suggestions keep your own detours, unless starting afresh gets the towers closer. If they can't be brought together, the page offers the closest that it found, and says whether the box or the floor is in the way. It names the floor if no box would be enough.

@@ -22,10 +22,8 @@ fn dashed(dashes: [Dash]) -> Plan {
   drawn
 }
 
-fn named(mark: Crossing) -> List<Count> { [mark.one, mark.other] }
-
 fn is_marked(marks: [Crossing], near: Vector, lines: [Count]) -> Bool {
-  marks.any(mark => mark.at.distance_to(near) < 130.0 and lines.all(it => named(mark).has(it)))
+  marks.any(mark => mark.at.distance_to(near) < 130.0 and lines.all(it => mark.lines.has(it)))
 }
 
 // A plan's points are whole numbers, so this is exact.

@@ -70,16 +70,23 @@ pub fn nearest(points: [Vector], target: Vector, reach: F64) -> Size? {
   found
 }
 
-// Where two segments cross. Each includes its start and not its end, so that a crossing at a
-// curve's corner is found once.
+// Where two segments cross or touch. Each includes both of its ends, so that a crossing at a
+// curve's corner can't slip between two of them.
 pub fn crossing(a: Vector, b: Vector, c: Vector, d: Vector) -> Vector? {
+  // Most segments are far apart, and this rules them out cheaply.
+  if are_apart(a.x, b.x, c.x, d.x) or are_apart(a.y, b.y, c.y, d.y) { return none }
   slant = (b - a).dot((d - c).turned())
   if slant.abs() < 0.000001 { return none }
   along_first = (c - a).dot((d - c).turned()) / slant
   along_second = (c - a).dot((b - a).turned()) / slant
-  if 0.0 <= along_first < 1.0 and 0.0 <= along_second < 1.0 {
+  if 0.0 <= along_first <= 1.0 and 0.0 <= along_second <= 1.0 {
     a.toward(b, along_first)
   } else {
     none
   }
+}
+
+// Whether the range from a to b misses the one from c to d.
+fn are_apart(a: F64, b: F64, c: F64, d: F64) -> Bool {
+  (a < c and a < d and b < c and b < d) or (a > c and a > d and b > c and b > d)
 }

@@ -6,10 +6,8 @@ import ../state/store
 
 live stray_names = report.strays(store.lines).map(it => words.line_name(it))
 
-live crossing_names = Set.of(store.crossed.flat_map(it => [it.one, it.other]))
-  .keys()
-  .sorted()
-  .map(it => words.line_name(it))
+live crossing_names =
+  Set.of(store.crossed.flat_map(it => it.lines)).keys().sorted().map(it => words.line_name(it))
 
 pub view Warnings() {
   if not @stray_names.is_empty() {
