@@ -26,3 +26,8 @@ svg { display: block; width: 100%; cursor: crosshair; touch-action: none; user-s
   .floor { grid-template-columns: minmax(0, 1fr) }
   .hint { min-height: 4.4em }
 }
+
+/* The printout is to build from, so it has the whole floor, wherever the screen is zoomed in. */
+@media print {
+  .frame :global(.zoomable-picture) { scale: none !important; translate: none !important; transition: none }
+}
