@@ -36,3 +36,10 @@ test "the printout is the same, however the run was being looked at" {
   tab.click("Print")
   expect printout(tab) == fresh
 }
+
+// A test's printout isn't split into sheets, so it can't see what a long list would run over.
+test "the total and the spacing are printed before the list" {
+  tab = open_tab("/")
+  tab.set_printing(true)
+  expect tab.bounding_box(css(".sum")).y < tab.bounding_box(css(".piece-list table")).y
+}
