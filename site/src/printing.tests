@@ -38,8 +38,12 @@ test "the printout is the same, however the run was being looked at" {
 }
 
 // A test's printout isn't split into sheets, so it can't see what a long list would run over.
-test "the total and the spacing are printed before the list" {
+test "nothing is printed after the list, and so the total and the spacing come before it" {
   tab = open_tab("/")
+  tab.click("Start over")
+  tab.click(each("Three towers", "Two hands and a stray line"))
   tab.set_printing(true)
-  expect tab.bounding_box(css(".sum")).y < tab.bounding_box(css(".piece-list table")).y
+  list = tab.bounding_box(css(".piece-list table"))
+  expect tab.bounding_box(css(".sum")).y < list.y
+  expect tab.bounding_boxes(css("main *")).all(box => box.y <= list.y + list.height)
 }
