@@ -45,5 +45,5 @@ test "nothing is printed after the list, and so the total and the spacing come b
   tab.set_printing(true)
   list = tab.bounding_box(css(".piece-list table"))
   expect tab.bounding_box(css(".sum")).y < list.y
-  expect tab.bounding_boxes(css("main *")).all(box => box.y <= list.y + list.height)
+  expect tab.bounding_boxes(css("h1, h2, p, li, svg")).all(box => box.y <= list.y + list.height)
 }

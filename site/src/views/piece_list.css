@@ -3,3 +3,9 @@ h2 { margin: 0; font-size: 1.05rem; font-weight: 750 }
 .piece-list :global(:is(th, td)) { background: var(--card) }
 .stray { color: var(--alarm) }
 .sum { margin: 0 }
+
+/* A grid leaves no room for the header that's repeated on each sheet, so the list would overrun it. */
+@media print {
+  .piece-list { display: block }
+  .sum { margin-block: 6px }
+}

@@ -44,6 +44,11 @@ pub view PieceList() {
 
   <section class="panel piece-list" aria-label="Counting out">
     <h2>"Counting out"</h2>
+    <p class="sum">
+      "{@tally.lines + @tally.detours} in lines + {@tally.spots} for pushes and joints + {@tally.towers} in towers = "
+      <b>{words.dominoes(@tally.needed())}</b>
+      ", set {store.supplies.spacing_mm} mm apart."
+    </p>
     <data_table.Table
       table={@table}
       label="Dominoes for each line"
@@ -63,10 +68,5 @@ pub view PieceList() {
         }
       }
     </data_table.Table>
-    <p class="sum">
-      "{@tally.lines + @tally.detours} in lines + {@tally.spots} for pushes and joints + {@tally.towers} in towers = "
-      <b>{words.dominoes(@tally.needed())}</b>
-      ", set {store.supplies.spacing_mm} mm apart."
-    </p>
   </section>
 }
