@@ -95,6 +95,15 @@ test "a loose end that's dropped on a line or a spot is joined to it" {
   expect joins(on_spot) == [(1, 0, 1), (2, 2, 0)] and on_spot.spots[0].role == :push
 }
 
+test "a loose end that's dropped between two spots is joined to the nearer" {
+  var plan = one_line()
+  _ = plan.draw([at(2000, 670), at(1200, 670)])
+  _ = plan.draw([at(1600, 1100), at(1300, 900)])
+  plan.move_spot(5, at(1200, 648))
+  plan.join(5)
+  expect joins(plan) == [(1, 0, 1), (2, 2, 3), (3, 4, 3)]
+}
+
 test "a tower that's dropped on a loose end takes its place, but not a push's" {
   var plan = one_line()
   plan.place(at(2000, 600), :tower)
