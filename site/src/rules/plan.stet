@@ -57,8 +57,15 @@ pub fn Plan.has_line_below(self, spot: Size) -> Bool {
   @bend_near(@spots[spot].at.vector() + Vector { y: 85.0 }, 60.0) is not none
 }
 
-pub fn Plan.spot_near(self, point: Vector, reach: F64) -> Size? {
-  curve.nearest(@spots.map(spot => spot.at.vector()), point, reach)
+// The nearest spot that's within reach, other than the one to pass over.
+pub fn Plan.spot_near(self, point: Vector, reach: F64, passing_over: Size? = none) -> Size? {
+  var found: Size? = none, least = reach
+  for i, spot in @spots {
+    distance = spot.at.vector().distance_to(point)
+    if i != passing_over and distance < least { (found, least) = (i, distance) }
+  }
+
+  found
 }
 
 // The nearest bend of any line, as the line's position and the bend's. The first few bends of the
@@ -204,9 +211,8 @@ pub fn Plan.bend_line(edit self, line: Size, grip: Vector, shift: Vector) {
 // swallow each other.
 pub fn Plan.join(edit self, spot: Size) {
   here = @spots[spot].at.vector()
-  for kept, other in copy @spots {
-    if kept == spot or other.at.vector().distance_to(here) >= spot_reach { continue }
-    if @spots[spot].role == :joint or other.role == :joint { @merge(spot, kept) }
+  if @spot_near(here, spot_reach, passing_over: spot) is some(kept) {
+    if @spots[spot].role == :joint or @spots[kept].role == :joint { @merge(spot, kept) }
     return
   }
 

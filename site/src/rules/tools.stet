@@ -11,8 +11,9 @@ pub type Thing = spot(Size) | line(Size) | floor
 // What the pointer is on, and the exact point that it stands for.
 pub data Aim { thing: Thing, at: Vector }
 
-// How far a tower's picture rises above its spot.
+// How far a tower's picture rises above its spot, and reaches to each side.
 const tower_height = 80.0
+const tower_half_width = 30.0
 
 // Anything within `slack` of the point counts, which allows for a finger or a small screen.
 pub fn aim(drawn: Plan, laid: Layout, point: Vector, slack: F64) -> Aim {
@@ -28,11 +29,19 @@ pub fn aim(drawn: Plan, laid: Layout, point: Vector, slack: F64) -> Aim {
 }
 
 fn spot_under(drawn: Plan, point: Vector, reach: F64) -> Size? {
-  drawn.spot_near(point, reach) else drawn.spots.find_where(spot => {
+  drawn.spot_near(point, reach) else tower_under(drawn, point)
+}
+
+// The tower whose picture is nearest to the point, if the point is on one.
+fn tower_under(drawn: Plan, point: Vector) -> Size? {
+  var found: Size? = none, least = tower_half_width
+  for i, spot in drawn.spots {
     foot = spot.at.vector()
-    spot.role == :tower
-      and point.distance_to_segment(foot, foot - Vector { y: tower_height }) < 30.0
-  })
+    distance = point.distance_to_segment(foot, foot - Vector { y: tower_height })
+    if spot.role == :tower and distance < least { (found, least) = (i, distance) }
+  }
+
+  found
 }
 
 fn line_under(laid: Layout, point: Vector, reach: F64) -> Size? {
