@@ -121,6 +121,16 @@ test "a stroke that comes round onto itself makes a loop" {
   expect joins(plan) == [(1, 0, 1), (2, 1, 1)]
 }
 
+test "a small loop stays when two other lines are joined" {
+  var plan = one_line()
+  _ = plan.draw([at(1200, 600), at(1260, 570), at(1260, 630), at(1200, 600)])
+  _ = plan.draw([at(500, 1000), at(500, 800)])
+  expect joins(plan) == [(1, 0, 1), (2, 1, 1), (3, 2, 3)]
+  plan.move_spot(3, at(500, 600))
+  plan.join(3)
+  expect joins(plan) == [(1, 0, 3), (4, 3, 1), (2, 1, 1), (3, 2, 3)]
+}
+
 type Step = Int where -1 <= it <= 4
 data Place { x: Step, y: Step }
 
