@@ -171,3 +171,31 @@ test "in a crowded corner, names stay distinct and no joint is left loose" (chan
     }
   }
 }
+
+// Erasing takes lines away, and so does bringing a line's two ends together.
+fn may_take(plan: Plan, change: Edit, index: Size) -> Bool {
+  line = plan.lines[index]
+  ends = [line.from, line.to]
+  match change {
+    :erase_line(i) => Int(i) % plan.lines.size == index
+    :erase_spot(i) => ends.has(Int(i) % plan.spots.size)
+    :move(i, _) => line.from != line.to and ends.has(Int(i) % plan.spots.size)
+    :draw(_, _, last) => ends.any(
+      end => plan.spots[end].at.vector().distance_to(Point(last.vector()).vector()) < 100.0
+    )
+    :place(_, _) | :bend(_, _) => false
+  }
+}
+
+test "an edit takes away no line that it wasn't aimed at" (changes: List<Edit>) {
+  var plan = Plan {}
+  for change in changes {
+    var after = plan
+    apply(edit after, change)
+    for i, line in plan.lines {
+      expect may_take(plan, change, i) or after.lines.any(it => it.number == line.number)
+    }
+
+    plan = after
+  }
+}
