@@ -224,16 +224,21 @@ pub fn Plan.join(edit self, spot: Size) {
 fn Plan.merge(edit self, moved: Size, kept: Size) {
   @move_spot(moved, @spots[kept].at.vector())
   if @spots[kept].role == :joint { @spots[kept] = @spots[moved] }
+
+  // A line whose ends were brought together has been folded away, unless it makes a real loop.
+  @lines = @lines.filter(line => not line.runs_between(moved, kept) or @is_open_loop(line))
   @lines = @lines.map(line => Line {
     ..line,
     from: if line.from == moved { kept } else { line.from },
     to: if line.to == moved { kept } else { line.to },
   })
 
-  // A line whose ends were brought together has been folded away, unless it makes a real loop.
-  @lines = @lines.filter(line => line.from != line.to or @is_open_loop(line))
   @spots[moved] = Spot { at: @spots[moved].at }
   @drop_loose_joints()
+}
+
+fn Line.runs_between(self, one: Size, other: Size) -> Bool {
+  (@from == one and @to == other) or (@from == other and @to == one)
 }
 
 fn Plan.is_open_loop(self, line: Line) -> Bool {

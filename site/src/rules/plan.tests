@@ -172,14 +172,14 @@ test "in a crowded corner, names stay distinct and no joint is left loose" (chan
   }
 }
 
-// Erasing takes lines away, and so does bringing a line's two ends together.
+// Erasing takes lines away. So does bringing a line's two ends together, or squashing a loop flat
+// against a wall.
 fn may_take(plan: Plan, change: Edit, index: Size) -> Bool {
   line = plan.lines[index]
   ends = [line.from, line.to]
   match change {
     :erase_line(i) => Int(i) % plan.lines.size == index
-    :erase_spot(i) => ends.has(Int(i) % plan.spots.size)
-    :move(i, _) => line.from != line.to and ends.has(Int(i) % plan.spots.size)
+    :erase_spot(i) | :move(i, _) => ends.has(Int(i) % plan.spots.size)
     :draw(_, _, last) => ends.any(
       end => plan.spots[end].at.vector().distance_to(Point(last.vector()).vector()) < 100.0
     )
