@@ -5,6 +5,18 @@ A page for planning a domino run in which several towers fall at the same moment
     stet run --watch    # serves it at http://127.0.0.1:8080
     stet release        # writes the site to site/dist
 
+## Questions for the owner
+
+The brief doesn't settle these. Each says what the page does today, and what it could do.
+
+1. **Should "Start over" ask first, or keep the old plan?** There's one saved plan, and Undo is forgotten at a reload. So looking at an example and then closing the tab loses your own run for good. A saved plan that can't be read is replaced by the first example, and nothing says so.
+2. **Should the printout have the warnings?** It has the rings on crossings and the lines that never fall, but doesn't say that a ring needs a bridge, or that the box is short.
+3. **Should the page mark what can't be built?** Lines that lie along each other without crossing, and bends too sharp for real dominoes, are counted and timed like any others.
+4. **Should a large run's advice say "at most"?** With some 40 lines or more that meet again, the search can stop early, and the page may then ask for more dominoes than it needs to. The alternative is a slower page.
+5. **Should a suggestion use the fewest dominoes, or keep the finale early?** It leaves the last tower's time alone when it can. Where lines meet again, that may use more of the box than it has to.
+6. **Should a short line be able to wind?** A detour needs a fairly straight stretch of about ten dominoes, and each loop goes at most 14 spacings out. Past that the page says that there isn't room, even on an empty floor.
+7. **Should the keyboard be able to draw?** It can set detours, take the advice and play the run, but can't draw, move, place or erase.
+
 ## Using it
 
 1. **Time a trial.** Topple a short line, and enter its count, its spacing and how long it took. There's a stopwatch. Enter the size of your box and your floor too.
@@ -13,7 +25,7 @@ A page for planning a domino run in which several towers fall at the same moment
 4. **Scrub or play** to watch the fronts, including two that meet head on.
 5. **Print** the floor and the count for every line, and build it.
 
-Every change can be undone, and `?` lists the keys. Drawing needs a mouse, a pen or a finger.
+The last 200 changes can be undone, until the page is reloaded or another tab changes the plan. `?` lists the keys. Drawing needs a mouse, a pen or a finger.
 
 ## What it takes a run to be
 
@@ -25,7 +37,7 @@ The brief leaves these open, so they were decided here.
 - Lines that cross without a joint don't set each other off. The crossing is marked as needing a bridge, and so is a line that runs over a joint, a push or a tower without ending there.
 - A line's detour is limited to the clear floor beside it. If a change takes that room away, the detour is shortened, and the page says so.
 - You can draw or stretch past what the box holds, and the page says how many you're short. Only suggestions are held to the box.
-- Suggestions keep your own detours, unless starting afresh gets the towers closer. If they can't be brought together, the page offers the closest that it found, and says whether the box or the floor is in the way. It names the floor if no box would be enough.
+- Suggestions keep your own detours, unless they overfill the box, or starting afresh gets the towers closer. If they can't be brought together, the page offers the closest that it found, and says whether the box or the floor is in the way. It names the floor if no box would be enough.
 - Where lines meet again, a suggestion may hold back the last tower too, to let the others catch up.
 - The floor is twice as wide as it's deep.
 
@@ -44,16 +56,17 @@ These are proved for any drawing, given the count and the room that the geometry
 
 These are only tested:
 
-- **That the box is never blamed when a cheaper choice fits it,** that its shortfall is the least there is, and that a suggestion is as close as any. On small runs, whether they fork or meet again, these are compared with trying every choice. The search has a limit on its effort, to keep the page quick. On a large run, with dozens of lines, it can stop early, and then the advice may ask for more dominoes than it has to, or leave the towers further apart. The limit never makes it blame the floor.
-- That your own detours are kept. Where lines meet again, a suggestion may also use more of the box than it has to.
+- **That the box is never blamed when a cheaper choice fits it,** that its shortfall is the least there is, and that where the towers can't be brought together, the closest that they can come is still suggested. On small runs, whether they fork or meet again, these are compared with trying every choice. The search has a limit on its effort, to keep the page quick. On a large run, with dozens of lines, it can stop early, and then the advice may ask for more dominoes than it has to, or leave the towers further apart. The limit never makes it blame the floor.
+- That your own detours are kept.
 - The geometry: turning strokes into lines and counts, measuring the room, and keeping detours evenly spaced, on the floor, and clear of towers and each other.
+- That every crossing is marked, that a tool lands on the nearest spot, and that an edit takes away no line that it wasn't aimed at.
 - That lines and towers keep distinct names, and that a plan reads back as it was saved.
 - Turning beats into seconds, the count of dominoes that are down, and what a line that does fall is said to set off or topple. Those last two and the fall times are compared with a slow model that topples one domino at a time.
 - All that the page shows and does, which includes handing the right plan to each rule. Page tests read back the figures, the lists, the marks, the clips and the drawn dominoes, and try interrupted drags, bad entries, a second tab and full storage.
 
 Two things are checked as the page runs: that a saved plan's lines end at real spots and its measurements are in range, when it's read, and that a run's links and a timetable's demands refer to real spots, when they're made.
 
-The sound isn't tested.
+The sound isn't tested, and nor is how a printout is split into sheets.
 
     stet prove --thorough
     stet test --thorough --scripts
