@@ -24,12 +24,16 @@ pub fn enter(tab: BrowserTab, field: Str, text: Str) {
   tab.press("enter")
 }
 
+pub fn start_over(tab: BrowserTab, choice: Str) {
+  tab.click("Start over")
+  tab.click(choice)
+}
+
 pub fn open_empty_floor(has_touch: Bool = false) -> BrowserTab {
   tab = open_blank_tab()
   if has_touch { tab.add_touch_screen() }
   tab.visit("/")
-  tab.click("Start over")
-  tab.click("An empty floor")
+  start_over(tab, "An empty floor")
   tab
 }
 

@@ -1,0 +1,61 @@
+// Starting over, and getting back the run that it replaced.
+import test_tabs { BrowserTab, css, open_tab }
+import ./helpers { drag_through, enter, lane_counts, open_empty_floor, start_over, tap_with }
+
+with test_tabs
+
+const bring_back = "Bring back my last run"
+
+fn can_bring_back(tab: BrowserTab) -> Bool {
+  tab.click("Start over")
+  expect tab.is_visible("An empty floor")
+  is_offered = tab.is_visible(bring_back)
+  tab.press("escape")
+  is_offered
+}
+
+// A fork with two towers, which its detours bring together.
+fn open_own_run() -> BrowserTab {
+  tab = open_empty_floor()
+  drag_through(tab, [(200, 600), (800, 600)])
+  for end in [(1600, 200), (1800, 1000)] { drag_through(tab, [(800, 600), end]) }
+  tap_with(tab, "Tower", 1600, 200)
+  tap_with(tab, "Tower", 1800, 1000)
+  tab.click("Use these detours")
+  tab
+}
+
+test "my run can be brought back, after looking at the examples and a reload" {
+  tab = open_own_run()
+  start_over(tab, "Three towers")
+  start_over(tab, "An empty floor")
+  tab.reload()
+  start_over(tab, bring_back)
+  expect lane_counts(tab) == ["A 23", "B 41", "C 41"]
+  expect tab.is_visible("Both towers fall together!") and tab.is_visible("225 dominoes to spare")
+}
+
+test "it comes back with today's box, as one step to undo" {
+  tab = open_own_run()
+  start_over(tab, "Three towers")
+  enter(tab, "In the box", "100")
+  start_over(tab, "An empty floor")
+  tab.reload()
+  start_over(tab, bring_back)
+  expect lane_counts(tab) == ["A 23", "B 41", "C 41"] and tab.is_visible("25 dominoes short")
+  tab.click("Undo")
+  expect lane_counts(tab).is_empty() and tab.is_disabled("Undo")
+}
+
+test "an example is put aside only once it has been changed" {
+  tab = open_tab("/")
+  start_over(tab, "Two hands and a stray line")
+  start_over(tab, "An empty floor")
+  expect not can_bring_back(tab)
+  start_over(tab, "Three towers")
+  tab.click("Use these detours")
+  start_over(tab, "An empty floor")
+  expect can_bring_back(tab)
+  start_over(tab, bring_back)
+  expect lane_counts(tab)[1..3] == ["B 74", "C 74"]
+}
