@@ -1,6 +1,8 @@
 // Starting over, and getting back the run that it replaced.
+import random
 import test_tabs { BrowserTab, css, open_tab }
 import ./helpers { drag_through, enter, lane_counts, open_empty_floor, start_over, tap_with }
+import ./rules/examples { Example }
 
 with test_tabs
 
@@ -58,4 +60,48 @@ test "an example is put aside only once it has been changed" {
   expect can_bring_back(tab)
   start_over(tab, bring_back)
   expect lane_counts(tab)[1..3] == ["B 74", "C 74"]
+}
+
+type Step = choose(Example) | bring_it_back | draw | stretch | resupply | reload
+
+fn random_steps(seed: Int) -> List<Step> {
+  var rng = random.new(u64(seed)), steps = List<Step>()
+  kinds = Example.all.map(it => Step.choose(it))
+    + [Step.bring_it_back, :bring_it_back, :draw, :draw, :stretch, :resupply, :reload]
+
+  for _ in 0..12 { steps.push(kinds[rng.below(kinds.size)]) }
+
+  steps + [Step.choose(:empty), :reload, :bring_it_back]
+}
+
+// A run is known here by its lanes, and is mine if I've changed them since I chose an example.
+test "whatever I do, the menu has the last run of mine that it replaced" {
+  set_time_limit(120s)
+  steps = random_steps(each(0..4))
+  tab = open_tab("/")
+  var is_mine = false, kept: List<Text>? = none
+  for i, step in steps {
+    before = lane_counts(tab)
+    match step {
+      :choose(example) => {
+        start_over(tab, example.title)
+        if is_mine { kept = before }
+        is_mine = false
+      }
+      :bring_it_back => {
+        expect can_bring_back(tab) == (kept is not none)
+        wanted = copy kept else continue
+        start_over(tab, bring_back)
+        expect lane_counts(tab) == wanted
+        if is_mine { kept = before }
+        is_mine = true
+      }
+      :draw => drag_through(tab, [(100 + i * 130, 60), (100 + i * 130, 140)])
+      :stretch => if not before.is_empty() { tab.press_in("Detour on line A", "right") }
+      :resupply => enter(tab, "In the box", "{100 + i}")
+      :reload => tab.reload()
+    }
+
+    if step is :draw | :stretch and lane_counts(tab) != before { is_mine = true }
+  }
 }
