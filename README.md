@@ -25,6 +25,8 @@ The brief doesn't settle these. Each says what the page does today, and what it 
 4. **Scrub or play** to watch the fronts, including two that meet head on.
 5. **Print** the floor and the count for every line, and build it.
 
+"Start over" puts the run that it replaces aside on the device, detours included, unless that's an empty floor or an unchanged example. One run is kept, the latest, and "Bring back my last run" in the same menu brings it back with today's box, trial and floor. If that replaces another run of your own, the two change places, and Undo changes them back. If the run can't be stored, the page starts over all the same, says so, and keeps it until it's closed or reloaded.
+
 The last 200 changes can be undone, until the page is reloaded or another tab changes the plan. `?` lists the keys. Drawing needs a mouse, a pen or a finger.
 
 ## What it takes a run to be
@@ -60,6 +62,7 @@ These are only tested:
 - That your own detours are kept.
 - The geometry: turning strokes into lines and counts, measuring the room, and keeping detours evenly spaced, on the floor, and clear of towers and each other.
 - That every crossing is marked, that a tool lands on the nearest spot, and that an edit takes away no line that it wasn't aimed at.
+- That the last run of your own can be brought back, after drawn runs of menu choices, edits and reloads.
 - That lines and towers keep distinct names, and that a plan reads back as it was saved.
 - Turning beats into seconds, the count of dominoes that are down, and what a line that does fall is said to set off or topple. Those last two and the fall times are compared with a slow model that topples one domino at a time.
 - All that the page shows and does, which includes handing the right plan to each rule. Page tests read back the figures, the lists, the marks, the clips and the drawn dominoes, and try interrupted drags, bad entries, a second tab and full storage.

@@ -1,6 +1,6 @@
 // Starting over, and getting back the run that it replaced.
 import random
-import test_tabs { BrowserTab, css, open_tab }
+import test_tabs { BrowserTab, css, open_tab, wait }
 import ./helpers { drag_through, enter, lane_counts, open_empty_floor, start_over, tap_with }
 import ./rules/examples { Example }
 
@@ -60,6 +60,64 @@ test "an example is put aside only once it has been changed" {
   expect can_bring_back(tab)
   start_over(tab, bring_back)
   expect lane_counts(tab)[1..3] == ["B 74", "C 74"]
+}
+
+test "a lone tower is a run of my own, and other measurements don't make one" {
+  tab = open_tab("/")
+  enter(tab, "Spacing, mm", "40")
+  start_over(tab, "An empty floor")
+  expect not can_bring_back(tab)
+  tap_with(tab, "Tower", 600, 600)
+  start_over(tab, "Three towers")
+  expect can_bring_back(tab)
+}
+
+// One line of 19 dominoes is kept, and one of 39 is on the floor.
+fn open_two_runs() -> BrowserTab {
+  tab = open_empty_floor()
+  drag_through(tab, [(200, 600), (700, 600)])
+  start_over(tab, "An empty floor")
+  drag_through(tab, [(200, 600), (1200, 600)])
+  tab
+}
+
+test "two runs of mine change places, and neither is lost by Undo or Redo" {
+  tab = open_two_runs()
+  start_over(tab, bring_back)
+  presses = each(0..3)
+  for button in ["Undo", "Redo"][..presses] { tab.click(button) }
+
+  tab.reload()
+  shown = lane_counts(tab)
+  start_over(tab, bring_back)
+  expect shown + lane_counts(tab) == if presses == 1 { ["A 39", "A 19"] } else { ["A 19", "A 39"] }
+}
+
+test "the latest run stays kept when starting over is undone" {
+  tab = open_two_runs()
+  start_over(tab, "Three towers")
+  for _ in 0..2 { tab.click("Undo") }
+
+  start_over(tab, bring_back)
+  expect lane_counts(tab) == ["A 39"]
+}
+
+test "a run that's put aside in one tab can be brought back in another" {
+  (tab, other) = (open_two_runs(), open_tab("/"))
+  start_over(other, "Three towers")
+  start_over(tab, bring_back)
+  expect lane_counts(tab) == ["A 39"] and lane_counts(other) == ["A 39"]
+}
+
+test "the page says so if my run can't be stored, and keeps it until it's closed" {
+  tab = open_two_runs()
+  is_full = each(false, true)
+  tab.set_storage_full(is_full)
+  start_over(tab, "Three towers")
+  wait(1m)
+  expect tab.has_text(css("body"), "Your last run couldn't be stored on this device.") == is_full
+  start_over(tab, bring_back)
+  expect lane_counts(tab) == ["A 39"]
 }
 
 type Step = choose(Example) | bring_it_back | draw | stretch | resupply | reload

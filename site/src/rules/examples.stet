@@ -21,6 +21,12 @@ pub fn Example.plan(self, supplies: Supplies) -> Plan {
   drawn
 }
 
+// Whether a plan is someone's own work, and not an empty floor or an example as it comes. The box,
+// the trial and the floor make no difference.
+pub fn is_own(drawn: Plan) -> Bool {
+  Example.all.all(example => example.plan(drawn.supplies) != drawn)
+}
+
 fn three_towers(edit drawn: Plan) {
   sketch(edit drawn, [(130, 600), (480, 600)])
   sketch(edit drawn, [(480, 600), (620, 260), (1560, 230)])

@@ -19,10 +19,19 @@ import ./playhead
 live slot =
   storage.slot("plan", Example.three_towers.plan(Supplies {}), on.outside_change: start_afresh())
 
-var history = undo.History<Plan>.new(max_steps: 200)
+// The last run of one's own that "Start over" replaced.
+live aside = storage.slot("last_run", Plan(Supplies {}), shows_notice: false)
+
+// Undo leaves the kept run alone, unless the step swapped it with the one on the floor. Then both
+// go back, or one of them would be lost. `swaps` counts those steps.
+data Version { plan: Plan, kept: Plan?, swaps: Count }
+
+var history = undo.History<Version>.new(max_steps: 200)
+var swaps: Count = 0
 var selected_number: Count? = none
 
 pub live saved = @slot.value
+pub live kept = @aside.found
 pub live saved_layout = Layout(@saved)
 pub live saved_lines = report.lines(@saved, @saved_layout.design)
 pub live advised = advice.advise(@saved_layout.design)
@@ -60,7 +69,7 @@ pub fn commit(changed: Plan) {
   if changed == @saved { return }
   fitted = layout.fitted(changed)
   tell_of_shortening(changed, fitted)
-  @history.record(@saved)
+  @history.record(version())
   show(fitted)
 }
 
@@ -81,19 +90,49 @@ pub fn resupply(entered: Supplies) {
 }
 
 // The box and the trial are still the same, so they're kept.
-pub fn start_over(example: Example) {
-  select(none)
-  commit(example.plan(@supplies))
+pub fn start_over(example: Example) { replace_run(example.plan(@supplies)) }
+
+pub fn bring_back() {
+  var plan = copy @kept else return
+  plan.supplies = @supplies
+  is_swap = plan != @saved and examples.is_own(@saved)
+  replace_run(plan)
+  if is_swap { @swaps += 1 }
 }
 
+fn replace_run(plan: Plan) {
+  replaced = copy @saved
+  select(none)
+  commit(plan)
+  if examples.is_own(replaced) { put_aside(replaced) }
+}
+
+fn put_aside(plan: Plan) {
+  @aside.set(plan)
+  if not @aside.has_failed { return }
+  toasts.show(
+    "Your last run couldn't be stored on this device. You can bring it back only until you close or reload this page.",
+    kind: :error,
+    duration: 0s,
+  )
+}
+
+fn version() -> Version { Version { plan: @saved, kept: @kept, swaps: @swaps } }
+
 pub fn step_back() {
-  var plan = copy @saved
-  if @history.undo(edit plan) { show(plan) }
+  var other = version()
+  if @history.undo(edit other) { go_to(other) }
 }
 
 pub fn step_forward() {
-  var plan = copy @saved
-  if @history.redo(edit plan) { show(plan) }
+  var other = version()
+  if @history.redo(edit other) { go_to(other) }
+}
+
+fn go_to(other: Version) {
+  show(other.plan)
+  if other.swaps != @swaps and other.kept is some(plan) { put_aside(plan) }
+  @swaps = other.swaps
 }
 
 fn show(plan: Plan) {

@@ -33,6 +33,9 @@ pub view Toolbar() {
       for example in Example.all {
         <menus.MenuItem on.click={store.start_over(example)}>{example.title}</menus.MenuItem>
       }
+      if store.kept is not none {
+        <menus.MenuItem on.click={store.bring_back()}>"Bring back my last run"</menus.MenuItem>
+      }
     </menus.Menu>
     <button class="ghost" aria-label="Print" on.click={print()}>
       <Icon name={icons.printer}/><span class="wide-only">"Print"</span>
