@@ -1,7 +1,7 @@
 // These give the page a saved plan, and read back all that it says about it.
 import json
-import test_tabs { BrowserTab, css, open_blank_tab }
-import ./helpers { drawn }
+import test_tabs { BrowserTab, css, open_blank_tab, open_tab }
+import ./helpers { drawn, lane_counts }
 import ./rules/advice { advise }
 import ./rules/layout { Layout }
 import ./rules/models { topple_one_by_one }
@@ -66,4 +66,15 @@ test "the run that comes of taking the advice is the one that was offered" {
   result = headline.strip_prefix("The towers fall ") else "together"
   expect offer == ["With these detours they fall {result}, with {words.dominoes(spare)} to spare."]
   expect not tab.is_visible("Use these detours")
+}
+
+const unreadable = "Your saved run couldn't be read, so this is an example."
+
+test "the page says when the saved run couldn't be read, and not on a first visit" {
+  tab = open_tab("/")
+  expect not tab.is_visible(unreadable)
+  example = lane_counts(tab)
+  tab.store(:local, "plan", `{broken`)
+  tab.reload()
+  expect lane_counts(tab) == example and tab.is_visible(unreadable)
 }
