@@ -1,7 +1,7 @@
 // These give the page a saved plan, and read back all that it says about it.
 import json
 import test_tabs { BrowserTab, css, open_blank_tab, open_tab }
-import ./helpers { drawn, lane_counts }
+import ./helpers { drawn, lane_counts, start_over }
 import ./rules/advice { advise }
 import ./rules/layout { Layout }
 import ./rules/models { topple_one_by_one }
@@ -77,4 +77,29 @@ test "the page says when the saved run couldn't be read, and not on a first visi
   tab.store(:local, "plan", `{broken`)
   tab.reload()
   expect lane_counts(tab) == example and tab.is_visible(unreadable)
+}
+
+test "however a saved run is damaged, the notice is there just while the example stands in for it" {
+  set_time_limit(120s)
+  whole = json.encode(random_sketch(24).plan(Supplies {}))
+  text = each(
+    whole,
+    "",
+    "[]",
+    whole.first_bytes(whole.size / 2),
+    whole.replace(`"from":0`, `"from":99`),
+    whole.replace(`"box":350`, `"box":0`),
+  )
+
+  tab = open_tab("/")
+  example = lane_counts(tab)
+  tab.store(:local, "plan", text)
+  tab.reload()
+  expect (lane_counts(tab) == example) == (text != whole)
+  expect tab.is_visible(unreadable) == (text != whole)
+
+  // It's no longer the example that's shown, whether or not the change can be saved.
+  tab.set_storage_full(each(false, true))
+  start_over(tab, "An empty floor")
+  expect not tab.is_visible(unreadable)
 }
