@@ -27,6 +27,8 @@ The brief doesn't settle these. Each says what the page does today, and what it 
 
 "Start over" puts the run that it replaces aside on the device, detours included, unless that's an empty floor or an unchanged example. One run is kept, the latest, and "Bring back my last run" in the same menu brings it back with today's box, trial and floor. If that replaces another run of your own, the two change places, and Undo changes them back. If the run can't be stored, the page starts over all the same, says so, and keeps it until it's closed or reloaded.
 
+If the saved plan can't be read, "Three towers" is shown, with a notice that stays until the next change.
+
 The last 200 changes can be undone, until the page is reloaded or another tab changes the plan. `?` lists the keys. Drawing needs a mouse, a pen or a finger.
 
 ## What it takes a run to be

@@ -35,6 +35,7 @@ html, body { background: var(--paper) }
 .masthead p { margin: 0; color: var(--muted-foreground) }
 .logo { width: 40px; flex: none }
 .logo rect { fill: var(--tone) }
+.app > .alert { margin-block: 0 12px }
 
 main { display: grid; grid-template-columns: minmax(0, 1fr) 20rem; align-items: start; gap: 12px }
 .stage, aside { display: grid; grid-template-columns: minmax(0, 1fr); gap: 12px }

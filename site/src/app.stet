@@ -1,6 +1,7 @@
 // The page's frame.
 import widgets/toasts
 import widgets/tooltips
+import ./state/store
 import ./views/box { BoxPanel }
 import ./views/finale { Finale }
 import ./views/floor { Floor }
@@ -20,6 +21,11 @@ view Page() {
       </hgroup>
       <Toolbar/>
     </header>
+    if store.is_unreadable {
+      <p class="alert warning" role="status">
+        "Your saved run couldn't be read, so this is an example."
+      </p>
+    }
     <main>
       <div class="stage"><Floor/><Timeline/><PieceList/></div>
       <aside><Finale/><BoxPanel/><Trial/></aside>

@@ -30,8 +30,11 @@ var history = undo.History<Version>.new(max_steps: 200)
 var swaps: Count = 0
 var selected_number: Count? = none
 
-pub live saved = @slot.value
+// The example is standing in for a saved plan. A change ends that, even one that can't be saved.
+pub live is_unreadable = @slot.is_unreadable and @slot.found is none
+
 pub live kept = @aside.found
+pub live saved = @slot.value
 pub live saved_layout = Layout(@saved)
 pub live saved_lines = report.lines(@saved, @saved_layout.design)
 pub live advised = advice.advise(@saved_layout.design)
