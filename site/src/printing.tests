@@ -1,4 +1,5 @@
 import test_tabs { BoundingBox, BrowserTab, css, open_tab, wait }
+import ./helpers { drag_through, enter, open_empty_floor }
 
 with test_tabs
 
@@ -46,4 +47,27 @@ test "nothing is printed after the list, and so the total and the spacing come b
   list = tab.bounding_box(css(".piece-list table"))
   expect tab.bounding_box(css(".sum")).y < list.y
   expect tab.bounding_boxes(css("h1, h2, p, li, svg")).all(box => box.y <= list.y + list.height)
+}
+
+test "the printout says how far apart the towers fall and that the box is short, but gives no advice" {
+  tab = open_tab("/")
+  enter(tab, "In the box", "200")
+  advice = "To fall together, they'd need 108 dominoes more than the box holds."
+  expect tab.is_visible(advice)
+  tab.set_printing(true)
+  expect tab.is_visible("The towers fall 1.44 s apart") and tab.is_visible("46 dominoes short")
+  expect not tab.is_visible(advice)
+}
+
+test "the printout warns of a stray line and a crossing" {
+  tab = open_empty_floor()
+  drag_through(tab, [(200, 600), (1400, 600)])
+  drag_through(tab, [(800, 200), (800, 1000)])
+  tab.set_printing(each(false, true))
+  warnings = [
+    "Nothing topples line B. Draw a line there from one that falls, or add a push.",
+    "There's a crossing on lines A and B. The times assume that you build a bridge there.",
+  ]
+
+  expect warnings.all(it => tab.is_visible(it)) and tab.count(css(".caution")) == 2
 }
