@@ -1,5 +1,7 @@
 // Steps and questions that the page tests share.
+import json
 import test_tabs { BrowserTab, css, open_blank_tab }
+import ./rules/plan { Plan }
 
 // How many dominoes are drawn in one state, such as "standing", on the line that has this number.
 pub fn drawn(tab: BrowserTab, line: Int, state: Str) -> Int {
@@ -22,6 +24,13 @@ pub fn lane_counts(tab: BrowserTab) -> List<Text> { tab.texts(css(".lane .name")
 pub fn enter(tab: BrowserTab, field: Str, text: Str) {
   tab.type(field, text)
   tab.press("enter")
+}
+
+pub fn open_with(saved: Plan) -> BrowserTab {
+  tab = open_blank_tab()
+  tab.store(:local, "plan", json.encode(saved))
+  tab.visit("/")
+  tab
 }
 
 pub fn start_over(tab: BrowserTab, choice: Str) {

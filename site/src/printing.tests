@@ -1,5 +1,7 @@
 import test_tabs { BoundingBox, BrowserTab, css, open_tab, wait }
-import ./helpers { drag_through, enter, open_empty_floor }
+import ./helpers { drag_through, enter, open_empty_floor, open_with }
+import ./rules/sketches { random_sketch }
+import ./rules/supplies { Supplies }
 
 with test_tabs
 
@@ -70,4 +72,18 @@ test "the printout warns of a stray line and a crossing" {
   ]
 
   expect warnings.all(it => tab.is_visible(it)) and tab.count(css(".caution")) == 2
+}
+
+test "both headlines and every warning on the screen are printed above the list, and no advice is" {
+  set_time_limit(120s)
+  (seed, box) = each((23, 100), (24, 900), (26, 900), (30, 350), (42, 350))
+  tab = open_with(random_sketch(seed).plan(Supplies { box }))
+  told = css(".finale h2, .box h2, .caution")
+  on_screen = tab.texts(told)
+  expect on_screen.size > 2
+  tab.set_printing(true)
+  expect tab.texts(told) == on_screen
+  list = tab.bounding_box(css(".piece-list table"))
+  expect tab.bounding_boxes(told).all(it => it.y + it.height <= list.y)
+  expect tab.texts(css(".advice, .advice *, aside button, aside label")).is_empty()
 }

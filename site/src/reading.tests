@@ -1,23 +1,15 @@
 // These give the page a saved plan, and read back all that it says about it.
 import json
-import test_tabs { BrowserTab, css, open_blank_tab, open_tab }
-import ./helpers { drawn, lane_counts, start_over }
+import test_tabs { css, open_tab }
+import ./helpers { drawn, lane_counts, open_with, start_over }
 import ./rules/advice { advise }
 import ./rules/layout { Layout }
 import ./rules/models { topple_one_by_one }
-import ./rules/plan { Plan }
 import ./rules/sketches { random_sketch }
 import ./rules/supplies { Supplies }
 import ./rules/words
 
 with test_tabs
-
-fn open_with(saved: Plan) -> BrowserTab {
-  tab = open_blank_tab()
-  tab.store(:local, "plan", json.encode(saved))
-  tab.visit("/")
-  tab
-}
 
 fn numbers(texts: [Text]) -> List<Int> {
   texts.flat_map(text => text.words().list().filter_map(word => word.to_int()))
