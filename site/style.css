@@ -37,7 +37,8 @@ html, body { background: var(--paper) }
 .logo rect { fill: var(--tone) }
 .app > .alert { margin-block: 0 12px }
 
-main { display: grid; grid-template-columns: minmax(0, 1fr) 20rem; align-items: start; gap: 12px }
+main { display: grid; grid-template-columns: minmax(0, 1fr) 20rem; grid-template-rows: auto 1fr; align-items: start; gap: 12px }
+aside { grid-row: span 2 }
 .stage, aside { display: grid; grid-template-columns: minmax(0, 1fr); gap: 12px }
 aside .panel { display: grid; gap: 10px; padding: 14px 16px; font-size: 0.9rem }
 aside h2 { margin: 0; font-size: 1.05rem; font-weight: 750 }
@@ -51,13 +52,12 @@ aside p { margin: 0 }
 .letter { display: inline-block; min-width: 21px; padding-inline: 3px; border-radius: 5px; background: var(--tone); color: white; font-size: 0.85rem; line-height: 21px; text-align: center }
 .toolbar { --gap: 2px; flex-wrap: nowrap }
 
-/* In one column, the finale comes straight after the timeline, and the list goes last. */
+/* In one column, the finale comes straight after the timeline. */
 @media screen and (max-width: 1050px) {
-  main { grid-template-columns: repeat(auto-fit, minmax(min(15rem, 100%), 1fr)); align-items: stretch }
+  main { grid-template-columns: repeat(auto-fit, minmax(min(15rem, 100%), 1fr)); grid-template-rows: none; align-items: stretch }
   .stage, aside { display: contents }
-  .stage > * { grid-column: 1 / -1 }
+  .stage > *, .piece-list { grid-column: 1 / -1 }
   aside .panel { align-content: start }
-  .piece-list { order: 1 }
   .masthead p { display: none }
 }
 
@@ -72,5 +72,7 @@ aside p { margin: 0 }
   html, body { background: none }
   .app { padding: 0; print-color-adjust: exact }
   main, .app .floor { display: block }
-  .app :is(.toolbar, .palette-tools, .hint, .timeline, .proposed, .zoomable-buttons, aside) { display: none }
+  .app :is(.toolbar, .palette-tools, .hint, .timeline, .proposed, .zoomable-buttons, .trial) { display: none }
+  aside { grid-template-columns: minmax(0, 1fr) auto; align-items: start; margin-block: 12px }
+  aside .panel { break-inside: avoid }
 }

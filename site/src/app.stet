@@ -27,8 +27,9 @@ view Page() {
       </p>
     }
     <main>
-      <div class="stage"><Floor/><Timeline/><PieceList/></div>
+      <div class="stage"><Floor/><Timeline/></div>
       <aside><Finale/><BoxPanel/><Trial/></aside>
+      <PieceList/>
     </main>
     <keys.Help/>
     <tooltips.Tooltips/>

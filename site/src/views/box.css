@@ -12,3 +12,7 @@ li { display: flex; align-items: center; gap: 6px; margin: 0; font-variant-numer
 li span { margin-inline-end: auto }
 i { width: 9px; height: 9px; border-radius: 3px }
 .total { grid-column: 1 / -1; margin-top: 2px; padding-top: 3px; border-top: 1px solid var(--border); font-weight: 700 }
+
+@media print {
+  .gauge, ul, .fields { display: none }
+}

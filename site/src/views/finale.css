@@ -13,3 +13,8 @@ small { color: var(--muted-foreground) }
 .advice { display: grid; gap: 8px; padding-top: 10px; border-top: 1px solid var(--border) }
 .stale { opacity: 0.4 }
 .changes { display: flex; flex-wrap: wrap; gap: 6px 14px; font-weight: 600 }
+
+/* The printout has the headline and the warnings. */
+@media print {
+  ul, .muted, .advice { display: none }
+}
