@@ -1,5 +1,5 @@
 import test_tabs { BoundingBox, BrowserTab, css, open_tab, wait }
-import ./helpers { drag_through, enter, open_empty_floor, open_with }
+import ./helpers { drag_through, drawn, enter, open_empty_floor, open_with }
 import ./rules/sketches { random_sketch }
 import ./rules/supplies { Supplies }
 
@@ -12,6 +12,17 @@ test "the whole floor is printed, though it's zoomed in on the screen" {
   tab.click("Print")
   tab.set_printing(true)
   expect tab.bounding_box(css("#floor")).width <= tab.bounding_box(css(".frame")).width
+}
+
+test "everything is standing when the run is printed from the browser's menu while it's scrubbed" {
+  tab = open_tab("/")
+  enter(tab, "In the box", "200")
+  tab.type("Scrub", "55")
+  expect tab.count(css(".front")) > 0 and tab.count(css(".pennant")) == 2
+  tab.set_printing(true)
+  expect List.filled_by(7, i => drawn(tab, i + 1, "standing")) == [13, 48, 38, 33, 21, 44, 18]
+  expect tab.count(css(".front")) == 0 and tab.count(css(".pennant")) == 3
+  expect tab.is_visible("The towers fall 1.44 s apart") and tab.is_visible("46 dominoes short")
 }
 
 // Where the floor, the things on it and the list are on paper.
