@@ -1,5 +1,5 @@
 import test_tabs { BoundingBox, BrowserTab, css, open_tab, wait }
-import ./helpers { drag_through, drawn, enter, open_empty_floor, open_with }
+import ./helpers { drag_through, drawn, enter, hold_through, open_empty_floor, open_with, point_at }
 import ./rules/sketches { random_sketch }
 import ./rules/supplies { Supplies }
 
@@ -29,25 +29,30 @@ test "everything is standing when the run is printed from the browser's menu whi
 fn printout(tab: BrowserTab) -> List<BoundingBox> {
   tab.set_printing(true)
   boxes = tab.bounding_boxes(css(".frame, #floor, .standing, .tag, .caption, .piece-list tr, .sum"))
+    + tab.bounding_boxes(css("#floor circle, .block, .glow, .clash"))
+
   tab.set_printing(false)
   boxes
 }
 
-type Look = zoom_and_pan | zoom_right_in | scrub | play | choose_a_line
+type Look = zoom_and_pan | zoom_right_in | scrub | play | choose_a_line | point | draw
 
-test "the printout is the same, however the run was being looked at" {
+test "the printout is the same, however the run was being looked at, and however it's printed" {
+  set_time_limit(120s)
   tab = open_tab("/")
   fresh = printout(tab)
-  match each(Look.zoom_and_pan, :zoom_right_in, :scrub, :play, :choose_a_line) {
+  match each(Look.zoom_and_pan, :zoom_right_in, :scrub, :play, :choose_a_line, :point, :draw) {
     :zoom_and_pan => for key in ["+", "left", "up"] { tab.press_in(css(".zoomable-frame"), key) }
     :zoom_right_in => for _ in 0..2 { tab.click("Zoom in") }
     :scrub => tab.type("Scrub", "70")
     :play => tab.click("Topple")
     :choose_a_line => tab.focus("Detour on line B")
+    :point => point_at(tab, 480, 600)
+    :draw => hold_through(tab, [(200, 100), (1000, 100)])
   }
 
   wait(1s)
-  tab.click("Print")
+  if each(true, false) { tab.press_in("Print", "enter") }
   expect printout(tab) == fresh
 }
 
