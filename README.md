@@ -23,7 +23,7 @@ The brief doesn't settle these. Each says what the page does today, and what it 
 2. **Draw.** Drag on the floor. A stroke that starts on a line makes a fork, and one that ends on a line makes a meeting point. Place pushes and towers with their tools.
 3. **Stretch.** Each line is a clip on the timeline. Drag it longer, or use the arrow keys on its grip, and the line winds through real extra dominoes. Or take the suggested detours, which are shown dotted.
 4. **Scrub or play** to watch the fronts, including two that meet head on.
-5. **Print** the floor and the count for every line, and build it. Above the list are the headline about the towers, the dominoes to spare or short, and every warning. The advice is left out.
+5. **Print** the floor and the count for every line, and build it. Above the list are the headline about the towers, the dominoes to spare or short, and every warning. The advice is left out. Printing stands the run up again, from the browser's own menu too.
 
 "Start over" puts the run that it replaces aside on the device, detours included, unless that's an empty floor or an unchanged example. One run is kept, the latest, and "Bring back my last run" in the same menu brings it back with today's box, trial and floor. If that replaces another run of your own, the two change places, and Undo changes them back. If the run can't be stored, the page starts over all the same, says so, and keeps it until it's closed or reloaded.
 

@@ -2,6 +2,7 @@
 import icons { Icon }
 import widgets/menus
 import ../rules/examples { Example }
+import ../state/gesture
 import ../state/playhead
 import ../state/store
 import ./keys
@@ -51,12 +52,25 @@ pub view Toolbar() {
   </div>
 }
 
-// The printout is to build from, so it shows the dominoes standing.
 action print() {
   skip if running
 
-  playhead.rewind()
-  store.select(none)
+  stand_everything_up()
   await next_draw()
   Window.print()
+}
+
+// The browser's own menu and keys print too.
+task hear_of_printing {
+  loop {
+    await Window.wait_for(["beforeprint"])
+    stand_everything_up()
+  }
+}
+
+// The printout is to build from, so it shows the saved plan with its dominoes standing.
+fn stand_everything_up() {
+  gesture.cancel()
+  playhead.rewind()
+  store.select(none)
 }
