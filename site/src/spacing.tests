@@ -62,3 +62,17 @@ test "a plain crossing has room enough, and so do the examples" {
   tab.set_printing(true)
   expect is_roomy(tab)
 }
+
+// The lines are 50 mm apart on the usual floor, and so 25 mm on one that's half as wide.
+test "on any floor, lines are marked just when they're less than one spacing apart" {
+  set_time_limit(120s)
+  tab = open_with_a_dip(415, 550)
+  for floor_cm in [120, 168, 240, 600] {
+    enter(tab, "Floor width, cm", "{floor_cm}")
+    for spacing in [15, 25, 26, 34, 36, 50, 51, 60] {
+      enter(tab, "Spacing, mm", "{spacing}")
+      is_too_close = 50 * floor_cm < spacing * 240
+      expect is_warned_of(tab, "lines A and B") == is_too_close and is_roomy(tab) != is_too_close
+    }
+  }
+}
