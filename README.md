@@ -39,6 +39,7 @@ The brief leaves these open, so they were decided here.
 - A front can run along a line either way. A push or a joint is one domino, which sets off every line that touches it. All pushes are given at once.
 - A tower is built from the same box, falls on one beat and sets off nothing. "Together" means on the very same beat.
 - Lines that cross without a joint don't set each other off. The crossing is marked as needing a bridge, and so is a line that runs over a joint, a push or a tower without ending there.
+- Where two lines, as drawn, run less than one spacing apart, middle to middle, the stretch is striped and one warning names them all. So are two parts of one line that are more than four spacings apart along it. Whatever is within four spacings of a marked crossing, or of a spot where both end, is left out. Two parts of one line both end at a spot only if the line is a loop. The mark changes no count, time or suggestion.
 - A line's detour is limited to the clear floor beside it. If a change takes that room away, the detour is shortened, and the page says so.
 - You can draw or stretch past what the box holds, and the page says how many you're short. Only suggestions are held to the box.
 - Suggestions keep your own detours, unless they overfill the box, or starting afresh gets the towers closer. If they can't be brought together, the page offers the closest that it found, and says whether the box or the floor is in the way. It names the floor if no box would be enough.
@@ -64,6 +65,7 @@ These are only tested:
 - That your own detours are kept.
 - The geometry: turning strokes into lines and counts, measuring the room, and keeping detours evenly spaced, on the floor, and clear of towers and each other.
 - That every crossing is marked, that a tool lands on the nearest spot, and that an edit takes away no line that it wasn't aimed at.
+- That lines with too little room are marked, and no others. That's compared with a slow model. Each line is looked at on every bend and every quarter of a spacing, so a stretch that's shorter than that, at the edge of what's left out, can be missed.
 - That the last run of your own can be brought back, after drawn runs of menu choices, edits and reloads.
 - That lines and towers keep distinct names, and that a plan reads back as it was saved.
 - Turning beats into seconds, the count of dominoes that are down, and what a line that does fall is said to set off or topple. Those last two and the fall times are compared with a slow model that topples one domino at a time.

@@ -5,8 +5,8 @@ import ./network { Count }
 import ./plan { Plan, Spot }
 import ./vector { Vector }
 
-// Crossings that are close together share a mark, which has the numbers of all their lines.
-pub data Crossing { at: Vector, lines: List<Count> }
+// Crossings that are close together share a mark, which has all their places and lines' numbers.
+pub data Crossing { at: Vector, places: List<Vector>, lines: List<Count> }
 
 pub fn of(drawn: Plan) -> List<Crossing> {
   curves = drawn.lines.map(line => drawn.curve_of(line))
@@ -69,7 +69,8 @@ fn crossing_points(one: [Vector], other: [Vector], is_same_line: Bool) -> List<V
 
 fn mark(edit found: List<Crossing>, at: Vector, lines: [Count]) {
   shared = curve.nearest(found.map(known => known.at), at, plan.spot_reach) else found.size
-  if shared == found.size { found.push(Crossing { at, lines: [] }) }
+  if shared == found.size { found.push(Crossing { at, places: [], lines: [] }) }
+  found[shared].places.push(at)
   for line in lines {
     if not found[shared].lines.has(line) { found[shared].lines.push(line) }
   }

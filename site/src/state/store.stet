@@ -9,6 +9,7 @@ import ../rules/layout { Layout }
 import ../rules/network { Count }
 import ../rules/plan { Plan }
 import ../rules/report
+import ../rules/squeezes
 import ../rules/supplies { Supplies }
 import ../rules/sweep
 import ../rules/verdict
@@ -52,6 +53,7 @@ pub live lines = report.lines(@shown, @design)
 pub live towers = report.towers(@shown, @beats)
 
 pub live crossed = crossings.of(@shown)
+pub live squeezed = squeezes.of(@shown, @laid.gap, @crossed)
 
 pub live finale = verdict.of(@run)
 pub live is_together = @finale is :together(_)

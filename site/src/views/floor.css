@@ -14,6 +14,8 @@ svg { display: block; width: 100%; cursor: crosshair; touch-action: none; user-s
 .tool-erase.on-something { cursor: pointer }
 
 .crossing { fill: none; stroke: var(--alarm); stroke-width: 5 }
+.squeeze { fill: none; stroke-linecap: round; stroke-linejoin: round }
+.stripe { fill: var(--alarm); opacity: 0.7 }
 .aim { fill: none; stroke: var(--floor-ink); stroke-width: 4; stroke-dasharray: 9 7 }
 .tool-erase .aim { stroke: var(--alarm) }
 .invitation { font-size: 64px; font-weight: 650; text-anchor: middle; fill: var(--floor-ink); opacity: 0.55 }

@@ -7,6 +7,7 @@ import ../state/store
 import ./floor_line
 import ./floor_spot
 import ./palette
+import ./shapes
 
 const tile_cm = 20.0
 
@@ -35,6 +36,7 @@ view Picture() {
     on.pointerleave={pen.leave()}
   >
     <Tiles/>
+    if not store.squeezed.is_empty() { <Squeezes/> }
     for i, line in store.shown.lines key line.number {
       if store.proposed_detour(i) is some(detour) {
         <floor_line.Proposed
@@ -84,6 +86,28 @@ view Picture() {
       </text>
     }
   </svg>
+}
+
+// A striped band under the dominoes that have too little room. It's one path, so that it's no
+// darker where two stretches overlap, and "h0" makes a stretch of one point show.
+view Squeezes() {
+  <defs>
+    <pattern
+      id="stripes"
+      width="16"
+      height="16"
+      patternUnits="userSpaceOnUse"
+      patternTransform="rotate(45)"
+    >
+      <rect class="stripe" width="7" height="16"/>
+    </pattern>
+  </defs>
+  <path
+    class="squeeze"
+    d={store.squeezed.map(it => "{shapes.path_through(it.points)}h0").join("")}
+    stroke="url(#stripes)"
+    stroke-width={store.laid.gap * 1.3 + 44.0}
+  />
 }
 
 // The tiles have a real size, so that the plan can be copied onto a real floor.

@@ -1,13 +1,14 @@
 // What would go wrong if the run were built as it's drawn.
 import icons { Icon }
+import ../rules/network { Count }
 import ../rules/report
 import ../rules/words
 import ../state/store
 
 live stray_names = report.strays(store.lines).map(it => words.line_name(it))
 
-live crossing_names =
-  Set.of(store.crossed.flat_map(it => it.lines)).keys().sorted().map(it => words.line_name(it))
+live crossing_names = names_of(store.crossed.flat_map(it => it.lines))
+live squeezed_names = names_of(store.squeezed.flat_map(it => it.lines))
 
 pub view Warnings() {
   if not @stray_names.is_empty() {
@@ -26,6 +27,16 @@ pub view Warnings() {
       "There's a crossing on {lines(@crossing_names)}. The times assume that you build a bridge there."
     </p>
   }
+  if not @squeezed_names.is_empty() {
+    <p class="caution">
+      <Icon name={icons.circle_alert}/>
+      "There's too little room between dominoes on {lines(@squeezed_names)}. Move them apart, or they'll knock each other over."
+    </p>
+  }
+}
+
+fn names_of(numbers: [Count]) -> List<Text> {
+  Set.of(numbers).keys().sorted().map(it => words.line_name(it))
 }
 
 fn lines(names: [Text]) -> Text {
