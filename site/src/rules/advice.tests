@@ -195,3 +195,14 @@ test "on a huge run, a box with the dominoes that were missing brings the towers
 
   expect blamed > 0
 }
+
+// The search as it would go if the page could wait for it to end.
+fn fewest_unhurried(design: Design) -> Int? {
+  search.cheapest(design, 0, effort: 1_000_000_000_000).map(it => it.tally().needed())
+}
+
+test "a large run that fits the box isn't told that it needs more" {
+  design = lattice(1, 5, true, 2064)
+  expect fewest_unhurried(design) == 2064
+  expect advise(design).obstacle is not some(:box(_))
+}
