@@ -206,3 +206,17 @@ test "a large run that fits the box isn't told that it needs more" {
   expect fewest_unhurried(design) == 2064
   expect advise(design).obstacle is not some(:box(_))
 }
+
+// These have 32 or 50 lines. The search finishes on some of them, and is cut short on others.
+test "on a large run, when the box is said to be short by so many, no fewer would do" {
+  set_time_limit(120s)
+  var exact = 0
+  for seed in 0..60 {
+    design = lattice(seed, 4 + seed % 2, true, 0)
+    some(:box(short)) = advise(design).obstacle else continue
+    expect fewest_unhurried(design) == short
+    exact += 1
+  }
+
+  expect exact >= 20
+}
