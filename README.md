@@ -43,6 +43,7 @@ The brief leaves these open, so they were decided here.
 - A line's detour is limited to the clear floor beside it. If a change takes that room away, the detour is shortened, and the page says so.
 - You can draw or stretch past what the box holds, and the page says how many you're short. Only suggestions are held to the box.
 - Suggestions keep your own detours, unless they overfill the box, or starting afresh gets the towers closer. If they can't be brought together, the page offers the closest that it found, and says whether the box or the floor is in the way. It names the floor if no box would be enough.
+- The search for detours has a limit on its effort, to keep the page quick. If it was cut short, the page says that the towers "may need up to" so many more dominoes. Otherwise no fewer would do.
 - Where lines meet again, a suggestion may hold back the last tower too, to let the others catch up.
 - The floor is twice as wide as it's deep.
 
@@ -57,11 +58,11 @@ These are proved for any drawing, given the count and the room that the geometry
 | Suggested detours never need more than the box holds | The whole run with a suggestion fits the box, and the suggestion changes only detours. No detour is longer than the room that was measured for it. The plan that "Use these detours" makes is laid out as the very run that was offered. | advice.stet, taking.stet, and two claims in ../state/store.stet |
 | Lines that nothing would topple are marked | A line is reported as never falling if it's cut off from every push, and never if a front could get to it. The warning's lines, the timeline's mark and "Nothing topples it" are drawn from that report. | marking.stet, report.stet |
 | The headline is true | The towers are said to be all together just when there are two or more, and every one falls on the same beat. The beats that they're apart are exactly those from the first fall to the last. | verdict.stet, network.stet |
-| The advice blames the right thing | If two or more towers fall, an obstacle is named just when following the advice leaves them apart or the box short. It's the floor just when no detours that there's room for could bring them together. If it's the box, some detours would do it with exactly that many more dominoes. A suggestion for a run that fits the box always brings the towers closer. | advice.stet, retiming.stet, timetable.stet |
+| The advice blames the right thing | If two or more towers fall, an obstacle is named just when following the advice leaves them apart or the box short. It's the floor just when no detours that there's room for could bring them together. If it's the box, some detours would do it with exactly that many more dominoes, with or without "up to". A suggestion for a run that fits the box always brings the towers closer. | advice.stet, retiming.stet, timetable.stet |
 
 These are only tested:
 
-- **That the box is never blamed when a cheaper choice fits it,** that its shortfall is the least there is, and that where the towers can't be brought together, the closest that they can come is still suggested. On small runs, whether they fork or meet again, these are compared with trying every choice. The search has a limit on its effort, to keep the page quick. On a large run, with dozens of lines, it can stop early, and then the advice may ask for more dominoes than it has to, or leave the towers further apart. The limit never makes it blame the floor.
+- **That when the page says without "up to" how many more dominoes the towers need, no fewer would do,** and that where they can't be brought together, the closest that they can come is still suggested. On small runs, whether they fork or meet again, these are compared with trying every choice. On large ones, the shortfall is compared with a search that has no limit. With dozens of lines the page's search can stop early, and then the "up to" may be too high, or a suggestion may leave the towers further apart than it has to. The limit never makes it blame the floor.
 - That your own detours are kept.
 - The geometry: turning strokes into lines and counts, measuring the room, and keeping detours evenly spaced, on the floor, and clear of towers and each other.
 - That every crossing is marked, that a tool lands on the nearest spot, and that an edit takes away no line that it wasn't aimed at.

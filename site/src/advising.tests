@@ -1,5 +1,6 @@
 import test_tabs { css, open_tab, role }
-import ./helpers { drag_through, drawn, enter, lane_counts, open_empty_floor, tap_with }
+import ./helpers { drag_through, drawn, enter, lane_counts, open_empty_floor, open_with, tap_with }
+import ./rules/sketches { large_grid }
 
 with test_tabs
 
@@ -89,4 +90,16 @@ test "a dotted detour goes through the dominoes that the line would have, and on
   // The glow under the chosen line goes through each of its dominoes.
   tab.focus("Detour on line B")
   expect dotted.split('L').list().size == 74 and tab.attribute(css(".glow"), "d") == dotted
+}
+
+test "a run that's too large to try every way is told only what it may need" {
+  set_time_limit(120s)
+  tab = open_with(large_grid())
+  expect tab.texts(css(".trouble")) == [
+    "To fall together, they may need up to 2,362 dominoes more than the box holds. This run is too large to try every way.",
+  ]
+
+  enter(tab, "In the box", "{350 + 2362}")
+  tab.click("Use these detours")
+  expect tab.is_visible("All 5 towers fall together!")
 }

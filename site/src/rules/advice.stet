@@ -1,10 +1,20 @@
 // Suggests detours that make the towers fall together, or as nearly as the box and the floor allow.
 import ./design { Design, needs }
 import ./network { Count, Network }
-import ./search
+import ./search { Found }
+import ./words
 
 // What keeps the towers apart: a box that's short of some dominoes, or a lack of room for detours.
-pub type Obstacle = box(short: Int) | floor
+// If the search was cut short, fewer dominoes might do, and the box might even have enough.
+pub type Obstacle = box(short: Int) | maybe_box(short: Int) | floor
+
+pub fn Obstacle.sentence(self) -> Text {
+  match self {
+    :box(short) => "To fall together, they'd need {words.dominoes(short)} more than the box holds."
+    :maybe_box(short) => "To fall together, they may need up to {words.dominoes(short)} more than the box holds. This run is too large to try every way."
+    :floor => "There isn't room for long enough detours. Spread the lines out, or move the last tower nearer."
+  }
+}
 
 pub data Advice {
   suggestion: Design?,
@@ -33,7 +43,7 @@ pub fn advise(design: Design) -> Advice {
   }
 
   // The box is only blamed if some detours would, with just so many dominoes more than it holds.
-  claim if result.obstacle is some(:box(short)) {
+  claim if result.obstacle is some(:box(short) | :maybe_box(short)) {
     short > 0 and any choice: Design {
       choice.has_same_lines(design)
         and choice.network().spread() == 0
@@ -77,28 +87,32 @@ pub fn advise(design: Design) -> Advice {
 
   // Trying again with a box that never runs out shows what's in the way, if anything is.
   ideal = without_a_box(design) else return Advice { suggestion, obstacle: :floor }
-  if ideal.fits_the_box() { return Advice { suggestion: ideal, obstacle: none } }
-  Advice { suggestion, obstacle: :box(ideal.tally().short) }
+  if ideal.design.fits_the_box() { return Advice { suggestion: ideal.design, obstacle: none } }
+  short = ideal.design.tally().short
+  if ideal.is_cut_short { return Advice { suggestion, obstacle: :maybe_box(short) } }
+  Advice { suggestion, obstacle: :box(short) }
 }
 
 // The fewest dominoes that were found to bring the towers together, however many that is.
-fn without_a_box(design: Design) -> Design? {
+fn without_a_box(design: Design) -> Found? {
   claim if result is some(ideal) {
-    ideal.has_same_lines(design)
-      and ideal.network().spread() == 0
-      and ideal.network().spread() returns _
+    ideal.design.has_same_lines(design)
+      and ideal.design.network().spread() == 0
+      and ideal.design.network().spread() returns _
   }
 
   claim if result is none { design.straightened().is_stuck_beyond(0) }
 
-  var found: List<Design> = [try search.cheapest(design.straightened(), 0)]
+  searched = try search.cheapest(design.straightened(), 0)
+  var found: List<Design> = [searched.design]
 
   // On a very large run the search may have been cut short, and then the quick way can do better.
   for start in [design, design.straightened()] {
     found.push(delayed(start, last_finale(start.network()), start.rooms.sum()))
   }
 
-  found.filter(it => it.network().spread() == 0).min_by(it => it.detours.sum())
+  best = try found.filter(it => it.network().spread() == 0).min_by(it => it.detours.sum())
+  Found { ..searched, design: best }
 }
 
 fn last_finale(run: Network) -> Int { run.finales().max() else 0 }
@@ -115,8 +129,8 @@ fn closest_within_box(design: Design) -> Design? {
   // gets to a meeting point first. Usually it doesn't, and then the first try is the only one.
   var too_close = -1, goal = best.network().spread() - 1
   while goal > too_close {
-    if search.cheapest(design, goal) is some(found) and found.fits_the_box() {
-      best = found
+    if search.cheapest(design, goal) is some(found) and found.design.fits_the_box() {
+      best = found.design
     } else {
       too_close = goal
     }

@@ -186,11 +186,13 @@ test "on a huge run, a box with the dominoes that were missing brings the towers
   meets_again = each(true, false)
   var blamed = 0
   for seed in 0..12 {
-    some(:box(short)) = advise(lattice(seed, 7, meets_again, 0)).obstacle else continue
+    obstacle = advise(lattice(seed, 7, meets_again, 0)).obstacle
+    some(:box(short) | :maybe_box(short)) = obstacle else continue
     blamed += 1
     advice = advise(lattice(seed, 7, meets_again, Count(short)))
     expect advice.obstacle is none and advice.suggestion.map(it => it.network().spread()) == 0
-    expect advise(lattice(seed, 7, meets_again, Count(short - 1))).obstacle == some(:box(1))
+    by_one: Obstacle = if obstacle is some(:box(_)) { :box(1) } else { :maybe_box(1) }
+    expect advise(lattice(seed, 7, meets_again, Count(short - 1))).obstacle == by_one
   }
 
   expect blamed > 0
@@ -198,13 +200,14 @@ test "on a huge run, a box with the dominoes that were missing brings the towers
 
 // The search as it would go if the page could wait for it to end.
 fn fewest_unhurried(design: Design) -> Int? {
-  search.cheapest(design, 0, effort: 1_000_000_000_000).map(it => it.tally().needed())
+  search.cheapest(design, 0, effort: 1_000_000_000_000).map(it => it.design.tally().needed())
 }
 
 test "a large run that fits the box isn't told that it needs more" {
   design = lattice(1, 5, true, 2064)
   expect fewest_unhurried(design) == 2064
-  expect advise(design).obstacle is not some(:box(_))
+  expect advise(design).obstacle.map(it => it.sentence())
+    == "To fall together, they may need up to 23 dominoes more than the box holds. This run is too large to try every way."
 }
 
 // These have 32 or 50 lines. The search finishes on some of them, and is cut short on others.

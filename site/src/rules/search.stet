@@ -10,10 +10,15 @@ import ./timetable { Demands, Limit }
 // the search tries 2,000 of them for a run of 10 lines, and 125 for a run of 40.
 const usual_effort = 200_000
 
+// If the search was cut short, there may be a design with fewer dominoes.
+pub data Found { design: Design, is_cut_short: Bool }
+
 // This is none if the floor hasn't the room to bring the towers within `spread` beats. The result
 // may need more than the box holds. A search that runs out of effort gives the best that it has.
-pub fn cheapest(start: Design, spread: Count, effort: Count = usual_effort) -> Design? {
-  claim if result is some(found) { found.lengthens(start) and found.falls_within(spread) }
+pub fn cheapest(start: Design, spread: Count, effort: Count = usual_effort) -> Found? {
+  claim if result is some(found) {
+    found.design.lengthens(start) and found.design.falls_within(spread)
+  }
 
   claim if result is none { start.is_stuck_beyond(spread) }
 
@@ -39,7 +44,7 @@ pub fn cheapest(start: Design, spread: Count, effort: Count = usual_effort) -> D
     }
   }
 
-  best
+  Found { design: best, is_cut_short: not open.is_empty() }
 }
 
 // A spot that has only one cause has to wait for it.

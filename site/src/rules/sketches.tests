@@ -49,3 +49,21 @@ pub fn random_sketch(seed: Int) -> Sketch {
 
   Sketch { roles: [:joint, :joint, Role.all[rng.below(3)]], lines }
 }
+
+// A crooked grid of 58 lines with a tower at the end of each row, which is too much for the search.
+pub fn large_grid() -> Plan {
+  var rng = random.new(0), drawn = Plan(Supplies { floor_cm: 600, spacing_mm: 15 })
+  spots = List.filled_by(35, i => Vector {
+    x: F64(100 + i % 7 * 314 + rng.below(90)),
+    y: F64(100 + i / 7 * 200 + rng.below(90)),
+  })
+
+  for i, spot in spots {
+    if i % 7 > 0 { _ = drawn.draw([spots[i - 1], spot]) }
+    if i >= 7 { _ = drawn.draw([spots[i - 7], spot]) }
+  }
+
+  for i in 6..35 by 7 { drawn.place(spots[i], :tower) }
+
+  drawn
+}

@@ -1,6 +1,5 @@
 // When the towers fall, and what would bring them together.
 import icons { Icon }
-import ../rules/advice { Obstacle }
 import ../rules/design { Design }
 import ../rules/words
 import ../state/gesture
@@ -47,21 +46,10 @@ pub view Finale() {
     <Warnings/>
     // The advice is for the saved plan, so it's out of date during a drag.
     <div class="advice" class.stale={gesture.draft is not none}>
-      if store.advised.obstacle is some(obstacle) { <Trouble obstacle={obstacle}/> }
+      if store.advised.obstacle is some(obstacle) { <p class="trouble">{obstacle.sentence()}</p> }
       if store.advised.suggestion is some(suggestion) { <Suggestion suggestion={suggestion}/> }
     </div>
   </section>
-}
-
-view Trouble(obstacle: Obstacle) {
-  <p class="trouble">
-    match obstacle {
-      :box(
-        short
-      ) => "To fall together, they'd need {words.dominoes(short)} more than the box holds."
-      :floor => "There isn't room for long enough detours. Spread the lines out, or move the last tower nearer."
-    }
-  </p>
 }
 
 view Suggestion(suggestion: Design) {
