@@ -59,6 +59,7 @@ These are proved for any drawing, given the count and the room that the geometry
 | Lines that nothing would topple are marked | A line is reported as never falling if it's cut off from every push, and never if a front could get to it. The warning's lines, the timeline's mark and "Nothing topples it" are drawn from that report. | marking.stet, report.stet |
 | The headline is true | The towers are said to be all together just when there are two or more, and every one falls on the same beat. The beats that they're apart are exactly those from the first fall to the last. | verdict.stet, network.stet |
 | The advice blames the right thing | If two or more towers fall, an obstacle is named just when following the advice leaves them apart or the box short. It's the floor just when no detours that there's room for could bring them together. If it's the box, some detours would do it with exactly that many more dominoes, with or without "up to". A suggestion for a run that fits the box always brings the towers closer. | advice.stet, retiming.stet, timetable.stet |
+| Starting over keeps your run | When a choice in the menu replaces a run that's judged to be your own, that very run is handed to the device to keep. When it replaces anything else, nothing is. Judging it, storing it and bringing it back are only tested. | ../state/store.stet |
 
 These are only tested:
 

@@ -49,6 +49,23 @@ test "it comes back with today's box, as one step to undo" {
   expect lane_counts(tab).is_empty() and tab.is_disabled("Undo")
 }
 
+test "it comes back with today's trial and floor, and as much of its detours as there's room for" {
+  tab = open_own_run()
+  start_over(tab, "An empty floor")
+  entries = [("Seconds", "2.00"), ("Spacing, mm", "60"), ("Floor width, cm", "120")]
+  for (field, text) in entries { enter(tab, field, text) }
+
+  start_over(tab, bring_back)
+  expect entries.all(it => tab.value(it.0) == it.1)
+  expect tab.is_visible("There's less room now, so the detour was shortened on B.")
+
+  // The run that's kept still has the whole detour.
+  for _ in 0..3 { tab.click("Undo") }
+
+  start_over(tab, bring_back)
+  expect lane_counts(tab) == ["A 23", "B 41", "C 41"]
+}
+
 test "an example is put aside only once it has been changed" {
   tab = open_tab("/")
   start_over(tab, "Two hands and a stray line")

@@ -106,6 +106,10 @@ pub fn bring_back() {
 }
 
 fn replace_run(plan: Plan) {
+  // A run of one's own is never replaced without being put aside, and nothing else takes its place.
+  claim if examples.is_own(old @saved) { put_aside called } else { put_aside never called }
+  claim before put_aside(run) { run == old @saved }
+
   replaced = copy @saved
   select(none)
   commit(plan)
