@@ -5,18 +5,6 @@ A page for planning a domino run in which several towers fall at the same moment
     stet run --watch    # serves it at http://127.0.0.1:8080
     stet release        # writes the site to site/dist
 
-## Questions for the owner
-
-The brief doesn't settle these. Each says what the page does today, and what it could do.
-
-1. **Should "Start over" ask first, or keep the old plan?** There's one saved plan, and Undo is forgotten at a reload. So looking at an example and then closing the tab loses your own run for good. A saved plan that can't be read is replaced by the first example, and nothing says so.
-2. **Should the printout have the warnings?** It has the rings on crossings and the lines that never fall, but doesn't say that a ring needs a bridge, or that the box is short.
-3. **Should the page mark what can't be built?** Lines that lie along each other without crossing, and bends too sharp for real dominoes, are counted and timed like any others.
-4. **Should a large run's advice say "at most"?** With some 40 lines or more that meet again, the search can stop early, and the page may then ask for more dominoes than it needs to. The alternative is a slower page.
-5. **Should a suggestion use the fewest dominoes, or keep the finale early?** It leaves the last tower's time alone when it can. Where lines meet again, that may use more of the box than it has to.
-6. **Should a short line be able to wind?** A detour needs a fairly straight stretch of about ten dominoes, and each loop goes at most 14 spacings out. Past that the page says that there isn't room, even on an empty floor.
-7. **Should the keyboard be able to draw?** It can set detours, take the advice and play the run, but can't draw, move, place or erase.
-
 ## Using it
 
 1. **Time a trial.** Topple a short line, and enter its count, its spacing and how long it took. There's a stopwatch. Enter the size of your box and your floor too.
@@ -29,7 +17,7 @@ The brief doesn't settle these. Each says what the page does today, and what it 
 
 If the saved plan can't be read, "Three towers" is shown, with a notice that stays until the next change.
 
-The last 200 changes can be undone, until the page is reloaded or another tab changes the plan. `?` lists the keys. Drawing needs a mouse, a pen or a finger.
+The last 200 changes can be undone, until the page is reloaded or another tab changes the plan. `?` lists the keys.
 
 ## What it takes a run to be
 
@@ -46,6 +34,13 @@ The brief leaves these open, so they were decided here.
 - The search for detours has a limit on its effort, to keep the page quick. If it was cut short, the page says that the towers "may need up to" so many more dominoes. Otherwise no fewer would do.
 - Where lines meet again, a suggestion may hold back the last tower too, to let the others catch up.
 - The floor is twice as wide as it's deep.
+
+## Limits
+
+- Sharp bends aren't marked, unless they bring two parts of the line too close, as above. They're counted and timed like any others.
+- A suggestion prefers an early finale to the fewest dominoes. It leaves the last tower's time alone when it can, and where lines meet again, that may use more of the box than it has to.
+- The keyboard doesn't draw. It can set detours, take the advice and play the run, but drawing, moving, placing and erasing need a mouse, a pen or a finger.
+- A detour needs a fairly straight stretch of about ten dominoes, and each loop goes at most 14 spacings out. Past that the page says that there isn't room, even on an empty floor.
 
 ## The rules that it keeps
 
@@ -68,6 +63,7 @@ These are only tested:
 - The geometry: turning strokes into lines and counts, measuring the room, and keeping detours evenly spaced, on the floor, and clear of towers and each other.
 - That every crossing is marked, that a tool lands on the nearest spot, and that an edit takes away no line that it wasn't aimed at.
 - That lines with too little room are marked, and no others. That's compared with a slow model. Each line is looked at on every bend and every quarter of a spacing, so a stretch that's shorter than that, at the edge of what's left out, can be missed.
+- That every warning about the run is on the printout, and that everything on it is standing. Passing notices, such as that a detour was shortened, aren't printed.
 - That the last run of your own can be brought back, after drawn runs of menu choices, edits and reloads.
 - That lines and towers keep distinct names, and that a plan reads back as it was saved.
 - Turning beats into seconds, the count of dominoes that are down, and what a line that does fall is said to set off or topple. Those last two and the fall times are compared with a slow model that topples one domino at a time.
@@ -83,7 +79,7 @@ The sound isn't tested, and nor is how a printout is split into sheets.
 ## The code
 
 - site/src/rules has the plan, the geometry, the timing and the advice, with no vars or views. The advice first holds the early towers back, which is quick. If that leaves them apart, search.stet looks for better, through timetables of when each spot could fall.
-- site/src/state has the saved plan with its history, the drag that's under way, and the playhead.
+- site/src/state has the saved plan with its history, the run that was put aside, the drag that's under way, and the playhead.
 - site/src/views draws them, and each view's styles are beside it.
 
 It uses Stet's look, icons, data table, zoomable frame, undo history, dialog, menus, toasts, tooltips and shortcuts. It leaves extra/panes, because the floor has a fixed shape and a divider would only add empty space round it. It leaves extra/sortable, because clips are placed by when they fall, and not put in order by hand.
