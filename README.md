@@ -8,7 +8,7 @@ A page for planning a domino run in which several towers fall at the same moment
 ## Using it
 
 1. **Time a trial.** Topple a short line, and enter its count, its spacing and how long it took. There's a stopwatch. Enter the size of your box and your floor too.
-2. **Draw.** Drag on the floor. A stroke that starts on a line makes a fork, and one that ends on a line makes a meeting point. Place pushes and towers with their tools.
+2. **Draw.** Drag on the floor. A stroke that starts on a line makes a fork, and one that ends on a line makes a meeting point. Place pushes and towers with their tools, and drag out a rectangle with "Furniture" where the floor isn't free.
 3. **Stretch.** Each line is a clip on the timeline. Drag it longer, or use the arrow keys on its grip, and the line winds through real extra dominoes. Or take the suggested detours, which are shown dotted.
 4. **Scrub or play** to watch the fronts, including two that meet head on.
 5. **Print** the floor and the count for every line, and build it. Above the list are the headline about the towers, the dominoes to spare or short, and every warning. The advice is left out. Printing stands the run up again, from the browser's own menu too.
@@ -28,9 +28,11 @@ The brief leaves these open, so they were decided here.
 - A tower is built from the same box, falls on one beat and sets off nothing. "Together" means on the very same beat.
 - Lines that cross without a joint don't set each other off. The crossing is marked as needing a bridge, and so is a line that runs over a joint, a push or a tower without ending there.
 - Where two lines, as drawn, run less than one spacing apart, middle to middle, the stretch is striped and one warning names them all. So are two parts of one line that are more than four spacings apart along it. Whatever is within four spacings of a marked crossing, or of a spot where both end, is left out. Two parts of one line both end at a spot only if the line is a loop. The mark changes no count, time or suggestion.
-- A line's detour is limited to the clear floor beside it. If a change takes that room away, the detour is shortened, and the page says so.
+- A detour winds over clear floor, however far from its line, and may pass its tower and come to it from another side. It turns no tighter than two spacings in radius. It keeps two spacings from towers and other dominoes, unless its line was drawn nearer, and one from walls and furniture.
+- The floor is shared out from the drawing alone, so stretching one line never moves or shortens another's detour. The lines that need room to bring the towers together get it first. If a change takes a detour's place, the detour goes another way, or is shortened, and then the page says so.
+- Furniture is part of the run. A piece is cut off at the walls, and isn't made if it's under 5 cm either way. A line or a spot that's drawn on furniture is marked, with one warning, which changes no count or time.
 - You can draw or stretch past what the box holds, and the page says how many you're short. Only suggestions are held to the box.
-- Suggestions keep your own detours, unless they overfill the box, or starting afresh gets the towers closer. If they can't be brought together, the page offers the closest that it found, and says whether the box or the floor is in the way. It names the floor if no box would be enough.
+- Suggestions keep your own detours, unless they overfill the box, or starting afresh gets the towers closer. If they can't be brought together, the page offers the closest that it found, and says whether the box or the floor is in the way. It names the floor if no box would be enough, and then says which lines need how much more room.
 - The search for detours has a limit on its effort, to keep the page quick. If it was cut short, the page says that the towers "may need up to" so many more dominoes. Otherwise no fewer would do.
 - Where lines meet again, a suggestion may hold back the last tower too, to let the others catch up.
 - The floor is twice as wide as it's deep.
