@@ -1,0 +1,133 @@
+// The shapes that a detour is made of. A loop takes the place of a stretch of dominoes, and can be
+// drawn out to any reach. At each reach it encloses all its shorter selves. Lengths are in gaps,
+// and a gap is the distance from one domino to the next.
+import math { pi }
+import ./vector { Vector }
+
+// This is about as tight as real dominoes can go.
+pub const turn_radius = 2.0
+
+// An arc is drawn in steps of at most this length, which is 15 degrees on the tightest turn.
+const arc_step = turn_radius * pi / 12.0
+
+// A loop that left its line at a sharper angle would have to be very wide.
+const sharpest = pi * 0.8
+
+// Rounding can make a loop seem to miss an exact fit by this much.
+const rounding = 0.000001
+
+pub data Piece { at: Vector, heading: Vector }
+
+// A turn, which is clockwise if its angle is positive, and then a straight run.
+data Leg { angle: F64, radius: F64, straight: F64 }
+
+// Where a loop leaves its stretch or comes back. It turns through `angle` to run along `out`, and
+// has done so once its reach is `level`.
+data Foot { angle: F64, level: F64 }
+
+// A loop goes round a peg of some `radius`, which is at `origin` when its reach is 0, and moves in
+// the direction `out`. `side` is 1 if it's to the right of the stretch, and -1 if it's to the left.
+pub type Loop {
+  start: Piece,
+  pub readonly side: F64,
+  pub readonly origin: Vector,
+  pub readonly out: Vector,
+  pub readonly radius: F64,
+  leaving: Foot,
+  rejoining: Foot,
+}
+
+// The middle of the tightest turn that a piece could make to one side.
+fn Piece.pivot(self, side: F64) -> Vector { @at + @heading.turned() * (side * turn_radius) }
+
+// Whether two pieces are far enough apart for a loop to go out between them in a direction.
+pub fn is_wide_enough(start: Piece, end: Piece, side: F64, out: Vector) -> Bool {
+  (start.pivot(side) - end.pivot(side)).dot(out.turned()) * side >= 4.0 * turn_radius - rounding
+}
+
+// A loop that goes out from one piece, and comes back beside itself to another.
+pub fn hairpin(start: Piece, end: Piece, side: F64, out: Vector) -> Loop? {
+  if not is_wide_enough(start, end, side, out) { return none }
+  across = out.turned() * -side
+  (near, far) = (start.pivot(side), end.pivot(side))
+  origin = near.toward(far, 0.5)
+  leaving = Foot {
+    angle: start.heading.dot(across).atan2(start.heading.dot(out)),
+    level: (near - origin).dot(out),
+  }
+
+  rejoining = Foot {
+    angle: end.heading.dot(across).atan2(-end.heading.dot(out)),
+    level: -leaving.level,
+  }
+
+  if [leaving, rejoining].any(foot => not (-rounding <= foot.angle <= sharpest)) { return none }
+  radius = (far - origin).dot(across) - turn_radius
+  Loop { start, side, origin, out, radius, leaving, rejoining }
+}
+
+// The least reach, at which one of the loop's turns has straightened out.
+pub fn Loop.lowest(self) -> F64 {
+  apart = @radius + turn_radius
+  feet = [@leaving, @rejoining].map(foot => foot.level - apart * (foot.angle / 2.0).tan())
+  max(max(feet[0], feet[1]), -apart.hypot(@leaving.level))
+}
+
+fn Loop.legs(self, reach: F64) -> [Leg; 3] {
+  (there, back) = (reach - @leaving.level, reach - @rejoining.level)
+  (lean, lean_back) = (@lean(there), @lean(back))
+  [
+    Leg { angle: @side * (@leaving.angle - lean), radius: turn_radius, straight: there.abs() },
+    Leg { angle: -@side * (pi - lean - lean_back), radius: @radius, straight: back.abs() },
+    Leg { angle: @side * (@rejoining.angle - lean_back), radius: turn_radius, straight: 0.0 },
+  ]
+}
+
+// Until the peg has passed a foot, the straight run between them leans toward it.
+fn Loop.lean(self, past: F64) -> F64 {
+  if past >= 0.0 { 0.0 } else { 2.0 * (-past / (@radius + turn_radius)).atan() }
+}
+
+pub fn Loop.length(self, reach: F64) -> F64 {
+  var total = 0.0
+  for leg in @legs(reach) { total += leg.angle.abs() * leg.radius + leg.straight }
+
+  total
+}
+
+// The reach at which the loop has some length, or its lowest if it can't be that short.
+pub fn Loop.reach_for(self, length: F64) -> F64 {
+  var low = @lowest(), high = length
+  for _ in 0..24 {
+    middle = (low + high) / 2.0
+    if @length(middle) < length { low = middle } else { high = middle }
+  }
+
+  high
+}
+
+// Points along the loop from end to end. On its straight runs they're `stride` apart.
+pub fn Loop.outline(self, reach: F64, stride: F64 = 1.0) -> List<Piece> {
+  var here = @start
+  var pieces: List<Piece> = [here]
+  for leg in @legs(reach) {
+    steps = (leg.angle.abs() * leg.radius / arc_step - 0.001).ceil().to_int_clamped(0)
+    arm = leg.radius.copysign(leg.angle)
+    center = here.at + here.heading.turned() * arm
+    step = leg.angle / F64(max(steps, 1))
+    (cos, sin) = (step.cos(), step.sin())
+    for _ in 0..steps {
+      heading = here.heading * cos + here.heading.turned() * sin
+      here = Piece { at: center - heading.turned() * arm, heading }
+      pieces.push(here)
+    }
+
+    from = here.at
+    for i in 1..=(leg.straight / stride - 0.001).ceil().to_int_clamped(0) {
+      here.at = from + here.heading * min(F64(i) * stride, leg.straight)
+      pieces.push(here)
+    }
+  }
+
+  pieces
+}
