@@ -1,26 +1,25 @@
 // Shares out the clear floor among the lines, as bays for their detours. A line keeps its bays even
 // while they're empty, so stretching one line never takes room from another. Lengths are in gaps.
-import ./track { Bay, Track, loop_width, turn_radius }
+import ./ground { clearance }
+import ./loops { turn_radius }
+import ./track { Bay, Track, loop_width }
 import ./vector { Vector }
 
 const tallest = 14.0
 const lowest = 2.0
 
-// How far a loop keeps from a wall and from other dominoes.
-const clearance = 2.0
-
 // The far corner of the floor, and the points on it that are taken by something other than a line.
-pub data Ground { corner: Vector, obstacles: List<Vector> }
+pub data Floor { corner: Vector, obstacles: List<Vector> }
 
 // A bay while it's growing. `base` is where its middle meets the line.
 data Plot { line: Size, base: Vector, bay: Bay, limit: F64 }
 
 // Gives bays to tracks that have none.
-pub fn share_out(edit tracks: List<Track>, ground: Ground) {
+pub fn share_out(edit tracks: List<Track>, floor: Floor) {
   claim tracks.size == (old tracks).size
 
   var plots = List<Plot>()
-  for line in 0..tracks.size { plots.append(plots_along(tracks, line, ground)) }
+  for line in 0..tracks.size { plots.append(plots_along(tracks, line, floor)) }
   grow(edit plots)
   for plot in plots {
     if plot.bay.height >= lowest { tracks[plot.line].bays.push(plot.bay) }
@@ -28,9 +27,9 @@ pub fn share_out(edit tracks: List<Track>, ground: Ground) {
 }
 
 // Loops go on alternate sides, which makes a detour wind, unless one side has far more room.
-fn plots_along(tracks: [Track], line: Size, ground: Ground) -> List<Plot> {
+fn plots_along(tracks: [Track], line: Size, floor: Floor) -> List<Plot> {
   points = tracks[line].points
-  var others = ground.obstacles
+  var others = floor.obstacles
   for i, other in tracks {
     if i != line { others.extend(other.points) }
   }
@@ -48,8 +47,8 @@ fn plots_along(tracks: [Track], line: Size, ground: Ground) -> List<Plot> {
     own = points[..max(first - 1, 0)] + points[min(first + loop_width + 2, points.size)..]
     nearby = within_reach(others, base) + within_reach(own, base)
     across = chord.unit().turned()
-    ahead = clear_height(base, across * side, nearby, ground.corner)
-    behind = clear_height(base, across * -side, nearby, ground.corner)
+    ahead = clear_height(base, across * side, nearby, floor.corner)
+    behind = clear_height(base, across * -side, nearby, floor.corner)
     is_flipped = behind > ahead * 2.0
     if is_flipped { side = -side }
     bay = Bay { first, out: across * side, height: 0.0 }

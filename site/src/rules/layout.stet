@@ -1,6 +1,6 @@
 // Turns a plan into dominoes: where they stand, and the numbers that the timing is worked out from.
 import math { tau }
-import ./bays { Ground }
+import ./bays { Floor }
 import ./curve
 import ./design { Design }
 import ./network { Link, Network }
@@ -84,7 +84,7 @@ fn between_towers(drawn: Plan, line: Line) -> List<Vector> {
 }
 
 // Detours keep off every spot, and off the rim of each tower.
-fn ground(drawn: Plan, gap: F64) -> Ground {
+fn ground(drawn: Plan, gap: F64) -> Floor {
   var obstacles = drawn.spots.map(spot => spot.at.vector())
   for spot in drawn.spots {
     if spot.role != :tower { continue }
@@ -94,7 +94,7 @@ fn ground(drawn: Plan, gap: F64) -> Ground {
     }
   }
 
-  Ground {
+  Floor {
     corner: Vector { x: plan.width, y: plan.depth } / gap,
     obstacles: obstacles.map(point => point / gap),
   }

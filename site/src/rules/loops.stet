@@ -2,6 +2,7 @@
 // drawn out to any reach. At each reach it encloses all its shorter selves. Lengths are in gaps,
 // and a gap is the distance from one domino to the next.
 import math { pi }
+import ./ground { Area, Ground, Kind, clearance, tolerance, wall_clearance }
 import ./vector { Vector }
 
 // This is about as tight as real dominoes can go.
@@ -130,4 +131,45 @@ pub fn Loop.outline(self, reach: F64, stride: F64 = 1.0) -> List<Piece> {
   }
 
   pieces
+}
+
+// About how far the loop can reach before its peg runs into something. This is quick, and doesn't
+// look at its feet.
+pub fn Loop.reach_on(self, ground: Ground, ignores: fn(Kind) -> Bool) -> F64 {
+  lowest = @lowest()
+  var reach = min(
+    to_a_wall(@origin.x, @out.x, ground.corner.x, @radius + wall_clearance),
+    to_a_wall(@origin.y, @out.y, ground.corner.y, @radius + wall_clearance),
+  )
+
+  berth = @radius + clearance - tolerance / 2.0
+  across = @out.turned() * -@side
+  slope = -@leaving.level / (@radius + turn_radius)
+  var passed = lowest
+  while passed < reach {
+    ahead = Area.around([@origin + @out * passed, @origin + @out * (passed + 8.0)], berth)
+    _ = ground.all_in(ahead, mark => {
+      (x, y) = (mark.at.x - @origin.x, mark.at.y - @origin.y)
+      (aside, along) = (x * across.x + y * across.y, x * @out.x + y * @out.y)
+
+      // What's behind the feet, or round the peg to begin with, is the loop's own stretch.
+      is_own = along < aside * slope
+        or aside * aside + (along - lowest) * (along - lowest) < (@radius + 0.5) * (@radius + 0.5)
+      if aside.abs() < berth and not is_own and not ignores(mark.kind) {
+        reach = min(reach, along - (berth * berth - aside * aside).sqrt())
+      }
+
+      true
+    })
+
+    passed += 8.0
+  }
+
+  reach
+}
+
+// How far something can go before it's within `berth` of either end of the floor's width or depth.
+fn to_a_wall(place: F64, speed: F64, size: F64, berth: F64) -> F64 {
+  if speed.abs() < rounding { return F64.infinity() }
+  ((if speed > 0.0 { size - berth } else { berth }) - place) / speed
 }

@@ -2,12 +2,12 @@
 // gap is the distance from one domino to the next.
 import math { pi }
 import ./curve
+import ./loops { Loop, Piece, turn_radius }
 import ./network { Count }
 import ./vector { Vector }
 
-// A detour is a row of loops. Their turns have a radius of two gaps, which is about as tight as
-// real dominoes can go, so each loop takes the place of eight gaps of the line.
-pub const turn_radius = 2.0
+// A loop in a bay makes four of the tightest turns, so it takes the place of eight gaps of the
+// line.
 pub const loop_width = 8
 
 // Each loop grows to this height before the next is begun, since a few deep loops are easier to
@@ -18,15 +18,31 @@ const full_loop = 6.0
 // `first`, and reaches `height` in the direction `out`.
 pub data Bay { first: Size, out: Vector, height: F64 }
 
-// `points` has a spot at each end, and a domino at each point between them.
-pub data Track { points: List<Vector>, bays: List<Bay> } where points.size >= 3
+// A loop that goes out from a trail, in place of its points from `first` to `last`. Trail 0 is the
+// line with its bays filled, and each branch's own outline is the next trail. With n dominoes
+// added, up to `pieces`, the loop's length is `replaces` + n.
+pub data Branch { trail: Size, first: Size, last: Size, shape: Loop, replaces: F64, pieces: Count }
 
-pub data Piece { at: Vector, heading: Vector }
+pub fn Branch.outline(self, pieces: Int, stride: F64 = 1.0) -> List<Piece> {
+  @shape.outline(@shape.reach_for(@replaces + F64(pieces)), stride: stride)
+}
+
+pub fn Branch.overlaps(self, other: Branch) -> Bool {
+  @trail == other.trail and @first < other.last and other.first < @last
+}
+
+// `points` has a spot at each end, and a domino at each point between them. A detour fills the
+// bays, and then each of the branches in turn.
+pub data Track { points: List<Vector>, bays: List<Bay> = [], branches: List<Branch> = [] }
+  where points.size >= 3
 
 pub fn Track.straight_pieces(self) -> Count { @points.size - 2 }
 
 // How many dominoes the longest detour adds.
-pub fn Track.room(self) -> Count {
+pub fn Track.room(self) -> Count { @room_in_bays() + @branches.sum(branch => branch.pieces) }
+
+fn Track.room_in_bays(self) -> Count {
+  if @bays.is_empty() { return 0 }
   longest = curve.length(@winding(@bays.map(bay => bay.height)))
   ((longest - @length_for(0)) / @step()).floor().to_int_clamped(0)
 }
@@ -35,13 +51,41 @@ pub fn Track.room(self) -> Count {
 pub fn Track.pieces(self, detour: Count) -> List<Piece> {
   claim result.size == @straight_pieces() + detour
 
-  path = if detour == 0 { @points } else { @winding(@heights_for(detour)) }
-  points = curve.divided(path, @straight_pieces() + detour + 1)
+  points = curve.divided(@path(detour), @straight_pieces() + detour + 1)
   List.filled_by(points.size - 2, i => Piece {
     at: points[i + 1],
     heading: (points[i + 2] - points[i]).unit(),
   })
 }
+
+fn Track.path(self, detour: Count) -> List<Vector> {
+  if detour == 0 { return @points }
+  var left: Int = detour - @room_in_bays()
+  if left <= 0 { return @winding(@heights_for(detour)) }
+  var trails: List<List<Vector>> = [@first_trail()]
+  for branch in @branches {
+    if left <= 0 { break }
+    trails.push(branch.outline(min(left, branch.pieces)).map(piece => piece.at))
+    left -= branch.pieces
+  }
+
+  // Going backward, a trail is whole before it's put in, and no stretch has moved before its turn.
+  used = List.filled_by(trails.size - 1, i => i)
+  for i in used.sorted_by(i => (-@branches[i].trail, -@branches[i].first)) {
+    Branch { trail, first, last, .. } = @branches[i]
+    trails[trail] = trails[trail][..first] + trails[i + 1] + trails[trail][last + 1..]
+  }
+
+  trails[0]
+}
+
+pub fn Track.first_trail(self) -> List<Vector> {
+  room = @room_in_bays()
+  if room == 0 { @points } else { curve.spaced(@winding(@heights_for(room)), 0.5) }
+}
+
+// How much the first trail is short of what its dominoes need. The first branch makes that up.
+pub fn Track.shortfall(self) -> F64 { @length_for(@room_in_bays()) - curve.length(@first_trail()) }
 
 // A line has a whole number of steps, so each is only close to one gap. If they seem shorter than
 // that explains, the line doubles back between two points, and its detour shouldn't be set so

@@ -1,8 +1,9 @@
 // One line of dominoes on the floor.
+import ../rules/loops { Piece }
 import ../rules/network { Count }
 import ../rules/plan
 import ../rules/sweep { Sweep }
-import ../rules/track { Piece, Track, loop_width }
+import ../rules/track { Track, loop_width }
 import ../rules/vector { Vector }
 import ../rules/words
 import ../state/playhead
