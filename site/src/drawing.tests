@@ -1,6 +1,6 @@
 import test_tabs { css, open_tab, wait }
 import ./helpers {
-  drag_through, drawn, hold_through, lane_counts, open_empty_floor, point_at, tap_with,
+  drag_through, drawn, hold_through, lane_counts, open_empty_floor, places, point_at, tap_with,
 }
 
 with test_tabs
@@ -98,8 +98,10 @@ test "a fork can be drawn from a detour" {
   drag_through(tab, [(200, 600), (1200, 600)])
   tab.press_in("Detour on line A", "pageup")
 
-  // The detour's first loop hangs below the line, and its tip is at (800, 750).
-  drag_through(tab, [(800, 750), (800, 1100)])
+  tip = places(tab, 1).max_by(it => (it.y - 600.0).abs().ordered_bits()) else panic("no dominoes")
+  (x, y) = (tip.x.to_int_clamped(), tip.y.to_int_clamped())
+  expect (y - 600).abs() > 75
+  drag_through(tab, [(x, y), (x, if y > 600 { 1100 } else { 100 })])
   expect lane_counts(tab).size == 3 and tab.count(css(".stray")) == 0
 }
 

@@ -2,11 +2,21 @@
 import json
 import test_tabs { BrowserTab, css, open_blank_tab }
 import ./rules/plan { Plan }
+import ./rules/vector { Vector }
 
 // How many dominoes are drawn in one state, such as "standing", on the line that has this number.
 pub fn drawn(tab: BrowserTab, line: Int, state: Str) -> Int {
   path = tab.attribute(css(".line[data-line='{line}'] .{state}"), "d") else ""
   path.bytes.count(byte => byte == 'M')
+}
+
+// The middle of each domino that's drawn standing on a line.
+pub fn places(tab: BrowserTab, line: Int) -> List<Vector> {
+  path = tab.attribute(css(".line[data-line='{line}'] .standing"), "d") else panic("no line")
+  path.replace("Z", "").split('M').list()[1..].map(domino => {
+    sides = domino.replace("L", " ").words().list().filter_map(it => it.to_float())
+    Vector { x: sides[0] + sides[4], y: sides[1] + sides[5] } / 2.0
+  })
 }
 
 // The beats at which a line's clip begins and ends, going by where it's drawn.

@@ -3,8 +3,10 @@ import math { tau }
 import ./bays { Floor }
 import ./curve
 import ./design { Design }
+import ./ground { Ground }
 import ./network { Link, Network }
-import ./plan { Line, Plan }
+import ./plan { Line, Plan, Spot }
+import ./sharing
 import ./track { Track }
 import ./vector { Vector }
 
@@ -59,7 +61,6 @@ pub fn measured(drawn: Plan) -> Layout {
     bays: [],
   })
 
-  bays.share_out(edit tracks, ground(drawn, gap))
   straight = Network {
     roles: drawn.spots.map(spot => spot.role),
     links: List.filled_by(tracks.size, i => Link {
@@ -69,6 +70,8 @@ pub fn measured(drawn: Plan) -> Layout {
     }),
   }
 
+  bays.share_out(edit tracks, floor(drawn, gap))
+  tracks = sharing.share_out(tracks, ground_of(drawn, gap), straight)
   numbers = Design(straight, tracks.map(it => it.room()), supplies.tower_pieces, supplies.box)
   Layout { gap, tracks, design: numbers }
 }
@@ -84,18 +87,36 @@ fn between_towers(drawn: Plan, line: Line) -> List<Vector> {
 }
 
 // Detours keep off every spot, and off the rim of each tower.
-fn ground(drawn: Plan, gap: F64) -> Floor {
+fn floor(drawn: Plan, gap: F64) -> Floor {
   var obstacles = drawn.spots.map(spot => spot.at.vector())
   for spot in drawn.spots {
-    if spot.role != :tower { continue }
-    for i in 0..16 {
-      angle = tau * F64(i) / 16.0
-      obstacles.push(spot.at.vector() + Vector { x: angle.cos(), y: angle.sin() } * tower_radius)
-    }
+    if spot.role == :tower { obstacles.append(rim_of(spot, 16)) }
   }
 
   Floor {
     corner: Vector { x: plan.width, y: plan.depth } / gap,
     obstacles: obstacles.map(point => point / gap),
   }
+}
+
+// The floor with only the spots on it.
+fn ground_of(drawn: Plan, gap: F64) -> Ground {
+  var taken = Ground(Vector { x: plan.width, y: plan.depth } / gap)
+  for i, spot in drawn.spots {
+    if spot.role == :tower {
+      count = max((tau * tower_radius / gap).ceil().to_int_clamped(), 16)
+      taken.mark(rim_of(spot, count).map(point => point / gap), :tower(i))
+    } else {
+      taken.mark([spot.at.vector() / gap], :dominoes)
+    }
+  }
+
+  taken
+}
+
+fn rim_of(tower: Spot, count: Size) -> List<Vector> {
+  List.filled_by(count, i => {
+    angle = tau * F64(i) / F64(count)
+    tower.at.vector() + Vector { x: angle.cos(), y: angle.sin() } * tower_radius
+  })
 }

@@ -67,3 +67,26 @@ pub fn large_grid() -> Plan {
 
   drawn
 }
+
+// A line from (150, 600) to a fork, and then a straight line from there to each tower.
+pub fn fork_to(towers: [(Int, Int)], supplies: Supplies, fork: (Int, Int) = (600, 600)) -> Plan {
+  var drawn = Plan(supplies)
+  _ = drawn.draw([at((150, 600)), at(fork)])
+  for tower in towers { _ = drawn.draw([at(fork), at(tower)]) }
+  for tower in towers { drawn.place(at(tower), :tower) }
+
+  drawn
+}
+
+fn at(corner: (Int, Int)) -> Vector { Vector { x: F64(corner.0), y: F64(corner.1) } }
+
+// A fork with three towers, on a nearly empty floor.
+pub fn plain_run(seed: Int, supplies: Supplies) -> Plan {
+  var rng = random.new(u64(seed)), towers = List<(Int, Int)>()
+  fork = (450 + rng.below(351), 500 + rng.below(201))
+  for down in [200, 600, 1000] {
+    towers.push((fork.0 + 400 + rng.below(1901 - fork.0), down - 80 + rng.below(161)))
+  }
+
+  fork_to(towers, supplies, fork: fork)
+}
