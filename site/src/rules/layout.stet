@@ -4,11 +4,13 @@ import ./bays { Floor }
 import ./curve
 import ./design { Design }
 import ./ground { Ground }
+import ./loops { Tower }
 import ./network { Link, Network }
 import ./plan { Line, Plan, Spot }
 import ./sharing
 import ./track { Track }
 import ./vector { Vector }
+import ./winding { Towers }
 
 // A line stops this far from the middle of a tower.
 pub const tower_radius = 50.0
@@ -71,7 +73,12 @@ pub fn measured(drawn: Plan) -> Layout {
   }
 
   bays.share_out(edit tracks, floor(drawn, gap))
-  tracks = sharing.share_out(tracks, ground_of(drawn, gap), straight)
+  towers = drawn.lines.map(line => Towers {
+    head: tower_at(drawn, line.from, gap),
+    tail: tower_at(drawn, line.to, gap),
+  })
+
+  tracks = sharing.share_out(tracks, towers, ground_of(drawn, gap), straight)
   numbers = Design(straight, tracks.map(it => it.room()), supplies.tower_pieces, supplies.box)
   Layout { gap, tracks, design: numbers }
 }
@@ -84,6 +91,11 @@ fn between_towers(drawn: Plan, line: Line) -> List<Vector> {
   first = if drawn.spots[line.from].role == :tower { covered } else { 0 }
   last = if drawn.spots[line.to].role == :tower { covered } else { 0 }
   points[first..points.size - last]
+}
+
+fn tower_at(drawn: Plan, spot: Size, gap: F64) -> Tower? {
+  if drawn.spots[spot].role != :tower { return none }
+  Tower { spot, center: drawn.spots[spot].at.vector() / gap, radius: tower_radius / gap }
 }
 
 // Detours keep off every spot, and off the rim of each tower.

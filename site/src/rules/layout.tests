@@ -59,7 +59,7 @@ test "the longest detours stay on the floor, and clear of each other" (strokes: 
 
       // Lines can be drawn touching, so this is only about the dominoes that a detour has moved.
       if distance_to_any(piece, layout.tracks[line].points) < 1.5 { continue }
-      expect piece.distance_to(pieces[i - 1]).is_near(1.0, 0.1)
+      expect i == 0 or piece.distance_to(pieces[i - 1]).is_near(1.0, 0.1)
       for other, theirs in stretched {
         far_along = if other == line { theirs[..max(i - 3, 0)] } else { theirs[..] }
         expect distance_to_any(piece, far_along) > 1.3

@@ -19,12 +19,24 @@ const rounding = 0.000001
 
 pub data Piece { at: Vector, heading: Vector }
 
+pub fn turned_round(pieces: [Piece]) -> List<Piece> {
+  pieces.reversed().map(piece => Piece { ..piece, heading: -piece.heading })
+}
+
 // A turn, which is clockwise if its angle is positive, and then a straight run.
 data Leg { angle: F64, radius: F64, straight: F64 }
 
 // Where a loop leaves its stretch or comes back. It turns through `angle` to run along `out`, and
 // has done so once its reach is `level`.
 data Foot { angle: F64, level: F64 }
+
+// A tower at one end of a line. `spot` is its position in the plan.
+pub data Tower { spot: Size, center: Vector, radius: F64 }
+
+// Where a tower's middle is, from a loop's origin, and how far from there the loop stops.
+data Approach { ahead: F64, across: F64, stop: F64 }
+
+type Ending = rejoins(Foot) | topples(Approach)
 
 // A loop goes round a peg of some `radius`, which is at `origin` when its reach is 0, and moves in
 // the direction `out`. `side` is 1 if it's to the right of the stretch, and -1 if it's to the left.
@@ -35,7 +47,7 @@ pub type Loop {
   pub readonly out: Vector,
   pub readonly radius: F64,
   leaving: Foot,
-  rejoining: Foot,
+  ending: Ending,
 }
 
 // The middle of the tightest turn that a piece could make to one side.
@@ -64,24 +76,65 @@ pub fn hairpin(start: Piece, end: Piece, side: F64, out: Vector) -> Loop? {
 
   if [leaving, rejoining].any(foot => not (-rounding <= foot.angle <= sharpest)) { return none }
   radius = (far - origin).dot(across) - turn_radius
-  Loop { start, side, origin, out, radius, leaving, rejoining }
+  Loop { start, side, origin, out, radius, leaving, ending: :rejoins(rejoining) }
 }
 
-// The least reach, at which one of the loop's turns has straightened out.
+// A loop that veers off to pass its tower, and turns back to it. The further it reaches, the
+// further round the tower it arrives. With a `breadth` of 1 it passes as close as it can.
+pub fn swing(start: Piece, end: Vector, tower: Tower, side: F64, breadth: F64) -> Loop? {
+  across = breadth * tower.radius.hypot(turn_radius)
+  pivot = start.pivot(side)
+  sine = (across + 2.0 * turn_radius) / pivot.distance_to(tower.center)
+  if sine >= 1.0 { return none }
+  toward = (tower.center - pivot).unit()
+  out = toward * (1.0 - sine * sine).sqrt() + toward.turned() * (side * sine)
+  angle = (out.dot(start.heading.turned()) * side).atan2(out.dot(start.heading))
+  if not (0.0 <= angle <= pi / 2.0) { return none }
+  origin = pivot - out.turned() * (side * 2.0 * turn_radius)
+  Loop {
+    start,
+    side,
+    origin,
+    out,
+    radius: turn_radius,
+    leaving: Foot { angle, level: 0.0 },
+    ending: :topples(Approach {
+      ahead: (tower.center - origin).dot(out),
+      across,
+      stop: min(end.distance_to(tower.center), tower.radius),
+    }),
+  }
+}
+
+// The least reach, at which one of the loop's turns or runs has shrunk to nothing.
 pub fn Loop.lowest(self) -> F64 {
+  :rejoins(rejoining) = @ending else return 0.0
   apart = @radius + turn_radius
-  feet = [@leaving, @rejoining].map(foot => foot.level - apart * (foot.angle / 2.0).tan())
+  feet = [@leaving, rejoining].map(foot => foot.level - apart * (foot.angle / 2.0).tan())
   max(max(feet[0], feet[1]), -apart.hypot(@leaving.level))
 }
 
-fn Loop.legs(self, reach: F64) -> [Leg; 3] {
-  (there, back) = (reach - @leaving.level, reach - @rejoining.level)
-  (lean, lean_back) = (@lean(there), @lean(back))
-  [
-    Leg { angle: @side * (@leaving.angle - lean), radius: turn_radius, straight: there.abs() },
-    Leg { angle: -@side * (pi - lean - lean_back), radius: @radius, straight: back.abs() },
-    Leg { angle: @side * (@rejoining.angle - lean_back), radius: turn_radius, straight: 0.0 },
-  ]
+fn Loop.legs(self, reach: F64) -> List<Leg> {
+  there = reach - @leaving.level
+  lean = @lean(there)
+  first = Leg { angle: @side * (@leaving.angle - lean), radius: turn_radius, straight: there.abs() }
+  match @ending {
+    :rejoins(foot) => {
+      back = reach - foot.level
+      lean_back = @lean(back)
+      [
+        first,
+        Leg { angle: -@side * (pi - lean - lean_back), radius: @radius, straight: back.abs() },
+        Leg { angle: @side * (foot.angle - lean_back), radius: turn_radius, straight: 0.0 },
+      ]
+    }
+    :topples(tower) => {
+      ahead = tower.ahead - reach
+      back = (ahead * ahead + tower.across * tower.across - @radius * @radius).sqrt()
+      angle = tower.across.atan2(ahead) + @radius.atan2(back)
+      [first, Leg { angle: -@side * angle, radius: @radius, straight: back - tower.stop }]
+    }
+  }
 }
 
 // Until the peg has passed a foot, the straight run between them leans toward it.
@@ -144,7 +197,6 @@ pub fn Loop.reach_on(self, ground: Ground, ignores: fn(Kind) -> Bool) -> F64 {
 
   berth = @radius + clearance - tolerance / 2.0
   across = @out.turned() * -@side
-  slope = -@leaving.level / (@radius + turn_radius)
   var passed = lowest
   while passed < reach {
     ahead = Area.around([@origin + @out * passed, @origin + @out * (passed + 8.0)], berth)
@@ -152,10 +204,7 @@ pub fn Loop.reach_on(self, ground: Ground, ignores: fn(Kind) -> Bool) -> F64 {
       (x, y) = (mark.at.x - @origin.x, mark.at.y - @origin.y)
       (aside, along) = (x * across.x + y * across.y, x * @out.x + y * @out.y)
 
-      // What's behind the feet, or round the peg to begin with, is the loop's own stretch.
-      is_own = along < aside * slope
-        or aside * aside + (along - lowest) * (along - lowest) < (@radius + 0.5) * (@radius + 0.5)
-      if aside.abs() < berth and not is_own and not ignores(mark.kind) {
+      if aside.abs() < berth and @faces(aside, along, lowest) and not ignores(mark.kind) {
         reach = min(reach, along - (berth * berth - aside * aside).sqrt())
       }
 
@@ -166,6 +215,18 @@ pub fn Loop.reach_on(self, ground: Ground, ignores: fn(Kind) -> Bool) -> F64 {
   }
 
   reach
+}
+
+// Whether a point that's so far from the origin is in the peg's way, and not about the loop's own
+// stretch.
+fn Loop.faces(self, aside: F64, along: F64, lowest: F64) -> Bool {
+  if @ending is :topples(tower) {
+    return along > tower.ahead or (along > 0.0 and aside < -@radius)
+  }
+
+  (off, rim) = (along - lowest, @radius + 0.5)
+  along * (@radius + turn_radius) >= -aside * @leaving.level
+    and aside * aside + off * off >= rim * rim
 }
 
 // How far something can go before it's within `berth` of either end of the floor's width or depth.

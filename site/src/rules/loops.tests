@@ -49,3 +49,21 @@ test "a hairpin of any length is smooth, and rejoins its stretch" {
     expect last.at.distance_to(end.at) < 0.01 and last.heading.distance_to(end.heading) < 0.01
   }
 }
+
+// The tower is 20 gaps ahead, and the line stops 1.6 from its middle.
+test "a swing of any length is smooth, keeps off its tower, and ends facing it" {
+  tower = Tower { spot: 0, center: Vector { x: 20.0 }, radius: 2.0 }
+  shape = swing(piece(0, 0, 0), Vector { x: 18.4 }, tower, each(1.0, -1.0), each(1.0, 2.5))
+    else panic("there's room to turn")
+  expect shape.length(shape.lowest()) < 19.4
+  for added in 1..60 {
+    reach = shape.reach_for(18.4 + F64(added))
+    last = expect_smooth(shape, reach)
+    expect (last.at + last.heading * 1.6).distance_to(tower.center) < 0.01
+    points = curve.spaced(shape.outline(reach).map(it => it.at), 1.0)
+    expect points[..points.size - 3].all(it => it.distance_to(tower.center) > 4.0)
+  }
+
+  // By now it has passed the tower, and comes to it from behind.
+  expect expect_smooth(shape, 60.0).heading.x < -0.8
+}

@@ -5,7 +5,7 @@ import ./ground { Ground }
 import ./network { Count, Network }
 import ./retiming
 import ./track { Track }
-import ./winding { Winder }
+import ./winding { Towers, Winder }
 
 // What's left over is handed out this many dominoes at a time at first, and then twice as many.
 const first_helping = 30
@@ -15,13 +15,18 @@ const least_spare_loop = 8
 
 // The tracks come with their bays, and `ground` has all else that's on the floor. No line gets less
 // room than its bays have. It gives them up for longer sweeps, unless that would leave it short.
-pub fn share_out(bayed: [Track], ground: Ground, straight: Network) -> List<Track> {
+pub fn share_out(
+  bayed: [Track],
+  towers: [Towers],
+  ground: Ground,
+  straight: Network,
+) -> List<Track> {
   claim result.size == bayed.size
 
   least = bayed.map(it => it.room())
   var keeps_bays = List.filled(bayed.size, false)
   loop {
-    var shares = Shares(bayed, keeps_bays, ground)
+    var shares = Shares(bayed, towers, keeps_bays, ground)
     shares.meet_needs(straight)
     short = shares.grow_to(least)
     if short.is_empty() {
@@ -35,13 +40,13 @@ pub fn share_out(bayed: [Track], ground: Ground, straight: Network) -> List<Trac
 
 data Shares { ground: Ground, winders: List<Winder> }
 
-fn Shares.new(bayed: [Track], keeps_bays: [Bool], take ground: Ground) -> Shares {
+fn Shares.new(bayed: [Track], towers: [Towers], keeps_bays: [Bool], take ground: Ground) -> Shares {
   var winders = List<Winder>()
   for line, with_bays in bayed {
     track = if keeps_bays[line] { with_bays } else { Track { points: with_bays.points } }
     ground.mark(track.first_trail(), :dominoes)
     if track.room() > 0 { ground.mark(track.points, :kept_by(line)) }
-    winders.push(Winder(line, track))
+    winders.push(Winder(line, track, towers[line]))
   }
 
   Shares { ground, winders }

@@ -2,6 +2,7 @@ import ./advice { advise }
 import ./layout { Layout }
 import ./sketches { fork_to }
 import ./supplies { Supplies }
+import ./vector { Vector }
 
 test "the lines that need room get it, however far they have to go" {
   (spacing_mm, wanted) = each((25, [0, 46, 0, 19]), (35, [0, 33, 0, 14]))
@@ -14,4 +15,18 @@ test "the box has no say in how the floor is shared" {
   towers = [(1000, 300), (2250, 600), (1700, 1000)]
   expect Layout(fork_to(towers, Supplies { box: 220 })).tracks
     == Layout(fork_to(towers, Supplies { box: 900, tower_pieces: 50 })).tracks
+}
+
+test "a line that lies between two others passes its tower, whichever way it was drawn" {
+  var drawn = fork_to([(2000, 150), (2000, 1050)], Supplies {})
+  (fork, tower) = (Vector { x: 600.0, y: 600.0 }, Vector { x: 1300.0, y: 600.0 })
+  _ = drawn.draw(if each(true, false) { [fork, tower] } else { [tower, fork] })
+  drawn.place(tower, :tower)
+  laid = Layout(drawn)
+  expect advise(laid.design).suggestion.map(it => it.detours) == [0, 0, 0, 31]
+  pieces = laid.tracks[3].pieces(31)
+  expect pieces.any(it => it.at.x * laid.gap > 1500.0)
+  for i in 1..pieces.size {
+    expect pieces[i - 1].at.distance_to(pieces[i].at).is_near(1.0, 0.02)
+  }
 }

@@ -2,7 +2,7 @@
 // gap is the distance from one domino to the next.
 import math { pi }
 import ./curve
-import ./loops { Loop, Piece, turn_radius }
+import ./loops { Loop, Piece, Tower, turn_radius }
 import ./network { Count }
 import ./vector { Vector }
 
@@ -21,10 +21,24 @@ pub data Bay { first: Size, out: Vector, height: F64 }
 // A loop that goes out from a trail, in place of its points from `first` to `last`. Trail 0 is the
 // line with its bays filled, and each branch's own outline is the next trail. With n dominoes
 // added, up to `pieces`, the loop's length is `replaces` + n.
-pub data Branch { trail: Size, first: Size, last: Size, shape: Loop, replaces: F64, pieces: Count }
+pub data Branch {
+  trail: Size,
+  first: Size,
+  last: Size,
+  shape: Loop,
+  replaces: F64,
+  pieces: Count = 0,
+  tower: Tower? = none,  // The one that a swing ends at.
+}
 
-pub fn Branch.outline(self, pieces: Int, stride: F64 = 1.0) -> List<Piece> {
-  @shape.outline(@shape.reach_for(@replaces + F64(pieces)), stride: stride)
+// A swing to a tower at the line's head is shaped from `last` back to `first`.
+pub fn Branch.is_backward(self) -> Bool { @first == 0 }
+
+pub fn Branch.reach_for(self, pieces: Int) -> F64 { @shape.reach_for(@replaces + F64(pieces)) }
+
+pub fn Branch.outline(self, pieces: Int) -> List<Piece> {
+  outline = @shape.outline(@reach_for(pieces))
+  if @is_backward() { loops.turned_round(outline) } else { outline }
 }
 
 pub fn Branch.overlaps(self, other: Branch) -> Bool {

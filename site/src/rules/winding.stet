@@ -3,7 +3,7 @@
 import math { pi }
 import ./curve
 import ./ground { Ground, Kind }
-import ./loops { Loop, Piece }
+import ./loops { Piece, Tower }
 import ./network { Count }
 import ./track { Branch, Track }
 import ./vector { Vector }
@@ -15,10 +15,18 @@ const compass: List<Vector> =
 // No hairpin takes the place of more points than this.
 const widest = 30
 
+// A swing leaves its line so many points from the tower, and passes that at each of these breadths.
+const run_ups = [7, 8, 9, 10, 12, 14, 17, 20, 24, 29, 35, 42, 50]
+const breadths = [1.0, 1.6, 2.5, 4.0]
+
+// The towers at a line's two ends.
+pub data Towers { head: Tower? = none, tail: Tower? = none }
+
 // `hopes` are the branches that might still be added, each with the most that it could take. While
 // `is_open`, the last branch has taken only what was wanted, and may go further.
 pub type Winder {
   line: Size,
+  towers: Towers,
   pub readonly track: Track,
   pub readonly room: Count,
   trails: List<List<Piece>>,
@@ -27,14 +35,14 @@ pub type Winder {
   is_open: Bool = false,
 }
 
-pub fn Winder.new(line: Size, track: Track) -> Winder {
+pub fn Winder.new(line: Size, track: Track, towers: Towers) -> Winder {
   points = track.first_trail()
   trail = List.filled_by(points.size, i => Piece {
     at: points[i],
     heading: (points[min(i + 1, points.size - 1)] - points[max(i - 1, 0)]).unit(),
   })
 
-  Winder { line, track, room: track.room(), trails: [trail] }
+  Winder { line, towers, track, room: track.room(), trails: [trail] }
 }
 
 // Takes floor until there's room for so many dominoes, and says whether there is. No new loop is
@@ -94,7 +102,7 @@ fn Winder.stretch_of(self, branch: Branch) -> List<Vector> {
 }
 
 fn Winder.hope_for(self, branch: Branch, ground: Ground) -> Count {
-  reach = branch.shape.reach_on(ground, kind => kind == :kept_by(@line))
+  reach = branch.shape.reach_on(ground, kind => @is_own(kind, branch))
   if reach <= branch.shape.lowest() { return 0 }
   (branch.shape.length(reach) - branch.replaces).floor().to_int_clamped(0)
 }
@@ -113,52 +121,100 @@ fn Winder.most_in(self, branch: Branch, ground: Ground) -> Count {
 }
 
 fn Winder.fits(self, branch: Branch, pieces: Int, ground: Ground) -> Bool {
-  stretch = @stretch_of(branch)
-  var outline = branch.outline(pieces, stride: 9999.0).map(piece => piece.at)
-  outline[outline.size - 1] = stretch[stretch.size - 1]
-  ground.is_clear(stretch, outline, kind => kind == :kept_by(@line))
+  var stretch = @stretch_of(branch)
+  if branch.is_backward() { stretch.reverse() }
+  var outline = branch.shape.outline(branch.reach_for(pieces), stride: 9999.0).map(it => it.at)
+
+  // The two have to end at the very same point.
+  if branch.tower is some(tower) { stretch.push(tower.center) }
+  outline.push(stretch[stretch.size - 1])
+  ground.is_clear(stretch, outline, kind => @is_own(kind, branch))
+}
+
+// A swing keeps clear of its own tower by its shape.
+fn Winder.is_own(self, kind: Kind, branch: Branch) -> Bool {
+  match kind {
+    :dominoes => false
+    :kept_by(line) => line == @line
+    :tower(spot) => branch.tower?.spot == spot
+  }
 }
 
 // Looks along the new trails for places where a loop could go out.
 fn Winder.survey(edit self, ground: Ground) {
   for trail in @surveyed..@trails.size {
-    // There's no room inside a loop.
-    sides: List<F64> = if trail == 0 {
-      [1.0, -1.0]
-    } else {
-      [@track.branches[trail - 1].shape.side]
-    }
-
-    for side in sides {
-      for first in 1..@trails[trail].size - 1 {
-        for found in hairpins_from(@trails[trail], first, side) {
-          var branch = Branch { ..found, trail }
-          branch.pieces = @hope_for(branch, ground)
-          if branch.pieces > 0 { @hopes.push(branch, is_longer) }
-        }
-      }
+    for found in @branches_from(trail) {
+      branch = Branch { ..found, pieces: @hope_for(found, ground) }
+      if branch.pieces > 0 { @hopes.push(branch, is_longer) }
     }
   }
 
   @surveyed = @trails.size
 }
 
-// The narrowest hairpin in each direction. A trail's own ends stay as they are.
-fn hairpins_from(trail: [Piece], first: Size, side: F64) -> List<Branch> {
-  var found = List<Branch>()
-  start = trail[first]
-  away = start.heading.turned() * side
-  for out in compass.filter(it => -0.01 < it.dot(away) < 0.999) + [away] {
-    var replaces = 0.0
-    for last in first + 1..min(first + widest, trail.size - 1) {
-      replaces += trail[last - 1].at.distance_to(trail[last].at)
-      if not loops.is_wide_enough(start, trail[last], side, out) { continue }
-      if loops.hairpin(start, trail[last], side, out) is some(shape) {
-        found.push(Branch { trail: 0, first, last, shape, replaces, pieces: 0 })
-      }
+fn Winder.branches_from(self, trail: Size) -> List<Branch> {
+  pieces = @trails[trail]
+  if trail > 0 {
+    // There's no room inside a loop.
+    parent = @track.branches[trail - 1]
+    return hairpins(
+      pieces,
+      trail,
+      if parent.is_backward() { -parent.shape.side } else { parent.shape.side },
+    )
+  }
 
-      break
+  var found = hairpins(pieces, 0, 1.0) + hairpins(pieces, 0, -1.0)
+  if @towers.tail is some(tower) { found.append(swings(pieces, tower)) }
+  if @towers.head is some(tower) {
+    for swing in swings(loops.turned_round(pieces), tower) {
+      found.push(Branch { ..swing, first: 0, last: swing.last - swing.first })
     }
+  }
+
+  found
+}
+
+// The narrowest hairpin from each point, in each direction. A trail's own ends stay as they are.
+fn hairpins(pieces: [Piece], trail: Size, side: F64) -> List<Branch> {
+  var found = List<Branch>()
+  for first in 1..pieces.size - 1 {
+    start = pieces[first]
+    away = start.heading.turned() * side
+    for out in compass.filter(it => -0.01 < it.dot(away) < 0.999) + [away] {
+      var replaces = 0.0
+      for last in first + 1..min(first + widest, pieces.size - 1) {
+        replaces += pieces[last - 1].at.distance_to(pieces[last].at)
+        if not loops.is_wide_enough(start, pieces[last], side, out) { continue }
+        if loops.hairpin(start, pieces[last], side, out) is some(shape) {
+          found.push(Branch { trail, first, last, shape, replaces })
+        }
+
+        break
+      }
+    }
+  }
+
+  found
+}
+
+// The swings to a tower at the end of the first trail. None takes away a bend that was drawn.
+fn swings(pieces: [Piece], tower: Tower) -> List<Branch> {
+  var found = List<Branch>()
+  last = pieces.size - 1
+  for run_up in run_ups {
+    first = max(last - run_up, 1)
+    (start, end) = (pieces[first], pieces[last].at)
+    replaces = curve.length(pieces[first..].map(it => it.at))
+    if start.at.distance_to(end) < 0.9 * replaces { break }
+    for side in [1.0, -1.0] {
+      for breadth in breadths {
+        shape = loops.swing(start, end, tower, side, breadth) else continue
+        found.push(Branch { trail: 0, first, last, shape, replaces, tower })
+      }
+    }
+
+    if first == 1 { break }
   }
 
   found

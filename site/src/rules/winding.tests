@@ -4,7 +4,7 @@ fn grown(rooms: [Int]) -> Track {
   var ground = Ground(Vector { x: 96.0, y: 48.0 })
   points = List.filled_by(17, i => Vector { x: 40.0 + F64(i), y: 24.0 })
   ground.mark(points, :dominoes)
-  var winder = Winder(0, Track { points })
+  var winder = Winder(0, Track { points }, Towers {})
   for room in rooms { _ = winder.grow(edit ground, room) }
 
   winder.track
