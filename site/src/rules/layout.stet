@@ -7,7 +7,7 @@ import ./ground { Ground }
 import ./loops { Tower }
 import ./network { Link, Network }
 import ./plan { Line, Plan, Spot }
-import ./sharing
+import ./sharing { Site }
 import ./track { Track }
 import ./vector { Vector }
 import ./winding { Towers }
@@ -78,7 +78,7 @@ pub fn measured(drawn: Plan) -> Layout {
     tail: tower_at(drawn, line.to, gap),
   })
 
-  tracks = sharing.share_out(tracks, towers, ground_of(drawn, gap), straight)
+  tracks = sharing.share_out(Site { tracks, towers, ground: ground_of(drawn, gap), straight })
   numbers = Design(straight, tracks.map(it => it.room()), supplies.tower_pieces, supplies.box)
   Layout { gap, tracks, design: numbers }
 }

@@ -13,64 +13,79 @@ const first_helping = 30
 // A loop that nobody needs has to add this many dominoes, or it's only a wiggle.
 const least_spare_loop = 8
 
-// The tracks come with their bays, and `ground` has all else that's on the floor. No line gets less
-// room than its bays have. It gives them up for longer sweeps, unless that would leave it short.
-pub fn share_out(
-  bayed: [Track],
-  towers: [Towers],
-  ground: Ground,
-  straight: Network,
-) -> List<Track> {
-  claim result.size == bayed.size
+// What there is to share the floor among. The tracks have their bays, and `ground` has all else
+// that's on the floor.
+pub data Site { tracks: List<Track>, towers: List<Towers>, ground: Ground, straight: Network }
 
-  least = bayed.map(it => it.room())
-  var keeps_bays = List.filled(bayed.size, false)
+// No line gets less room than its bays have. It gives them up for longer sweeps, unless that would
+// leave it short.
+pub fn share_out(site: Site) -> List<Track> {
+  claim result.size == site.tracks.size
+
+  least = site.tracks.map(it => it.room())
+  var keeps_bays = List.filled(least.size, false)
   loop {
-    var shares = Shares(bayed, towers, keeps_bays, ground)
-    shares.meet_needs(straight)
+    var shares = with_needs_met(site, keeps_bays)
     short = shares.grow_to(least)
     if short.is_empty() {
       shares.hand_out_the_rest()
-      return List.filled_by(bayed.size, line => shares.winders[line].track)
+      return List.filled_by(least.size, line => shares.winders[line].track)
     }
 
     for line in short { keeps_bays[line] = true }
   }
 }
 
-data Shares { ground: Ground, winders: List<Winder> }
-
-fn Shares.new(bayed: [Track], towers: [Towers], keeps_bays: [Bool], take ground: Ground) -> Shares {
-  var winders = List<Winder>()
-  for line, with_bays in bayed {
-    track = if keeps_bays[line] { with_bays } else { Track { points: with_bays.points } }
-    ground.mark(track.first_trail(), :dominoes)
-    if track.room() > 0 { ground.mark(track.points, :kept_by(line)) }
-    winders.push(Winder(line, track, towers[line]))
-  }
-
-  Shares { ground, winders }
+// Short lines have the fewest ways to go, so they choose first. If that leaves some lines without
+// the room that they need, it's tried again with those at the front.
+fn with_needs_met(site: Site, keeps_bays: [Bool]) -> Shares {
+  order =
+    List.filled_by(site.tracks.size, i => Size(i)).sorted_by(it => site.tracks[it].points.size)
+  var shares = Shares(site, keeps_bays, order)
+  missing = shares.meet_needs(site.straight)
+  if missing.sum() == 0 { return shares }
+  var again = Shares(site, keeps_bays, order.sorted_by(line => missing[line] == 0))
+  if again.meet_needs(site.straight).sum() < missing.sum() { again } else { shares }
 }
 
-// Gives the lines that end up short. Those that have least to gain go first, since they're often
-// the most hemmed in.
+// The lines take their turns in `order`.
+data Shares { ground: Ground, winders: List<Winder>, order: List<Size> }
+
+fn Shares.new(site: Site, keeps_bays: [Bool], order: [Size]) -> Shares {
+  var ground = site.ground, winders = List<Winder>()
+  for line, bayed in site.tracks {
+    track = if keeps_bays[line] { bayed } else { Track { points: bayed.points } }
+    ground.mark(track.first_trail(), :dominoes)
+    if track.room() > 0 { ground.mark(track.points, :kept_by(line)) }
+    winders.push(Winder(line, track, site.towers[line]))
+  }
+
+  Shares { ground, winders, order }
+}
+
+// Gives the lines that end up short.
 fn Shares.grow_to(edit self, rooms: [Count], least: Int = 1) -> List<Size> {
   var short = List<Size>()
-  for line in List.filled_by(rooms.size, i => Size(i)).sorted_by(line => rooms[line]) {
+  for line in @order {
     if not @winders[line].grow(edit @ground, rooms[line], least: least) { short.push(line) }
   }
 
   short
 }
 
-// Makes room for the towers to fall together. What one line can't take is asked of the others.
-fn Shares.meet_needs(edit self, straight: Network) {
+// Makes room for the towers to fall together. What one line can't take is asked of the others. If
+// that doesn't do it either, this gives what each line was last short of.
+fn Shares.meet_needs(edit self, straight: Network) -> List<Int> {
   plenty: Count = straight.finales().max() else 0
-  var hoped = List.filled(@winders.size, plenty)
-  while retiming.soonest(Design(straight, hoped, 0, 0), 0) is some(needed) {
+  var hoped = List.filled(@winders.size, plenty), missing = List<Int>.filled(@winders.size, 0)
+  loop {
+    needed = retiming.soonest(Design(straight, hoped, 0, 0), 0) else return missing
     short = @grow_to(needed.detours)
-    if short.is_empty() { return }
-    for line in short { hoped[line] = @winders[line].room }
+    if short.is_empty() { return List.filled(missing.size, 0) }
+    for line in short {
+      hoped[line] = @winders[line].room
+      missing[line] = needed.detours[line] - hoped[line]
+    }
   }
 }
 

@@ -1,6 +1,6 @@
 import ./advice { advise }
 import ./layout { Layout }
-import ./sketches { fork_to }
+import ./sketches { fork_to, plain_run }
 import ./supplies { Supplies }
 import ./vector { Vector }
 
@@ -29,4 +29,17 @@ test "a line that lies between two others passes its tower, whichever way it was
   for i in 1..pieces.size {
     expect pieces[i - 1].at.distance_to(pieces[i].at).is_near(1.0, 0.02)
   }
+}
+
+test "most plain runs can be brought together" {
+  set_time_limit(120s)
+  (spacing_mm, least) = each((25, 90), (35, 80))
+  runs = List.filled_by(100, seed => plain_run(seed, Supplies { box: 900, spacing_mm }))
+  expect runs.count(drawn => advise(Layout(drawn).design).obstacle is none) >= least
+}
+
+// In this run, a loop of line D would fill the only way out for line C.
+test "a line doesn't take floor that another needs, if it can go elsewhere" {
+  drawn = plain_run(12, Supplies { box: 900, spacing_mm: 35 })
+  expect advise(Layout(drawn).design).obstacle is none
 }
