@@ -1,4 +1,5 @@
 // What's taken of the floor, and whether a loop would keep clear of it. Lengths are in gaps.
+import ./curve
 import ./vector { Vector }
 
 // How far a detour keeps from other dominoes and from a tower's rim, and how far from a wall.
@@ -68,49 +69,68 @@ pub fn Ground.all_in(self, area: Area, is_true: fn(Mark) -> Bool) -> Bool {
 }
 
 // Whether a stretch can be drawn out until it's the outline, which has the same two ends. Nothing
-// may lie between them. The outline keeps its distance from everything, or at least comes no nearer
-// than the stretch already is.
+// may lie between them, and the outline keeps its distance from everything. It may begin by leaving
+// something that the stretch is already too near.
 pub fn Ground.is_clear(
   self,
   stretch: [Vector],
   outline: [Vector],
   ignores: fn(Kind) -> Bool,
 ) -> Bool {
-  drawn = Area.around(stretch, 0.0)
-  edge = Vector { x: wall_clearance, y: wall_clearance }
-  allowed = Area.around([drawn.low, drawn.high, edge, @corner - edge], tolerance)
-  if not outline.all(point => allowed.has(point)) { return false }
+  if not @is_off_the_walls(stretch, outline) { return false }
   @all_in(Area.around(stretch + outline, clearance), mark => {
     if ignores(mark.kind) { return true }
-    distance = distance_to(mark.at, outline)
+    point = nearest_on(outline, mark.at)
+    distance = point.distance_to(mark.at)
     is_between = is_beside(mark.at, stretch) != is_beside(mark.at, outline)
     if distance >= clearance - tolerance and not is_between { return true }
-    before = distance_to(mark.at, stretch)
-    before < tolerance or (distance >= before - tolerance and not is_between)
+    before = nearest_on(stretch, mark.at).distance_to(mark.at)
+    before < tolerance or (not is_between and is_leaving(point, distance, before, stretch))
   })
 }
 
-// This is most of the work of sharing out the floor, so it's written out in plain numbers.
-fn distance_to(point: Vector, curve: [Vector]) -> F64 {
-  var least = F64.infinity()
-  for i in 1..curve.size {
-    (from, to) = (curve[i - 1], curve[i])
+fn Ground.is_off_the_walls(self, stretch: [Vector], outline: [Vector]) -> Bool {
+  enough = wall_clearance - tolerance
+  if outline.all(point => @to_a_wall(point) >= enough) { return true }
+  var before = wall_clearance
+  for point in stretch { before = min(before, @to_a_wall(point)) }
+
+  before < enough and curve.spaced(outline, 0.5).all(point => {
+    @to_a_wall(point) >= enough or is_leaving(point, @to_a_wall(point), before, stretch)
+  })
+}
+
+fn Ground.to_a_wall(self, point: Vector) -> F64 {
+  min(min(point.x, @corner.x - point.x), min(point.y, @corner.y - point.y))
+}
+
+// Whether a point that's some distance from a thing is no nearer to it than the stretch was before,
+// and no nearer to it than to the stretch.
+fn is_leaving(point: Vector, distance: F64, before: F64, stretch: [Vector]) -> Bool {
+  distance + tolerance >= max(before, nearest_on(stretch, point).distance_to(point))
+}
+
+// This is much of the work of sharing out the floor, so it's written out in plain numbers.
+fn nearest_on(points: [Vector], point: Vector) -> Vector {
+  var least = F64.infinity(), least_x = 0.0, least_y = 0.0
+  for i in 1..points.size {
+    (from, to) = (points[i - 1], points[i])
     (x, y, run, rise) = (point.x - from.x, point.y - from.y, to.x - from.x, to.y - from.y)
     (ahead, whole) = (x * run + y * rise, run * run + rise * rise)
     share = if ahead <= 0.0 { 0.0 } else if ahead >= whole { 1.0 } else { ahead / whole }
     (off_x, off_y) = (x - run * share, y - rise * share)
     squared = off_x * off_x + off_y * off_y
-    if squared < least { least = squared }
+    if squared < least { (least, least_x, least_y) = (squared, off_x, off_y) }
   }
 
-  least.sqrt()
+  Vector { x: point.x - least_x, y: point.y - least_y }
 }
 
 // Whether a curve crosses the way from a point to the right-hand wall an odd number of times.
-fn is_beside(point: Vector, curve: [Vector]) -> Bool {
+fn is_beside(point: Vector, points: [Vector]) -> Bool {
   var is_odd = false
-  for i in 1..curve.size {
-    (from, to) = (curve[i - 1], curve[i])
+  for i in 1..points.size {
+    (from, to) = (points[i - 1], points[i])
     if (from.y > point.y) == (to.y > point.y) { continue }
     if from.x + (to.x - from.x) * (point.y - from.y) / (to.y - from.y) > point.x {
       is_odd = not is_odd

@@ -177,7 +177,7 @@ pub fn Loop.outline(self, reach: F64, stride: F64 = 1.0) -> List<Piece> {
     }
 
     from = here.at
-    for i in 1..=(leg.straight / stride - 0.001).ceil().to_int_clamped(0) {
+    for i in 1..=((leg.straight - 0.001) / stride).ceil().to_int_clamped(0) {
       here.at = from + here.heading * min(F64(i) * stride, leg.straight)
       pieces.push(here)
     }

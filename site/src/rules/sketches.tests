@@ -1,5 +1,6 @@
 // Generated drawings. Their lines join a few fixed places, so that they often fork and meet again.
 import random
+import ./curve
 import ./models { SmallCount, SmallSpot }
 import ./network { Role }
 import ./plan { Plan }
@@ -89,4 +90,27 @@ pub fn plain_run(seed: Int, supplies: Supplies) -> Plan {
   }
 
   fork_to(towers, supplies, fork: fork)
+}
+
+// Up to six wandering lines, some of which fork from others, on a floor of any size.
+pub fn doodle(seed: Int) -> Plan {
+  var rng = random.new(u64(seed))
+  floor_cm = [120, 180, 240, 240, 360][rng.below(5)]
+  var drawn = Plan(Supplies { floor_cm, spacing_mm: 20 + rng.below(41) })
+  for _ in 0..=rng.below(6) {
+    var corners: List<Vector> = [at((rng.below(2400), rng.below(1200)))]
+    if not drawn.spots.is_empty() and rng.below(3) > 0 {
+      corners[0] = drawn.spots[rng.below(drawn.spots.size)].at.vector()
+    }
+
+    for i in 0..=rng.below(3) {
+      corners.push(corners[i] + at((rng.below(1400) - 700, rng.below(800) - 400)))
+    }
+
+    _ = drawn.draw(curve.smoothed(curve.spaced(corners, 20.0), rng.below(60)))
+    if rng.below(3) > 0 { drawn.place(corners[corners.size - 1], :tower) }
+    if rng.below(9) == 0 { drawn.place(corners[0], :tower) }
+  }
+
+  drawn
 }
