@@ -56,14 +56,19 @@ pub fn fitted(drawn: Plan) -> Plan { drawn.with_detours(Layout(drawn).design.det
 pub fn measured(drawn: Plan) -> Layout {
   claim is_true_to(result, drawn)
 
-  supplies = drawn.supplies
-  gap = plan.width * F64(supplies.spacing_mm) / F64(supplies.floor_cm * 10)
-  var tracks = drawn.lines.map(line => Track {
-    points: curve.spaced(between_towers(drawn, line).map(point => point / gap), 1.0),
-    bays: [],
-  })
+  (supplies, gap) = (drawn.supplies, gap_of(drawn))
+  tracks = sharing.share_out(site_of(drawn))
+  rooms = tracks.map(it => it.room())
+  numbers = Design(network_of(drawn, tracks), rooms, supplies.tower_pieces, supplies.box)
+  Layout { gap, tracks, design: numbers }
+}
 
-  straight = Network {
+fn gap_of(drawn: Plan) -> F64 {
+  plan.width * F64(drawn.supplies.spacing_mm) / F64(drawn.supplies.floor_cm * 10)
+}
+
+fn network_of(drawn: Plan, tracks: [Track]) -> Network {
+  Network {
     roles: drawn.spots.map(spot => spot.role),
     links: List.filled_by(tracks.size, i => Link {
       from: drawn.lines[i].from,
@@ -71,6 +76,15 @@ pub fn measured(drawn: Plan) -> Layout {
       pieces: tracks[i].straight_pieces(),
     }),
   }
+}
+
+fn site_of(drawn: Plan) -> Site {
+  claim result.tracks.size == drawn.lines.size
+
+  gap = gap_of(drawn)
+  var tracks = drawn.lines.map(line => Track {
+    points: curve.spaced(between_towers(drawn, line).map(point => point / gap), 1.0),
+  })
 
   bays.share_out(edit tracks, floor(drawn, gap))
   towers = drawn.lines.map(line => Towers {
@@ -78,9 +92,7 @@ pub fn measured(drawn: Plan) -> Layout {
     tail: tower_at(drawn, line.to, gap),
   })
 
-  tracks = sharing.share_out(Site { tracks, towers, ground: ground_of(drawn, gap), straight })
-  numbers = Design(straight, tracks.map(it => it.room()), supplies.tower_pieces, supplies.box)
-  Layout { gap, tracks, design: numbers }
+  Site { tracks, towers, ground: ground_of(drawn, gap), straight: network_of(drawn, tracks) }
 }
 
 // A line's curve, without the parts that are under the towers at its ends.

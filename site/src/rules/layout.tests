@@ -1,3 +1,6 @@
+import ./examples { Example }
+import ./network { Count }
+import ./sketches { doodle, large_grid }
 import ./supplies { Supplies }
 
 fn at(x: F64, y: F64) -> Vector { Vector { x, y } }
@@ -100,4 +103,30 @@ test "a line that doubles back still has its detour's dominoes a gap apart" {
       expect pieces[i].at.distance_to(pieces[i - 1].at).is_near(1.0, 0.06)
     }
   }
+}
+
+// These are the rooms that the page gave when a detour had only the bays beside its line.
+test "a run that was saved with its longest detours opens with all of them" {
+  (drawn, longest) = each(
+    (Example.three_towers.plan(Supplies {}), [10, 69, 48, 27, 18, 46, 41].map(it => Count(it))),
+    (Example.two_hands.plan(Supplies {}), [75, 36, 110, 43, 43, 33].map(it => Count(it))),
+    (doodle(1337), [4, 0, 2, 45, 0].map(it => Count(it))),
+    (doodle(6384), [0, 5, 0, 0, 0, 0].map(it => Count(it))),
+  )
+
+  expect site_of(drawn).tracks.map(it => it.room()) == longest
+  expect Layout(drawn.with_detours(longest)).design.detours == longest
+}
+
+test "no line has less room than its bays, and some lines need those for it" {
+  set_time_limit(120s)
+  var keeping = 0
+  for drawn in List.filled_by(200, seed => doodle(seed)) + [large_grid()] {
+    laid = Layout(drawn)
+    for line, bayed in site_of(drawn).tracks { expect laid.design.rooms[line] >= bayed.room() }
+
+    keeping += laid.tracks.count(it => not it.bays.is_empty())
+  }
+
+  expect keeping > 0
 }
