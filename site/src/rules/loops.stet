@@ -186,15 +186,19 @@ pub fn Loop.outline(self, reach: F64, stride: F64 = 1.0) -> List<Piece> {
   pieces
 }
 
+// How far the loop can reach before its peg comes to a wall. `corner` is the floor's far one.
+pub fn Loop.reach_within(self, corner: Vector) -> F64 {
+  min(
+    to_a_wall(@origin.x, @out.x, corner.x, @radius + wall_clearance),
+    to_a_wall(@origin.y, @out.y, corner.y, @radius + wall_clearance),
+  )
+}
+
 // About how far the loop can reach before its peg runs into something. This is quick, and doesn't
 // look at its feet.
 pub fn Loop.reach_on(self, ground: Ground, ignores: fn(Kind) -> Bool) -> F64 {
   lowest = @lowest()
-  var reach = min(
-    to_a_wall(@origin.x, @out.x, ground.corner.x, @radius + wall_clearance),
-    to_a_wall(@origin.y, @out.y, ground.corner.y, @radius + wall_clearance),
-  )
-
+  var reach = @reach_within(ground.corner)
   berth = @radius + clearance - tolerance / 2.0
   across = @out.turned() * -@side
   var passed = lowest

@@ -36,6 +36,12 @@ pub fn Branch.is_backward(self) -> Bool { @first == 0 }
 
 pub fn Branch.reach_for(self, pieces: Int) -> F64 { @shape.reach_for(@replaces + F64(pieces)) }
 
+// How many dominoes the branch would add at some reach.
+pub fn Branch.pieces_at(self, reach: F64) -> Count {
+  if reach <= @shape.lowest() { return 0 }
+  (@shape.length(reach) - @replaces).floor().to_int_clamped(0)
+}
+
 pub fn Branch.outline(self, pieces: Int) -> List<Piece> {
   outline = @shape.outline(@reach_for(pieces))
   if @is_backward() { loops.turned_round(outline) } else { outline }

@@ -29,6 +29,7 @@ pub type Winder {
   towers: Towers,
   pub readonly track: Track,
   pub readonly room: Count,
+  shortfall: F64,
   trails: List<List<Piece>>,
   surveyed: Size = 0,
   hopes: Heap<Branch> = Heap(),
@@ -42,7 +43,7 @@ pub fn Winder.new(line: Size, track: Track, towers: Towers) -> Winder {
     heading: (points[min(i + 1, points.size - 1)] - points[max(i - 1, 0)]).unit(),
   })
 
-  Winder { line, towers, track, room: track.room(), trails: [trail] }
+  Winder { line, towers, track, room: track.room(), shortfall: track.shortfall(), trails: [trail] }
 }
 
 // Takes floor until there's room for so many dominoes, and says whether there is. No new loop is
@@ -79,19 +80,21 @@ fn Winder.add(edit self, longest: Branch, edit ground: Ground, wanted: Int) {
 
 fn is_longer(one: Branch, other: Branch) -> Bool { one.pieces > other.pieces }
 
-// The floor only fills up, so a hope never grows. A branch that's still as long as the next one's
-// hope is the longest.
+// The floor only fills up, so a hope never grows. A branch that's still nearly as long as the next
+// one's hope will do.
 fn Winder.best(edit self, ground: Ground, least: Int) -> Branch? {
   while @hopes.peek() is some(next) and next.pieces >= least {
-    var branch = try @hopes.pop(is_longer)
-    if @track.branches.any(it => it.overlaps(branch)) { continue }
-    shortfall = if @track.branches.is_empty() { @track.shortfall() } else { 0.0 }
-    branch.replaces = curve.length(@stretch_of(branch)) + shortfall
-    to_beat = max(@hopes.peek()?.pieces else 0, least)
+    hope = try @hopes.pop(is_longer)
+    if @track.branches.any(it => it.overlaps(hope)) { continue }
+    to_beat = max((@hopes.peek()?.pieces else 0) * 9 / 10, least)
+    var branch = hope
+    if @track.branches.is_empty() { branch.replaces += @shortfall }
     branch.pieces = min(branch.pieces, @hope_for(branch, ground))
     if branch.pieces >= to_beat { branch.pieces = @most_in(branch, ground) }
     if branch.pieces >= to_beat { return branch }
-    if branch.pieces > 0 { @hopes.push(branch, is_longer) }
+    if branch.pieces > 0 {
+      @hopes.push(Branch { ..hope, pieces: branch.pieces }, is_longer)
+    }
   }
 
   none
@@ -102,9 +105,7 @@ fn Winder.stretch_of(self, branch: Branch) -> List<Vector> {
 }
 
 fn Winder.hope_for(self, branch: Branch, ground: Ground) -> Count {
-  reach = branch.shape.reach_on(ground, kind => @is_own(kind, branch))
-  if reach <= branch.shape.lowest() { return 0 }
-  (branch.shape.length(reach) - branch.replaces).floor().to_int_clamped(0)
+  branch.pieces_at(branch.shape.reach_on(ground, kind => @is_own(kind, branch)))
 }
 
 // The most dominoes that a branch can take, out of those that it hopes for.
@@ -144,7 +145,7 @@ fn Winder.is_own(self, kind: Kind, branch: Branch) -> Bool {
 fn Winder.survey(edit self, ground: Ground) {
   for trail in @surveyed..@trails.size {
     for found in @branches_from(trail) {
-      branch = Branch { ..found, pieces: @hope_for(found, ground) }
+      branch = Branch { ..found, pieces: found.pieces_at(found.shape.reach_within(ground.corner)) }
       if branch.pieces > 0 { @hopes.push(branch, is_longer) }
     }
   }
@@ -175,10 +176,13 @@ fn Winder.branches_from(self, trail: Size) -> List<Branch> {
   found
 }
 
-// The narrowest hairpin from each point, in each direction. A trail's own ends stay as they are.
+// The narrowest hairpin from each point, in each direction. On a long straight one point is much
+// like the next, so some are passed over. A trail's own ends stay as they are.
 fn hairpins(pieces: [Piece], trail: Size, side: F64) -> List<Branch> {
   var found = List<Branch>()
+  stride = min(1 + pieces.size / 40, 8)
   for first in 1..pieces.size - 1 {
+    if first % stride != 0 and is_on_a_straight(pieces, first) { continue }
     start = pieces[first]
     away = start.heading.turned() * side
     for out in compass.filter(it => -0.01 < it.dot(away) < 0.999) + [away] {
@@ -196,6 +200,12 @@ fn hairpins(pieces: [Piece], trail: Size, side: F64) -> List<Branch> {
   }
 
   found
+}
+
+fn is_on_a_straight(pieces: [Piece], at: Size) -> Bool {
+  pieces.get(at - 2) is some(before)
+    and pieces.get(at + 12) is some(after)
+    and before.heading.dot(after.heading) > 0.99
 }
 
 // The swings to a tower at the end of the first trail. None takes away a bend that was drawn.
