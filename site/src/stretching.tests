@@ -1,5 +1,7 @@
 import test_tabs { BrowserTab, css, open_tab, role }
-import ./helpers { clip_beats, drag_through, drawn, lane_counts, open_empty_floor, tap_with }
+import ./helpers {
+  clip_beats, drag_through, drawn, hold_through, lane_counts, open_empty_floor, places, tap_with,
+}
 
 with test_tabs
 
@@ -106,4 +108,39 @@ test "every way to stretch finds its own line, after an earlier one is erased" {
   hold_and_stretch(tab, 2, 30.0, 36.0)
   tab.pointer_up()
   expect lane_counts(tab) == ["B 40", "C 45"]
+}
+
+test "a line keeps its detour and its grip while its tower is dragged" {
+  tab = open_tab("/")
+  tab.click("Use these detours")
+  tab.focus("Detour on line D")
+  room = tab.texts(css(".bar .hint"))
+  tab.click("Move")
+  hold_through(tab, [(1560, 230), (1460, 230)])
+  held = places(tab, 2)
+  expect held.size == 71 and tab.texts(css(".piece-list td"))[7..10] == ["71", "45", "26"]
+  expect tab.count(css(".fixed")) == 0 and tab.texts(css(".bar .hint")) == room
+  tab.pointer_up()
+  expect places(tab, 2) == held
+}
+
+test "a short line on an empty floor can be stretched a long way, and back" {
+  set_time_limit(120s)
+  tab = open_empty_floor()
+  drag_through(tab, [(1000, 600), (1400, 600)])
+  straight = places(tab, 1)
+  expect straight.size == 15
+  tab.press_in("Detour on line A", "end")
+  longest = places(tab, 1)
+  expect longest.size >= 15 + 150 and lane_counts(tab) == ["A {longest.size}"]
+  for i in 1..longest.size {
+    expect longest[i - 1].distance_to(longest[i]).is_near(25.0, 0.6)
+  }
+
+  tab.reload()
+  expect places(tab, 1) == longest
+  tab.press_in("Detour on line A", "home")
+  expect places(tab, 1) == straight
+  tab.click("Undo")
+  expect places(tab, 1) == longest
 }

@@ -5,7 +5,7 @@ import ./curve
 import ./design { Design }
 import ./ground { Ground }
 import ./loops { Tower }
-import ./network { Link, Network }
+import ./network { Count, Link, Network }
 import ./plan { Line, Plan, Spot }
 import ./sharing { Site }
 import ./track { Track }
@@ -28,7 +28,27 @@ pub fn Layout.new(drawn: Plan) -> Layout {
   }
 
   // The floor is measured without the detours, so that no count or room can depend on them.
-  var laid = measured(drawn.straightened())
+  measured(drawn.straightened()).with_detours_of(drawn)
+}
+
+// A layout that's quick to make, for a drawing that's being dragged about. The floor is shared out
+// only until the plan's own detours fit, so its rooms may be less than they will be.
+pub fn sketched(drawn: Plan) -> Layout {
+  claim is_true_to(result, drawn)
+
+  measured(drawn.straightened(), enough: drawn.lines.map(line => line.detour))
+    .with_detours_of(drawn)
+}
+
+// This is all that it takes to lay out a plan whose floor has been measured already.
+pub fn Layout.with_detours_of(self, drawn: Plan) -> Layout {
+  require drawn.lines.size == @design.detours.size
+  claim result.tracks == @tracks and result.design.has_same_lines(@design)
+  claim every i, line in drawn.lines {
+    result.design.detours[i] == min(line.detour, @design.rooms[i])
+  }
+
+  var laid = self
   for i, line in drawn.lines { laid.design.set_detour(i, line.detour) }
 
   laid
@@ -53,11 +73,12 @@ pub spec fn is_true_to(laid: Layout, drawn: Plan) -> Bool {
 // The plan with each detour cut down to the room that there is for it.
 pub fn fitted(drawn: Plan) -> Plan { drawn.with_detours(Layout(drawn).design.detours) }
 
-pub fn measured(drawn: Plan) -> Layout {
+pub fn measured(drawn: Plan, enough: List<Count>? = none) -> Layout {
   claim is_true_to(result, drawn)
 
   (supplies, gap) = (drawn.supplies, gap_of(drawn))
-  tracks = sharing.share_out(site_of(drawn))
+  is_bare = enough is some(counts) and counts.sum() == 0
+  tracks = if is_bare { bare_tracks(drawn) } else { sharing.share_out(site_of(drawn), enough) }
   rooms = tracks.map(it => it.room())
   numbers = Design(network_of(drawn, tracks), rooms, supplies.tower_pieces, supplies.box)
   Layout { gap, tracks, design: numbers }
@@ -78,14 +99,18 @@ fn network_of(drawn: Plan, tracks: [Track]) -> Network {
   }
 }
 
+fn bare_tracks(drawn: Plan) -> List<Track> {
+  gap = gap_of(drawn)
+  drawn.lines.map(line => Track {
+    points: curve.spaced(between_towers(drawn, line).map(point => point / gap), 1.0),
+  })
+}
+
 fn site_of(drawn: Plan) -> Site {
   claim result.tracks.size == drawn.lines.size
 
   gap = gap_of(drawn)
-  var tracks = drawn.lines.map(line => Track {
-    points: curve.spaced(between_towers(drawn, line).map(point => point / gap), 1.0),
-  })
-
+  var tracks = bare_tracks(drawn)
   bays.share_out(edit tracks, floor(drawn, gap))
   towers = drawn.lines.map(line => Towers {
     head: tower_at(drawn, line.from, gap),

@@ -1,5 +1,4 @@
 import ./examples { Example }
-import ./network { Count }
 import ./sketches { doodle, large_grid }
 import ./supplies { Supplies }
 
@@ -129,4 +128,25 @@ test "no line has less room than its bays, and some lines need those for it" {
   }
 
   expect keeping > 0
+}
+
+test "while it's dragged, a run has the counts and the shapes that it will have when it's let go" {
+  set_time_limit(120s)
+  var compared = 0
+  for seed in 0..100 {
+    bare = doodle(seed)
+    drawn = bare.with_detours(Layout(bare).design.rooms.map(room => room * (seed % 5) / 3))
+    (quick, full) = (sketched(drawn), Layout(drawn))
+
+    // A sketch may stop before it finds that some line has to keep its bays.
+    if full.tracks.any(it => not it.bays.is_empty()) { continue }
+    expect quick.design.network() == full.design.network()
+    for line, detour in full.design.detours {
+      expect quick.tracks[line].pieces(detour) == full.tracks[line].pieces(detour)
+    }
+
+    compared += 1
+  }
+
+  expect compared > 70
 }

@@ -18,14 +18,15 @@ const least_spare_loop = 8
 pub data Site { tracks: List<Track>, towers: List<Towers>, ground: Ground, straight: Network }
 
 // No line gets less room than its bays have. It gives them up for longer sweeps, unless that would
-// leave it short.
-pub fn share_out(site: Site) -> List<Track> {
+// leave it short. If `enough` has a count for each line, this stops as soon as there's room for those.
+pub fn share_out(site: Site, enough: List<Count>?) -> List<Track> {
   claim result.size == site.tracks.size
 
   least = site.tracks.map(it => it.room())
   var keeps_bays = List.filled(least.size, false)
   loop {
     var shares = with_needs_met(site, keeps_bays)
+    shares.enough = enough
     short = shares.grow_to(least)
     if short.is_empty() {
       shares.hand_out_the_rest()
@@ -49,7 +50,7 @@ fn with_needs_met(site: Site, keeps_bays: [Bool]) -> Shares {
 }
 
 // The lines take their turns in `order`.
-data Shares { ground: Ground, winders: List<Winder>, order: List<Size> }
+data Shares { ground: Ground, winders: List<Winder>, order: List<Size>, enough: List<Count>? = none }
 
 fn Shares.new(site: Site, keeps_bays: [Bool], order: [Size]) -> Shares {
   var ground = site.ground, winders = List<Winder>()
@@ -63,10 +64,20 @@ fn Shares.new(site: Site, keeps_bays: [Bool], order: [Size]) -> Shares {
   Shares { ground, winders, order }
 }
 
+fn Shares.has_enough(self) -> Bool {
+  some(enough) = @enough else return false
+  for line, count in enough {
+    if @winders[line].room < count { return false }
+  }
+
+  true
+}
+
 // Gives the lines that end up short.
 fn Shares.grow_to(edit self, rooms: [Count], least: Int = 1) -> List<Size> {
   var short = List<Size>()
   for line in @order {
+    if @has_enough() { return [] }
     if not @winders[line].grow(edit @ground, rooms[line], least: least) { short.push(line) }
   }
 
@@ -91,7 +102,7 @@ fn Shares.meet_needs(edit self, straight: Network) -> List<Int> {
 
 fn Shares.hand_out_the_rest(edit self) {
   var helping = first_helping
-  loop {
+  while not @has_enough() {
     rooms = @winders.map(it => Count(it.room + helping))
     if @grow_to(rooms, least: least_spare_loop).size == rooms.size { return }
     helping *= 2

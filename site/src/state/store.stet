@@ -5,10 +5,10 @@ import widgets/toasts
 import ../rules/advice
 import ../rules/crossings
 import ../rules/examples { Example }
-import ../rules/layout { Layout }
+import ../rules/layout
 import ../rules/network { Count }
 import ../rules/plan { Plan }
-import ../rules/report
+import ../rules/report { LineReport }
 import ../rules/squeezes
 import ../rules/supplies { Supplies }
 import ../rules/sweep
@@ -36,13 +36,19 @@ pub live is_unreadable = @slot.is_unreadable and @slot.found is none
 
 pub live kept = @aside.found
 pub live saved = @slot.value
-pub live saved_layout = Layout(@saved)
+
+// Sharing out the floor is slow, and isn't done again for a change to the detours.
+live bare = @saved.straightened()
+live bare_layout = layout.measured(@bare)
+
+pub live saved_layout = @bare_layout.with_detours_of(@saved)
 pub live saved_lines = report.lines(@saved, @saved_layout.design)
 pub live advised = advice.advise(@saved_layout.design)
 
 // While something is being dragged, the page shows what letting go would do.
 pub live shown = gesture.draft else @saved
-pub live laid = if gesture.draft is some(draft) { Layout(draft) } else { @saved_layout }
+live is_redrawing = gesture.draft is some(draft) and draft.straightened() != @bare
+pub live laid = if @is_redrawing { layout.sketched(@shown) } else { @bare_layout.with_detours_of(@shown) }
 
 pub live supplies = @saved.supplies
 pub live design = @laid.design
@@ -72,7 +78,12 @@ pub fn commit(changed: Plan) {
 
   gesture.cancel()
   if changed == @saved { return }
-  fitted = layout.fitted(changed)
+  fitted = if changed.straightened() == @bare {
+    changed.with_detours(@bare_layout.with_detours_of(changed).design.detours)
+  } else {
+    layout.fitted(changed)
+  }
+
   tell_of_shortening(changed, fitted)
   @history.record(version())
   show(fitted)
@@ -169,6 +180,13 @@ pub fn take_advice() {
 
   offered = @advised.suggestion else return
   commit(@saved.with_detours(offered.detours))
+}
+
+// The most that a line's detour can be. While the floor is being redrawn, that's as it was last
+// measured.
+pub fn room_on(line: LineReport) -> Count {
+  if not @is_redrawing { return line.room }
+  max(@saved_lines.first_where(it => it.number == line.number)?.room else 0, line.detour)
 }
 
 // The detour that's suggested for a line, if that's a longer one and nothing is being dragged.

@@ -97,12 +97,12 @@ fn stretch(line: Size, beats: Int) {
 view Handle(line: LineReport) {
   <span
     class="handle"
-    class.fixed={line.room == 0}
+    class.fixed={store.room_on(line) == 0}
     role="slider"
     tabindex="0"
     aria-label="Detour on line {words.line_name(line.number)}"
     aria-valuemin="0"
-    aria-valuemax={line.room}
+    aria-valuemax={store.room_on(line)}
     aria-valuenow={line.detour}
     aria-valuetext={words.dominoes(line.detour)}
     on.focus={store.select(line.number)}
@@ -113,7 +113,7 @@ view Handle(line: LineReport) {
         "PageUp" => line.detour + 10
         "PageDown" => line.detour - 10
         "Home" => 0
-        "End" => line.room
+        "End" => store.room_on(line)
         else => return
       }
       event.prevent_default()

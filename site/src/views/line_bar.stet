@@ -14,10 +14,11 @@ pub view LineBar() {
 
 view Selected(line: LineReport) {
   live name = words.line_name(line.number)
+  live room = store.room_on(line)
 
   <div class="bar" role="group" aria-label="Line {@name}">
     <b class="letter tone-{shapes.tone(line.number)}">{@name}</b>
-    if line.room == 0 {
+    if @room == 0 {
       <span class="hint">"No room for a detour"</span>
     } else {
       <label>
@@ -28,7 +29,7 @@ view Selected(line: LineReport) {
           on.change={store.commit(store.with_detour(line.index, value))}
         />
       </label>
-      <span class="hint">"room for {line.room}"</span>
+      <span class="hint">"room for {@room}"</span>
     }
   </div>
 }
