@@ -1,6 +1,7 @@
 import test_tabs { css, open_tab, role }
 import ./helpers { drag_through, drawn, enter, lane_counts, open_empty_floor, open_with, tap_with }
-import ./rules/sketches { large_grid }
+import ./rules/sketches { fork_to, large_grid }
+import ./rules/supplies { Supplies }
 
 with test_tabs
 
@@ -62,6 +63,62 @@ test "the floor is blamed for a line that's too short to wind, whatever the box 
     expect tab.has_text(css(".trouble"), "There isn't room for long enough detours.")
     expect tab.count(css(".offer")) == 0
   }
+}
+
+// Line A has 65 dominoes, and B and C are too short to wind.
+test "the lines that are short of room are named, and marked on the timeline" {
+  tab = open_empty_floor()
+  for (x, y) in [(2200, 600), (300, 600), (500, 450)] {
+    tab.click("Draw")
+    drag_through(tab, [(500, 600), (x, y)])
+    tap_with(tab, "Tower", x, y)
+  }
+
+  expect lane_counts(tab) == ["A 65", "B 5", "C 3"]
+  expect tab.texts(css(".trouble")) == [
+    "There isn't room for long enough detours. Line B needs room for 60 more dominoes, and line C for 62.",
+  ]
+
+  expect tab.texts(css(".cramped .letter")) == ["B", "C"]
+  expect tab.texts(css(".lacking")) == ["Needs room for 60 more", "Needs room for 62 more"]
+  for _ in 0..4 { tab.click("Undo") }
+
+  expect tab.count(css(".trouble, .cramped, .lacking")) == 0
+}
+
+const first_fork = [(1000, 300), (2250, 600), (1700, 1000)]
+
+test "a short line goes as far as it has to, just where it was dotted" {
+  tab = open_with(fork_to(first_fork, Supplies {}))
+  expect lane_counts(tab) == ["A 17", "B 17", "C 63", "D 44"]
+  expect tab.texts(css(".change")) == ["B +46", "D +19"]
+  dotted = tab.attribute(css(".proposed.tone-1"), "d")
+  tab.click("Use these detours")
+  expect tab.texts(css(".finale li b")) == ["3.28 s", "3.28 s", "3.28 s"]
+  expect tab.is_visible("115 dominoes to spare")
+  tab.focus("Detour on line B")
+  expect dotted is not none and tab.attribute(css(".glow"), "d") == dotted
+
+  tab.click("Undo")
+  enter(tab, "Spacing, mm", "35")
+  expect tab.texts(css(".change")) == ["B +33", "D +14"]
+  expect tab.is_visible("With these detours they fall together, with 174 dominoes to spare.")
+}
+
+test "the box is blamed, and not the floor, when a long detour would fit" {
+  tab = open_with(fork_to(first_fork, Supplies { box: 220 }))
+  expect tab.texts(css(".trouble"))
+    == ["To fall together, they'd need 15 dominoes more than the box holds."]
+  expect tab.texts(css(".change")) == ["B +38", "D +11"]
+  expect tab.is_visible("With these detours they fall 0.32 s apart, with 1 domino to spare.")
+}
+
+test "a line between two others is given room beyond its tower" {
+  tab = open_with(fork_to([(2000, 150), (1300, 600), (2000, 1050)], Supplies {}))
+  expect tab.texts(css(".change")) == ["C +31"]
+  tab.click("Use these detours")
+  expect tab.texts(css(".finale li b")) == ["3.00 s", "3.00 s", "3.00 s"]
+  expect tab.is_visible("136 dominoes to spare")
 }
 
 test "the dominoes that are said to be missing are just enough" {

@@ -12,7 +12,7 @@ pub fn Obstacle.sentence(self) -> Text {
   match self {
     :box(short) => "To fall together, they'd need {words.dominoes(short)} more than the box holds."
     :maybe_box(short) => "To fall together, they may need up to {words.dominoes(short)} more than the box holds. This run is too large to try every way."
-    :floor => "There isn't room for long enough detours. Spread the lines out, or move the last tower nearer."
+    :floor => "There isn't room for long enough detours."
   }
 }
 

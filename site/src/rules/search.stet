@@ -48,7 +48,7 @@ pub fn cheapest(start: Design, spread: Count, effort: Count = usual_effort) -> F
 }
 
 // A spot that has only one cause has to wait for it.
-fn firm_limits(demands: Demands) -> List<Limit> {
+pub fn firm_limits(demands: Demands) -> List<Limit> {
   var limits = demands.limits
   for spot, causes in demands.causes {
     if causes is [only] {

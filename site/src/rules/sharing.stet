@@ -18,7 +18,8 @@ const least_spare_loop = 8
 pub data Site { tracks: List<Track>, towers: List<Towers>, ground: Ground, straight: Network }
 
 // No line gets less room than its bays have. It gives them up for longer sweeps, unless that would
-// leave it short. If `enough` has a count for each line, this stops as soon as there's room for those.
+// leave it short. If `enough` has a count for each line, this stops as soon as there's room for
+// those.
 pub fn share_out(site: Site, enough: List<Count>?) -> List<Track> {
   claim result.size == site.tracks.size
 
@@ -50,7 +51,12 @@ fn with_needs_met(site: Site, keeps_bays: [Bool]) -> Shares {
 }
 
 // The lines take their turns in `order`.
-data Shares { ground: Ground, winders: List<Winder>, order: List<Size>, enough: List<Count>? = none }
+data Shares {
+  ground: Ground,
+  winders: List<Winder>,
+  order: List<Size>,
+  enough: List<Count>? = none,
+}
 
 fn Shares.new(site: Site, keeps_bays: [Bool], order: [Size]) -> Shares {
   var ground = site.ground, winders = List<Winder>()

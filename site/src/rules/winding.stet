@@ -16,6 +16,7 @@ const compass: List<Vector> =
 const widest = 30
 
 // A swing leaves its line so many points from the tower, and passes that at each of these breadths.
+// A line that's too short for the first is left as it's drawn.
 const run_ups = [7, 8, 9, 10, 12, 14, 17, 20, 24, 29, 35, 42, 50]
 const breadths = [1.0, 1.6, 2.5, 4.0]
 
@@ -212,6 +213,7 @@ fn is_on_a_straight(pieces: [Piece], at: Size) -> Bool {
 fn swings(pieces: [Piece], tower: Tower) -> List<Branch> {
   var found = List<Branch>()
   last = pieces.size - 1
+  if last <= run_ups[0] { return [] }
   for run_up in run_ups {
     first = max(last - run_up, 1)
     (start, end) = (pieces[first], pieces[last].at)

@@ -9,6 +9,7 @@ import ../rules/layout
 import ../rules/network { Count }
 import ../rules/plan { Plan }
 import ../rules/report { LineReport }
+import ../rules/shortage { Shortage }
 import ../rules/squeezes
 import ../rules/supplies { Supplies }
 import ../rules/sweep
@@ -44,6 +45,16 @@ live bare_layout = layout.measured(@bare)
 pub live saved_layout = @bare_layout.with_detours_of(@saved)
 pub live saved_lines = report.lines(@saved, @saved_layout.design)
 pub live advised = advice.advise(@saved_layout.design)
+
+// The lines that are short of room, in the order of their names, if the floor is in the way.
+pub live shortages: List<Shortage> = if @advised.obstacle is some(:floor) {
+  more = shortage.of(@bare_layout.design)
+  @saved_lines
+    .map(line => Shortage { number: line.number, pieces: more[line.index] })
+    .filter(it => it.pieces > 0)
+} else {
+  []
+}
 
 // While something is being dragged, the page shows what letting go would do.
 pub live shown = gesture.draft else @saved

@@ -59,14 +59,15 @@
 .handle.fixed { cursor: not-allowed }
 .handle.fixed::before { content: none }
 
-.ending { display: flex; padding-inline: 2px; border-radius: 4px; background: color-mix(in oklab, var(--card) 80%, transparent); line-height: 16px; align-items: center; gap: 3px; font-size: 0.78rem; font-weight: 600; white-space: nowrap }
-.ending :global(svg) { width: 13px; height: 13px }
+.ending, .lacking { display: flex; padding-inline: 2px; border-radius: 4px; background: color-mix(in oklab, var(--card) 80%, transparent); line-height: 16px; align-items: center; gap: 3px; font-size: 0.78rem; font-weight: 600; white-space: nowrap }
+:is(.ending, .lacking) :global(svg) { width: 13px; height: 13px }
 .tower :global(svg) { fill: var(--gold) }
 .quiet { color: var(--muted-foreground); font-weight: 400 }
-.stray .ending { color: var(--alarm) }
+.stray .ending, .lacking, .cramped .name { color: var(--alarm) }
+.cramped .clip { outline: 2px solid var(--alarm); outline-offset: 1px }
 
 @media (max-width: 700px) {
-  .quiet, .proposal { font-size: 0 }
+  .quiet, .proposal, .lacking { font-size: 0 }
   .after { padding-left: 6px }
 }
 

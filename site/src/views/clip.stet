@@ -13,10 +13,12 @@ pub fn percent(beats: Int, span: Int) -> F64 { 100.0 * F64(beats) / F64(max(span
 pub view Lane(line: LineReport, span: Int) {
   live start = line.sweep.start()
   live end = line.sweep.end()
+  live lacking = store.shortages.first_where(it => it.number == line.number)?.pieces
 
   <li
     class="lane tone-{shapes.tone(line.number)}"
     class.stray={line.outcome is :never_falls}
+    class.cramped={@lacking is not none}
     class.selected={store.selected?.number == line.number}
     data-line={line.number}
   >
@@ -55,6 +57,11 @@ pub view Lane(line: LineReport, span: Int) {
       <div class="after" style.left="{percent(@end, span)}%">
         <Handle line={line}/>
         <Ending outcome={line.outcome}/>
+        if @lacking is some(pieces) {
+          <span class="lacking" role="img" aria-label="Needs room for {pieces} more">
+            <Icon name={icons.triangle_alert}/><span>"Needs room for {pieces} more"</span>
+          </span>
+        }
       </div>
     </div>
   </li>

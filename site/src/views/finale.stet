@@ -1,6 +1,8 @@
 // When the towers fall, and what would bring them together.
 import icons { Icon }
+import ../rules/advice { Obstacle }
 import ../rules/design { Design }
+import ../rules/shortage
 import ../rules/words
 import ../state/gesture
 import ../state/store
@@ -46,7 +48,14 @@ pub view Finale() {
     <Warnings/>
     // The advice is for the saved plan, so it's out of date during a drag.
     <div class="advice" class.stale={gesture.draft is not none}>
-      if store.advised.obstacle is some(obstacle) { <p class="trouble">{obstacle.sentence()}</p> }
+      match store.advised.obstacle {
+        some(:floor) => {
+          <p class="trouble">"{Obstacle.floor.sentence()} {shortage.sentence(store.shortages)}"</p>
+          <p class="muted">"Spread the lines out, or move the last tower nearer."</p>
+        }
+        some(obstacle) => <p class="trouble">{obstacle.sentence()}</p>
+        none => {}
+      }
       if store.advised.suggestion is some(suggestion) { <Suggestion suggestion={suggestion}/> }
     </div>
   </section>
