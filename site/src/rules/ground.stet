@@ -1,6 +1,6 @@
 // What's taken of the floor, and whether a loop would keep clear of it. Lengths are in gaps.
 import ./curve
-import ./vector { Vector }
+import ./vector { Area, Vector }
 
 // How far a detour keeps from other dominoes and from a tower's rim, and how far from a wall.
 pub const clearance = 2.0
@@ -18,25 +18,6 @@ pub type Kind = dominoes | kept_by(line: Size) | tower(spot: Size)
 
 // A point that's taken. Whatever it's part of has others no more than a gap away.
 pub data Mark { at: Vector, kind: Kind }
-
-pub data Area { low: Vector, high: Vector }
-
-pub fn Area.around(points: [Vector], margin: F64) -> Area {
-  var left = F64.infinity(), top = F64.infinity(), right = -F64.infinity(), bottom = -F64.infinity()
-  for point in points {
-    (left, right) = (min(left, point.x), max(right, point.x))
-    (top, bottom) = (min(top, point.y), max(bottom, point.y))
-  }
-
-  Area {
-    low: Vector { x: left - margin, y: top - margin },
-    high: Vector { x: right + margin, y: bottom + margin },
-  }
-}
-
-pub fn Area.has(self, point: Vector) -> Bool {
-  @low.x <= point.x <= @high.x and @low.y <= point.y <= @high.y
-}
 
 // `corner` is the floor's far one.
 pub type Ground { pub readonly corner: Vector, columns: Int, rows: Int, squares: List<List<Mark>> }

@@ -2,8 +2,8 @@
 // drawn out to any reach. At each reach it encloses all its shorter selves. Lengths are in gaps,
 // and a gap is the distance from one domino to the next.
 import math { pi }
-import ./ground { Area, Ground, Kind, clearance, tolerance, wall_clearance }
-import ./vector { Vector }
+import ./ground { Ground, Kind, clearance, tolerance, wall_clearance }
+import ./vector { Area, Vector }
 
 // This is about as tight as real dominoes can go.
 pub const turn_radius = 2.0

@@ -3,7 +3,7 @@ import json { Json }
 import ./curve
 import ./network { Count, Role }
 import ./supplies { Supplies }
-import ./vector { Vector }
+import ./vector { Area, Vector }
 
 // A drawing is in units of its own, so that it can be fitted to a floor of any size.
 pub const width = 2400.0
@@ -12,6 +12,7 @@ pub const depth = 1200.0
 const margin = 40.0
 const bend_step = 20.0
 const shortest_line = 60.0
+const smallest_furniture_cm = 5
 
 // An end that's put this close to a spot or a line is joined to it.
 pub const spot_reach = 50.0
@@ -33,9 +34,15 @@ pub fn Point.vector(self) -> Vector { Vector { x: F64(@x), y: F64(@y) } }
 pub data Spot { at: Point, role: Role = :joint, tower_number: Count = 0 }
 pub data Line { number: Count, from: Size, to: Size, bends: List<Point>, detour: Count = 0 }
 
+// A rectangle where the floor isn't free, from its top left corner to its bottom right.
+pub data Furniture { low: Point, high: Point } where low.x < high.x and low.y < high.y
+
+pub fn Furniture.area(self) -> Area { Area { low: @low.vector(), high: @high.vector() } }
+
 pub type Plan {
   pub readonly spots: List<Spot> = [],
   pub readonly lines: List<Line> = [],
+  pub readonly furniture: List<Furniture> = [],
   pub supplies: Supplies = Supplies {},
 }
   claim every line in @lines { line.from < @spots.size and line.to < @spots.size }
@@ -167,6 +174,7 @@ pub fn Plan.place(edit self, point: Vector, role: Role) {
 pub fn Plan.set_detours(edit self, detours: [Count]) {
   require detours.size == @lines.size
   claim @spots == old @spots and @supplies == old @supplies and @lines.size == detours.size
+  claim @furniture == old @furniture
   claim every i, line in old @lines { @lines[i] == Line { ..line, detour: detours[i] } }
 
   for line, pieces in detours { @lines[line].detour = pieces }
@@ -271,3 +279,32 @@ fn Plan.drop_loose_joints(edit self) {
     })
   }
 }
+
+// Adds a piece of furniture between two corners, as far as it's on the floor, unless it's too
+// small.
+pub fn Plan.furnish(edit self, one: Vector, other: Vector) {
+  (a, b) = (within_walls(one), within_walls(other))
+  narrowest = min((a.x - b.x).abs(), (a.y - b.y).abs())
+  if narrowest * @supplies.floor_cm < smallest_furniture_cm * 2400 { return }
+  @furniture.push(Furniture {
+    low: Point { x: min(a.x, b.x), y: min(a.y, b.y) },
+    high: Point { x: max(a.x, b.x), y: max(a.y, b.y) },
+  })
+}
+
+fn within_walls(near: Vector) -> Point {
+  Point { x: near.x.round().to_int_clamped(0, 2400), y: near.y.round().to_int_clamped(0, 1200) }
+}
+
+// A piece keeps its size, and stops at the walls.
+pub fn Plan.move_furniture(edit self, piece: Size, shift: Vector) {
+  Furniture { low, high } = copy @furniture[piece]
+  x = shift.x.round().to_int_clamped(-low.x, 2400 - high.x)
+  y = shift.y.round().to_int_clamped(-low.y, 1200 - high.y)
+  @furniture[piece] = Furniture {
+    low: Point { x: low.x + x, y: low.y + y },
+    high: Point { x: high.x + x, y: high.y + y },
+  }
+}
+
+pub fn Plan.erase_furniture(edit self, piece: Size) { _ = @furniture.remove(piece) }

@@ -199,3 +199,34 @@ test "an edit takes away no line that it wasn't aimed at" (changes: List<Edit>) 
     plan = after
   }
 }
+
+fn corners(plan: Plan) -> List<(Int, Int, Int, Int)> {
+  plan.furniture.map(it => (it.low.x, it.low.y, it.high.x, it.high.y))
+}
+
+test "furniture is cut off at the walls, and has to be 5 cm each way after that" {
+  var plan = Plan {}
+  plan.furnish(at(2600, 300), at(2350, -80))
+  plan.furnish(at(100, 100), at(149, 900))
+  plan.furnish(at(100, 1151), at(900, 1500))
+  expect corners(plan) == [(2350, 0, 2400, 300)]
+
+  // On this floor, 5 cm is 20 of the plan's units.
+  plan.supplies.floor_cm = 600
+  plan.furnish(at(100, 100), at(119, 900))
+  plan.furnish(at(100, 100), at(120, 120))
+  expect corners(plan)[1..] == [(100, 100, 120, 120)]
+}
+
+test "furniture that's moved keeps its size, and stops at the walls" {
+  var plan = Plan {}
+  plan.furnish(at(100, 100), at(400, 300))
+  plan.move_furniture(0, at(-500, 5000))
+  expect corners(plan) == [(0, 1000, 300, 1200)]
+}
+
+test "a plan that was saved before there was furniture is read" {
+  text = json.encode(one_line())
+  expect text.contains(`"furniture":[],`)
+  expect json.try_decode<Plan>(text.replace(`"furniture":[],`, "")) == one_line()
+}

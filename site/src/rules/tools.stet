@@ -4,9 +4,9 @@ import ./layout { Layout }
 import ./plan { Plan }
 import ./vector { Vector }
 
-pub type Tool = draw | move | push | tower | erase
+pub type Tool = draw | move | push | tower | furniture | erase
 
-pub type Thing = spot(Size) | line(Size) | floor
+pub type Thing = spot(Size) | line(Size) | furniture(Size) | floor
 
 // What the pointer is on, and the exact point that it stands for.
 pub data Aim { thing: Thing, at: Vector }
@@ -21,7 +21,11 @@ pub fn aim(drawn: Plan, laid: Layout, point: Vector, slack: F64) -> Aim {
     return Aim { thing: :spot(spot), at: drawn.spots[spot].at.vector() }
   }
 
-  line = line_under(laid, point, max(laid.gap, slack)) else return Aim { thing: :floor, at: point }
+  line = line_under(laid, point, max(laid.gap, slack)) else {
+    // The last piece of furniture is drawn on top.
+    piece = drawn.furniture.find_last_where(it => it.area().has(point))
+    return Aim { thing: piece.map(it => Thing.furniture(it)) else :floor, at: point }
+  }
 
   // A point on a detour stands for the nearest one on the line as it was drawn.
   at = drawn.curve_of(drawn.lines[line]).min_by(it => it.distance_to(point).ordered_bits())
@@ -80,9 +84,11 @@ pub fn Stroke.applied_to(self, take drawn: Plan) -> Plan {
     :move => if not @is_tap() { @move_in(edit drawn) }
     :push => drawn.place(@last.at, :push)
     :tower => drawn.place(@last.at, :tower)
+    :furniture => if not @is_tap() { drawn.furnish(@trail[0], @trail[@trail.size - 1]) }
     :erase => match @last.thing {
       :spot(spot) => drawn.erase_spot(spot)
       :line(line) => drawn.erase_line(line)
+      :furniture(piece) => drawn.erase_furniture(piece)
       :floor => {}
     }
   }
@@ -112,6 +118,7 @@ fn Stroke.move_in(self, edit drawn: Plan) {
       drawn.join(spot)
     }
     :line(line) => drawn.bend_line(line, @first.at, shift)
+    :furniture(piece) => drawn.move_furniture(piece, shift)
     :floor => {}
   }
 }

@@ -25,3 +25,23 @@ pub fn Vector.distance_to_segment(self, start: Vector, end: Vector) -> F64 {
   along = (self - start).dot(direction).clamp(0.0, start.distance_to(end))
   @distance_to(start + direction * along)
 }
+
+// A rectangle, from its top left corner to its bottom right.
+pub data Area { low: Vector, high: Vector }
+
+pub fn Area.around(points: [Vector], margin: F64) -> Area {
+  var left = F64.infinity(), top = F64.infinity(), right = -F64.infinity(), bottom = -F64.infinity()
+  for point in points {
+    (left, right) = (min(left, point.x), max(right, point.x))
+    (top, bottom) = (min(top, point.y), max(bottom, point.y))
+  }
+
+  Area {
+    low: Vector { x: left - margin, y: top - margin },
+    high: Vector { x: right + margin, y: bottom + margin },
+  }
+}
+
+pub fn Area.has(self, point: Vector) -> Bool {
+  @low.x <= point.x <= @high.x and @low.y <= point.y <= @high.y
+}

@@ -13,6 +13,13 @@ svg { display: block; width: 100%; cursor: crosshair; touch-action: none; user-s
 .tool-move.on-something { cursor: grab }
 .tool-erase.on-something { cursor: pointer }
 
+.furniture { fill: color-mix(in oklab, var(--floor-ink) 30%, var(--floor)); stroke: color-mix(in oklab, var(--floor-ink) 65%, var(--floor)); stroke-width: 4 }
+
+@media screen {
+  .aimed { stroke: var(--floor-ink); stroke-width: 6; stroke-dasharray: 14 9 }
+  .tool-erase .aimed { stroke: var(--alarm) }
+}
+
 .crossing { fill: none; stroke: var(--alarm); stroke-width: 5 }
 .squeeze { fill: none; stroke-linecap: round; stroke-linejoin: round }
 .stripe { fill: var(--alarm); opacity: 0.7 }

@@ -36,6 +36,16 @@ view Picture() {
     on.pointerleave={pen.leave()}
   >
     <Tiles/>
+    for i, piece in store.shown.furniture key i {
+      <rect
+        class="furniture"
+        class.aimed={pen.tool is :move | :erase and pen.hover?.thing == some(:furniture(i))}
+        x={piece.low.x}
+        y={piece.low.y}
+        width={piece.high.x - piece.low.x}
+        height={piece.high.y - piece.low.y}
+      />
+    }
     if not store.squeezed.is_empty() { <Squeezes/> }
     for i, line in store.shown.lines key line.number {
       if store.proposed_detour(i) is some(detour) {
@@ -72,7 +82,7 @@ view Picture() {
         gap={store.laid.gap}
       />
     }
-    if pen.hover is some(aim) and aim.thing != :floor {
+    if pen.tool != :furniture and pen.hover is some(aim) and aim.thing is :spot(_) | :line(_) {
       <circle
         class="aim"
         cx={aim.at.x}

@@ -17,6 +17,7 @@ const commands: List<Command<Action>> = [
   Command { id: :pick(:move), label: "Move", keys: "m" },
   Command { id: :pick(:push), label: "Place a push", keys: "p" },
   Command { id: :pick(:tower), label: "Place a tower", keys: "t" },
+  Command { id: :pick(:furniture), label: "Place furniture", keys: "f" },
   Command { id: :pick(:erase), label: "Erase", keys: "e" },
   Command { id: :undo, label: "Undo", keys: "mod+z" },
   Command { id: :redo, label: "Redo", keys: "mod+shift+z" },
@@ -51,7 +52,7 @@ pub view Help() {
         </li>
         <li>
           <b>"Draw your run. "</b>
-          "Start from a push, fork as often as you like, and put a tower at each finale."
+          "Start from a push, fork as often as you like, and put a tower at each finale. Mark any furniture, and detours will keep off it."
         </li>
         <li>
           <b>"Stretch the early clips, "</b>

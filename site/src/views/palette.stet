@@ -8,15 +8,17 @@ pub table label(tool: Tool) -> Str {
   :move  => "Move"
   :push  => "Push"
   :tower => "Tower"
+  :furniture => "Furniture"
   :erase => "Erase"
 }
 
 pub table hint(tool: Tool) -> Str {
   :draw  => "Drag to draw a line. Start on another line for a fork, or end on one for a meeting point."
-  :move  => "Drag a tower, a joint or a line, or the floor once you zoom in. Drop an end on a line to join them."
+  :move  => "Drag a tower, a joint, a line or furniture, or the floor once you zoom in. Drop an end on a line to join them."
   :push  => "Tap where the run starts. If there are several pushes, they're all given at once."
   :tower => "Tap the end of a line to build a tower there. A tower falls, and sets off nothing more."
-  :erase => "Tap a line, a tower or a push to take it away. Erasing a joint takes its lines too."
+  :furniture => "Drag out a rectangle where the floor isn't free. Detours keep off it."
+  :erase => "Tap a line, a tower, a push or furniture to take it away. Erasing a joint takes its lines too."
 }
 
 pub view Palette() {
@@ -29,6 +31,7 @@ pub view Palette() {
             :move => icons.move
             :push => icons.pointer
             :tower => icons.flag
+            :furniture => icons.sofa
             :erase => icons.eraser
           }}
         />
