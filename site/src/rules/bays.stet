@@ -1,15 +1,17 @@
-// Shares out the clear floor among the lines, as bays for their detours. A line keeps its bays even
-// while they're empty, so stretching one line never takes room from another. Lengths are in gaps.
-import ./ground { clearance }
+// Finds the bays beside each line, which hold a row of plain loops. They're the least room that a
+// line is given. Saved runs count on that, so a change here mustn't make any smaller. Lengths are in
+// gaps.
+import ./curve
+import ./ground { clearance, furniture_leeway }
 import ./loops { turn_radius }
 import ./track { Bay, Track, loop_width }
-import ./vector { Vector }
+import ./vector { Area, Vector }
 
 const tallest = 14.0
 const lowest = 2.0
 
 // The far corner of the floor, and the points on it that are taken by something other than a line.
-pub data Floor { corner: Vector, obstacles: List<Vector> }
+pub data Floor { corner: Vector, obstacles: List<Vector>, furniture: List<Area> }
 
 // A bay while it's growing. `base` is where its middle meets the line.
 data Plot { line: Size, base: Vector, bay: Bay, limit: F64 }
@@ -43,6 +45,7 @@ fn plots_along(tracks: [Track], line: Size, floor: Floor) -> List<Plot> {
 
     // A loop on a sharp bend would turn too tightly.
     if chord.length() < 0.95 * F64(loop_width) { continue }
+    if is_by_furniture(points[first..first + loop_width + 1], floor) { continue }
     base = points[first + loop_width / 2]
     own = points[..max(first - 1, 0)] + points[min(first + loop_width + 2, points.size)..]
     nearby = within_reach(others, base) + within_reach(own, base)
@@ -57,6 +60,13 @@ fn plots_along(tracks: [Track], line: Size, floor: Floor) -> List<Plot> {
   }
 
   plots
+}
+
+fn is_by_furniture(stretch: [Vector], floor: Floor) -> Bool {
+  floor.furniture.any(piece => {
+    near = Area.around([piece.low, piece.high], furniture_leeway)
+    curve.spaced(stretch, 0.25).any(point => near.has(point))
+  })
 }
 
 fn within_reach(points: [Vector], base: Vector) -> List<Vector> {

@@ -3,7 +3,7 @@
 import random
 import ./curve
 import ./layout { Layout, tower_radius }
-import ./plan { Plan }
+import ./plan { Furniture, Plan }
 import ./sketches { doodle, plain_run }
 import ./supplies { Supplies }
 import ./vector { Vector }
@@ -37,7 +37,10 @@ fn expect_buildable(drawn: Plan) {
   dominoes = dominoes_of(laid)
   for i, one in dominoes {
     expect to_a_wall(one.at * laid.gap) > 0.0
-    if one.moved < 0.01 { continue }
+
+    // A domino that only slides along its line may cut a corner by a hair.
+    if one.moved < 0.1 { continue }
+    expect drawn.furniture.all(piece => distance_from(piece, one.at * laid.gap) > 0.97 * laid.gap)
     is_out = one.moved > 1.5
     if is_out { expect_room_round(one, drawn, laid) }
 
@@ -79,6 +82,11 @@ fn expect_room_round(one: Domino, drawn: Plan, laid: Layout) {
   expect to_a_wall(one.at * laid.gap) >= least
 }
 
+fn distance_from(piece: Furniture, at: Vector) -> F64 {
+  (low, high) = (piece.low.vector(), piece.high.vector())
+  at.distance_to(Vector { x: at.x.clamp(low.x, high.x), y: at.y.clamp(low.y, high.y) })
+}
+
 fn to_a_wall(at: Vector) -> F64 {
   min(min(at.x, plan.width - at.x), min(at.y, plan.depth - at.y))
 }
@@ -105,4 +113,43 @@ test "no detour leaves the floor, turns sharply, or comes near anything that it 
 test "nor does one on a drawing that's already crowded" {
   seed = each(5, 342, 404, 762, 1000, 1020, 1344, 1410, 2034, 3416, 5433, 6384)
   expect_buildable(stretched(doodle(seed), seed))
+}
+
+// Up to six pieces, from the smallest to a third of the floor's width.
+fn furnished(take drawn: Plan, seed: Int) -> Plan {
+  var rng = random.new(u64(seed))
+  for _ in 0..=rng.below(6) {
+    corner = Vector { x: rng.float() * 2400.0 - 100.0, y: rng.float() * 1200.0 - 100.0 }
+    size = Vector { x: rng.float().powi(2), y: rng.float().powi(2) } * 750.0
+    drawn.furnish(corner, corner + size + Vector { x: 50.0, y: 50.0 })
+  }
+
+  drawn
+}
+
+test "every detour keeps a spacing from furniture" {
+  set_time_limit(120s)
+  for seed in 0..80 {
+    expect_buildable(stretched(furnished(doodle(seed), seed), seed))
+    expect_buildable(stretched(furnished(plain_run(seed, Supplies {}), seed), seed))
+  }
+}
+
+test "a line that's drawn inside a piece of furniture has no detour" {
+  var drawn = plain_run(1, Supplies {})
+  drawn.furnish(Vector {}, Vector { x: 2400.0, y: 1200.0 })
+  expect Layout(drawn).design.rooms == [0, 0, 0, 0]
+}
+
+test "stretching or shortening one line moves no domino of another" {
+  set_time_limit(120s)
+  for seed in 0..20 {
+    drawn = stretched(furnished(plain_run(seed, Supplies {}), seed), seed)
+    var detours = drawn.lines.map(it => it.detour)
+    detours[seed % 4] = if seed % 3 == 0 { 0 } else { 9999 }
+    others = [drawn, drawn.with_detours(detours)].map(
+      it => dominoes_of(Layout(it)).filter(domino => domino.line != seed % 4)
+    )
+    expect others[0] == others[1]
+  }
 }

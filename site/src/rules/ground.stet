@@ -6,21 +6,38 @@ import ./vector { Area, Vector }
 pub const clearance = 2.0
 pub const wall_clearance = 1.0
 
+// A domino is over a gap wide, so its middle keeps this far from furniture, and all of it keeps a
+// gap.
+const furniture_clearance = 1.7
+
+// No loop goes out from a stretch that's within a gap of furniture. This allows for the marks.
+pub const furniture_leeway = 1.05
+
 // A loop may come this much nearer, so that one that just fits isn't refused.
 pub const tolerance = 0.03
 
 // The floor is cut into squares of this size, so that a loop is compared only with what's near it.
 const square = 4.0
 
-// A mark stands for a line's dominoes, for a place that a line is keeping for itself, or for a
-// tower.
-pub type Kind = dominoes | kept_by(line: Size) | tower(spot: Size)
+// A mark stands for a line's dominoes, for a place that a line is keeping for itself, for a
+// tower's rim or for the edge of some furniture.
+pub type Kind = dominoes | kept_by(line: Size) | tower(spot: Size) | furniture
+
+pub fn Kind.clearance(self) -> F64 {
+  if self is :furniture { furniture_clearance } else { clearance }
+}
 
 // A point that's taken. Whatever it's part of has others no more than a gap away.
 pub data Mark { at: Vector, kind: Kind }
 
 // `corner` is the floor's far one.
-pub type Ground { pub readonly corner: Vector, columns: Int, rows: Int, squares: List<List<Mark>> }
+pub type Ground {
+  pub readonly corner: Vector,
+  columns: Int,
+  rows: Int,
+  squares: List<List<Mark>>,
+  furniture: List<Area> = [],
+}
 
 pub fn Ground.new(corner: Vector) -> Ground {
   (columns, rows) = (square_of(corner.x, 9999) + 1, square_of(corner.y, 9999) + 1)
@@ -33,6 +50,24 @@ pub fn Ground.mark(edit self, points: [Vector], kind: Kind) {
   for at in points {
     @squares[square_of(at.y, @rows) * @columns + square_of(at.x, @columns)].push(Mark { at, kind })
   }
+}
+
+pub fn Ground.furnish(edit self, piece: Area) {
+  @furniture.push(piece)
+  @mark(edge_of(piece), :furniture)
+}
+
+// Points all round a rectangle, on its corners and no more than half a gap apart.
+pub fn edge_of(piece: Area) -> List<Vector> {
+  (low, high) = (piece.low, piece.high)
+  corners = [low, Vector { x: high.x, y: low.y }, high, Vector { x: low.x, y: high.y }, low]
+  var points = List<Vector>()
+  for i in 1..5 {
+    steps = (2.0 * corners[i - 1].distance_to(corners[i])).ceil().to_int_clamped(1)
+    points.extend(curve.divided(corners[i - 1..i + 1], steps)[1..])
+  }
+
+  points
 }
 
 // Whether something is true of every mark in an area.
@@ -58,15 +93,20 @@ pub fn Ground.is_clear(
   outline: [Vector],
   ignores: fn(Kind) -> Bool,
 ) -> Bool {
+  if @furniture.any(piece => piece.has(stretch[0])) { return false }
   if not @is_off_the_walls(stretch, outline) { return false }
   @all_in(Area.around(stretch + outline, clearance), mark => {
     if ignores(mark.kind) { return true }
     point = nearest_on(outline, mark.at)
     distance = point.distance_to(mark.at)
     is_between = is_beside(mark.at, stretch) != is_beside(mark.at, outline)
-    if distance >= clearance - tolerance and not is_between { return true }
+    is_far = distance >= mark.kind.clearance() - tolerance and not is_between
+    if is_far and mark.kind != :furniture { return true }
     before = nearest_on(stretch, mark.at).distance_to(mark.at)
-    before < tolerance or (not is_between and is_leaving(point, distance, before, stretch))
+    if mark.kind == :furniture and before < furniture_leeway { return false }
+    is_far
+      or before < tolerance
+      or (not is_between and is_leaving(point, distance, before, stretch))
   })
 }
 

@@ -9,7 +9,7 @@ import ./network { Count, Link, Network }
 import ./plan { Line, Plan, Spot }
 import ./sharing { Site }
 import ./track { Track }
-import ./vector { Vector }
+import ./vector { Area, Vector }
 import ./winding { Towers }
 
 // A line stops this far from the middle of a tower.
@@ -135,20 +135,26 @@ fn tower_at(drawn: Plan, spot: Size, gap: F64) -> Tower? {
   Tower { spot, center: drawn.spots[spot].at.vector() / gap, radius: tower_radius / gap }
 }
 
-// Detours keep off every spot, and off the rim of each tower.
+// Bays keep off every spot, the rim of each tower and the edge of each piece of furniture.
 fn floor(drawn: Plan, gap: F64) -> Floor {
   var obstacles = drawn.spots.map(spot => spot.at.vector())
   for spot in drawn.spots {
     if spot.role == :tower { obstacles.append(rim_of(spot, 16)) }
   }
 
+  furniture = furniture_of(drawn, gap)
   Floor {
     corner: Vector { x: plan.width, y: plan.depth } / gap,
-    obstacles: obstacles.map(point => point / gap),
+    obstacles: obstacles.map(point => point / gap) + furniture.flat_map(it => ground.edge_of(it)),
+    furniture,
   }
 }
 
-// The floor with only the spots on it.
+fn furniture_of(drawn: Plan, gap: F64) -> List<Area> {
+  drawn.furniture.map(it => Area { low: it.low.vector() / gap, high: it.high.vector() / gap })
+}
+
+// The floor with only the spots and the furniture on it.
 fn ground_of(drawn: Plan, gap: F64) -> Ground {
   var taken = Ground(Vector { x: plan.width, y: plan.depth } / gap)
   for i, spot in drawn.spots {
@@ -159,6 +165,8 @@ fn ground_of(drawn: Plan, gap: F64) -> Ground {
       taken.mark([spot.at.vector() / gap], :dominoes)
     }
   }
+
+  for piece in furniture_of(drawn, gap) { taken.furnish(piece) }
 
   taken
 }

@@ -199,12 +199,12 @@ pub fn Loop.reach_within(self, corner: Vector) -> F64 {
 pub fn Loop.reach_on(self, ground: Ground, ignores: fn(Kind) -> Bool) -> F64 {
   lowest = @lowest()
   var reach = @reach_within(ground.corner)
-  berth = @radius + clearance - tolerance / 2.0
   across = @out.turned() * -@side
   var passed = lowest
   while passed < reach {
-    ahead = Area.around([@origin + @out * passed, @origin + @out * (passed + 8.0)], berth)
+    ahead = Area.around([@origin + @out * passed, @origin + @out * (passed + 8.0)], @radius + clearance)
     _ = ground.all_in(ahead, mark => {
+      berth = @radius + mark.kind.clearance() - tolerance / 2.0
       (x, y) = (mark.at.x - @origin.x, mark.at.y - @origin.y)
       (aside, along) = (x * across.x + y * across.y, x * @out.x + y * @out.y)
 

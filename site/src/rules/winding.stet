@@ -136,7 +136,7 @@ fn Winder.fits(self, branch: Branch, pieces: Int, ground: Ground) -> Bool {
 // A swing keeps clear of its own tower by its shape.
 fn Winder.is_own(self, kind: Kind, branch: Branch) -> Bool {
   match kind {
-    :dominoes => false
+    :dominoes | :furniture => false
     :kept_by(line) => line == @line
     :tower(spot) => branch.tower?.spot == spot
   }
