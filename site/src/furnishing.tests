@@ -1,5 +1,10 @@
 import test_tabs { BrowserTab, css }
-import ./helpers { drag_through, enter, lane_counts, open_empty_floor, start_over, tap_with }
+import ./helpers {
+  drag_through, enter, lane_counts, open_empty_floor, open_with, places, start_over, tap_with,
+}
+import ./rules/sketches { fork_to }
+import ./rules/supplies { Supplies }
+import ./rules/vector { Area, Vector }
 
 with test_tabs
 
@@ -59,4 +64,75 @@ test "furniture is saved, printed, scaled and put aside, even on an empty floor"
   tab.reload()
   tab.set_printing(true)
   expect furniture(tab) == ["200 200 400 300"] and tab.is_visible(css(".furniture"))
+}
+
+fn open_first_fork() -> BrowserTab {
+  open_with(fork_to([(1000, 300), (2250, 600), (1700, 1000)], Supplies {}))
+}
+
+fn all_places(tab: BrowserTab) -> List<Vector> { [1, 2, 3, 4].flat_map(line => places(tab, line)) }
+
+// The second piece lies right across the detour that B has to begin with.
+test "a detour makes way for furniture, and stays put when another is shortened" {
+  set_time_limit(120s)
+  (from, to) = each(((0, 0), (650, 450)), ((1100, 0), (2400, 540)))
+  tab = open_first_fork()
+  tab.click("Use these detours")
+  furnish(tab, from, to)
+  piece = Area.around([from, to].map(((x, y)) => Vector { x: F64(x), y: F64(y) }), 0.0)
+  is_shortened = lane_counts(tab)[1] != "B 63"
+  expect tab.is_visible("There's less room now, so the detour was shortened on B.") == is_shortened
+  if is_shortened { tab.click("Use these detours") }
+  expect tab.is_visible("All 3 towers fall together!") and tab.is_visible("115 dominoes to spare")
+  expect all_places(tab).all(it => piece.distance_to(it) > 25.0)
+
+  b = places(tab, 2)
+  for _ in 0..5 { tab.press_in("Detour on line D", "left") }
+
+  expect places(tab, 2) == b and lane_counts(tab) == ["A 17", "B 63", "C 63", "D 58"]
+  before = all_places(tab)
+  tab.reload()
+  expect all_places(tab) == before
+}
+
+test "a line on furniture is marked and warned of, and keeps its count and its time" {
+  set_time_limit(120s)
+  warning = "Furniture is in the way of line C. Move it, or go round it."
+  tab = open_first_fork()
+  furnish(tab, (1400, 560), (1500, 640))
+  mark = tab.attribute(css(".obstruction"), "d") else panic("there's no mark")
+  expect mark.starts_with("M1387.5 600.0") and mark.ends_with("L1512.5 600.0")
+  expect tab.is_visible(warning) and tab.count(css(".caution")) == 1
+  expect lane_counts(tab)[2] == "C 63" and tab.is_visible("Tower 2 · 3.28 s")
+  tab.set_printing(true)
+  expect tab.is_visible(warning) and tab.is_visible(css(".obstruction"))
+  tab.set_printing(false)
+
+  start_over(tab, "Three towers")
+  expect furniture(tab).is_empty() and tab.texts(css(".change")) == ["B +26", "C +36"]
+  start_over(tab, "Bring back my last run")
+  expect tab.is_visible(warning)
+  tap_with(tab, "Erase", 1450, 600)
+  expect lane_counts(tab) == ["A 17", "B 17", "D 44"] and furniture(tab) == ["1400 560 100 80"]
+  expect tab.count(css(".obstruction")) == 0 and not tab.has_text(css("body"), "in the way")
+}
+
+test "a line that's boxed in by furniture is named, with the room that it lacks" {
+  tab = open_with(fork_to([(600, 150), (2250, 600)], Supplies {}))
+  expect lane_counts(tab) == ["A 17", "B 15", "C 63"]
+  tab.press_in("Detour on line B", "pageup")
+  furnish(tab, (0, 0), (540, 540))
+  furnish(tab, (660, 0), (2400, 540))
+  expect tab.is_visible("There's less room now, so the detour was shortened on B.")
+  expect tab.count(css(".caution")) == 0
+  room = tab.attribute("Detour on line B", "aria-valuemax")?.to_int() else panic("no grip")
+  expect tab.texts(css(".trouble")) == [
+    "There isn't room for long enough detours. Line B needs room for {48 - room} more dominoes.",
+  ]
+
+  tap_with(tab, "Erase", 200, 200)
+  tap_with(tab, "Erase", 1500, 200)
+  tab.press_in("Detour on line B", "home")
+  expect tab.texts(css(".change")) == ["B +48"]
+  expect tab.is_visible("With these detours they fall together, with 187 dominoes to spare.")
 }

@@ -45,3 +45,7 @@ pub fn Area.around(points: [Vector], margin: F64) -> Area {
 pub fn Area.has(self, point: Vector) -> Bool {
   @low.x <= point.x <= @high.x and @low.y <= point.y <= @high.y
 }
+
+pub fn Area.distance_to(self, point: Vector) -> F64 {
+  point.distance_to(Vector { x: point.x.clamp(@low.x, @high.x), y: point.y.clamp(@low.y, @high.y) })
+}

@@ -20,4 +20,9 @@ pub fn listed(names: [Text]) -> Text {
   "{names[..names.size - 1].join(", ")} and {names[names.size - 1]}"
 }
 
+// Such as "line B" or "lines B and C".
+pub fn named(kind: Str, names: [Text]) -> Text {
+  "{kind}{if names.size == 1 { "" } else { "s" }} {listed(names)}"
+}
+
 expect [1, 26, 27, 53].map(number => line_name(number)) == ["A", "Z", "AA", "BA"]

@@ -7,6 +7,7 @@ import ../rules/crossings
 import ../rules/examples { Example }
 import ../rules/layout
 import ../rules/network { Count }
+import ../rules/obstructions
 import ../rules/plan { Plan }
 import ../rules/report { LineReport }
 import ../rules/shortage { Shortage }
@@ -71,6 +72,7 @@ pub live towers = report.towers(@shown, @beats)
 
 pub live crossed = crossings.of(@shown)
 pub live squeezed = squeezes.of(@shown, @laid.gap, @crossed)
+pub live obstructed = obstructions.of(@shown, @laid)
 
 pub live finale = verdict.of(@run)
 pub live is_together = @finale is :together(_)

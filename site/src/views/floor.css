@@ -1,6 +1,9 @@
 .floor { display: grid; grid-template-columns: 64px minmax(0, 1fr); gap: 8px }
 .frame { position: relative; display: grid; grid-template-rows: auto 1fr; overflow: hidden }
 
+/* The floor's corners are square, so that furniture can be dragged out from them. */
+.floor .frame { border-start-start-radius: 0; border-start-end-radius: 0 }
+
 /* The zoom buttons sit beside the hint, so that they never cover a line. */
 .frame :global(.zoomable) { position: static }
 .frame :global(.zoomable-buttons) { inset: auto 6px 3px auto; gap: 0 }
@@ -21,6 +24,7 @@ svg { display: block; width: 100%; cursor: crosshair; touch-action: none; user-s
 }
 
 .crossing { fill: none; stroke: var(--alarm); stroke-width: 5 }
+.obstruction { fill: none; stroke: var(--alarm); stroke-linecap: round; opacity: 0.6 }
 .squeeze { fill: none; stroke-linecap: round; stroke-linejoin: round }
 .stripe { fill: var(--alarm); opacity: 0.7 }
 .aim { fill: none; stroke: var(--floor-ink); stroke-width: 4; stroke-dasharray: 9 7 }

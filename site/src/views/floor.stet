@@ -1,5 +1,6 @@
 // The floor, seen from above.
 import extra/zoomable { Zoomable }
+import ../rules/layout { tower_radius }
 import ../rules/plan
 import ../state/gesture
 import ../state/pen
@@ -46,6 +47,7 @@ view Picture() {
         height={piece.high.y - piece.low.y}
       />
     }
+    <Obstructions/>
     if not store.squeezed.is_empty() { <Squeezes/> }
     for i, line in store.shown.lines key line.number {
       if store.proposed_detour(i) is some(detour) {
@@ -96,6 +98,27 @@ view Picture() {
       </text>
     }
   </svg>
+}
+
+// A solid patch under each stretch and each spot that's on furniture.
+view Obstructions() {
+  if not store.obstructed.stretches.is_empty() {
+    <path
+      class="obstruction"
+      d={store.obstructed.stretches.map(it => shapes.path_through([it.from, it.to])).join("")}
+      stroke-width={store.laid.gap * 1.3 + 24.0}
+    />
+  }
+  for i in store.obstructed.spots {
+    spot = store.shown.spots[i]
+    <circle
+      class="obstruction"
+      cx={spot.at.x}
+      cy={spot.at.y}
+      r={if spot.role == :tower { tower_radius } else { 24.0 }}
+      stroke-width="28"
+    />
+  }
 }
 
 // A striped band under the dominoes that have too little room. It's one path, so that it's no

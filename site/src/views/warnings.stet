@@ -9,6 +9,7 @@ live stray_names = report.strays(store.lines).map(it => words.line_name(it))
 
 live crossing_names = names_of(store.crossed.flat_map(it => it.lines))
 live squeezed_names = names_of(store.squeezed.flat_map(it => it.lines))
+live obstructed_names = store.obstructed.names(store.shown)
 
 pub view Warnings() {
   if not @stray_names.is_empty() {
@@ -33,12 +34,16 @@ pub view Warnings() {
       "There's too little room between dominoes on {lines(@squeezed_names)}. Move them apart, or they'll knock each other over."
     </p>
   }
+  if not @obstructed_names.is_empty() {
+    <p class="caution">
+      <Icon name={icons.circle_alert}/>
+      "Furniture is in the way of {@obstructed_names}. Move it, or go round it."
+    </p>
+  }
 }
 
 fn names_of(numbers: [Count]) -> List<Text> {
   Set.of(numbers).keys().sorted().map(it => words.line_name(it))
 }
 
-fn lines(names: [Text]) -> Text {
-  "{if names.size == 1 { "line" } else { "lines" }} {words.listed(names)}"
-}
+fn lines(names: [Text]) -> Text { words.named("line", names) }
