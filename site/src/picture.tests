@@ -1,6 +1,10 @@
 // These read back where things are drawn, and not only how many there are.
 import test_tabs { BrowserTab, css, open_tab }
-import ./helpers { drag_through, enter, open_empty_floor, tap_with }
+import ./helpers { drag_through, enter, open_empty_floor, open_with, places, tap_with }
+import ./rules/examples { Example }
+import ./rules/sketches { fork_to, plain_run }
+import ./rules/supplies { Supplies }
+import ./rules/vector { Area, Vector }
 
 with test_tabs
 
@@ -51,4 +55,45 @@ test "the squares keep their real size, and starting over keeps the measurements
   tab.click("An empty floor")
   expect tab.value("Floor width, cm") == "480"
   expect tab.attribute(css(".tile:first-child"), "width") == "100"
+}
+
+// Where each match is on the floor, in the plan's units.
+fn areas(tab: BrowserTab, target: Str) -> List<Area> {
+  floor = tab.bounding_box(css("#floor"))
+  tab.bounding_boxes(css(target)).map(box => {
+    low = Vector { x: box.x - floor.x, y: box.y - floor.y }
+    high = low + Vector { x: box.width, y: box.height }
+    Area { low: low * (2400.0 / floor.width), high: high * (2400.0 / floor.width) }
+  })
+}
+
+fn expect_clear_labels(tab: BrowserTab) {
+  labels = areas(tab, ".tag, .caption, .scale")
+  pictures = areas(tab, ".mat, .block, .pennant, .push, .joint")
+  dominoes = List.filled_by(tab.count(css(".line")), i => places(tab, i + 1)).flat_map(it => it)
+  for i, label in labels {
+    expect label.low.x >= -1.0 and label.high.x <= 2401.0
+    expect label.low.y >= -1.0 and label.high.y <= 1201.0
+    expect not (labels[..i] + pictures).any(it => it.overlaps(label))
+    expect dominoes.all(it => label.distance_to(it) > 12.0)
+  }
+}
+
+test "tags and captions cover no domino, no spot and no other, with or without detours" {
+  set_time_limit(120s)
+  tab = open_with(
+    each(
+      Example.three_towers.plan(Supplies {}),
+      Example.two_hands.plan(Supplies {}),
+      fork_to([(1000, 300), (2250, 600), (1700, 1000)], Supplies {}),
+      fork_to([(2000, 150), (1300, 600), (2000, 1050)], Supplies {}),
+      plain_run(12, Supplies {}),
+    )
+  )
+
+  expect_clear_labels(tab)
+  tab.click("Use these detours")
+  expect_clear_labels(tab)
+  tab.resize(390, 800)
+  expect_clear_labels(tab)
 }

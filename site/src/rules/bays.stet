@@ -1,6 +1,6 @@
 // Finds the bays beside each line, which hold a row of plain loops. They're the least room that a
-// line is given. Saved runs count on that, so a change here mustn't make any smaller. Lengths are in
-// gaps.
+// line is given. Saved runs count on that, so a change here mustn't make any smaller. Lengths are
+// in gaps.
 import ./curve
 import ./ground { clearance, furniture_leeway }
 import ./loops { turn_radius }

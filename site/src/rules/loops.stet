@@ -202,7 +202,8 @@ pub fn Loop.reach_on(self, ground: Ground, ignores: fn(Kind) -> Bool) -> F64 {
   across = @out.turned() * -@side
   var passed = lowest
   while passed < reach {
-    ahead = Area.around([@origin + @out * passed, @origin + @out * (passed + 8.0)], @radius + clearance)
+    ahead =
+      Area.around([@origin + @out * passed, @origin + @out * (passed + 8.0)], @radius + clearance)
     _ = ground.all_in(ahead, mark => {
       berth = @radius + mark.kind.clearance() - tolerance / 2.0
       (x, y) = (mark.at.x - @origin.x, mark.at.y - @origin.y)

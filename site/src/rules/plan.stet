@@ -59,11 +59,6 @@ pub fn Plan.curve_of(self, line: Line) -> List<Vector> {
   points
 }
 
-// Whether a line passes just under a spot, where its caption would go.
-pub fn Plan.has_line_below(self, spot: Size) -> Bool {
-  @bend_near(@spots[spot].at.vector() + Vector { y: 85.0 }, 60.0) is not none
-}
-
 // The nearest spot that's within reach, other than the one to pass over.
 pub fn Plan.spot_near(self, point: Vector, reach: F64, passing_over: Size? = none) -> Size? {
   var found: Size? = none, least = reach

@@ -49,3 +49,10 @@ pub fn Area.has(self, point: Vector) -> Bool {
 pub fn Area.distance_to(self, point: Vector) -> F64 {
   point.distance_to(Vector { x: point.x.clamp(@low.x, @high.x), y: point.y.clamp(@low.y, @high.y) })
 }
+
+pub fn Area.overlaps(self, other: Area) -> Bool {
+  @low.x < other.high.x
+    and other.low.x < @high.x
+    and @low.y < other.high.y
+    and other.low.y < @high.y
+}

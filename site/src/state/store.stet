@@ -60,7 +60,12 @@ pub live shortages: List<Shortage> = if @advised.obstacle is some(:floor) {
 // While something is being dragged, the page shows what letting go would do.
 pub live shown = gesture.draft else @saved
 live is_redrawing = gesture.draft is some(draft) and draft.straightened() != @bare
-pub live laid = if @is_redrawing { layout.sketched(@shown) } else { @bare_layout.with_detours_of(@shown) }
+
+pub live laid = if @is_redrawing {
+  layout.sketched(@shown)
+} else {
+  @bare_layout.with_detours_of(@shown)
+}
 
 pub live supplies = @saved.supplies
 pub live design = @laid.design

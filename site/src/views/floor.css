@@ -33,7 +33,7 @@ svg { display: block; width: 100%; cursor: crosshair; touch-action: none; user-s
 
 .ground { fill: var(--floor) }
 .tile { fill: var(--floor-tile) }
-.scale { font-size: 26px; fill: var(--floor-ink); opacity: 0.65 }
+.scale { font-size: 26px; text-anchor: middle; dominant-baseline: central; fill: var(--floor-ink); opacity: 0.65 }
 
 @media (max-width: 700px) {
   .floor { grid-template-columns: minmax(0, 1fr) }

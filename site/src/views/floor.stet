@@ -7,6 +7,7 @@ import ../state/pen
 import ../state/store
 import ./floor_line
 import ./floor_spot
+import ./lettering
 import ./palette
 import ./shapes
 
@@ -73,17 +74,15 @@ view Picture() {
       <floor_spot.Marker
         spot={spot}
         falls_at={store.beats[i]}
-        has_line_below={store.shown.has_line_below(i)}
+        caption_at={lettering.places.captions[i]}
       />
     }
     for i, line in store.shown.lines key line.number {
-      <floor_line.Tag
-        number={line.number}
-        track={store.laid.tracks[i]}
-        sweep={store.sweeps[i]}
-        gap={store.laid.gap}
-      />
+      <floor_line.Tag number={line.number} sweep={store.sweeps[i]} at={lettering.places.tags[i]}/>
     }
+    <text class="scale" transform={shapes.translate(lettering.places.scale)}>
+      "Each square is {tile_cm.to_fixed(0)} cm"
+    </text>
     if pen.tool != :furniture and pen.hover is some(aim) and aim.thing is :spot(_) | :line(_) {
       <circle
         class="aim"
@@ -155,5 +154,4 @@ view Tiles() {
   </defs>
   <rect class="ground" width={plan.width} height={plan.depth}/>
   <rect fill="url(#tiles)" width={plan.width} height={plan.depth}/>
-  <text class="scale" x="24" y={plan.depth - 28.0}>"Each square is {tile_cm.to_fixed(0)} cm"</text>
 }

@@ -1,13 +1,13 @@
 // One line of dominoes on the floor.
 import ../rules/loops { Piece }
 import ../rules/network { Count }
-import ../rules/plan
 import ../rules/sweep { Sweep }
-import ../rules/track { Track, loop_width }
+import ../rules/track { Track }
 import ../rules/vector { Vector }
 import ../rules/words
 import ../state/playhead
 import ../state/store
+import ./lettering
 import ./shapes
 
 // How far a fallen domino is drawn to lean, in gaps, and how many beats it takes to get there.
@@ -74,32 +74,15 @@ pub view Proposed(number: Count, track: Track, detour: Count, gap: F64) {
 }
 
 // A line's name and its count.
-pub view Tag(number: Count, track: Track, sweep: Sweep, gap: F64) {
-  live note = if sweep.is_toppled() { "{sweep.pieces}" } else { "{sweep.pieces} · never falls" }
-  live width = 74.0 + 16.0 * F64(@note.char_count()) + 20.0 * F64(words.line_name(number).size - 1)
+pub view Tag(number: Count, sweep: Sweep, at: Vector) {
+  live width = lettering.tag_width(number, sweep)
 
   <g
     class="tag tone-{shapes.tone(number)}"
     class.stray={not sweep.is_toppled()}
-    transform={shapes.translate(tag_place(track, gap, @width))}
+    transform={shapes.translate(at)}
   >
     <rect x={-@width / 2.0} y="-23" width={@width} height="46" rx="23"/>
-    <text><tspan class="name">"{words.line_name(number)}"</tspan>" {@note}"</text>
+    <text><tspan class="name">"{words.line_name(number)}"</tspan>" {lettering.note(sweep)}"</text>
   </g>
-}
-
-// Across the line from its middle bay, which is a place that its detour never covers.
-fn tag_place(track: Track, gap: F64, width: F64) -> Vector {
-  middle = track.points.size / 2
-  (point, away) = if track.bays.get(track.bays.size / 2) is some(bay) {
-    (track.points[bay.first + loop_width / 2], -bay.out)
-  } else {
-    (track.points[middle], -(track.points[middle + 1] - track.points[middle - 1]).unit().turned())
-  }
-
-  place = point * gap + away * (gap + 26.0 + away.x.abs() * (width / 2.0 - 23.0))
-  Vector {
-    x: place.x.clamp(width / 2.0, plan.width - width / 2.0),
-    y: place.y.clamp(26.0, plan.depth - 26.0),
-  }
 }
