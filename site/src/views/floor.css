@@ -1,4 +1,4 @@
-.floor { display: grid; grid-template-columns: 64px minmax(0, 1fr); gap: 8px }
+.floor { display: grid; grid-template-columns: 74px minmax(0, 1fr); gap: 8px }
 .frame { position: relative; display: grid; grid-template-rows: auto 1fr; overflow: hidden }
 
 /* The floor's corners are square, so that furniture can be dragged out from them. */

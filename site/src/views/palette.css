@@ -17,5 +17,5 @@ button[aria-pressed="true"] { background: var(--foreground); color: var(--backgr
 
 @media (max-width: 700px) {
   .palette-tools { flex-direction: row }
-  button { flex: 1; gap: 2px; padding: 6px 0 4px }
+  button { flex: auto; gap: 2px; padding: 6px 0 4px }
 }
