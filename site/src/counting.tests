@@ -33,3 +33,26 @@ test "a printout has the floor and the list, and no controls" {
   expect tab.is_visible(css("#floor")) and tab.is_visible("Counting out")
   expect not tab.is_visible("Topple") and not tab.is_visible("Draw")
 }
+
+test "the whole list fits a phone's screen" {
+  tab = open_tab("/")
+  tab.resize(each(320, 390), 740)
+  panel = tab.bounding_box(css(".piece-list"))
+  cells = tab.bounding_boxes(css(".piece-list td"))
+  expect cells.size == 7 * 6
+  expect cells.all(
+    it => it.width > 0.0 and it.x >= panel.x and it.x + it.width <= panel.x + panel.width
+  )
+  expect tab.is_visible("Meets head on, 33 + 11")
+}
+
+// A sheet of A4 is about this wide, between its margins.
+test "on paper, what happens to each line takes one row of text" {
+  tab = open_tab("/")
+  tab.resize(700, 1000)
+  tab.set_printing(true)
+  sentences = tab.bounding_boxes(css(".piece-list td:last-child span"))
+  panel = tab.bounding_box(css(".piece-list"))
+  expect sentences.size == 7
+  expect sentences.all(it => it.height < 25.0 and it.x + it.width <= panel.x + panel.width)
+}

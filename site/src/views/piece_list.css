@@ -8,4 +8,7 @@ h2 { margin: 0; font-size: 1.05rem; font-weight: 750 }
 @media print {
   .piece-list { display: block }
   .sum { margin-block: 6px }
+
+  /* A sheet is narrower than the screen, so the figures take only the width that they need. */
+  .piece-list :global(:is(col, th, td)) { width: auto !important }
 }

@@ -32,11 +32,11 @@ pub view PieceList() {
 
   live columns = [
     data_table.column("number", "Line", width: 72),
-    data_table.column("pieces", "Dominoes", width: 124),
-    data_table.column("straight", "As drawn", width: 116),
-    data_table.column("detour", "Detour", width: 104),
-    data_table.column("start", "Falls", width: 170),
-    data_table.column("outcome", "What happens", width: 250),
+    data_table.column("pieces", "Dominoes", width: 116),
+    data_table.column("straight", "As drawn", width: 112),
+    data_table.column("detour", "Detour", width: 96),
+    data_table.column("start", "Falls", width: 164),
+    data_table.column("outcome", "What happens", cell_class: "wrap"),
   ]
 
   live table = data_table.table(@rows, row => "{row.number}", @columns, is_paged: false)
@@ -53,7 +53,6 @@ pub view PieceList() {
       table={@table}
       label="Dominoes for each line"
       empty="There are no lines yet."
-      cards={false}
     >
       view cell(row, field) {
         match field {
