@@ -21,14 +21,22 @@ pub fn aim(drawn: Plan, laid: Layout, point: Vector, slack: F64) -> Aim {
     return Aim { thing: :spot(spot), at: drawn.spots[spot].at.vector() }
   }
 
-  line = line_under(laid, point, max(laid.gap, slack)) else {
+  reach = max(laid.gap, slack)
+  line = line_under(laid, point, reach) else {
     // The last piece of furniture is drawn on top.
     piece = drawn.furniture.find_last_where(it => it.area().has(point))
     return Aim { thing: piece.map(it => Thing.furniture(it)) else :floor, at: point }
   }
 
-  // A point on a detour stands for the nearest one on the line as it was drawn.
-  at = drawn.curve_of(drawn.lines[line]).min_by(it => it.distance_to(point).ordered_bits())
+  // A point on a detour stands for the nearest one on the line as it was drawn. One that's far out
+  // never stands for a spot, which a tool would then replace or join.
+  points = drawn.curve_of(drawn.lines[line])
+  is_far_out = curve.nearest(points, point, 2.0 * reach) is none
+  at = points.min_by(it => {
+    is_at_a_spot = is_far_out and drawn.spot_near(it, plan.spot_reach) is not none
+    (is_at_a_spot, it.distance_to(point).ordered_bits())
+  })
+
   Aim { thing: :line(line), at: at else point }
 }
 

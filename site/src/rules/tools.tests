@@ -46,3 +46,18 @@ test "which of two spots a tool lands on doesn't depend on which was there first
     }
   }
 }
+
+test "a tap on a long detour never turns its line's push into a tower, or its tower into a push" {
+  var drawn = Plan(Supplies {})
+  _ = drawn.draw([at(1000, 600), at(1400, 600)])
+  drawn.place(at(1400, 600), :tower)
+  drawn.set_detours([300])
+  laid = Layout(drawn)
+  tool = each(Tool.push, :tower)
+  for piece in laid.tracks[0].pieces(300) {
+    point = piece.at * laid.gap
+    if drawn.spot_near(point, 120.0) is not none { continue }
+    tapped = Stroke(tool, point, aim(drawn, laid, point, 10.0), 10.0).applied_to(drawn)
+    expect tapped.spots[..2] == drawn.spots and tapped.lines.size == 2
+  }
+}
