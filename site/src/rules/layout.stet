@@ -21,6 +21,7 @@ pub data Layout { gap: F64, tracks: List<Track>, design: Design }
 pub fn Layout.new(drawn: Plan) -> Layout {
   claim is_true_to(result, drawn)
   claim result.design.has_same_lines(measured(drawn.straightened()).design)
+  claim identical(result.tracks, measured(drawn.straightened()).tracks)
 
   // Each line has the detour that it was given, or as much of it as there's room for.
   claim every i, line in drawn.lines {
@@ -43,7 +44,7 @@ pub fn sketched(drawn: Plan) -> Layout {
 // This is all that it takes to lay out a plan whose floor has been measured already.
 pub fn Layout.with_detours_of(self, drawn: Plan) -> Layout {
   require drawn.lines.size == @design.detours.size
-  claim result.tracks == @tracks and result.design.has_same_lines(@design)
+  claim identical(result.tracks, @tracks) and result.design.has_same_lines(@design)
   claim every i, line in drawn.lines {
     result.design.detours[i] == min(line.detour, @design.rooms[i])
   }

@@ -1,4 +1,5 @@
-// A proof that "Use these detours" gives the very run that was offered.
+// Proofs that "Use these detours" gives the very run that was offered, and that changing some
+// detours leaves the others alone.
 import ./advice { advise }
 import ./layout { Layout, fitted }
 import ./plan { Plan }
@@ -15,4 +16,15 @@ pub fn is_built_as_offered(drawn: Plan) -> Bool {
   prove identical(saved, taken)
   built = Layout(saved).design
   saved == taken and built == offered and built.tally().needed() <= drawn.supplies.box
+}
+
+// A line's dominoes are placed from its track and its detour, and from nothing else.
+pub proof fn leaves_a_line_alone(drawn: Plan, changed: Plan, line: Size) {
+  require identical(drawn.straightened(), changed.straightened())
+  require line < drawn.lines.size and line < changed.lines.size
+  require changed.lines[line].detour == drawn.lines[line].detour
+  claim if Layout(drawn) returns before and Layout(changed) returns after {
+    identical(after.tracks[line], before.tracks[line])
+      and after.design.detours[line] == before.design.detours[line]
+  }
 }

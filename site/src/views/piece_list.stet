@@ -49,11 +49,7 @@ pub view PieceList() {
       <b>{words.dominoes(@tally.needed())}</b>
       ", set {store.supplies.spacing_mm} mm apart."
     </p>
-    <data_table.Table
-      table={@table}
-      label="Dominoes for each line"
-      empty="There are no lines yet."
-    >
+    <data_table.Table table={@table} label="Dominoes for each line" empty="There are no lines yet.">
       view cell(row, field) {
         match field {
           "number" => <b class="letter tone-{shapes.tone(row.number)}">
