@@ -178,15 +178,23 @@ fn Winder.branches_from(self, trail: Size) -> List<Branch> {
 }
 
 // The narrowest hairpin from each point, in each direction. On a long straight one point is much
-// like the next, so some are passed over. A trail's own ends stay as they are.
+// like the next, so some are passed over, and a loop's own sides are left only at right angles. A
+// trail's own ends stay as they are.
 fn hairpins(pieces: [Piece], trail: Size, side: F64) -> List<Branch> {
   var found = List<Branch>()
   stride = min(1 + pieces.size / 40, 8)
   for first in 1..pieces.size - 1 {
-    if first % stride != 0 and is_on_a_straight(pieces, first) { continue }
+    is_plain = is_on_a_straight(pieces, first)
+    if is_plain and first % stride != 0 { continue }
     start = pieces[first]
     away = start.heading.turned() * side
-    for out in compass.filter(it => -0.01 < it.dot(away) < 0.999) + [away] {
+    slants: List<Vector> = if is_plain and trail > 0 {
+      []
+    } else {
+      compass.filter(it => -0.01 < it.dot(away) < 0.999)
+    }
+
+    for out in slants + [away] {
       var replaces = 0.0
       for last in first + 1..min(first + widest, pieces.size - 1) {
         replaces += pieces[last - 1].at.distance_to(pieces[last].at)
