@@ -138,7 +138,7 @@ test "while it's dragged, a run has the counts and the shapes that it will have 
     drawn = bare.with_detours(Layout(bare).design.rooms.map(room => room * (seed % 5) / 3))
     (quick, full) = (sketched(drawn), Layout(drawn))
 
-    // A sketch may stop before it finds that some line has to keep its bays.
+    // A sketch may stop before it finds that the floor has to be shared out again.
     if full.tracks.any(it => not it.bays.is_empty()) { continue }
     expect quick.design.network() == full.design.network()
     for line, detour in full.design.detours {

@@ -25,16 +25,25 @@ pub fn share_out(site: Site, enough: List<Count>?) -> List<Track> {
 
   least = site.tracks.map(it => it.room())
   var keeps_bays = List.filled(least.size, false)
+
+  // The room that's seen to before the margins, for lines that were left short by those.
+  var assured = List<Count>.filled(least.size, 0)
   loop {
     var shares = with_needs_met(site, keeps_bays)
+    needy = shares.winders.map(it => not it.track.branches.is_empty())
     shares.enough = enough
+    _ = shares.grow_to(assured)
+    shares.add_margins(needy)
     short = shares.grow_to(least)
     if short.is_empty() {
       shares.hand_out_the_rest()
       return List.filled_by(least.size, line => shares.winders[line].track)
     }
 
-    for line in short { keeps_bays[line] = true }
+    for line in short {
+      keeps_bays[line] = assured[line] > 0
+      assured[line] = least[line]
+    }
   }
 }
 
@@ -104,6 +113,16 @@ fn Shares.meet_needs(edit self, straight: Network) -> List<Int> {
       missing[line] = needed.detours[line] - hoped[line]
     }
   }
+}
+
+// The lines that need room will need more if the last tower is held back by hand, so they get their
+// first helping before any other line can shut them in.
+fn Shares.add_margins(edit self, needy: [Bool]) {
+  rooms = List.filled_by(
+    needy.size,
+    i => Count(if needy[i] { @winders[i].room + first_helping } else { 0 }),
+  )
+  _ = @grow_to(rooms, least: least_spare_loop)
 }
 
 fn Shares.hand_out_the_rest(edit self) {

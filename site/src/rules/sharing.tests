@@ -43,3 +43,16 @@ test "a line doesn't take floor that another needs, if it can go elsewhere" {
   drawn = plain_run(12, Supplies { box: 900, spacing_mm: 35 })
   expect advise(Layout(drawn).design).obstacle is none
 }
+
+test "a hemmed-in line has room to follow when the others are held back by hand" {
+  design = Layout(fork_to([(2000, 150), (1300, 600), (2000, 1050)], Supplies {})).design
+  expect advise(design.with_detour(1, 30)).suggestion.map(it => it.detours) == [0, 30, 61, 30]
+  var kept = 0
+  for seed in 0..50 {
+    plain = Layout(plain_run(seed, Supplies { box: 900, spacing_mm: 35 })).design
+    longest = [1, 2, 3].max_by(line => plain.straight.links[line].pieces) else panic("no lines")
+    if retiming.soonest(plain.with_detour(longest, 20), 0) is not none { kept += 1 }
+  }
+
+  expect kept >= 33
+}
