@@ -13,7 +13,7 @@ A page for planning a domino run in which several towers fall at the same moment
 4. **Scrub or play** to watch the fronts, including two that meet head on.
 5. **Print** the floor and the count for every line, and build it. Above the list are the headline about the towers, the dominoes to spare or short, and every warning. The advice is left out. Printing stands the run up again, from the browser's own menu too.
 
-"Start over" puts the run that it replaces aside on the device, detours included, unless that's an empty floor or an unchanged example. One run is kept, the latest, and "Bring back my last run" in the same menu brings it back with today's box, trial and floor. If that replaces another run of your own, the two change places, and Undo changes them back. If the run can't be stored, the page starts over all the same, says so, and keeps it until it's closed or reloaded.
+"Start over" puts the run that it replaces aside on the device, detours and furniture included, unless that's an empty floor or an unchanged example. One run is kept, the latest, and "Bring back my last run" in the same menu brings it back with today's box, trial and floor. If that replaces another run of your own, the two change places, and Undo changes them back. If the run can't be stored, the page starts over all the same, says so, and keeps it until it's closed or reloaded.
 
 If the saved plan can't be read, "Three towers" is shown, with a notice that stays until the next change.
 
@@ -28,13 +28,16 @@ The brief leaves these open, so they were decided here.
 - A tower is built from the same box, falls on one beat and sets off nothing. "Together" means on the very same beat.
 - Lines that cross without a joint don't set each other off. The crossing is marked as needing a bridge, and so is a line that runs over a joint, a push or a tower without ending there.
 - Where two lines, as drawn, run less than one spacing apart, middle to middle, the stretch is striped and one warning names them all. So are two parts of one line that are more than four spacings apart along it. Whatever is within four spacings of a marked crossing, or of a spot where both end, is left out. Two parts of one line both end at a spot only if the line is a loop. The mark changes no count, time or suggestion.
-- A detour winds over clear floor, however far from its line, and may pass its tower and come to it from another side. It turns no tighter than two spacings in radius. It keeps two spacings from towers and other dominoes, unless its line was drawn nearer, and one from walls and furniture.
-- The floor is shared out from the drawing alone, so stretching one line never moves or shortens another's detour. The lines that need room to bring the towers together get it first. If a change takes a detour's place, the detour goes another way, or is shortened, and then the page says so.
-- Furniture is part of the run. A piece is cut off at the walls, and isn't made if it's under 5 cm either way. A line or a spot that's drawn on furniture is marked, with one warning, which changes no count or time.
+- A detour winds over clear floor, however far from its line, and may pass its tower and come to it from another side. It turns no tighter than two spacings in radius. It keeps two spacings from towers and other dominoes, middle to middle, and one from walls, unless it's leaving a place where its line was drawn nearer. The whole of each domino keeps one spacing from furniture, or at least its middle does where the line was drawn close by.
+- The floor is shared out from the drawing alone, so stretching one line never moves or shortens another's detour. The lines that need room to bring the towers together get it first, then every line gets at least what plain loops beside it would hold, and the rest is handed round. The box makes no difference. If a change takes a detour's place, the detour goes another way, or is shortened, and then the page says so.
+- Furniture is part of the run. A piece is cut off at the walls, and isn't made if it's then under 5 cm either way. One that's moved keeps its size and stops at the walls. Where pieces overlap, Move and Erase take the latest.
+- A line, a push or a joint is on furniture if its middle is within half a spacing of it, and a tower is if any of its mat is. It's marked there, with one warning, which changes no count or time. A push that has no lines is called "a push".
 - You can draw or stretch past what the box holds, and the page says how many you're short. Only suggestions are held to the box.
-- Suggestions keep your own detours, unless they overfill the box, or starting afresh gets the towers closer. If they can't be brought together, the page offers the closest that it found, and says whether the box or the floor is in the way. It names the floor if no box would be enough, and then says which lines need how much more room.
+- Suggestions keep your own detours, unless they overfill the box, or starting afresh gets the towers closer. If they can't be brought together, the page offers the closest that it found, and says whether the box or the floor is in the way. It names the floor if no box would be enough, and then says which lines need how much more room, and marks them on the timeline. Room that several towers need is asked for once, on the line that they share.
 - The search for detours has a limit on its effort, to keep the page quick. If it was cut short, the page says that the towers "may need up to" so many more dominoes. Otherwise no fewer would do.
 - Where lines meet again, a suggestion may hold back the last tower too, to let the others catch up.
+- A tool that's used on a detour acts on the nearest place on the line as it was drawn.
+- A tag or a caption goes in the nearest place where it covers no domino, spot, dotted detour or other words. If there's none nearby, it goes where it covers least.
 - The floor is twice as wide as it's deep.
 
 ## Limits
@@ -42,7 +45,12 @@ The brief leaves these open, so they were decided here.
 - Sharp bends aren't marked, unless they bring two parts of the line too close, as above. They're counted and timed like any others.
 - A suggestion prefers an early finale to the fewest dominoes. It leaves the last tower's time alone when it can, and where lines meet again, that may use more of the box than it has to.
 - The keyboard doesn't draw. It can set detours, take the advice and play the run, but drawing, moving, placing and erasing need a mouse, a pen or a finger.
-- A detour needs a fairly straight stretch of about ten dominoes, and each loop goes at most 14 spacings out. Past that the page says that there isn't room, even on an empty floor.
+- A detour is made of hairpins, which go out from the line and from each other, and at most one swing past each of its towers. The page takes the longest that it finds, one after another, so it doesn't find every way. Of 500 plain runs with a fork and three towers, it brings about 96% together at a spacing of 25, and 89% at 35.
+- A line of under ten dominoes may have no detour. A hairpin needs a lane eight spacings wide, and may miss a gap that's only a little wider. A swing needs about seven spacings from the middle of its tower to the next line, on the usual floor. A detour never crosses a line or goes right round anything, and doesn't leave from within a spacing of furniture.
+- A line keeps its share of the floor even while it's empty. So a line can't be stretched into another's share, and any change to the drawing can reshape a detour, or shorten one that was stretched beyond what the towers need.
+- On a crowded floor, a line may fall back to a row of plain loops, so as to have no less room than saved runs count on. That can take floor that another line needs.
+- Where lines meet again, the room that's asked for is enough, but less might do.
+- While the drawing is dragged, the floor is shared out only until its detours fit. So a detour that was stretched by hand can, rarely, take another shape or be shortened when you let go. On the largest floor, detours of thousands of dominoes make a drag about three times as slow as it was with plain loops, and letting go can take a third of a second.
 
 ## The rules that it keeps
 
@@ -53,6 +61,8 @@ These are proved for any drawing, given the count and the room that the geometry
 | Each domino falls at most once, from whichever front reaches it first | A joint or a tower falls just when the first front gets there. A line's domino falls at the earlier of the two fronts' arrivals, is never counted for both, and never stands up again as time goes on. A line's fronts are at just the dominoes that fall on that beat, and the clip of a line that falls ends with its last domino. | network.stet, sweep.stet |
 | The counts add up exactly | The total is every line's count, plus the pushes, joints and towers, and each of those parts is right too. The total and the spare dominoes make up the box, or else the shortfall is the difference. A line is laid out with as many dominoes as it's counted for, detour included, and is listed once with that count. | design.stet, layout.stet, track.stet, report.stet |
 | Suggested detours never need more than the box holds | The whole run with a suggestion fits the box, and the suggestion changes only detours. No detour is longer than the room that was measured for it. The plan that "Use these detours" makes is laid out as the very run that was offered. | advice.stet, taking.stet, and two claims in ../state/store.stet |
+| Stretching one line never moves or shortens another's detour | If two plans differ only in their detours, every line has the same track in both, and a line whose own detour is the same in both keeps as much of it. Its dominoes are placed from those two things alone. | taking.stet, layout.stet |
+| The room that's asked for is enough | With that much more room on each line, some detours would bring the towers together, given enough dominoes. That there's always such an answer is checked on every call. Putting the figures into words is only tested. | shortage.stet |
 | Lines that nothing would topple are marked | A line is reported as never falling if it's cut off from every push, and never if a front could get to it. The warning's lines, the timeline's mark and "Nothing topples it" are drawn from that report. | marking.stet, report.stet |
 | The headline is true | The towers are said to be all together just when there are two or more, and every one falls on the same beat. The beats that they're apart are exactly those from the first fall to the last. | verdict.stet, network.stet |
 | The advice blames the right thing | If two or more towers fall, an obstacle is named just when following the advice leaves them apart or the box short. It's the floor just when no detours that there's room for could bring them together. If it's the box, some detours would do it with exactly that many more dominoes, with or without "up to". A suggestion for a run that fits the box always brings the towers closer. | advice.stet, retiming.stet, timetable.stet |
@@ -62,7 +72,10 @@ These are only tested:
 
 - **That when the page says without "up to" how many more dominoes the towers need, no fewer would do,** and that where they can't be brought together, the closest that they can come is still suggested. On small runs, whether they fork or meet again, these are compared with trying every choice. On large ones, the shortfall is compared with a search that has no limit. With dozens of lines the page's search can stop early, and then the "up to" may be too high, or a suggestion may leave the towers further apart than it has to. The limit never makes it blame the floor.
 - That your own detours are kept.
-- The geometry: turning strokes into lines and counts, measuring the room, and keeping detours evenly spaced, on the floor, and clear of towers and each other.
+- That where lines only fork, no figure for room could be lower. On small runs that's compared with trying every choice.
+- The geometry: turning strokes into lines and counts, sharing out the floor, and keeping detours evenly spaced, gently turned, on the floor, off the furniture, and clear of towers and each other. A slow check measures every domino against every other, on random drawings.
+- That no line has less room than it had with plain loops, so that a saved run opens as it was. That's checked each time that the floor is shared out, too.
+- That what's on furniture is marked and named, and that tags and captions cover nothing on the examples and some plain runs.
 - That every crossing is marked, that a tool lands on the nearest spot, and that an edit takes away no line that it wasn't aimed at.
 - That lines with too little room are marked, and no others. That's compared with a slow model. Each line is looked at on every bend and every quarter of a spacing, so a stretch that's shorter than that, at the edge of what's left out, can be missed.
 - That every warning about the run is on the printout, and that everything on it is standing. Passing notices, such as that a detour was shortened, aren't printed.
@@ -81,6 +94,7 @@ The sound isn't tested, and nor is how a printout is split into sheets.
 ## The code
 
 - site/src/rules has the plan, the geometry, the timing and the advice, with no vars or views. The advice first holds the early towers back, which is quick. If that leaves them apart, search.stet looks for better, through timetables of when each spot could fall.
+- For detours, loops.stet has the shapes, ground.stet says whether one is clear, winding.stet grows one line's, and sharing.stet says which line goes when. bays.stet measures the plain loops that are each line's least.
 - site/src/state has the saved plan with its history, the run that was put aside, the drag that's under way, and the playhead.
 - site/src/views draws them, and each view's styles are beside it.
 
