@@ -1,5 +1,6 @@
+import ./advice
 import ./examples { Example }
-import ./sketches { doodle, large_grid }
+import ./sketches { doodle, large_grid, plain_run, random_sketch }
 import ./supplies { Supplies }
 
 fn at(x: F64, y: F64) -> Vector { Vector { x, y } }
@@ -149,4 +150,21 @@ test "while it's dragged, a run has the counts and the shapes that it will have 
   }
 
   expect compared > 70
+}
+
+test "a run that comes together with plain loops still does, from the same box" {
+  set_time_limit(120s)
+  var together = 0
+  for seed in 0..150 {
+    supplies = Supplies { box: 200 + seed * 2 }
+    for drawn in [plain_run(seed, supplies), random_sketch(seed).plan(supplies).straightened()] {
+      Site { tracks, straight, .. } = site_of(drawn)
+      plain = Design(straight, tracks.map(it => it.room()), supplies.tower_pieces, supplies.box)
+      if advice.advise(plain).obstacle is not none { continue }
+      expect advice.advise(Layout(drawn).design).obstacle is none
+      together += 1
+    }
+  }
+
+  expect together > 100
 }
