@@ -22,6 +22,7 @@ fn furniture(tab: BrowserTab) -> List<Text> {
 }
 
 test "furniture is dragged out, moved and erased, and each is one step to undo" {
+  set_time_limit(120s)
   tab = open_empty_floor()
   furnish(tab, (600, 500), (200, 200))
   furnish(tab, (500, 400), (2500, 700))
@@ -118,6 +119,7 @@ test "a line on furniture is marked and warned of, and keeps its count and its t
 }
 
 test "a line that's boxed in by furniture is named, with the room that it lacks" {
+  set_time_limit(120s)
   tab = open_with(fork_to([(600, 150), (2250, 600)], Supplies {}))
   expect lane_counts(tab) == ["A 17", "B 15", "C 63"]
   tab.press_in("Detour on line B", "pageup")

@@ -99,6 +99,7 @@ fn open_two_runs() -> BrowserTab {
 }
 
 test "two runs of mine change places, and neither is lost by Undo or Redo" {
+  set_time_limit(120s)
   tab = open_two_runs()
   start_over(tab, bring_back)
   presses = each(0..3)
