@@ -10,10 +10,11 @@ A page for planning a domino run in which several towers fall at the same moment
 1. **Time a trial.** Topple a short line, and enter its count, its spacing and how long it took. There's a stopwatch. Enter the size of your box and your floor too.
 2. **Draw.** Drag on the floor. A stroke that starts on a line makes a fork, and one that ends on a line makes a meeting point. Place pushes and towers with their tools, and drag out a rectangle with "Furniture" where the floor isn't free.
 3. **Stretch.** Each line is a clip on the timeline. Drag it longer, or use the arrow keys on its grip, and the line winds through real extra dominoes. Or take the suggested detours, which are shown dotted.
-4. **Scrub or play** to watch the fronts, including two that meet head on.
-5. **Print** the floor and the count for every line, and build it. Above the list are the headline about the towers, the dominoes to spare or short, and every warning. The advice is left out. Printing stands the run up again, from the browser's own menu too.
+4. **Let a hand wait.** Under the timeline, each push has an entry, "Wait, s". It takes 0 to 10 seconds, in hundredths, and costs no dominoes. The push is named there by its lines and its place, and is ringed on the floor while you're in its entry.
+5. **Scrub or play** to watch the fronts, including two that meet head on.
+6. **Print** the floor and the count for every line, and build it. Above the list are the headline about the towers, the dominoes to spare or short, and every warning. The advice is left out. Printing stands the run up again, from the browser's own menu too.
 
-"Start over" puts the run that it replaces aside on the device, detours and furniture included, unless that's an empty floor or an unchanged example. One run is kept, the latest, and "Bring back my last run" in the same menu brings it back with today's box, trial and floor. If that replaces another run of your own, the two change places, and Undo changes them back. If the run can't be stored, the page starts over all the same, says so, and keeps it until it's closed or reloaded.
+"Start over" puts the run that it replaces aside on the device, detours, waits and furniture included, unless that's an empty floor or an unchanged example. One run is kept, the latest, and "Bring back my last run" in the same menu brings it back with today's box, trial and floor. If that replaces another run of your own, the two change places, and Undo changes them back. If the run can't be stored, the page starts over all the same, says so, and keeps it until it's closed or reloaded.
 
 If the saved plan can't be read, "Three towers" is shown, with a notice that stays until the next change.
 
@@ -24,7 +25,10 @@ The last 200 changes can be undone, until the page is reloaded or another tab ch
 The brief leaves these open, so they were decided here.
 
 - Time goes in beats, and one domino topples the next in one beat, on bends too. A trial of 30 dominoes is 29 beats. Real dominoes vary a little.
-- A front can run along a line either way. A push or a joint is one domino, which sets off every line that touches it. All pushes are given at once.
+- A front can run along a line either way. A push or a joint is one domino, which sets off every line that touches it.
+- A push's hand comes its wait after the start, to the nearest beat, and half a beat rounds up. The caption gives that rounded time. The entry keeps the seconds that were typed, so a new trial can change the number of beats. The clock starts at 0, even if every push waits.
+- A push that's waiting is a standing domino like any other. If a front gets there before the hand, it falls then and sets off its lines, and the hand does nothing. Its caption still gives the hand's time, and its entry says when it really falls.
+- A wait is part of the run. It moves with its push, and is gone once that's erased or made a tower. Suggestions go by the waits, and never change one.
 - A tower is built from the same box, falls on one beat and sets off nothing. "Together" means on the very same beat.
 - Lines that cross without a joint don't set each other off. The crossing is marked as needing a bridge, and so is a line that runs over a joint, a push or a tower without ending there.
 - Where two lines, as drawn, run less than one spacing apart, middle to middle, the stretch is striped and one warning names them all. So are two parts of one line that are more than four spacings apart along it. Whatever is within four spacings of a marked crossing, or of a spot where both end, is left out. Two parts of one line both end at a spot only if the line is a loop. The mark changes no count, time or suggestion.
@@ -44,7 +48,7 @@ The brief leaves these open, so they were decided here.
 
 - Sharp bends aren't marked, unless they bring two parts of the line too close, as above. They're counted and timed like any others.
 - A suggestion prefers an early finale to the fewest dominoes. It leaves the last tower's time alone when it can, and where lines meet again, that may use more of the box than it has to.
-- The keyboard doesn't draw. It can set detours, take the advice and play the run, but drawing, moving, placing and erasing need a mouse, a pen or a finger.
+- The keyboard doesn't draw. It can set detours and waits, take the advice and play the run, but drawing, moving, placing and erasing need a mouse, a pen or a finger.
 - A detour is made of hairpins, which go out from the line and from each other, and at most one swing past each of its towers. The page takes the longest that it finds, one after another, so it doesn't find every way. Of 500 plain runs with a fork and three towers, it brings about 96% together at a spacing of 25, and 89% at 35.
 - A line of under ten dominoes may have no detour. A hairpin needs a lane eight spacings wide, and may miss a gap that's only a little wider. A swing needs about seven spacings from the middle of its tower to the next line, on the usual floor. A detour never crosses a line or goes right round anything, and doesn't leave from within a spacing of furniture.
 - A line keeps its share of the floor even while it's empty. So a line can't be stretched into another's share, and any change to the drawing can reshape a detour, or shorten one that was stretched beyond what the towers need.
