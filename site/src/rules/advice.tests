@@ -1,14 +1,14 @@
 import ./choices { Tangle, diamond, every_choice, lattice, ring }
 import ./models { SmallCount, SmallLink, link, small_network }
-import ./network { Count, Role }
+import ./network { Count, Role, at_once }
 
 // The towers fall at beats 12, 22 and 42. The first two share line 1, and the run takes 64
 // dominoes.
 fn three_towers(box: Count, rooms: [Count] = [99, 99, 99, 99, 99]) -> Design {
-  straight = Network {
-    roles: [:push, :joint, :joint, :tower, :tower, :tower],
-    links: [link(0, 1, 1), link(1, 2, 5), link(2, 3, 3), link(2, 4, 13), link(1, 5, 39)],
-  }
+  straight = at_once(
+    [:push, :joint, :joint, :tower, :tower, :tower],
+    [link(0, 1, 1), link(1, 2, 5), link(2, 3, 3), link(2, 4, 13), link(1, 5, 39)],
+  )
 
   Design(straight, rooms, 0, box)
 }
@@ -50,10 +50,7 @@ test "detours made by hand are kept, unless they use up the box" {
 }
 
 test "both ways to a tower are lengthened, when they're equally quick" {
-  straight = Network {
-    roles: [:push, :tower, :tower],
-    links: [link(0, 1, 5), link(0, 1, 5), link(0, 2, 9)],
-  }
+  straight = at_once([:push, :tower, :tower], [link(0, 1, 5), link(0, 1, 5), link(0, 2, 9)])
 
   expect suggested(Design(straight, [9, 9, 9], 0, 99)) == [4, 4, 0]
 }
@@ -97,10 +94,10 @@ test "on lines that only fork, no choice of detours does better" (
   spare: SmallCount,
 ) {
   ends: List<(Size, Size)> = [(0, 1), (1, 2), (2, 3), (2, 4), (1, 5)]
-  straight = Network {
-    roles: [:push, :joint, :joint, :tower, :tower, :tower],
-    links: List.filled_by(5, i => link(ends[i].0, ends[i].1, pieces[i])),
-  }
+  straight = at_once(
+    [:push, :joint, :joint, :tower, :tower, :tower],
+    List.filled_by(5, i => link(ends[i].0, ends[i].1, pieces[i])),
+  )
 
   design = Design(straight, rooms.map(room => Count(room)), 0, pieces.sum() + 3 + spare)
   advised = advise(design).suggestion else design
@@ -117,20 +114,23 @@ test "detours made by hand are kept then too" {
   drawn = diamond(99)
   var straight = drawn.straight
   straight.roles[0] = :joint
-  straight.roles.push(:push)
-  straight.links.push(link(5, 0, 4))
-  design = Design(straight, drawn.rooms + [9], 0, 99).with_detour(5, 3)
+  design = Design(
+    at_once(straight.roles + [:push], straight.links + [link(5, 0, 4)]),
+    drawn.rooms + [9],
+    0,
+    99,
+  ).with_detour(5, 3)
   expect suggested(design) == [2, 0, 0, 1, 0, 3]
 }
 
 test "the box isn't blamed when a cheaper choice fits it" {
-  straight = Network {
-    roles: [:push, :joint, :joint, :joint, :tower, :tower, :tower],
-    links: [
+  straight = at_once(
+    [:push, :joint, :joint, :joint, :tower, :tower, :tower],
+    [
       link(0, 1, 1), link(2, 0, 1), link(1, 3, 0), link(3, 2, 2), link(1, 2, 0),
       link(1, 4, 0), link(2, 5, 2), link(6, 3, 0),
     ],
-  }
+  )
 
   design = Design(straight, [3, 1, 1, 1, 2, 1, 3, 0], 0, 12)
   expect suggested(design) == [1, 0, 0, 0, 0, 1, 0, 0] and advise(design).obstacle is none

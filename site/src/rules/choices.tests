@@ -2,7 +2,7 @@
 import random
 import ./design { Design }
 import ./models { SmallCount, link }
-import ./network { Count, Link, Network, Role }
+import ./network { Count, Link, Network, Role, at_once }
 
 pub type Room = Int where 0 <= it <= 3
 pub type End = Int where 0 <= it <= 6
@@ -22,8 +22,8 @@ pub fn Tangle.design(self) -> Design {
   })
 
   rooms = @lines.map(line => Count(line.room))
-  needed = Design(Network { roles, links }, rooms, 1, 0).tally().needed()
-  var design = Design(Network { roles, links }, rooms, 1, needed + @spare - 2)
+  needed = Design(at_once(roles, links), rooms, 1, 0).tally().needed()
+  var design = Design(at_once(roles, links), rooms, 1, needed + @spare - 2)
   for i, line in @lines { design.set_detour(i, line.detour - 1) }
 
   design
@@ -40,7 +40,7 @@ pub fn ring(seed: Int) -> Design {
     rooms.push(rng.below(4))
   }
 
-  straight = Network { roles: [:push, :joint, :joint, :joint, :tower, :tower, :tower], links }
+  straight = at_once([:push, :joint, :joint, :joint, :tower, :tower, :tower], links)
   Design(straight, rooms, 0, links.sum(it => it.pieces) + 4 + rng.below(10))
 }
 
@@ -71,7 +71,7 @@ pub fn lattice(seed: Int, side: Int, meets_again: Bool, box: Count) -> Design {
   })
 
   rooms = List.filled_by(links.size, _ => Count(rng.below(side * side * 20)))
-  Design(Network { roles, links }, rooms, 0, box)
+  Design(at_once(roles, links), rooms, 0, box)
 }
 
 // The spread and the dominoes needed, for every way to lengthen the detours of a design.
@@ -88,10 +88,10 @@ pub fn every_choice(start: Design, from_line: Size = 0) -> List<(Int, Int)> {
 // A push, two joints that are also joined to each other, and a tower beyond each joint. The towers
 // can fall together on beat 10, but not on beat 9, when the later one falls as it's drawn.
 pub fn diamond(box: Count) -> Design {
-  straight = Network {
-    roles: [:push, :joint, :joint, :tower, :tower],
-    links: [link(0, 1, 3), link(0, 2, 6), link(1, 2, 1), link(1, 3, 2), link(2, 4, 2)],
-  }
+  straight = at_once(
+    [:push, :joint, :joint, :tower, :tower],
+    [link(0, 1, 3), link(0, 2, 6), link(1, 2, 1), link(1, 3, 2), link(2, 4, 2)],
+  )
 
   Design(straight, [2, 1, 4, 1, 3], 0, box)
 }

@@ -56,13 +56,15 @@ pub fn Tally.needed(self) -> Int { @lines + @detours + @spots + @towers }
 
 // The run with its detours.
 pub fn Design.network(self) -> Network {
-  claim result.roles == @straight.roles and result.links.size == @detours.size
+  claim result.roles == @straight.roles and result.waits == @straight.waits
+  claim result.links.size == @detours.size
   claim every line, link in @straight.links {
     result.links[line] == Link { ..link, pieces: link.pieces + @detours[line] }
   }
 
   Network {
     roles: @straight.roles,
+    waits: @straight.waits,
     links: List.filled_by(@detours.size, line => Link {
       ..@straight.links[line],
       pieces: @straight.links[line].pieces + @detours[line],

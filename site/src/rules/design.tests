@@ -1,11 +1,12 @@
-import ./models { SmallLink, link, small_network, topple_one_by_one }
+import ./models { SmallCount, SmallLink, link, topple_one_by_one, waiting_network }
+import ./network { at_once }
 
 fn forked(box: Count) -> Design {
   Design {
-    straight: Network {
-      roles: [:push, :joint, :tower, :tower],
-      links: [link(0, 1, 10), link(1, 2, 5), link(1, 3, 20)],
-    },
+    straight: at_once(
+      [:push, :joint, :tower, :tower],
+      [link(0, 1, 10), link(1, 2, 5), link(1, 3, 20)],
+    ),
     detours: [0, 7, 0],
     rooms: [4, 30, 0],
     tower_pieces: 6,
@@ -29,13 +30,18 @@ test "a clip's end follows the beat that it's dragged to, as far as there's room
 }
 
 test "a line that's toppled from both ends takes two dominoes for each beat" {
-  straight = Network { roles: [:push, :push], links: [link(0, 1, 9)] }
+  straight = at_once([:push, :push], [link(0, 1, 9)])
   design = Design { straight, detours: [0], rooms: [50], tower_pieces: 0, box: 99 }
   expect design.detour_ending_at(0, 5) == 0 and design.detour_ending_at(0, 10) == 10
 }
 
-test "as many are down as in the slow model" (roles: [Role; 3], links: List<SmallLink>, beat: u8) {
-  straight = small_network(roles, links)
+test "as many are down as in the slow model" (
+  roles: [Role; 3],
+  waits: [SmallCount; 4],
+  links: List<SmallLink>,
+  beat: u8,
+) {
+  straight = waiting_network(roles, each([0; 4], waits), links)
   design = Design(straight, List.filled(links.size, 0), 1, 0)
   model = topple_one_by_one(straight)
   expect design.tally().needed() == model.size

@@ -92,6 +92,7 @@ fn gap_of(drawn: Plan) -> F64 {
 fn network_of(drawn: Plan, tracks: [Track]) -> Network {
   Network {
     roles: drawn.spots.map(spot => spot.role),
+    waits: drawn.spots.map(_ => 0),
     links: List.filled_by(tracks.size, i => Link {
       from: drawn.lines[i].from,
       to: drawn.lines[i].to,

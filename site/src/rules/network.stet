@@ -3,15 +3,28 @@
 
 pub type Count = Int where 0 <= it
 
-// Every push is toppled by hand at beat 0. A joint is one domino that sets off every line that
-// touches it, which makes it a fork or a meeting point. A tower falls, and sets off nothing.
+// A joint is one domino that sets off every line that touches it, which makes it a fork or a
+// meeting point. A push is a joint that a hand comes to as well. A tower falls, and sets off
+// nothing.
 pub type Role = push | joint | tower
 
 // A line of dominoes between two spots. A front can run along it in either direction.
 pub data Link { from: Size, to: Size, pieces: Count }
 
-pub data Network { roles: List<Role>, links: List<Link> }
-  where links.all(link => link.from < roles.size and link.to < roles.size)
+// `waits` has the beat at which the hand comes to each spot, if that's a push.
+pub data Network { roles: List<Role>, waits: List<Count>, links: List<Link> }
+  where waits.size == roles.size
+    and links.all(link => link.from < roles.size and link.to < roles.size)
+
+// A run in which every hand comes at the start.
+pub fn at_once(roles: [Role], links: [Link]) -> Network {
+  Network { roles, waits: List.filled(roles.size, 0), links }
+}
+
+// The beat at which a hand comes to a spot, or none if it isn't a push.
+pub fn Network.hand_at(self, spot: Size) -> Count? {
+  if @roles[spot] == :push { @waits[spot] } else { none }
+}
 
 // The beat at which a front leaves a spot, or none if none ever does.
 pub fn departure(roles: [Role], beats: [Count?], spot: Size) -> Count? {
@@ -45,12 +58,14 @@ pub spec fn has_cause(network: Network, beats: [Count?], spot: Size) -> Bool {
   }
 }
 
-// The pushes fall at beat 0, and no other spot falls before a front has reached it.
+// No push is left standing by its hand, and no spot falls before a hand or a front has reached it.
 pub spec fn has_causes(network: Network, beats: [Count?]) -> Bool {
   roles = network.roles
   beats.size == roles.size and every spot in 0..roles.size {
     if roles[spot] == :push {
-      beats[spot] == 0
+      beats[spot] is some(fell)
+        and fell <= network.waits[spot]
+        and (fell == network.waits[spot] or has_cause(network, beats, spot))
     } else {
       beats[spot] is none or has_cause(network, beats, spot)
     }
@@ -59,11 +74,11 @@ pub spec fn has_causes(network: Network, beats: [Count?]) -> Bool {
 
 // The beat at which each spot falls, or none for one that stays up.
 pub fn Network.beats(self) -> List<Count?> {
-  // Together, these say that a spot falls just when the first front reaches it.
+  // Together, these say that a spot falls just when its hand or the first front reaches it.
   claim has_causes(self, result)
   claim every link in @links { is_settled(@roles, result, link) }
 
-  var beats: List<Count?> = @roles.map(role => if role == :push { some(0) } else { none })
+  var beats: List<Count?> = List.filled_by(@roles.size, spot => @hand_at(spot))
   loop {
     var has_changed = false
     for at, link in @links {

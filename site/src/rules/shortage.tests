@@ -1,6 +1,6 @@
 import ./choices { Room, Tangle, every_choice, lattice }
 import ./models { link }
-import ./network { Network }
+import ./network { Network, at_once }
 
 fn widened(design: Design, more: [Count]) -> Design {
   Design(design.straight, List.filled_by(more.size, i => design.rooms[i] + more[i]), 0, 0)
@@ -11,10 +11,10 @@ fn can_come_together(design: Design) -> Bool { retiming.soonest(design, 0) is no
 // The first two towers share line 1.
 fn forked(pieces: [Count], rooms: [Count]) -> Design {
   ends: List<(Size, Size)> = [(0, 1), (1, 2), (2, 3), (4, 2), (1, 5)]
-  straight = Network {
-    roles: [:push, :joint, :joint, :tower, :tower, :tower],
-    links: List.filled_by(5, i => link(ends[i].0, ends[i].1, pieces[i])),
-  }
+  straight = at_once(
+    [:push, :joint, :joint, :tower, :tower, :tower],
+    List.filled_by(5, i => link(ends[i].0, ends[i].1, pieces[i])),
+  )
 
   Design(straight, rooms, 0, 0)
 }

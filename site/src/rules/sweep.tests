@@ -1,4 +1,4 @@
-import ./models { SmallLink, small_network, topple_one_by_one }
+import ./models { SmallCount, SmallLink, topple_one_by_one, waiting_network }
 import ./network { Role }
 
 test "fronts that meet head on share the line, and the earlier one gets more" {
@@ -21,8 +21,12 @@ test "a front that comes too late finds the line already down" {
   expect (sweep.start(), sweep.end()) == (2, 7)
 }
 
-test "every piece falls when it does in the slow model" (roles: [Role; 3], links: List<SmallLink>) {
-  run = small_network(roles, links)
+test "every piece falls when it does in the slow model" (
+  roles: [Role; 3],
+  waits: [SmallCount; 4],
+  links: List<SmallLink>,
+) {
+  run = waiting_network(roles, each([0; 4], waits), links)
   model = topple_one_by_one(run)
   var at: Int = run.roles.size
   for sweep in sweeps(run) {

@@ -1,15 +1,15 @@
 import ./models { link }
-import ./network { Count }
+import ./network { Count, Link, Role, at_once }
 
 // A push, and a tower for each entry. One that has a length is at the end of a line from the push.
 fn star(lengths: [Count?]) -> Network {
-  var run = Network { roles: [:push], links: [] }
+  var roles: List<Role> = [:push], links = List<Link>()
   for length in lengths {
-    run.roles.push(:tower)
-    if length is some(pieces) { run.links.push(link(0, run.roles.size - 1, pieces)) }
+    roles.push(:tower)
+    if length is some(pieces) { links.push(link(0, roles.size - 1, pieces)) }
   }
 
-  run
+  at_once(roles, links)
 }
 
 test "the verdict counts the towers that stay up, and the beats between those that fall" {
