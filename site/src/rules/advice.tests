@@ -1,4 +1,4 @@
-import ./choices { Tangle, diamond, every_choice, lattice, ring }
+import ./choices { Tangle, diamond, every_choice, lattice, ring, waiting_ring, with_waits }
 import ./models { SmallCount, SmallLink, link, small_network }
 import ./network { Count, Role, at_once }
 
@@ -178,6 +178,34 @@ test "so it is where fronts race round a ring" {
   found =
     List.filled_by(400, seed => expect_the_best_advice(ring(seed).with_detour(seed % 8, seed % 3)))
   expect found.has(none) and found.has(some(:floor)) and found.has(some(:box(1)))
+}
+
+test "so it is where the pushes wait" (tangle: Tangle, waits: [SmallCount; 2]) {
+  _ = expect_the_best_advice(with_waits(tangle.design(), [(0, waits[0]), (2, waits[1])]))
+}
+
+test "so it is where hands race the fronts round a ring" {
+  set_time_limit(120s)
+  found = List.filled_by(
+    400,
+    seed => expect_the_best_advice(waiting_ring(seed).with_detour(seed % 8, seed % 3)),
+  )
+  expect found.has(none) and found.has(some(:floor)) and found.has(some(:box(1)))
+}
+
+// The first push has a tower that falls at beat 30. Its front gets to the second push at beat 10,
+// and that one's tower falls 5 beats after it.
+fn overtaken(wait: Count, rooms: [Count]) -> Design {
+  straight = at_once([:push, :push, :tower, :tower], [link(0, 1, 9), link(1, 2, 4), link(0, 3, 29)])
+  with_waits(Design(straight, rooms, 0, 999), [(1, wait)])
+}
+
+test "a detour can hold a front back until a push's hand comes, and no longer" {
+  expect suggested(overtaken(25, [99, 0, 0])) == [15, 0, 0]
+  expect suggested(overtaken(22, [99, 3, 0])) == [12, 3, 0]
+  expect advise(overtaken(22, [99, 0, 0])).obstacle == some(:floor)
+  expect suggested(overtaken(22, [99, 0, 0])) == [12, 0, 0]
+  expect suggested(overtaken(10, [99, 0, 0])) is none
 }
 
 // These have 62 or 98 lines, which is too many for the search to finish.

@@ -44,6 +44,24 @@ pub fn ring(seed: Int) -> Design {
   Design(straight, rooms, 0, links.sum(it => it.pieces) + 4 + rng.below(10))
 }
 
+// The same design with other waits. A joint that's given one becomes a push.
+pub fn with_waits(design: Design, waits: [(Size, Count)]) -> Design {
+  var straight = design.straight
+  for (spot, wait) in waits {
+    (straight.roles[spot], straight.waits[spot]) = (Role.push, wait)
+  }
+
+  var waiting = Design(straight, design.rooms, design.tower_pieces, design.box)
+  for line, pieces in design.detours { waiting.set_detour(line, pieces) }
+
+  waiting
+}
+
+// A ring with three pushes, whose hands race the fronts.
+pub fn waiting_ring(seed: Int) -> Design {
+  with_waits(ring(seed), [(0, seed % 3), (1 + seed % 2, seed / 3 % 7), (3, seed / 21 % 9)])
+}
+
 // Joints in a square, with the push in one corner and two towers for each row. Each joint is joined
 // to the one before it or the one above, or to both if the lines are to meet again.
 pub fn lattice(seed: Int, side: Int, meets_again: Bool, box: Count) -> Design {

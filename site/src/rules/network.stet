@@ -192,11 +192,12 @@ pub fn Network.earliest_tower(self) -> (Size, Count)? {
   earliest
 }
 
-// The links that the first front to reach a spot came along, from that spot back to a push.
+// The links that the first front to reach a spot came along, from that spot back to a hand.
 pub fn Network.route_to(self, spot: Size) -> List<Size> {
   beats = @beats()
   var route = List<Size>(), here = spot
-  while @links.find_where(link => link.toppled(@roles, beats) == here) is some(line) {
+  while beats[here] != @hand_at(here)
+      and @links.find_where(link => link.toppled(@roles, beats) == here) is some(line) {
     route.push(line)
     here = if @links[line].to == here { @links[line].from } else { @links[line].to }
   }

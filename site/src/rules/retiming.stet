@@ -1,5 +1,6 @@
 // Puts the question of whether detours can bring the towers close as one about a timetable. Its
-// events are the run's spots, and then one more, which is the fall of the first tower.
+// events are the run's spots, then the fall of the first tower, and then the start, which the hands
+// count from.
 import ./design { Design }
 import ./lengthening { is_no_longer, is_timing, only_delays }
 import ./network { Count, Link, Network, Role, departure }
@@ -57,23 +58,25 @@ pub fn Leeway.demands(self, spread: Count) -> Demands {
 
   latest: List<Count> = @slowest.map(beat => beat else 0)
   Demands {
-    latest: latest + [latest.max() else 0],
-    causes: causes_in(@shortest, @slowest) + [[]],
+    latest: latest + [latest.max() else 0, 0],
+    causes: causes_in(@shortest, @slowest) + [[], []],
     limits: limits_in(@longest, @slowest, spread),
   }
 }
 
-// Every spot but a push is set off along one of its lines, which can't be made any shorter.
+// A spot is set off by its hand, or along one of its lines, which can't be made any shorter. A push
+// that doesn't wait needs no cause.
 fn causes_in(shortest: Network, beats: [Count?]) -> List<List<Cause>> {
   require beats.size == shortest.roles.size
   claim result.size == beats.size
   claim every spot, causes in result { are_causes_of(causes, spot, shortest, beats) }
 
   ways = ways_in(shortest, beats)
-  List.filled_by(beats.size, spot => if shortest.roles[spot] == :push {
-    []
-  } else {
-    ending_at(ways, spot)
+  start = beats.size + 1
+  List.filled_by(beats.size, spot => match shortest.hand_at(spot) {
+    none => ending_at(ways, spot)
+    some(0) => []
+    some(wait) => ending_at(ways, spot) + [Cause { source: start, beats: wait }]
   })
 }
 

@@ -1,4 +1,4 @@
-import ./choices { Room, Tangle, every_choice, lattice, ring }
+import ./choices { Room, Tangle, every_choice, lattice, ring, waiting_ring }
 
 fn expect_the_fewest(start: Design, spread: Count) {
   fewest = every_choice(start).filter(it => it.0 <= spread).map(it => it.1).min()
@@ -15,6 +15,11 @@ test "no choice that brings the towers as close takes fewer dominoes" (
 test "nor does any where fronts race round a ring" {
   set_time_limit(120s)
   for seed in 0..600 { expect_the_fewest(ring(seed), seed % 2) }
+}
+
+test "nor where hands race the fronts" {
+  set_time_limit(120s)
+  for seed in 0..600 { expect_the_fewest(waiting_ring(seed), seed / 5 % 2) }
 }
 
 // One ring in thousands is like these, where the search's first try isn't the answer.

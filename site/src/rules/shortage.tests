@@ -1,4 +1,4 @@
-import ./choices { Room, Tangle, every_choice, lattice }
+import ./choices { Room, Tangle, every_choice, lattice, waiting_ring, with_waits }
 import ./models { link }
 import ./network { Network, at_once }
 
@@ -62,6 +62,17 @@ test "where lines meet again, the room is enough, and some line is named if any 
   design = tangle.design()
   expect can_come_together(widened(design, of(design)))
   expect can_come_together(design.straightened()) or of(design).sum() > 0
+}
+
+test "the room that's asked for goes by the waits" {
+  pair =
+    Design(at_once([:push, :push, :tower, :tower], [link(0, 2, 81), link(1, 3, 41)]), [5, 7], 0, 0)
+  expect [0, 13, 40, 250].map(wait => of(with_waits(pair, [(1, wait)])))
+    == [[0, 33], [0, 20], [0, 0], [205, 0]]
+  for seed in 0..300 {
+    design = waiting_ring(seed)
+    expect can_come_together(widened(design, of(design)))
+  }
 }
 
 test "the lines are named in one sentence" {
