@@ -55,13 +55,14 @@ pub fn Layout.with_detours_of(self, drawn: Plan) -> Layout {
   laid
 }
 
-// Whether the numbers have the plan's box, its spots and its joins, and each track's own count and
-// room.
+// Whether the numbers have the plan's box, its spots, its waits and its joins, and each track's own
+// count and room.
 pub spec fn is_true_to(laid: Layout, drawn: Plan) -> Bool {
   straight = laid.design.straight
   laid.design.box == drawn.supplies.box
     and laid.design.tower_pieces == drawn.supplies.tower_pieces
     and straight.roles == drawn.spots.map(spot => spot.role)
+    and straight.waits == drawn.spots.map(spot => drawn.supplies.beats_in(spot.wait))
     and straight.links.size == drawn.lines.size
     and laid.tracks.size == drawn.lines.size
     and every i, line in drawn.lines {
@@ -92,7 +93,7 @@ fn gap_of(drawn: Plan) -> F64 {
 fn network_of(drawn: Plan, tracks: [Track]) -> Network {
   Network {
     roles: drawn.spots.map(spot => spot.role),
-    waits: drawn.spots.map(_ => 0),
+    waits: drawn.spots.map(spot => drawn.supplies.beats_in(spot.wait)),
     links: List.filled_by(tracks.size, i => Link {
       from: drawn.lines[i].from,
       to: drawn.lines[i].to,

@@ -20,6 +20,16 @@ test "a line's count follows the spacing and the size of the floor" {
   expect straight_pieces(one_line(Supplies { floor_cm: 480 })) == 79
 }
 
+test "a wait is laid out in the beats of today's trial, and changes no count" {
+  (supplies, beats) = each((Supplies {}, 40), (Supplies { trial_seconds: 1.45 }, 32))
+  var drawn = one_line(supplies)
+  drawn.set_wait(0, 1.60)
+  for design in [Layout(drawn).design, sketched(drawn).design] {
+    expect design.network().beats() == [some(Count(beats)), some(Count(beats + 40))]
+    expect design.tally() == Layout(one_line(supplies)).design.tally()
+  }
+}
+
 test "a line stops at the foot of a tower" {
   var drawn = one_line(Supplies {})
   drawn.place(at(each(200.0, 1200.0), 600), :tower)

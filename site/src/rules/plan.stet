@@ -2,7 +2,7 @@
 import json { Json }
 import ./curve
 import ./network { Count, Role }
-import ./supplies { Supplies }
+import ./supplies { Supplies, Wait }
 import ./vector { Area, Vector }
 
 // A drawing is in units of its own, so that it can be fitted to a floor of any size.
@@ -31,7 +31,9 @@ pub fn Point.new(near: Vector) -> Point {
 pub fn Point.vector(self) -> Vector { Vector { x: F64(@x), y: F64(@y) } }
 
 // Towers and lines each have a number, which stays the same when others are erased.
-pub data Spot { at: Point, role: Role = :joint, tower_number: Count = 0 }
+pub data Spot { at: Point, role: Role = :joint, tower_number: Count = 0, wait: Wait = 0.00 }
+  where role == :push or wait == 0.00
+
 pub data Line { number: Count, from: Size, to: Size, bends: List<Point>, detour: Count = 0 }
 
 // A rectangle where the floor isn't free, from its top left corner to its bottom right.
@@ -164,6 +166,12 @@ pub fn Plan.place(edit self, point: Vector, role: Role) {
   if @spots[spot].role == role { return }
   number = if role == :tower { lowest_unused(@spots.map(it => it.tower_number)) } else { 0 }
   @spots[spot] = Spot { at: @spots[spot].at, role, tower_number: number }
+}
+
+pub fn Plan.set_wait(edit self, push: Size, wait: Wait) {
+  require push < @spots.size and @spots[push].role == :push
+
+  @spots[push].wait = wait
 }
 
 pub fn Plan.set_detours(edit self, detours: [Count]) {

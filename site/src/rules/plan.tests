@@ -230,3 +230,39 @@ test "a plan that was saved before there was furniture is read" {
   expect text.contains(`"furniture":[],`)
   expect json.try_decode<Plan>(text.replace(`"furniture":[],`, "")) == one_line()
 }
+
+fn waiting_line() -> Plan {
+  var plan = one_line()
+  plan.set_wait(0, 1.25)
+  plan
+}
+
+test "a wait stays with its push, whichever is dropped on the other, the push or a line" {
+  var plan = waiting_line()
+  _ = plan.draw([at(200, 200), at(1200, 200)])
+  (moved, to) = each((0, at(200, 200)), (0, at(700, 200)), (2, at(200, 600)), (0, at(200, 900)))
+  plan.move_spot(Size(moved), to)
+  plan.join(Size(moved))
+  plan.place(to, :push)
+  expect plan.spots.filter(it => it.role == :push).map(it => (it.at.vector(), it.wait))
+    == [(to, Wait(1.25))]
+}
+
+test "a wait is gone once its push is erased or made a tower" {
+  var plan = waiting_line()
+  if each(true, false) { plan.erase_spot(0) } else { plan.place(at(200, 600), :tower) }
+  plan.place(at(200, 600), :push)
+  expect plan == one_line()
+}
+
+test "a wait is saved, and a plan that was saved before there were any has none" {
+  text = json.encode(waiting_line())
+  expect json.try_decode<Plan>(text) == waiting_line()
+  before = text.replace(`,"wait":1.25`, "").replace(`,"wait":0.00`, "")
+  expect not before.contains("wait") and json.try_decode<Plan>(before) == one_line()
+}
+
+test "a saved plan isn't read if a wait is out of range, or isn't a push's" {
+  (was, now) = each(("1.25", "10.01"), ("1.25", "-1.00"), ("push", "tower"))
+  expect json.try_decode<Plan>(json.encode(waiting_line()).replace(was, now)) is none
+}
