@@ -34,6 +34,7 @@ The brief leaves these open, so they were decided here.
 - Where two lines, as drawn, run less than one spacing apart, middle to middle, the stretch is striped and one warning names them all. So are two parts of one line that are more than four spacings apart along it. Whatever is within four spacings of a marked crossing, or of a spot where both end, is left out. Two parts of one line both end at a spot only if the line is a loop. The mark changes no count, time or suggestion.
 - A detour winds over clear floor, however far from its line, and may pass its tower and come to it from another side. It turns no tighter than two spacings in radius. It keeps two spacings from towers and other dominoes, middle to middle, and one from walls, unless it's leaving a place where its line was drawn nearer. The whole of each domino keeps one spacing from furniture, or at least its middle does where the line was drawn close by.
 - The floor is shared out from the drawing alone, so stretching one line never moves or shortens another's detour. The lines that need room to bring the towers together get it first, then every line gets at least what plain loops beside it would hold, and the rest is handed round. The box makes no difference. If a change takes a detour's place, the detour goes another way, or is shortened, and then the page says so.
+- That's done as if no push waited, so trying a wait or a new trial moves no domino. The exception is where that sharing would keep the towers apart, and giving room first to the lines that need it with the waits brings them together. Then the floor is shared that way, which can reshape or shorten a detour.
 - Furniture is part of the run. A piece is cut off at the walls, and isn't made if it's then under 5 cm either way. One that's moved keeps its size and stops at the walls. Where pieces overlap, Move and Erase take the latest.
 - A line, a push or a joint is on furniture if its middle is within half a spacing of it, and a tower is if any of its mat is. It's marked there, with one warning, which changes no count or time. A push that has no lines is called "a push".
 - You can draw or stretch past what the box holds, and the page says how many you're short. Only suggestions are held to the box.
@@ -54,7 +55,7 @@ The brief leaves these open, so they were decided here.
 - A line keeps its share of the floor even while it's empty. So a line can't be stretched into another's share, and any change to the drawing can reshape a detour, or shorten one that was stretched beyond what the towers need.
 - On a crowded floor, a line may fall back to a row of plain loops, so as to have no less room than saved runs count on. That can take floor that another line needs.
 - Where lines meet again, the room that's asked for is enough, but less might do.
-- While the drawing is dragged, the floor is shared out only until its detours fit. So a detour that was stretched by hand can, rarely, take another shape or be shortened when you let go. On the largest floor, detours of thousands of dominoes make a drag about three times as slow as it was with plain loops, and letting go can take a third of a second.
+- While the drawing is dragged, the floor is shared out only until its detours fit. So a detour that was stretched by hand, or is on a floor that's shared by the waits, can, rarely, take another shape or be shortened when you let go. On the largest floor, detours of thousands of dominoes make a drag about three times as slow as it was with plain loops, and letting go can take a third of a second.
 
 ## The rules that it keeps
 

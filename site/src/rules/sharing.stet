@@ -1,8 +1,9 @@
 // Shares out the floor among the lines, for their detours. This goes by the drawing alone, and a
 // line keeps its share even while it's empty, so stretching one line never takes room from another.
+// The waits have a say only where the towers couldn't fall together otherwise.
 import ./design { Design }
 import ./ground { Ground }
-import ./network { Count, Network }
+import ./network { Count, Network, at_once }
 import ./retiming
 import ./track { Track }
 import ./winding { Towers, Winder }
@@ -17,10 +18,37 @@ const least_spare_loop = 8
 // that's on the floor.
 pub data Site { tracks: List<Track>, towers: List<Towers>, ground: Ground, straight: Network }
 
-// No line gets less room than its bays have. It gives them up for longer sweeps, unless that would
-// leave it short. If `enough` has a count for each line, this stops as soon as there's room for
-// those.
+// The floor is shared as if no push waited, so that trying a wait or a new trial moves no domino,
+// unless it takes another sharing to bring the towers together. If `enough` has a count for each
+// line, this stops as soon as there's room for those.
 pub fn share_out(site: Site, enough: List<Count>?) -> List<Track> {
+  claim result.size == site.tracks.size
+
+  run = site.straight
+  usual = share_for(site, at_once(run.roles, run.links), enough)
+  hands = List.filled_by(run.roles.size, spot => run.hand_at(spot)).filter_map(it => it)
+  if hands.min() == hands.max() or will_do(usual, run, enough) { return usual }
+  by_waits = share_for(site, run, enough)
+  if will_do(by_waits, run, enough) { by_waits } else { usual }
+}
+
+fn will_do(tracks: [Track], straight: Network, enough: List<Count>?) -> Bool {
+  rooms = tracks.map(it => it.room())
+  are_enough(rooms, enough) or retiming.soonest(Design(straight, rooms, 0, 0), 0) is not none
+}
+
+fn are_enough(rooms: [Count], enough: List<Count>?) -> Bool {
+  some(counts) = enough else return false
+  for line, count in counts {
+    if rooms[line] < count { return false }
+  }
+
+  true
+}
+
+// The lines that need room in the run `straight` get it first. No line gets less room than its bays
+// have. It gives them up for longer sweeps, unless that would leave it short.
+fn share_for(site: Site, straight: Network, enough: List<Count>?) -> List<Track> {
   claim result.size == site.tracks.size
 
   least = site.tracks.map(it => it.room())
@@ -29,7 +57,7 @@ pub fn share_out(site: Site, enough: List<Count>?) -> List<Track> {
   // The room that's seen to before the margins, for lines that were left short by those.
   var assured = List<Count>.filled(least.size, 0)
   loop {
-    var shares = with_needs_met(site, keeps_bays)
+    var shares = with_needs_met(site, straight, keeps_bays)
     needy = shares.winders.map(it => not it.track.branches.is_empty())
     shares.enough = enough
     _ = shares.grow_to(assured)
@@ -49,14 +77,14 @@ pub fn share_out(site: Site, enough: List<Count>?) -> List<Track> {
 
 // Short lines have the fewest ways to go, so they choose first. If that leaves some lines without
 // the room that they need, it's tried again with those at the front.
-fn with_needs_met(site: Site, keeps_bays: [Bool]) -> Shares {
+fn with_needs_met(site: Site, straight: Network, keeps_bays: [Bool]) -> Shares {
   order =
     List.filled_by(site.tracks.size, i => Size(i)).sorted_by(it => site.tracks[it].points.size)
   var shares = Shares(site, keeps_bays, order)
-  missing = shares.meet_needs(site.straight)
+  missing = shares.meet_needs(straight)
   if missing.sum() == 0 { return shares }
   var again = Shares(site, keeps_bays, order.sorted_by(line => missing[line] == 0))
-  if again.meet_needs(site.straight).sum() < missing.sum() { again } else { shares }
+  if again.meet_needs(straight).sum() < missing.sum() { again } else { shares }
 }
 
 // The lines take their turns in `order`.
@@ -80,12 +108,7 @@ fn Shares.new(site: Site, keeps_bays: [Bool], order: [Size]) -> Shares {
 }
 
 fn Shares.has_enough(self) -> Bool {
-  some(enough) = @enough else return false
-  for line, count in enough {
-    if @winders[line].room < count { return false }
-  }
-
-  true
+  @enough is not none and are_enough(@winders.map(it => it.room), @enough)
 }
 
 // Gives the lines that end up short.

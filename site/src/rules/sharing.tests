@@ -1,6 +1,6 @@
 import ./advice { advise }
 import ./layout { Layout }
-import ./sketches { fork_to, plain_run }
+import ./sketches { fork_to, plain_run, three_hands, with_random_waits }
 import ./supplies { Supplies }
 import ./vector { Vector }
 
@@ -55,4 +55,35 @@ test "a hemmed-in line has room to follow when the others are held back by hand"
   }
 
   expect kept >= 33
+}
+
+// With these waits the towers fall at beats 74, 129 and 96. Without them, line A's is the last.
+test "a line that needs room only because of the waits gets it, and keeps it during a drag" {
+  bare = three_hands(57, Supplies { spacing_mm: 35 })
+  waiting = with_random_waits(bare, 57, 400)
+  expect Layout(bare).design.rooms[0] < 55
+  expect advise(Layout(waiting).design).suggestion.map(it => it.detours) == [55, 0, 33]
+  taken = waiting.with_detours([55, 0, 33])
+  (quick, full) = (layout.sketched(taken), Layout(taken))
+  for line, detour in [55, 0, 33] {
+    expect quick.design.detours[line] == detour
+    expect quick.tracks[line].pieces(detour) == full.tracks[line].pieces(detour)
+  }
+}
+
+test "waits move no domino, unless that's what brings the towers together" {
+  set_time_limit(120s)
+  var moved = 0, apart = 0
+  for seed in 0..200 {
+    bare = three_hands(seed, Supplies { box: 9000, spacing_mm: 35 })
+    (before, after) = (Layout(bare), Layout(with_random_waits(bare, seed, 400)))
+    obstacle = advise(after.design).obstacle
+    if obstacle is not none { apart += 1 }
+    if after.tracks == before.tracks { continue }
+    unmoved = Design(after.design.straight, before.design.rooms, 9, 9000)
+    expect obstacle is none and advise(unmoved).obstacle == some(:floor)
+    moved += 1
+  }
+
+  expect moved >= 5 and 0 < apart <= 20
 }

@@ -4,7 +4,7 @@ import ./curve
 import ./models { SmallCount, SmallSpot }
 import ./network { Role }
 import ./plan { Plan }
-import ./supplies { Supplies }
+import ./supplies { Hundredths, Supplies, Wait }
 import ./vector { Vector }
 
 pub type Bow = Int where -2 <= it <= 2
@@ -90,6 +90,32 @@ pub fn plain_run(seed: Int, supplies: Supplies) -> Plan {
   }
 
   fork_to(towers, supplies, fork: fork)
+}
+
+// Three straight lines across the floor, each from a push of its own to a tower.
+pub fn three_hands(seed: Int, supplies: Supplies) -> Plan {
+  var rng = random.new(u64(seed)), drawn = Plan(supplies)
+  for down in [200, 600, 1000] {
+    push = at((150 + rng.below(900), down - 80 + rng.below(161)))
+    tower = at((1500 + rng.below(801), down - 80 + rng.below(161)))
+    _ = drawn.draw([push, tower])
+    drawn.place(push, :push)
+    drawn.place(tower, :tower)
+  }
+
+  drawn
+}
+
+// The plan with a wait of up to so many hundredths for each push.
+pub fn with_random_waits(take drawn: Plan, seed: Int, most: Int) -> Plan {
+  var rng = random.new(u64(seed))
+  for spot in 0..drawn.spots.size {
+    if drawn.spots[spot].role == :push {
+      drawn.set_wait(spot, Wait(Hundredths.units(rng.below(most + 1))))
+    }
+  }
+
+  drawn
 }
 
 // Up to six wandering lines, some of which fork from others, on a floor of any size.
