@@ -72,7 +72,7 @@ aside p { margin: 0 }
   html, body { background: none }
   .app { padding: 0; print-color-adjust: exact }
   main, .app .floor { display: block }
-  .app :is(.toolbar, .palette-tools, .hint, .timeline, .proposed, .aim, .zoomable-buttons, .trial) { display: none }
+  .app :is(.toolbar, .palette-tools, .hint, .timeline, .proposed, .aim, .ring, .zoomable-buttons, .trial) { display: none }
   aside { grid-template-columns: minmax(0, 1fr) auto; align-items: start; margin-block: 12px }
   aside .panel { break-inside: avoid }
 }

@@ -23,7 +23,7 @@ pub fn places(tab: BrowserTab, line: Int) -> List<Vector> {
 pub fn clip_beats(tab: BrowserTab, line: Int) -> (Int, Int) {
   style = tab.attribute(css(".lane[data-line='{line}'] .clip"), "style") else panic("no clip")
   span = tab.attribute("Scrub", "max")?.to_float() else panic("no ruler")
-  percents = style.split(' ').list().filter_map(word => word.cut('%').0.to_float())
+  percents = ["left: ", "width: "].filter_map(name => style.cut_text(name).1?.cut('%').0.to_float())
   beats = percents.map(percent => (percent * span / 100.0).round().to_int_clamped())
   (beats[0], beats[0] + beats[1])
 }

@@ -11,12 +11,12 @@ pub table Pace | label: Str | factor: F64 {
 // How many beats a tower takes to come down, in the picture.
 pub const collapse_beats = 12
 
-// In beats since the push.
+// In beats since the start.
 pub var position = 0.0
 pub var is_playing = false
 pub var pace = Pace.real
 
-// At the very start, the push hasn't been given yet, so nothing is down.
+// At the very start, no push has been given yet, so nothing is down.
 pub live moment = if @position == 0.0 { -1.0 } else { @position }
 pub live beat = @moment.floor().to_int_clamped()
 

@@ -12,7 +12,7 @@ import ../rules/plan { Plan }
 import ../rules/report { LineReport }
 import ../rules/shortage { Shortage }
 import ../rules/squeezes
-import ../rules/supplies { Supplies }
+import ../rules/supplies { Supplies, Wait }
 import ../rules/sweep
 import ../rules/verdict
 import ../rules/words
@@ -44,6 +44,7 @@ live bare = @saved.straightened()
 live bare_layout = layout.measured(@bare)
 
 pub live saved_layout = @bare_layout.with_detours_of(@saved)
+pub live saved_beats = @saved_layout.design.network().beats()
 pub live saved_lines = report.lines(@saved, @saved_layout.design)
 pub live advised = advice.advise(@saved_layout.design)
 
@@ -120,6 +121,12 @@ fn tell_of_shortening(wanted: Plan, fitted: Plan) {
 pub fn resupply(entered: Supplies) {
   var plan = copy @saved
   plan.supplies = entered
+  commit(plan)
+}
+
+pub fn set_wait(push: Size, wait: Wait) {
+  var plan = copy @saved
+  plan.set_wait(push, wait)
   commit(plan)
 }
 

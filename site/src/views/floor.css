@@ -29,6 +29,7 @@ svg { display: block; width: 100%; cursor: crosshair; touch-action: none; user-s
 .stripe { fill: var(--alarm); opacity: 0.7 }
 .aim { fill: none; stroke: var(--floor-ink); stroke-width: 4; stroke-dasharray: 9 7 }
 .tool-erase .aim { stroke: var(--alarm) }
+.ring { fill: none; stroke: var(--ring); stroke-width: 14 }
 .invitation { font-size: 64px; font-weight: 650; text-anchor: middle; fill: var(--floor-ink); opacity: 0.55 }
 
 .ground { fill: var(--floor) }

@@ -10,6 +10,7 @@ import ./floor_spot
 import ./lettering
 import ./palette
 import ./shapes
+import ./waits
 
 const tile_cm = 20.0
 
@@ -90,6 +91,9 @@ view Picture() {
         cy={aim.at.y}
         r={if aim.thing is :spot(_) { 42.0 } else { 26.0 }}
       />
+    }
+    if waits.ringed is some(at) {
+      <circle class="ring" cx={at.x} cy={at.y} r="31"/>
     }
     if store.shown.spots.is_empty() {
       <text class="invitation" x={plan.width / 2.0} y={plan.depth / 2.0}>

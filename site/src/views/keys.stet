@@ -56,7 +56,7 @@ pub view Help() {
         </li>
         <li>
           <b>"Stretch the early clips, "</b>
-          "or use the suggested detours, until the dashed gold lines are one."
+          "or use the suggested detours, until the dashed gold lines are one. If two of you push, one can wait instead, which takes no dominoes."
         </li>
         <li>
           <b>"Print it and build it. "</b>"Keep the trial's spacing, and count out each line."

@@ -21,8 +21,13 @@ task follow_the_window {
 }
 
 pub fn caption(spot: Spot, falls_at: Count?) -> Text {
+  if spot.role != :tower {
+    wait = store.supplies.beats_in(spot.wait)
+    return if wait == 0 { "Push" } else { "Push after {words.time(store.supplies, wait)}" }
+  }
+
   when = if falls_at is some(beat) { words.time(store.supplies, beat) } else { "never falls" }
-  if spot.role == :tower { "Tower {spot.tower_number} · {when}" } else { "Push" }
+  "Tower {spot.tower_number} · {when}"
 }
 
 // What follows a line's name on its tag.

@@ -15,7 +15,7 @@ pub table label(tool: Tool) -> Str {
 pub table hint(tool: Tool) -> Str {
   :draw      => "Drag to draw a line. Start on another line for a fork, or end on one for a meeting point."
   :move      => "Drag a tower, a joint, a line or furniture, or the floor once you zoom in. Drop an end on a line to join them."
-  :push      => "Tap where the run starts. If there are several pushes, they're all given at once."
+  :push      => "Tap where the run starts. Under the timeline, you can say how long each hand waits."
   :tower     => "Tap the end of a line to build a tower there. A tower falls, and sets off nothing more."
   :furniture => "Drag out a rectangle where the floor isn't free. Detours keep off it."
   :erase     => "Tap a line, a tower, a push or furniture to take it away. Erasing a joint takes its lines too."

@@ -5,6 +5,7 @@ import ../state/store
 import ./clip { Lane, percent }
 import ./line_bar { LineBar }
 import ./transport { Transport }
+import ./waits { Waits }
 
 // How many beats the timeline is wide. There's room on the right for a clip's label.
 live span = if gesture.drag is some(:stretch(held)) {
@@ -45,6 +46,7 @@ pub view Timeline() {
         </div>
       </div>
     }
+    <Waits/>
   </section>
 }
 
