@@ -170,6 +170,11 @@ pub fn Plan.place(edit self, point: Vector, role: Role) {
 
 pub fn Plan.set_wait(edit self, push: Size, wait: Wait) {
   require push < @spots.size and @spots[push].role == :push
+  claim @lines == old @lines and @furniture == old @furniture and @supplies == old @supplies
+  claim @spots.size == (old @spots).size
+  claim every i, spot in old @spots {
+    @spots[i] == if i == push { Spot { ..spot, wait } } else { spot }
+  }
 
   @spots[push].wait = wait
 }

@@ -15,7 +15,10 @@ pub fn is_built_as_offered(drawn: Plan) -> Bool {
   saved = fitted(taken)
   prove identical(saved, taken)
   built = Layout(saved).design
-  saved == taken and built == offered and built.tally().needed() <= drawn.supplies.box
+  saved == taken
+    and saved.spots == drawn.spots
+    and built == offered
+    and built.tally().needed() <= drawn.supplies.box
 }
 
 // A line's dominoes are placed from its track and its detour, and from nothing else.

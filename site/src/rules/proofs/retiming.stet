@@ -40,15 +40,19 @@ spec fn has_every_way(ways: [Limit], run: Network, beats: [Count?]) -> Bool {
   }
 }
 
-spec fn has_cause(causes: [Cause], source: Size, beats: Int) -> Bool {
+spec fn has_cause(causes: [Cause], source: Int, beats: Int) -> Bool {
   any cause in causes { cause.source == source and cause.beats == beats }
 }
 
 spec fn are_causes_of(causes: [Cause], spot: Size, run: Network, beats: [Count?]) -> Bool {
-  if spot >= run.roles.size or run.roles[spot] == :push { return causes.is_empty() }
+  if spot >= run.roles.size { return causes.is_empty() }
+  (is_push, wait, start) = (run.roles[spot] == :push, run.waits[spot], beats.size + 1)
+  if is_push and wait == 0 { return causes.is_empty() }
   (every cause in causes {
     is_way(Limit { early: cause.source, late: spot, beats: cause.beats }, run, beats)
+      or (is_push and cause.source == start and cause.beats == wait)
   })
+    and (if is_push { has_cause(causes, start, wait) })
     and every link in run.links {
       (if link.to == spot and sets_off(run.roles, beats, link.from) {
         has_cause(causes, link.from, link.pieces + 1)
@@ -78,8 +82,10 @@ spec fn are_limits_of(limits: [Limit], run: Network, beats: [Count?], spread: Co
 
 spec fn are_for(wanted: Demands, leeway: Leeway, spread: Count) -> Bool {
   first = leeway.slowest.size
-  wanted.latest.size == first + 1
+  wanted.latest.size == first + 2
     and wanted.causes[first].is_empty()
+    and wanted.causes[first + 1].is_empty()
+    and wanted.latest[first + 1] == 0
     and are_limits_of(wanted.limits, leeway.longest, leeway.slowest, spread)
     and every spot in 0..first {
       wanted.latest[spot] == (leeway.slowest[spot] else 0)
@@ -116,7 +122,7 @@ proof fn misses_no_run(wanted: Demands, leeway: Leeway, spread: Count, run: Netw
   has_a_timetable(wanted, leeway, spread, run, run.beats(), first)
 }
 
-// The timetable is the run's own beats, and then that of its first tower.
+// The timetable is the run's own beats, then that of its first tower, and then the start.
 proof fn has_a_timetable(
   wanted: Demands,
   leeway: Leeway,
@@ -130,7 +136,7 @@ proof fn has_a_timetable(
   claim any times: List<Count> { wanted.are_met_by(times) }
 
   only_delays(run, beats, leeway.longest, leeway.slowest)
-  times: List<Count> = beats.map(beat => Count(beat else 0)) + [first]
+  times: List<Count> = beats.map(beat => Count(beat else 0)) + [first, 0]
   prove every spot in 0..beats.size { times[spot] == (beats[spot] else 0) }
   prove every event in 0..times.size { timetable.is_caused(wanted.causes[event], times, event) }
 
@@ -168,7 +174,10 @@ proof fn keeps_the_timetable(
   prove every link in run.links { network.is_settled(run.roles, planned, link) }
   prove every spot in 0..beats.size {
     every cause in wanted.causes[spot] {
-      if times[cause.source] + cause.beats <= times[spot] { network.has_cause(run, planned, spot) }
+      if times[cause.source] + cause.beats <= times[spot] {
+        network.has_cause(run, planned, spot)
+          or (run.roles[spot] == :push and times[spot] == run.waits[spot])
+      }
     }
   }
 
