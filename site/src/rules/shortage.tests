@@ -28,7 +28,8 @@ test "on lines that only fork, no less room would do, by trying every choice" (
   pieces: [Room; 5],
   rooms: [Room; 5],
 ) {
-  design = forked(pieces.map(it => Count(it * 2)), rooms.map(it => Count(it)))
+  drawn = forked(pieces.map(it => Count(it * 2)), rooms.map(it => Count(it)))
+  design = with_waits(drawn, [(0, each(0, 7))])
   more = of(design)
   expect every_choice(widened(design, more)).any(it => it.0 == 0)
   for line in 0..5 {
