@@ -48,22 +48,24 @@ The brief leaves these open, so they were decided here.
 ## Limits
 
 - Sharp bends aren't marked, unless they bring two parts of the line too close, as above. They're counted and timed like any others.
-- A suggestion prefers an early finale to the fewest dominoes. It leaves the last tower's time alone when it can, and where lines meet again, that may use more of the box than it has to.
+- A suggestion prefers an early finale to the fewest dominoes. It leaves the last tower's time alone when it can, and where lines meet again or lead to a push that waits, that may use more of the box than it has to.
 - The keyboard doesn't draw. It can set detours and waits, take the advice and play the run, but drawing, moving, placing and erasing need a mouse, a pen or a finger.
 - A detour is made of hairpins, which go out from the line and from each other, and at most one swing past each of its towers. The page takes the longest that it finds, one after another, so it doesn't find every way. Of 500 plain runs with a fork and three towers, it brings about 96% together at a spacing of 25, and 89% at 35.
 - A line of under ten dominoes may have no detour. A hairpin needs a lane eight spacings wide, and may miss a gap that's only a little wider. A swing needs about seven spacings from the middle of its tower to the next line, on the usual floor. A detour never crosses a line or goes right round anything, and doesn't leave from within a spacing of furniture.
 - A line keeps its share of the floor even while it's empty. So a line can't be stretched into another's share, and any change to the drawing can reshape a detour, or shorten one that was stretched beyond what the towers need.
 - On a crowded floor, a line may fall back to a row of plain loops, so as to have no less room than saved runs count on. That can take floor that another line needs.
-- Where lines meet again, the room that's asked for is enough, but less might do.
+- Where lines meet again or lead to a push that waits, the room that's asked for is enough, but less might do.
 - While the drawing is dragged, the floor is shared out only until its detours fit. So a detour that was stretched by hand, or is on a floor that's shared by the waits, can, rarely, take another shape or be shortened when you let go. On the largest floor, detours of thousands of dominoes make a drag about three times as slow as it was with plain loops, and letting go can take a third of a second.
 
 ## The rules that it keeps
 
-These are proved for any drawing, given the count and the room that the geometry measures for each line. The files are in site/src/rules. The claims are about calls that return, so they don't say that a search ends or that nothing overflows. No claim covers what a view draws.
+These are proved for any drawing, given the count and the room that the geometry measures for each line. They hold for any waits. The files are in site/src/rules. The claims are about calls that return, so they don't say that a search ends or that nothing overflows. No claim covers what a view draws.
 
 | Rule | What's proved | Where |
 |-|-|-|
-| Each domino falls at most once, from whichever front reaches it first | A joint or a tower falls just when the first front gets there. A line's domino falls at the earlier of the two fronts' arrivals, is never counted for both, and never stands up again as time goes on. A line's fronts are at just the dominoes that fall on that beat, and the clip of a line that falls ends with its last domino. | network.stet, sweep.stet |
+| Each domino falls at most once, from whichever front reaches it first | A joint or a tower falls just when the first front gets there. A push falls when its hand comes or a front gets there, whichever is first, and nothing falls before the first hand. A line's domino falls at the earlier of the two fronts' arrivals, is never counted for both, and never stands up again as time goes on. A line's fronts are at just the dominoes that fall on that beat, and the clip of a line that falls ends with its last domino. | network.stet, sweep.stet, lengthening.stet |
+| The hand comes to the nearest beat | Each push is timed from its own wait and today's trial. Its hand is less than half a beat early, or at most half a beat late. | supplies.stet, layout.stet |
+| A wait takes no domino, and no suggestion changes one | Setting a wait changes nothing else in the plan, and the total below has no part for waits. Taking the advice leaves every spot as it was, wait included. That a wait changes no line's count as it's drawn is only tested. | plan.stet, design.stet, taking.stet |
 | The counts add up exactly | The total is every line's count, plus the pushes, joints and towers, and each of those parts is right too. The total and the spare dominoes make up the box, or else the shortfall is the difference. A line is laid out with as many dominoes as it's counted for, detour included, and is listed once with that count. | design.stet, layout.stet, track.stet, report.stet |
 | Suggested detours never need more than the box holds | The whole run with a suggestion fits the box, and the suggestion changes only detours. No detour is longer than the room that was measured for it. The plan that "Use these detours" makes is laid out as the very run that was offered. | advice.stet, taking.stet, and two claims in ../state/store.stet |
 | Stretching one line never moves or shortens another's detour | If two plans differ only in their detours, every line has the same track in both, and a line whose own detour is the same in both keeps as much of it. Its dominoes are placed from those two things alone. | taking.stet, layout.stet |
@@ -75,8 +77,9 @@ These are proved for any drawing, given the count and the room that the geometry
 
 These are only tested:
 
-- **That when the page says without "up to" how many more dominoes the towers need, no fewer would do,** and that where they can't be brought together, the closest that they can come is still suggested. On small runs, whether they fork or meet again, these are compared with trying every choice. On large ones, the shortfall is compared with a search that has no limit. With dozens of lines the page's search can stop early, and then the "up to" may be too high, or a suggestion may leave the towers further apart than it has to. The limit never makes it blame the floor.
+- **That when the page says without "up to" how many more dominoes the towers need, no fewer would do,** and that where they can't be brought together, the closest that they can come is still suggested. On small runs, whether they fork or meet again, and with or without waits, these are compared with trying every choice. On large ones, the shortfall is compared with a search that has no limit. With dozens of lines the page's search can stop early, and then the "up to" may be too high, or a suggestion may leave the towers further apart than it has to. The limit never makes it blame the floor.
 - That your own detours are kept.
+- That waits leave the floor shared as it was, unless another sharing brings the towers together, and that a wait is saved and moves with its push.
 - That where lines only fork, no figure for room could be lower. On small runs that's compared with trying every choice.
 - The geometry: turning strokes into lines and counts, sharing out the floor, and keeping detours evenly spaced, gently turned, on the floor, off the furniture, and clear of towers and each other. A slow check measures every domino against every other, on random drawings.
 - That no line has less room than it had with plain loops, so that a saved run opens as it was. That's checked each time that the floor is shared out, too.
@@ -89,7 +92,7 @@ These are only tested:
 - Turning beats into seconds, the count of dominoes that are down, and what a line that does fall is said to set off or topple. Those last two and the fall times are compared with a slow model that topples one domino at a time.
 - All that the page shows and does, which includes handing the right plan to each rule. Page tests read back the figures, the lists, the marks, the clips and the drawn dominoes, and try interrupted drags, bad entries, a second tab and full storage.
 
-Two things are checked as the page runs: that a saved plan's lines end at real spots and its measurements are in range, when it's read, and that a run's links and a timetable's demands refer to real spots, when they're made.
+Two things are checked as the page runs: that a saved plan's lines end at real spots, its measurements and waits are in range and only its pushes wait, when it's read, and that a run's links and a timetable's demands refer to real spots, when they're made.
 
 The sound isn't tested, and nor is how a printout is split into sheets.
 
