@@ -65,7 +65,7 @@ These are proved for any drawing, given the count and the room that the geometry
 |-|-|-|
 | Each domino falls at most once, from whichever front reaches it first | A joint or a tower falls just when the first front gets there. A push falls when its hand comes or a front gets there, whichever is first, and nothing falls before the first hand. A line's domino falls at the earlier of the two fronts' arrivals, is never counted for both, and never stands up again as time goes on. A line's fronts are at just the dominoes that fall on that beat, and the clip of a line that falls ends with its last domino. | network.stet, sweep.stet, lengthening.stet |
 | The hand comes to the nearest beat | Each push is timed from its own wait and today's trial. Its hand is less than half a beat early, or at most half a beat late. | supplies.stet, layout.stet |
-| A wait takes no domino, and no suggestion changes one | Setting a wait changes nothing else in the plan, and the total below has no part for waits. Taking the advice leaves every spot as it was, wait included. That a wait changes no line's count as it's drawn is only tested. | plan.stet, design.stet, taking.stet |
+| A wait takes no domino, and no suggestion changes one | Setting a wait changes nothing else in the plan, though the page then shortens a detour if the floor is shared another way and it no longer fits. The total of dominoes has no part for waits. Taking the advice leaves every spot as it was, wait included. That a wait changes no line's count as it's drawn is only tested. | plan.stet, design.stet, taking.stet |
 | The counts add up exactly | The total is every line's count, plus the pushes, joints and towers, and each of those parts is right too. The total and the spare dominoes make up the box, or else the shortfall is the difference. A line is laid out with as many dominoes as it's counted for, detour included, and is listed once with that count. | design.stet, layout.stet, track.stet, report.stet |
 | Suggested detours never need more than the box holds | The whole run with a suggestion fits the box, and the suggestion changes only detours. No detour is longer than the room that was measured for it. The plan that "Use these detours" makes is laid out as the very run that was offered. | advice.stet, taking.stet, and two claims in ../state/store.stet |
 | Stretching one line never moves or shortens another's detour | If two plans differ only in their detours, every line has the same track in both, and a line whose own detour is the same in both keeps as much of it. Its dominoes are placed from those two things alone. | taking.stet, layout.stet |
