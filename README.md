@@ -59,27 +59,31 @@ The brief leaves these open, so they were decided here.
 
 ## The rules that it keeps
 
-These are proved for any drawing, given the count and the room that the geometry measures for each line. They hold for any waits. The files are in site/src/rules. The claims are about calls that return, so they don't say that a search ends or that nothing overflows. No claim covers what a view draws.
+These are proved for any drawing and any waits. The files are in site/src/rules. The proofs share some gaps:
+
+- They start from each line's count and its *room*, which is the longest detour that the page has found for it. Working those out is only tested. A line's room can be less than the real floor would allow, and can change with a wait.
+- They don't cover what's drawn or said on the screen, and don't say that a search ends or that no number overflows.
+- In the advice, "together" leaves out any tower that never falls.
 
 | Rule | What's proved | Where |
 |-|-|-|
-| Each domino falls at most once, from whichever front reaches it first | A joint or a tower falls just when the first front gets there. A push falls when its hand comes or a front gets there, whichever is first, and nothing falls before the first hand. A line's domino falls at the earlier of the two fronts' arrivals, is never counted for both, and never stands up again as time goes on. A line's fronts are at just the dominoes that fall on that beat, and the clip of a line that falls ends with its last domino. | network.stet, sweep.stet, lengthening.stet |
+| Each domino falls at most once, from whichever front reaches it first | A joint or a tower falls just when the first front gets there. A push falls when its hand comes or a front gets there, whichever is first, and nothing falls before the first hand. A line's domino falls when the earlier front reaches it, is never counted for both, and never stands up again. A line's fronts are at just the dominoes that fall on that beat, and the clip of a line that falls ends with its last domino. | network.stet, sweep.stet, lengthening.stet |
 | The hand comes to the nearest beat | Each push is timed from its own wait and today's trial. Its hand is less than half a beat early, or at most half a beat late. | supplies.stet, layout.stet |
-| A wait takes no domino, and no suggestion changes one | Setting a wait changes nothing else in the plan, though the page then shortens a detour if the floor is shared another way and it no longer fits. The total of dominoes has no part for waits. Taking the advice leaves every spot as it was, wait included. That a wait changes no line's count as it's drawn is only tested. | plan.stet, design.stet, taking.stet |
+| A wait takes no domino, and no suggestion changes one | Nothing is added to the total for a wait, and setting one leaves the drawing and the other waits alone. Taking the advice changes no wait. That a wait changes no line's count is only tested, and has an exception: if it leaves a line less room, that line's detour can be shortened. | plan.stet, design.stet, taking.stet |
 | The counts add up exactly | The total is every line's count, plus the pushes, joints and towers, and each of those parts is right too. The total and the spare dominoes make up the box, or else the shortfall is the difference. A line is laid out with as many dominoes as it's counted for, detour included, and is listed once with that count. | design.stet, layout.stet, track.stet, report.stet |
-| Suggested detours never need more than the box holds | The whole run with a suggestion fits the box, and the suggestion changes only detours. No detour is longer than the room that was measured for it. The plan that "Use these detours" makes is laid out as the very run that was offered. | advice.stet, taking.stet, and two claims in ../state/store.stet |
-| Stretching one line never moves or shortens another's detour | If two plans differ only in their detours, every line has the same track in both, and a line whose own detour is the same in both keeps as much of it. Its dominoes are placed from those two things alone. | taking.stet, layout.stet |
-| The room that's asked for is enough | With that much more room on each line, some detours would bring the towers together, given enough dominoes. That there's always such an answer is checked on every call. Putting the figures into words is only tested. | shortage.stet |
+| Suggested detours never need more than the box holds | The whole run with a suggestion fits the box, and the suggestion changes only detours. No detour is longer than its line's room. "Use these detours" gives the very run that was offered. | advice.stet, taking.stet, and two claims in ../state/store.stet |
+| Stretching one line never moves or shortens another's detour | If only some lines' detours are changed, every other line keeps the length and the shape of its own. | taking.stet, layout.stet |
+| The room that's asked for is enough | With that much more room on each line, some detours would bring the towers together, given enough dominoes. It isn't proved that less wouldn't do. That there's always such an answer is checked on every call. | shortage.stet |
 | Lines that nothing would topple are marked | A line is reported as never falling if it's cut off from every push, and never if a front could get to it. The warning's lines, the timeline's mark and "Nothing topples it" are drawn from that report. | marking.stet, report.stet |
 | The headline is true | The towers are said to be all together just when there are two or more, and every one falls on the same beat. The beats that they're apart are exactly those from the first fall to the last. | verdict.stet, network.stet |
-| The advice blames the right thing | If two or more towers fall, an obstacle is named just when following the advice leaves them apart or the box short. It's the floor just when no detours that there's room for could bring them together. If it's the box, some detours would do it with exactly that many more dominoes, with or without "up to". A suggestion for a run that fits the box always brings the towers closer. | advice.stet, retiming.stet, timetable.stet |
-| Starting over keeps your run | When a choice in the menu replaces a run that's judged to be your own, that very run is handed to the device to keep. When it replaces anything else, nothing is. Judging it, storing it and bringing it back are only tested. | ../state/store.stet |
+| The advice blames the right thing | If two or more towers fall, the floor or the box is blamed just when following the advice leaves them apart or the box short. It's the floor just when no detours within the lines' room could bring them together, though sharing out the floor another way might. If it's the box, that many more dominoes would be enough. That the box really is too small, and that a suggestion is made whenever one would help, are only tested. A suggestion for a run that fits the box always brings the towers closer. | advice.stet, retiming.stet, timetable.stet |
+| Starting over keeps your run | If the run that's replaced counts as your own, that very run is put aside, in place of the one that was kept before. Otherwise the kept one is left alone. Telling your own run from an example, storing it and bringing it back are only tested. | ../state/store.stet |
 
 These are only tested:
 
 - **That when the page says without "up to" how many more dominoes the towers need, no fewer would do,** and that where they can't be brought together, the closest that they can come is still suggested. On small runs, whether they fork or meet again, and with or without waits, these are compared with trying every choice. On large ones, the shortfall is compared with a search that has no limit. With dozens of lines the page's search can stop early, and then the "up to" may be too high, or a suggestion may leave the towers further apart than it has to. The limit never makes it blame the floor.
 - That your own detours are kept.
-- That waits leave the floor shared as it was, unless another sharing brings the towers together, and that a wait is saved and moves with its push.
+- That the floor is shared as if no push waited, unless another sharing brings the towers together, and that a wait is saved and moves with its push.
 - That where lines only fork, no figure for room could be lower. On small runs that's compared with trying every choice.
 - The geometry: turning strokes into lines and counts, sharing out the floor, and keeping detours evenly spaced, gently turned, on the floor, off the furniture, and clear of towers and each other. A slow check measures every domino against every other, on random drawings.
 - That no line has less room than it had with plain loops, so that a saved run opens as it was. That's checked each time that the floor is shared out, too.
