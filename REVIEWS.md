@@ -34,3 +34,39 @@ README.md allows each of these, or doesn't rule it out.
 3. **With a push that waits, a suggestion can use far more dominoes than it has to.** Make that wait 2. The suggestion is B +26 and C +36, which is 62. A +28 and C +10, which is 38, brings the towers together only 0.08 s later.
 4. **Trying one wait on an example costs you your last run.** Draw the pair, start over with "Three towers", give its push a wait of 1, and start over with "An empty floor". After a reload, "Bring back my last run" gives the example, and the pair is gone. Nothing warned of that.
 5. **Towers and pushes can overlap with no warning.** On the pair, move tower 1 to (2250, 840). The two mats overlap, and the towers are timed as if neither could touch the other. Or drop B's push on its own tower. That leaves a line of one domino, with no floor to stand on.
+
+## 2027-01-09, a second look
+
+This looked where the review above didn't, and its findings still stand, since the code is the same. Places and "the pair" are as above.
+
+### What was tried
+
+All of it was on the released page in Chromium, with a mouse or an emulated finger.
+
+- The floor in a window that's scrolled, at five sizes. Pinching, three fingers, and tools used on and beside a detour.
+- Odd text in "In the box", "Seconds", "Spacing, mm", "Floor width, cm" and "Detour". The stopwatch, playing in real time, the keys, sorting the list, and undoing 200 steps.
+- 174 random sessions of 40 steps, with every tool. The towers' times, the counts, the lines that never fall, and the fronts and fallen dominoes while scrubbing all agreed with a separate model that topples one domino at a time. No detour had a gap in it. Each suggestion gave what it offered, and Redo and a reload changed nothing.
+- 60 random runs that were saved by the build from before waits. Each opens with the same counts, times, shapes and advice.
+- A child's scribbles, of up to 20,000 dominoes. A move of the pointer took up to 0.2 s, and letting go about a second.
+
+### Bugs
+
+**1. When the page is scrolled to the bottom, Erase can take away the wrong line.**
+
+- **Input.** Use a window of 1400 by 900. On an empty floor, draw A from (150, 600) to (2250, 600), B from (450, 800) to (2250, 800) and C from (750, 1000) to (2250, 1000), each from a push to a tower. Choose Erase, and scroll to the bottom, where all three lines are still in sight. Click C at (1500, 1000), and let the mouse slip one pixel sideways while the button is down.
+- **The right answer.** C is erased, as it is when the page isn't scrolled or the mouse is quite still. README.md says that an edit takes away no line that it wasn't aimed at.
+- **What happened.** The floor jumped 69 pixels down at the press, and **B was erased**, though it's 20 cm from the click. C stayed, and tower 2 "never falls". Undo brings B back.
+
+If no line is where the jump leaves the pointer, the click erases nothing. That happens to line B of the pair, in the same window, and to a finger on a tablet of 1180 by 820, where the floor jumps 90 pixels.
+
+### For the owner to decide
+
+README.md allows each of these, or doesn't rule it out.
+
+1. **A slip in the "Start over" menu loses the kept run, and Undo doesn't restore it.** Draw the pair, start over with "An empty floor", reload, and draw a line. Choose "An empty floor" in place of "Bring back my last run", which is just below it, and then Undo. The line is back, but it's now the kept run too, and the pair is gone for good.
+2. **A tap on bare floor can cut a line that isn't shown there.** On the pair, take the advice, and place a tower at (1850, 900). That's in the mouth of B's detour, 9 cm from any domino, and no ring shows under the pointer. B is cut in two where it was first drawn, and tower 2 never falls.
+3. **A bend that real dominoes would hardly get round isn't marked.** Draw one stroke from (200, 400) through (1000, 600) to (200, 930), and end it with a tower. It turns by 144° within about three dominoes, and the tower is timed at 2.52 s with no warning.
+4. **The advice says "they fall together" though a tower will stay up.** In "Three towers", place a fourth tower on its own at (300, 1050). It's listed as "never falls", but there's no warning, and just below is "With these detours they fall together".
+5. **The floor is blamed while it's nearly empty, if the early line is short.** Draw from a push at (200, 600) to a fork at (1200, 600), and from there to towers at (2200, 600) and (1200, 380). The page says "There isn't room for long enough detours" and "Spread the lines out". It doesn't say that C, with 6 dominoes, is too short to have one.
+6. **A refused entry doesn't say what's allowed.** A floor of 100 cm gets only "Floor width, cm: This isn't valid.", and a spacing of 12 or a wait of 11 gets the like. The ranges for the floor and the spacing are neither on the page nor in README.md.
+7. **Two fingers call off a tool, but a third uses it.** In "Three towers", choose Erase, put fingers down at (1000, 610), (1200, 850) and (1100, 240), and lift them. Line B is erased. A child's hand on the screen could do that.
