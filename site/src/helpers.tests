@@ -75,3 +75,21 @@ pub fn tap_with(tab: BrowserTab, tool: Str, x: Int, y: Int) {
   tab.click(tool)
   drag_through(tab, [(x, y)])
 }
+
+// Line A has 81 dominoes and line B has 41, and each goes from a push to a tower.
+pub fn open_the_pair() -> BrowserTab {
+  tab = open_empty_floor()
+  drag_through(tab, [(150, 300), (2250, 300)])
+  drag_through(tab, [(1150, 900), (2250, 900)])
+  tap_with(tab, "Push", 1150, 900)
+  tap_with(tab, "Tower", 2250, 300)
+  tap_with(tab, "Tower", 2250, 900)
+  tab
+}
+
+// The entry of the push that's at the end of a line.
+pub fn entry(line: Str) -> Text { css(".push-wait:has(.tone-{line.bytes[0] - 'A'}) input") }
+
+pub fn finales(tab: BrowserTab) -> List<Text> { tab.texts(css(".finale li b")) }
+
+pub fn captions(tab: BrowserTab) -> List<Text> { tab.texts(css(".spot:has(.push) .caption")) }

@@ -1,7 +1,9 @@
 // Starting over, and getting back the run that it replaced.
 import random
 import test_tabs { BrowserTab, css, open_tab, wait }
-import ./helpers { drag_through, enter, lane_counts, open_empty_floor, start_over, tap_with }
+import ./helpers {
+  drag_through, enter, lane_counts, open_empty_floor, open_the_pair, start_over, tap_with,
+}
 import ./rules/examples { Example }
 
 with test_tabs
@@ -111,8 +113,31 @@ test "two runs of mine change places, and neither is lost by Undo or Redo" {
   expect shown + lane_counts(tab) == if presses == 1 { ["A 39", "A 19"] } else { ["A 19", "A 39"] }
 }
 
-test "the latest run stays kept when starting over is undone" {
-  tab = open_two_runs()
+test "undoing a slip in the menu puts back the run that was kept, and Redo replaces it again" {
+  set_time_limit(120s)
+  tab = open_the_pair()
+  start_over(tab, "An empty floor")
+  tab.reload()
+  drag_through(tab, [(200, 600), (900, 600)])
+  start_over(tab, "An empty floor")
+  tab.click("Undo")
+  expect lane_counts(tab) == ["A 27"]
+  if each(false, true) {
+    tab.click("Redo")
+    expect lane_counts(tab).is_empty()
+  } else {
+    tab.reload()
+    start_over(tab, bring_back)
+    expect lane_counts(tab) == ["A 81", "B 41"]
+  }
+
+  start_over(tab, bring_back)
+  expect lane_counts(tab) == ["A 27"]
+}
+
+test "if no run was kept before, the latest stays kept when starting over is undone" {
+  tab = open_empty_floor()
+  drag_through(tab, [(200, 600), (1200, 600)])
   start_over(tab, "Three towers")
   for _ in 0..2 { tab.click("Undo") }
 

@@ -1,28 +1,10 @@
 // Pushes that wait.
 import test_tabs { BrowserTab, css, open_tab, wait }
 import ./helpers {
-  clip_beats, drag_through, drawn, enter, lane_counts, open_empty_floor, start_over, tap_with,
+  captions, clip_beats, drag_through, drawn, enter, entry, finales, lane_counts, open_empty_floor, open_the_pair, start_over, tap_with,
 }
 
 with test_tabs
-
-// Line A has 81 dominoes and line B has 41, and each goes from a push to a tower.
-fn open_the_pair() -> BrowserTab {
-  tab = open_empty_floor()
-  drag_through(tab, [(150, 300), (2250, 300)])
-  drag_through(tab, [(1150, 900), (2250, 900)])
-  tap_with(tab, "Push", 1150, 900)
-  tap_with(tab, "Tower", 2250, 300)
-  tap_with(tab, "Tower", 2250, 900)
-  tab
-}
-
-// The entry of the push that's at the end of a line.
-fn entry(line: Str) -> Text { css(".push-wait:has(.tone-{line.bytes[0] - 'A'}) input") }
-
-fn finales(tab: BrowserTab) -> List<Text> { tab.texts(css(".finale li b")) }
-
-fn captions(tab: BrowserTab) -> List<Text> { tab.texts(css(".spot:has(.push) .caption")) }
 
 fn down_at(tab: BrowserTab, beat: Int) -> Int? {
   tab.type("Scrub", "{beat}")
