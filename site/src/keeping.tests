@@ -206,3 +206,39 @@ test "whatever I do, the menu has the last run of mine that it replaced" {
     if step is :draw | :stretch and lane_counts(tab) != before { is_mine = true }
   }
 }
+
+// The run on the floor and the one that's kept, as a reload would find them.
+fn both_runs(tab: BrowserTab) -> (Text?, Text?) {
+  (tab.stored(:local, "plan"), tab.stored(:local, "last_run"))
+}
+
+test "whatever I choose from the menu, Undo and Redo go back and forth through both runs" {
+  set_time_limit(120s)
+  var rng = random.new(u64(each(0..4)))
+  choices = Example.all.map(it => Text(it.title)) + [bring_back, bring_back]
+  tab = open_two_runs()
+  var versions: List<(Text?, Text?)> = [both_runs(tab)], at = 0
+  for i in 0..16 {
+    if at > 0 and rng.below(3) == 0 {
+      tab.click("Undo")
+      at -= 1
+    } else if at + 1 < versions.size and rng.below(2) == 0 {
+      tab.click("Redo")
+      at += 1
+    } else {
+      if rng.below(3) == 0 {
+        drag_through(tab, [(100 + i * 130, 60), (100 + i * 130, 140)])
+      } else {
+        start_over(tab, choices[rng.below(choices.size)])
+      }
+
+      // A choice that leaves the floor as it was isn't a step.
+      if both_runs(tab).0 != versions[at].0 {
+        at += 1
+        versions = versions[..at] + [both_runs(tab)]
+      }
+    }
+
+    expect both_runs(tab) == versions[at]
+  }
+}

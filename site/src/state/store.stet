@@ -175,6 +175,10 @@ pub fn step_forward() {
 }
 
 fn go_to(other: Version) {
+  // A step that's undone or redone gets back the run that was kept then, and no other.
+  claim if other.kept is not none and other.kept != old @kept { put_aside called }
+  claim before put_aside(run) { other.kept == run }
+
   show(other.plan)
   if other.swaps != @swaps and other.kept is some(plan) { put_aside(plan) }
   @swaps = other.swaps
