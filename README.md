@@ -14,7 +14,7 @@ A page for planning a domino run in which several towers fall at the same moment
 5. **Scrub or play** to watch the fronts, including two that meet head on.
 6. **Print** the floor and the count for every line, and build it. Above the list are the headline about the towers, the dominoes to spare or short, and every warning. The advice is left out. Printing stands the run up again, from the browser's own menu too.
 
-"Start over" puts the run that it replaces aside on the device, detours, waits and furniture included, unless that's an empty floor or an unchanged example. One run is kept, the latest, and "Bring back my last run" in the same menu brings it back with today's box, trial and floor. If that replaces another run of your own, the two change places, and Undo changes them back. If the run can't be stored, the page starts over all the same, says so, and keeps it until it's closed or reloaded.
+"Start over" puts the run that it replaces aside on the device, detours, waits and furniture included, unless that's an empty floor or an unchanged example. One run is kept, the latest, and "Bring back my last run" in the same menu brings it back with today's box, trial and floor. If that replaces another run of your own, the two change places. Undoing any "Start over" also puts back the run that was kept before it, if there was one, and Redo puts the replaced run aside again. If the run can't be stored, the page starts over all the same, says so, and keeps it until it's closed or reloaded.
 
 If the saved plan can't be read, "Three towers" is shown, with a notice that stays until the next change.
 
@@ -77,7 +77,7 @@ These are proved for any drawing and any waits. The files are in site/src/rules.
 | Lines that nothing would topple are marked | A line is reported as never falling if it's cut off from every push, and never if a front could get to it. The warning's lines, the timeline's mark and "Nothing topples it" are drawn from that report. | marking.stet, report.stet |
 | The headline is true | The towers are said to be all together just when there are two or more, and every one falls on the same beat. The beats that they're apart are exactly those from the first fall to the last. | verdict.stet, network.stet |
 | The advice blames the right thing | If two or more towers fall, the floor or the box is blamed just when following the advice leaves them apart or the box short. It's the floor just when no detours within the lines' room could bring them together, though sharing out the floor another way might. If it's the box, that many more dominoes would be enough. That the box really is too small, and that a suggestion is made whenever one would help, are only tested. A suggestion for a run that fits the box always brings the towers closer. | advice.stet, retiming.stet, timetable.stet |
-| Starting over keeps your run | If the run that's replaced counts as your own, that very run is put aside, in place of the one that was kept before. Otherwise the kept one is left alone. Telling your own run from an example, storing it and bringing it back are only tested. | ../state/store.stet |
+| Starting over keeps your run | If the run that's replaced counts as your own, that very run is put aside, in place of the one that was kept before. Otherwise the kept one is left alone. Undo and Redo put aside the run that their step has on record as kept, if it has one, and no other. Telling your own run from an example, recording the steps, storing a run and bringing it back are only tested. | ../state/store.stet |
 
 These are only tested:
 
@@ -91,7 +91,7 @@ These are only tested:
 - That every crossing is marked, that a tool lands on the nearest spot, and that an edit takes away no line that it wasn't aimed at.
 - That lines with too little room are marked, and no others. That's compared with a slow model. Each line is looked at on every bend and every quarter of a spacing, so a stretch that's shorter than that, at the edge of what's left out, can be missed.
 - That every warning about the run is on the printout, and that everything on it is standing. Passing notices, such as that a detour was shortened, aren't printed.
-- That the last run of your own can be brought back, after drawn runs of menu choices, edits and reloads.
+- That the last run of your own can be brought back, after drawn runs of menu choices, edits and reloads, and that Undo and Redo go back and forth through both it and the run on the floor.
 - That lines and towers keep distinct names, and that a plan reads back as it was saved.
 - Turning beats into seconds, the count of dominoes that are down, and what a line that does fall is said to set off or topple. Those last two and the fall times are compared with a slow model that topples one domino at a time.
 - All that the page shows and does, which includes handing the right plan to each rule. Page tests read back the figures, the lists, the marks, the clips and the drawn dominoes, and try interrupted drags, bad entries, a second tab and full storage.

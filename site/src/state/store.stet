@@ -25,12 +25,10 @@ live slot =
 // The last run of one's own that "Start over" replaced.
 live aside = storage.slot("last_run", Plan(Supplies {}), shows_notice: false)
 
-// Undo leaves the kept run alone, unless the step swapped it with the one on the floor. Then both
-// go back, or one of them would be lost. `swaps` counts those steps.
-data Version { plan: Plan, kept: Plan?, swaps: Count }
+// Starting over replaces the kept run too, so Undo has to put back both.
+data Version { plan: Plan, kept: Plan? }
 
 var history = undo.History<Version>.new(max_steps: 200)
-var swaps: Count = 0
 var selected_number: Count? = none
 
 // The example is standing in for a saved plan. A change ends that, even one that can't be saved.
@@ -136,9 +134,7 @@ pub fn start_over(example: Example) { replace_run(example.plan(@supplies)) }
 pub fn bring_back() {
   var plan = copy @kept else return
   plan.supplies = @supplies
-  is_swap = plan != @saved and examples.is_own(@saved)
   replace_run(plan)
-  if is_swap { @swaps += 1 }
 }
 
 fn replace_run(plan: Plan) {
@@ -162,7 +158,7 @@ fn put_aside(plan: Plan) {
   )
 }
 
-fn version() -> Version { Version { plan: @saved, kept: @kept, swaps: @swaps } }
+fn version() -> Version { Version { plan: @saved, kept: @kept } }
 
 pub fn step_back() {
   var other = version()
@@ -179,9 +175,8 @@ fn go_to(other: Version) {
   claim if other.kept is not none and other.kept != old @kept { put_aside called }
   claim before put_aside(run) { other.kept == run }
 
+  if other.kept != @kept and other.kept is some(run) { put_aside(run) }
   show(other.plan)
-  if other.swaps != @swaps and other.kept is some(plan) { put_aside(plan) }
-  @swaps = other.swaps
 }
 
 fn show(plan: Plan) {
