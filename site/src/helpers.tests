@@ -36,8 +36,9 @@ pub fn enter(tab: BrowserTab, field: Str, text: Str) {
   tab.press("enter")
 }
 
-pub fn open_with(saved: Plan) -> BrowserTab {
+pub fn open_with(saved: Plan, has_touch: Bool = false) -> BrowserTab {
   tab = open_blank_tab()
+  if has_touch { tab.add_touch_screen() }
   tab.store(:local, "plan", json.encode(saved))
   tab.visit("/")
   tab
@@ -93,3 +94,30 @@ pub fn entry(line: Str) -> Text { css(".push-wait:has(.tone-{line.bytes[0] - 'A'
 pub fn finales(tab: BrowserTab) -> List<Text> { tab.texts(css(".finale li b")) }
 
 pub fn captions(tab: BrowserTab) -> List<Text> { tab.texts(css(".spot:has(.push) .caption")) }
+
+pub type Pointer = mouse | finger
+
+// A point of an element, as for `BrowserTab.point_at`.
+pub data Place { target: Text, x: F64, y: F64 }
+
+pub fn on_floor(x: Int, y: Int) -> Place { Place { target: css("#floor"), x: F64(x), y: F64(y) } }
+
+pub fn Pointer.press(self, tab: BrowserTab, at: Place) {
+  if self == :finger { return tab.finger_down(at.target, at.x, at.y) }
+  tab.point_at(at.target, at.x, at.y)
+  tab.pointer_down()
+}
+
+pub fn Pointer.move(self, tab: BrowserTab, to: Place) {
+  match self {
+    :mouse => tab.point_at(to.target, to.x, to.y)
+    :finger => tab.finger_move(to.target, to.x, to.y)
+  }
+}
+
+pub fn Pointer.let_go(self, tab: BrowserTab) {
+  match self {
+    :mouse => tab.pointer_up()
+    :finger => tab.finger_up()
+  }
+}

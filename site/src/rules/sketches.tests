@@ -79,6 +79,21 @@ pub fn fork_to(towers: [(Int, Int)], supplies: Supplies, fork: (Int, Int) = (600
   drawn
 }
 
+// Straight lines, each from a push at (x, y) to a tower at (2250, y).
+pub fn lines_from(pushes: [(Int, Int)]) -> Plan {
+  var drawn = Plan(Supplies {})
+  for push in pushes {
+    _ = drawn.draw([at(push), at((2250, push.1))])
+    drawn.place(at(push), :push)
+    drawn.place(at((2250, push.1)), :tower)
+  }
+
+  drawn
+}
+
+// Line A has 81 dominoes and line B has 41.
+pub fn the_pair() -> Plan { lines_from([(150, 300), (1150, 900)]) }
+
 fn at(corner: (Int, Int)) -> Vector { Vector { x: F64(corner.0), y: F64(corner.1) } }
 
 // A fork with three towers, on a nearly empty floor.
