@@ -26,6 +26,11 @@
 
 html, body { background: var(--paper) }
 
+/* A scrollbar that came or went in the middle of a stroke would resize the floor. */
+@media screen {
+  html { overflow-y: scroll }
+}
+
 /* A low window gets a narrower page, so that the floor and the timeline are both in sight. */
 .app { max-width: clamp(1180px, 200dvh - 316px, 1800px); margin-inline: auto; padding: 0 20px 32px }
 
@@ -70,7 +75,7 @@ aside p { margin: 0 }
 
 @media print {
   html, body { background: none }
-  .app { padding: 0; print-color-adjust: exact }
+  .app { min-height: 0 !important; padding: 0; print-color-adjust: exact }
   main, .app .floor { display: block }
   .app :is(.toolbar, .palette-tools, .hint, .timeline, .proposed, .aim, .ring, .zoomable-buttons, .trial) { display: none }
   aside { grid-template-columns: minmax(0, 1fr) auto; align-items: start; margin-block: 12px }

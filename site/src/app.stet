@@ -1,6 +1,8 @@
 // The page's frame.
+import browser
 import widgets/toasts
 import widgets/tooltips
+import ./state/hold
 import ./state/store
 import ./views/box { BoxPanel }
 import ./views/finale { Finale }
@@ -12,7 +14,12 @@ import ./views/toolbar { Toolbar }
 import ./views/trial { Trial }
 
 view Page() {
-  <div class="app" on.keydown={keys.press(event)}>
+  <div
+    class="app"
+    style.min-height="{hold.held?.page_height else 0.0}px"
+    on.mount={hold.listen(element)}
+    on.keydown={keys.press(event)}
+  >
     <header class="masthead">
       <Logo/>
       <hgroup>
@@ -21,7 +28,7 @@ view Page() {
       </hgroup>
       <Toolbar/>
     </header>
-    if store.is_unreadable {
+    if hold.held?.has_notice else store.is_unreadable {
       <p class="alert warning" role="status">
         "Your saved run couldn't be read, so this is an example."
       </p>
