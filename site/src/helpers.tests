@@ -102,6 +102,12 @@ pub data Place { target: Text, x: F64, y: F64 }
 
 pub fn on_floor(x: Int, y: Int) -> Place { Place { target: css("#floor"), x: F64(x), y: F64(y) } }
 
+pub fn on_lane(tab: BrowserTab, line: Int, beat: F64) -> Place {
+  target = css(".lane[data-line='{line}'] .track")
+  span = tab.attribute("Scrub", "max")?.to_float() else panic("no ruler")
+  Place { target, x: tab.bounding_box(target).width * beat / span, y: 12.0 }
+}
+
 pub fn Pointer.press(self, tab: BrowserTab, at: Place) {
   if self == :finger { return tab.finger_down(at.target, at.x, at.y) }
   tab.point_at(at.target, at.x, at.y)
@@ -120,4 +126,11 @@ pub fn Pointer.let_go(self, tab: BrowserTab) {
     :mouse => tab.pointer_up()
     :finger => tab.finger_up()
   }
+}
+
+// With one place, this is a tap.
+pub fn Pointer.drag(self, tab: BrowserTab, through: [Place]) {
+  @press(tab, through[0])
+  for place in through[1..] { @move(tab, place) }
+  @let_go(tab)
 }

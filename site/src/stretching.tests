@@ -1,17 +1,14 @@
 import test_tabs { BrowserTab, css, open_tab, role }
 import ./helpers {
-  clip_beats, drag_through, drawn, hold_through, lane_counts, open_empty_floor, places, tap_with,
+  Pointer, clip_beats, drag_through, drawn, hold_through, lane_counts, on_lane, open_empty_floor, places, tap_with,
 }
 
 with test_tabs
 
 fn detour_field() -> Text { role(:field, "Detour") }
 
-// Puts the pointer on a line's lane, at a beat.
 fn point_at_beat(tab: BrowserTab, line: Int, beat: F64) {
-  track = css(".lane[data-line='{line}'] .track")
-  span = tab.attribute("Scrub", "max")?.to_float() else panic("no ruler")
-  tab.point_at(track, tab.bounding_box(track).width * beat / span, 12.0)
+  Pointer.mouse.move(tab, on_lane(tab, line, beat))
 }
 
 fn hold_and_stretch(tab: BrowserTab, line: Int, from: F64, to: F64) {
