@@ -2,6 +2,7 @@
 import browser
 import widgets/toasts
 import widgets/tooltips
+import ./state/fingers
 import ./state/hold
 import ./state/store
 import ./views/box { BoxPanel }
@@ -17,7 +18,7 @@ view Page() {
   <div
     class="app"
     style.min-height="{hold.held?.page_height else 0.0}px"
-    on.mount={hold.listen(element)}
+    on.mount={hold.listen(element); fingers.listen()}
     on.keydown={keys.press(event)}
   >
     <header class="masthead">

@@ -29,9 +29,13 @@ action hold_for_a_moment(page: HTMLElement) {
   if @holder is none { let_go() }
 }
 
+// Whether a press is on the floor, or on the timeline's lanes or ruler.
+pub fn is_on_the_run(event: browser.PointerEvent) -> Bool {
+  event.target?.as<Element>()?.closest("#floor, .lanes") is not none
+}
+
 fn press(event: browser.PointerEvent, page: HTMLElement) {
-  is_on_the_run = event.target?.as<Element>()?.closest("#floor, .lanes") is not none
-  if not is_on_the_run or not event.is_primary or event.button != 0 { return }
+  if not is_on_the_run(event) or not event.is_primary or event.button != 0 { return }
   hold(page)
   @holder = event.pointer_id
 }

@@ -1,0 +1,25 @@
+// Where a finger on the floor or the timeline differs from a mouse.
+import browser
+import ./hold
+
+// This runs ahead of the views' handlers.
+pub fn listen() { window.on_pointerdown(event => press(event), capture: true) }
+
+// A mouse's press leaves an entry, so what was typed there counts first. A finger's doesn't.
+fn press(event: browser.PointerEvent) {
+  if hold.is_on_the_run(event) and document.query_selector("label input:focus") is some(entry) {
+    leave(entry)
+  }
+}
+
+// Stet refuses a bad number as its entry is left, but here it only reads the number afterward. So
+// an entry that turns out to hold one is left a second time.
+action leave(entry: HTMLInputElement) {
+  overlap if running
+
+  entry.blur()
+  await next_draw()
+  if entry.validity.valid { return }
+  entry.focus(prevent_scroll: true)
+  entry.blur()
+}
