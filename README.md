@@ -18,7 +18,7 @@ A page for planning a domino run in which several towers fall at the same moment
 
 If the saved plan can't be read, "Three towers" is shown, with a notice that stays until the next change.
 
-What's typed in an entry counts, as a step of its own, before a mouse or a finger does anything on the floor or the timeline, and a bad number is refused then.
+What's typed in an entry counts, as a step of its own, before a mouse or a finger does anything on the floor or the timeline, and a bad number is refused then. Once a second finger is down, anywhere on the page, the first one's drag is called off, and no finger edits the run until all have lifted. With Move in hand, a pinch that begins on bare floor zooms.
 
 From a press on the floor or the timeline until it's let go, the page gets no shorter and that notice stays, so the floor stays put however the page is scrolled.
 
@@ -94,7 +94,7 @@ These are only tested:
 - That what's on furniture is marked and named, and that tags and captions cover nothing on the examples and some plain runs.
 - That every crossing is marked, that a tool lands on the nearest spot, and that an edit takes away no line that it wasn't aimed at.
 - That the floor stays put under each tool, and that a stroke does the same at the bottom of the page as at the top. The page always has room for a scrollbar, so that one can't resize the floor, which was only tried by hand.
-- That typing has the same effect whether a finger or a mouse goes on. The fingers are emulated, so neither a real touch screen nor its keyboard has been tried.
+- That typing has the same effect whether a finger or a mouse goes on, and that several fingers change nothing. The fingers are emulated, so neither a real touch screen nor its keyboard has been tried.
 - That lines with too little room are marked, and no others. That's compared with a slow model. Each line is looked at on every bend and every quarter of a spacing, so a stretch that's shorter than that, at the edge of what's left out, can be missed.
 - That every warning about the run is on the printout, and that everything on it is standing. Passing notices, such as that a detour was shortened, aren't printed.
 - That the last run of your own can be brought back, after drawn runs of menu choices, edits and reloads, and that Undo and Redo go back and forth through both it and the run on the floor.

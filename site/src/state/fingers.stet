@@ -1,12 +1,20 @@
-// Where a finger on the floor or the timeline differs from a mouse.
+// Where fingers differ from a mouse.
 import browser
+import ./gesture
 import ./hold
+
+// Whether the latest press was by a finger that came down while another was on the screen.
+pub var is_extra = false
 
 // This runs ahead of the views' handlers.
 pub fn listen() { window.on_pointerdown(event => press(event), capture: true) }
 
-// A mouse's press leaves an entry, so what was typed there counts first. A finger's doesn't.
 fn press(event: browser.PointerEvent) {
+  // No finger is the primary one again until all have lifted, wherever on the page they are.
+  @is_extra = not event.is_primary
+  if @is_extra { gesture.cancel_touch() }
+
+  // A mouse's press leaves an entry, so what was typed there counts first. A finger's doesn't.
   if hold.is_on_the_run(event) and document.query_selector("label input:focus") is some(entry) {
     leave(entry)
   }

@@ -2,6 +2,7 @@
 // it's let go, so one that's interrupted leaves no trace.
 import ../rules/plan { Plan }
 import ../rules/tools { Stroke }
+import ./fingers
 import ./playhead
 import ./store
 
@@ -13,15 +14,19 @@ pub type Drag = stretch(Stretch) | scrub | stroke(Stroke)
 
 pub var drag: Drag? = none
 var pointer = 0
+var is_touch = false
 
 // The plan as it would be if the drag ended now.
 pub var draft: Plan? = none
 
-// A second finger calls off the first one's drag, since it means a pinch or a slip.
+// A second pointer calls off the first one's drag, and a finger begins one only if it's alone.
+// Anything else means a pinch or a slip.
 pub fn begin(event: PointerEvent, begun: Drag) {
-  is_second_finger = @drag is not none and event.id != @pointer
+  is_second = fingers.is_extra or (@drag is not none and event.id != @pointer)
   cancel()
-  if event.button == 0 and not is_second_finger { (@drag, @pointer) = (begun, event.id) }
+  if event.button == 0 and not is_second {
+    (@drag, @pointer, @is_touch) = (begun, event.id, event.touch)
+  }
 }
 
 // The drag that an event belongs to.
@@ -43,6 +48,10 @@ pub fn finish(event: PointerEvent) {
 }
 
 pub fn cancel() { (@drag, @draft) = (none, none) }
+
+pub fn cancel_touch() {
+  if @is_touch { cancel() }
+}
 
 // A button that's let go in another window is never reported.
 task cancel_on_leaving {

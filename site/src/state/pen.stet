@@ -2,6 +2,7 @@
 import ../rules/plan
 import ../rules/tools { Aim, Stroke, Tool }
 import ../rules/vector { Vector }
+import ./fingers
 import ./gesture
 import ./store
 
@@ -34,7 +35,7 @@ pub fn press(event: PointerEvent) {
   aimed = aim_of(event)
 
   // With nothing to move, the press is left to the frame round the floor, which pans and zooms.
-  if @tool == :move and aimed.thing == :floor {
+  if @tool == :move and (aimed.thing == :floor or fingers.is_extra) {
     gesture.cancel()
     return store.select(none)
   }
