@@ -1,5 +1,7 @@
 import test_tabs { BoundingBox, BrowserTab, css, open_tab, wait }
-import ./helpers { drag_through, drawn, enter, hold_through, open_empty_floor, open_with, point_at }
+import ./helpers {
+  drag_through, drawn, enter, entry, hold_through, open_empty_floor, open_with, point_at, tap_with,
+}
 import ./rules/sketches { random_sketch }
 import ./rules/supplies { Supplies }
 
@@ -102,4 +104,30 @@ test "both headlines and every warning on the screen are printed above the list,
   list = tab.bounding_box(css(".piece-list table"))
   expect tab.bounding_boxes(told).all(it => it.y + it.height <= list.y)
   expect tab.texts(css(".advice, .advice *, aside button, aside label")).is_empty()
+}
+
+test "a push that's down before its hand comes is warned of, on the screen and on paper" {
+  set_time_limit(120s)
+  tab = open_tab("/")
+  tap_with(tab, "Push", 1340, 610)
+  warning = "A front topples the push on lines D, E and F at 1.92 s, before its hand comes."
+  for (seconds, count) in [("3", 1), ("1.92", 0), ("1.96", 1)] {
+    enter(tab, entry("E"), seconds)
+    expect tab.texts(css(".caution")) == List<Text>.filled(count, warning)
+    expect tab.count(css(".overtaken")) == count
+    tab.set_printing(true)
+    expect tab.texts(css(".caution")) == List<Text>.filled(count, warning)
+    tab.set_printing(false)
+  }
+}
+
+test "a push at the end of one line is named by that line" {
+  tab = open_empty_floor()
+  drag_through(tab, [(150, 600), (1150, 600)])
+  tap_with(tab, "Push", 1150, 600)
+  enter(tab, css(".push-wait:last-child input"), "3")
+  tab.set_printing(each(false, true))
+  expect tab.texts(css(".caution"))
+    == ["A front topples the push on line A at 1.60 s, before its hand comes."]
+  expect tab.is_visible("Push after 3.00 s")
 }
