@@ -2,8 +2,11 @@ import test_tabs { BoundingBox, BrowserTab, css, open_tab, wait }
 import ./helpers {
   drag_through, drawn, enter, entry, hold_through, open_empty_floor, open_with, point_at, tap_with,
 }
-import ./rules/sketches { random_sketch }
+import ./rules/layout { Layout }
+import ./rules/models { topple_one_by_one }
+import ./rules/sketches { Sketch, random_sketch, with_random_waits }
 import ./rules/supplies { Supplies }
+import ./rules/words
 
 with test_tabs
 
@@ -130,4 +133,27 @@ test "a push at the end of one line is named by that line" {
   expect tab.texts(css(".caution"))
     == ["A front topples the push on line A at 1.60 s, before its hand comes."]
   expect tab.is_visible("Push after 3.00 s")
+}
+
+test "the printout warns of just the pushes that the slow model topples before their hands come" {
+  set_time_limit(120s)
+  seed = each(0..4)
+  sketch = Sketch { ..random_sketch(seed), roles: [:push, :push, :push] }
+  saved = with_random_waits(sketch.plan(Supplies {}), seed, 600)
+  model = topple_one_by_one(Layout(saved).design.network())
+  var warnings = List<Text>()
+  for i, spot in saved.spots {
+    beat = model[i] else continue
+    if spot.role != :push or beat == saved.supplies.beats_in(spot.wait) { continue }
+    numbers = saved.lines.filter(it => [it.from, it.to].has(i)).map(it => it.number).sorted()
+    lines = words.named("line", numbers.map(it => words.line_name(it)))
+    time = words.time(saved.supplies, beat)
+    warnings.push("A front topples the push on {lines} at {time}, before its hand comes.")
+  }
+
+  expect not warnings.is_empty()
+  tab = open_with(saved)
+  expect tab.count(css(".overtaken")) == warnings.size
+  tab.set_printing(true)
+  expect tab.texts(css(".caution", showing: "A front topples")).sorted() == warnings.sorted()
 }
