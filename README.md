@@ -31,7 +31,7 @@ The brief leaves these open, so they were decided here.
 - Time goes in beats, and one domino topples the next in one beat, on bends too. A trial of 30 dominoes is 29 beats. Real dominoes vary a little.
 - A front can run along a line either way. A push or a joint is one domino, which sets off every line that touches it.
 - A push's hand comes its wait after the start, to the nearest beat, and half a beat rounds up. The caption gives that rounded time. The entry keeps the seconds that were typed, so a new trial can change the number of beats. The clock starts at 0, even if every push waits.
-- A push that's waiting is a standing domino like any other. If a front gets there before the hand, it falls then and sets off its lines, and the hand does nothing. Its caption still gives the hand's time, and its entry says when it really falls.
+- A push that's waiting is a standing domino like any other. If a front gets there before the hand, it falls then and sets off its lines, and the hand does nothing. Its caption still gives the hand's time, and its entry says when it really falls. Each such push gets a warning, on the screen and on paper, which names it by its lines. There's none if the front and the hand come on the same beat.
 - A wait is part of the run. It moves with its push, and is gone once that's erased or made a tower. Suggestions go by the waits, and never change one.
 - A tower is built from the same box, falls on one beat and sets off nothing. "Together" means on the very same beat.
 - Lines that cross without a joint don't set each other off. The crossing is marked as needing a bridge, and so is a line that runs over a joint, a push or a tower without ending there.
@@ -79,6 +79,7 @@ These are proved for any drawing and any waits. The files are in site/src/rules.
 | Stretching one line never moves or shortens another's detour | If only some lines' detours are changed, every other line keeps the length and the shape of its own. | taking.stet, layout.stet |
 | The room that's asked for is enough | With that much more room on each line, some detours would bring the towers together, given enough dominoes. It isn't proved that less wouldn't do. That there's always such an answer is checked on every call. | shortage.stet |
 | Lines that nothing would topple are marked | A line is reported as never falling if it's cut off from every push, and never if a front could get to it. The warning's lines, the timeline's mark and "Nothing topples it" are drawn from that report. | marking.stet, report.stet |
+| A push that's down before its hand comes is reported | A push is reported, with the beat that it falls on, just when that's sooner than its hand's, and then a front did get there. The lines that name it are just those that end there. Wording and printing the warning are only tested. | report.stet, plan.stet |
 | The headline is true | The towers are said to be all together just when there are two or more, and every one falls on the same beat. The beats that they're apart are exactly those from the first fall to the last. | verdict.stet, network.stet |
 | The advice blames the right thing | If two or more towers fall, the floor or the box is blamed just when following the advice leaves them apart or the box short. It's the floor just when no detours within the lines' room could bring them together, though sharing out the floor another way might. If it's the box, that many more dominoes would be enough. That the box really is too small, and that a suggestion is made whenever one would help, are only tested. A suggestion for a run that fits the box always brings the towers closer. | advice.stet, retiming.stet, timetable.stet |
 | Starting over keeps your run | If the run that's replaced counts as your own, that very run is put aside, in place of the one that was kept before. Otherwise the kept one is left alone. Undo and Redo put aside the run that their step has on record as kept, if it has one, and no other. Telling your own run from an example, recording the steps, storing a run and bringing it back are only tested. | ../state/store.stet |

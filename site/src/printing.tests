@@ -137,7 +137,7 @@ test "a push at the end of one line is named by that line" {
 
 test "the printout warns of just the pushes that the slow model topples before their hands come" {
   set_time_limit(120s)
-  seed = each(0..4)
+  (seed, count) = each((0, 1), (1, 0), (2, 2), (3, 0), (4, 2))
   sketch = Sketch { ..random_sketch(seed), roles: [:push, :push, :push] }
   saved = with_random_waits(sketch.plan(Supplies {}), seed, 600)
   model = topple_one_by_one(Layout(saved).design.network())
@@ -151,7 +151,7 @@ test "the printout warns of just the pushes that the slow model topples before t
     warnings.push("A front topples the push on {lines} at {time}, before its hand comes.")
   }
 
-  expect not warnings.is_empty()
+  expect warnings.size == count
   tab = open_with(saved)
   expect tab.count(css(".overtaken")) == warnings.size
   tab.set_printing(true)

@@ -61,6 +61,16 @@ pub fn Plan.curve_of(self, line: Line) -> List<Vector> {
   points
 }
 
+// The numbers of the lines that end at a spot, in order.
+pub fn Plan.lines_at(self, spot: Size) -> List<Count> {
+  claim every number: Count {
+    result.has(number)
+      == any line in @lines { line.number == number and (line.from == spot or line.to == spot) }
+  }
+
+  @lines.filter(it => it.from == spot or it.to == spot).map(it => it.number).sorted()
+}
+
 // The nearest spot that's within reach, other than the one to pass over.
 pub fn Plan.spot_near(self, point: Vector, reach: F64, passing_over: Size? = none) -> Size? {
   var found: Size? = none, least = reach

@@ -1,4 +1,4 @@
-// What there is to say about each line and each tower, for the timeline and the lists.
+// What there is to say about each line, tower and push, for the timeline, the lists and the warnings.
 import ./design { Design }
 import ./network { Count, Network }
 import ./plan { Plan }
@@ -25,6 +25,9 @@ pub data LineReport {
 }
 
 pub data TowerReport { key number: Count, beat: Count? }
+
+// A push that a front topples, at `beat`, before its hand comes.
+pub data Overtaken { key spot: Size, beat: Count }
 
 // Whether a report has the name, the counts and the fronts of the line at its `index`, and says
 // that it never falls just if no front enters it.
@@ -97,6 +100,28 @@ pub fn towers(drawn: Plan, beats: [Count?]) -> List<TowerReport> {
   }
 
   found.sorted_by(tower => tower.number)
+}
+
+pub fn overtaken(run: Network) -> List<Overtaken> {
+  // A push is listed, with the beat that it falls on, just if that's sooner than its hand's.
+  claim every push: Overtaken {
+    result.has(push) == (push.spot < run.roles.size
+      and run.roles[push.spot] == :push
+      and run.beats()[push.spot] == push.beat
+      and push.beat < run.waits[push.spot])
+  }
+
+  // Nobody is kept from a push that only a hand would topple.
+  claim every push in result { network.has_cause(run, run.beats(), push.spot) }
+
+  var found = List<Overtaken>()
+  for spot, fall in run.beats() {
+    if run.hand_at(spot) is some(hand) and fall is some(beat) and beat < hand {
+      found.push(Overtaken { spot, beat })
+    }
+  }
+
+  found
 }
 
 fn outcome(drawn: Plan, run: Network, beats: [Count?], sweeps: [Sweep], line: Size) -> Outcome {

@@ -26,8 +26,7 @@ pub view Waits() {
 }
 
 view Entry(index: Size, push: Spot) {
-  live lines =
-    store.saved.lines.filter(it => it.from == index or it.to == index).map(it => it.number).sorted()
+  live lines = store.saved.lines_at(index)
   live hand = store.supplies.beats_in(push.wait)
   live falls_at = store.saved_beats.get(index)
 

@@ -10,6 +10,7 @@ live stray_names = report.strays(store.lines).map(it => words.line_name(it))
 live crossing_names = names_of(store.crossed.flat_map(it => it.lines))
 live squeezed_names = names_of(store.squeezed.flat_map(it => it.lines))
 live obstructed_names = store.obstructed.names(store.shown)
+live overtaken = report.overtaken(store.run)
 
 pub view Warnings() {
   if not @stray_names.is_empty() {
@@ -38,6 +39,13 @@ pub view Warnings() {
     <p class="caution">
       <Icon name={icons.circle_alert}/>
       "Furniture is in the way of {@obstructed_names}. Move it, or go round it."
+    </p>
+  }
+  for push in @overtaken {
+    names = names_of(store.shown.lines_at(push.spot))
+    <p class="caution">
+      <Icon name={icons.circle_alert}/>
+      "A front topples the push on {lines(names)} at {words.time(store.supplies, push.beat)}, before its hand comes."
     </p>
   }
 }
