@@ -138,3 +138,23 @@ test "a line that's boxed in by furniture is named, with the room that it lacks"
   expect tab.texts(css(".change")) == ["B +48"]
   expect tab.is_visible("With these detours they fall together, with 187 dominoes to spare.")
 }
+
+// The first two are 17 mm from the corner, the third is 14 mm from a side, and the last is 10 mm
+// from the corner.
+test "furniture is in the way within half a spacing, off a corner as off a side" {
+  set_time_limit(120s)
+  tab = open_empty_floor()
+  furnish(tab, (1000, 400), (1400, 600))
+  (tool, stroke, is_in_the_way) = each(
+    ("Draw", [(1100, 924), (1700, 324)], false),
+    ("Push", [(1412, 612), (1412, 612)], false),
+    ("Draw", [(700, 614), (1700, 614)], false),
+    ("Draw", [(1100, 914), (1700, 314)], true),
+  )
+
+  tab.click(tool)
+  drag_through(tab, stroke)
+  expect tab.count(css(".push")) == 1 and (tab.count(css(".obstruction")) > 0) == is_in_the_way
+  warning = "Furniture is in the way of line A. Move it, or go round it."
+  expect tab.texts(css(".caution")) == List<Text>.filled(if is_in_the_way { 1 } else { 0 }, warning)
+}
