@@ -49,3 +49,54 @@ test "a line is marked if it runs over furniture, and not if it keeps a spacing 
 
   expect marked > 30
 }
+
+// A doodle, and a piece of furniture with a corner close to one of its spots or bends.
+fn grazed(seed: Int) -> Plan {
+  var drawn = doodle(seed), rng = random.new(u64(seed))
+  places = drawn.spots.map(it => it.at) + drawn.lines.filter_map(it => it.bends.get(5))
+  if places.is_empty() { return drawn }
+  corner = places[rng.below(places.size)].vector() + at(rng.below(41) - 20, rng.below(41) - 20)
+  drawn.furnish(corner, corner + at([-200, 200][rng.below(2)], [-150, 150][rng.below(2)]))
+  drawn
+}
+
+test "just what's within half a spacing of furniture is marked, on whichever side" {
+  var marked = 0, clear = 0
+  for seed in 0..400 {
+    drawn = grazed(seed)
+    area = drawn.furniture.first()?.area() else continue
+    laid = layout.sketched(drawn)
+    (found, reach) = (of(drawn, laid), laid.gap / 2.0)
+    for i, spot in drawn.spots {
+      if spot.role == :tower { continue }
+      expect found.spots.has(i) == (area.distance_to(spot.at.vector()) <= reach)
+    }
+
+    for i, line in drawn.lines {
+      marks = found.stretches.filter(it => it.line == line.number)
+      points = laid.tracks[i].points.map(it => it * laid.gap)
+      for step in 1..points.size {
+        for point in curve.divided(points[step - 1..step + 1], 20) {
+          if area.distance_to(point) > reach - 0.001 { continue }
+          expect marks.any(it => point.distance_to_segment(it.from, it.to) < 0.001)
+        }
+      }
+
+      expect marks.flat_map(it => [it.from, it.to]).all(it => area.distance_to(it) < reach + 0.001)
+      if marks.is_empty() { clear += 1 } else { marked += 1 }
+    }
+  }
+
+  expect marked > 200 and clear > 200
+}
+
+test "a push that's just half a spacing from a corner is marked, and its line is named" {
+  (spacing_mm, across, down) = each((20, 6, 8), (30, 9, 12), (50, 15, 20), (26, 5, 12), (34, 8, 15))
+  for x in 1000..1020 {
+    var drawn = Plan(Supplies { spacing_mm })
+    drawn.furnish(at(600, 400), at(x, 600))
+    _ = drawn.draw([at(x + across, 600 + down), at(1700, 900)])
+    found = of(drawn, layout.sketched(drawn))
+    expect found.spots == [0] and found.names(drawn) == "line A"
+  }
+}
