@@ -40,7 +40,7 @@ The brief leaves these open, so they were decided here.
 - The floor is shared out from the drawing alone, so stretching one line never moves or shortens another's detour. The lines that need room to bring the towers together get it first, then every line gets at least what plain loops beside it would hold, and the rest is handed round. The box makes no difference. If a change takes a detour's place, the detour goes another way, or is shortened, and then the page says so.
 - That's done as if no push waited, so trying a wait or a new trial moves no domino. The exception is where that sharing would keep the towers apart, and giving room first to the lines that need it with the waits brings them together. Then the floor is shared that way, which can reshape or shorten a detour.
 - Furniture is part of the run. A piece is cut off at the walls, and isn't made if it's then under 5 cm either way. One that's moved keeps its size and stops at the walls. Where pieces overlap, Move and Erase take the latest.
-- A line, a push or a joint is on furniture if its middle is within half a spacing of it, and a tower is if any of its mat is. It's marked there, with one warning, which changes no count or time. A push that has no lines is called "a push".
+- A line, a push or a joint is on furniture if its middle is within half a spacing of it, off a corner as off a side, and a tower is if any of its mat is. It's marked there, with one warning, which changes no count or time. A push that has no lines is called "a push".
 - You can draw or stretch past what the box holds, and the page says how many you're short. Only suggestions are held to the box.
 - Suggestions keep your own detours, unless they overfill the box, or starting afresh gets the towers closer. If they can't be brought together, the page offers the closest that it found, and says whether the box or the floor is in the way. It names the floor if no box would be enough, and then says which lines need how much more room, and marks them on the timeline. Room that several towers need is asked for once, on the line that they share.
 - The search for detours has a limit on its effort, to keep the page quick. If it was cut short, the page says that the towers "may need up to" so many more dominoes. Otherwise no fewer would do.
@@ -92,7 +92,7 @@ These are only tested:
 - That where lines only fork, no figure for room could be lower. On small runs that's compared with trying every choice.
 - The geometry: turning strokes into lines and counts, sharing out the floor, and keeping detours evenly spaced, gently turned, on the floor, off the furniture, and clear of towers and each other. A slow check measures every domino against every other, on random drawings.
 - That no line has less room than it had with plain loops, so that a saved run opens as it was. That's checked each time that the floor is shared out, too.
-- That what's on furniture is marked and named, and that tags and captions cover nothing on the examples and some plain runs.
+- That what's on furniture is marked and named, that no other line, push or joint is, and that tags and captions cover nothing on the examples and some plain runs.
 - That every crossing is marked, that a tool lands on the nearest spot, and that an edit takes away no line that it wasn't aimed at.
 - That the floor stays put under each tool, and that a stroke does the same at the bottom of the page as at the top. The page always has room for a scrollbar, so that one can't resize the floor, which was only tried by hand.
 - That typing has the same effect whether a finger or a mouse goes on, and that several fingers change nothing. The fingers are emulated, so neither a real touch screen nor its keyboard has been tried.
