@@ -20,7 +20,7 @@ If the saved plan can't be read, "Three towers" is shown, with a notice that sta
 
 What's typed in an entry counts, as a step of its own, before a mouse or a finger does anything on the floor or the timeline, and a bad number is refused then. Once a second finger is down, anywhere on the page, the first one's drag is called off, and no finger edits the run until all have lifted. With Move in hand, a pinch that begins on bare floor zooms.
 
-From a press on the floor or the timeline until it's let go, the page gets no shorter and that notice stays, so the floor stays put however the page is scrolled.
+From a press on the floor or the timeline until it's let go, the page gets no shorter and any notice above the floor stays, so the floor stays put however the page is scrolled.
 
 The last 200 changes can be undone, until the page is reloaded or another tab changes the plan. `?` lists the keys.
 
@@ -82,7 +82,7 @@ These are proved for any drawing and any waits. The files are in site/src/rules.
 | A push that's down before its hand comes is reported | A push is reported, with the beat that it falls on, just when that's sooner than its hand's, and then a front did get there. The lines that name it are just those that end there. Wording and printing the warning are only tested. | report.stet, plan.stet |
 | The headline is true | The towers are said to be all together just when there are two or more, and every one falls on the same beat. The beats that they're apart are exactly those from the first fall to the last. | verdict.stet, network.stet |
 | The advice blames the right thing | If two or more towers fall, the floor or the box is blamed just when following the advice leaves them apart or the box short. It's the floor just when no detours within the lines' room could bring them together, though sharing out the floor another way might. If it's the box, that many more dominoes would be enough. That the box really is too small, and that a suggestion is made whenever one would help, are only tested. A suggestion for a run that fits the box always brings the towers closer. | advice.stet, retiming.stet, timetable.stet |
-| Starting over keeps your run | If the run that's replaced counts as your own, that very run is put aside, in place of the one that was kept before. Otherwise the kept one is left alone. Undo and Redo put aside the run that their step has on record as kept, if it has one, and no other. Telling your own run from an example, recording the steps, storing a run and bringing it back are only tested. | ../state/store.stet |
+| Starting over keeps your run | If the run that's replaced counts as your own, that very run is put aside, in place of the one that was kept before. Otherwise the kept one is left alone. If a step has another run on record as kept, Undo or Redo puts that one aside, and never any other. Telling your own run from an example, recording the steps, storing a run and bringing it back are only tested. | ../state/store.stet |
 
 These are only tested:
 
@@ -94,7 +94,7 @@ These are only tested:
 - That no line has less room than it had with plain loops, so that a saved run opens as it was. That's checked each time that the floor is shared out, too.
 - That what's on furniture is marked and named, that no other line, push or joint is, and that tags and captions cover nothing on the examples and some plain runs.
 - That every crossing is marked, that a tool lands on the nearest spot, and that an edit takes away no line that it wasn't aimed at.
-- That the floor stays put under each tool, and that a stroke does the same at the bottom of the page as at the top. The page always has room for a scrollbar, so that one can't resize the floor, which was only tried by hand.
+- That the floor stays put under each tool, and that a stroke does the same at the bottom of the page as at the top. The page always has its scrollbar, since one that came or went would resize the floor. That was only tried by hand.
 - That typing has the same effect whether a finger or a mouse goes on, and that several fingers change nothing. The fingers are emulated, so neither a real touch screen nor its keyboard has been tried.
 - That lines with too little room are marked, and no others. That's compared with a slow model. Each line is looked at on every bend and every quarter of a spacing, so a stretch that's shorter than that, at the edge of what's left out, can be missed.
 - That every warning about the run is on the printout, and that everything on it is standing. Passing notices, such as that a detour was shortened, aren't printed.
