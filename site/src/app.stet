@@ -18,7 +18,10 @@ view Page() {
   <div
     class="app"
     style.min-height="{hold.held?.page_height else 0.0}px"
-    on.mount={hold.listen(element); fingers.listen()}
+    on.mount={
+      hold.listen(element)
+      fingers.listen()
+    }
     on.keydown={keys.press(event)}
   >
     <header class="masthead">

@@ -1,6 +1,7 @@
 import test_tabs { BrowserTab, css, open_tab, role }
 import ./helpers {
-  Pointer, clip_beats, drag_through, drawn, hold_through, lane_counts, on_lane, open_empty_floor, places, tap_with,
+  Pointer, clip_beats, drag_through, drawn, hold_through, lane_counts, on_lane, open_empty_floor,
+  places, tap_with,
 }
 
 with test_tabs

@@ -1,7 +1,8 @@
 // Pushes that wait.
 import test_tabs { BrowserTab, css, open_tab, wait }
 import ./helpers {
-  captions, clip_beats, drag_through, drawn, enter, entry, finales, lane_counts, open_empty_floor, open_the_pair, start_over, tap_with,
+  captions, clip_beats, drag_through, drawn, enter, entry, finales, lane_counts, open_empty_floor,
+  open_the_pair, start_over, tap_with,
 }
 
 with test_tabs

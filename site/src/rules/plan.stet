@@ -64,8 +64,9 @@ pub fn Plan.curve_of(self, line: Line) -> List<Vector> {
 // The numbers of the lines that end at a spot, in order.
 pub fn Plan.lines_at(self, spot: Size) -> List<Count> {
   claim every number: Count {
-    result.has(number)
-      == any line in @lines { line.number == number and (line.from == spot or line.to == spot) }
+    result.has(number) == any line in @lines {
+      line.number == number and (line.from == spot or line.to == spot)
+    }
   }
 
   @lines.filter(it => it.from == spot or it.to == spot).map(it => it.number).sorted()

@@ -1,4 +1,5 @@
-// What there is to say about each line, tower and push, for the timeline, the lists and the warnings.
+// What there is to say about each line, tower and push, for the timeline, the lists and the
+// warnings.
 import ./design { Design }
 import ./network { Count, Network }
 import ./plan { Plan }
@@ -105,10 +106,11 @@ pub fn towers(drawn: Plan, beats: [Count?]) -> List<TowerReport> {
 pub fn overtaken(run: Network) -> List<Overtaken> {
   // A push is listed, with the beat that it falls on, just if that's sooner than its hand's.
   claim every push: Overtaken {
-    result.has(push) == (push.spot < run.roles.size
-      and run.roles[push.spot] == :push
-      and run.beats()[push.spot] == push.beat
-      and push.beat < run.waits[push.spot])
+    result.has(push)
+      == (push.spot < run.roles.size
+        and run.roles[push.spot] == :push
+        and run.beats()[push.spot] == push.beat
+        and push.beat < run.waits[push.spot])
   }
 
   // Nobody is kept from a push that only a hand would topple.
