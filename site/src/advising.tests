@@ -1,6 +1,6 @@
 import test_tabs { css, open_tab, role }
 import ./helpers { drag_through, drawn, enter, lane_counts, open_empty_floor, open_with, tap_with }
-import ./rules/sketches { fork_to, large_grid }
+import ./rules/sketches { first_fork, hemmed_in_fork, large_grid }
 import ./rules/supplies { Supplies }
 
 with test_tabs
@@ -86,10 +86,8 @@ test "the lines that are short of room are named, and marked on the timeline" {
   expect tab.count(css(".trouble, .cramped, .lacking")) == 0
 }
 
-const first_fork = [(1000, 300), (2250, 600), (1700, 1000)]
-
 test "a short line goes as far as it has to, just where it was dotted" {
-  tab = open_with(fork_to(first_fork, Supplies {}))
+  tab = open_with(first_fork(Supplies {}))
   expect lane_counts(tab) == ["A 17", "B 17", "C 63", "D 44"]
   expect tab.texts(css(".change")) == ["B +46", "D +19"]
   dotted = tab.attribute(css(".proposed.tone-1"), "d")
@@ -106,7 +104,7 @@ test "a short line goes as far as it has to, just where it was dotted" {
 }
 
 test "the box is blamed, and not the floor, when a long detour would fit" {
-  tab = open_with(fork_to(first_fork, Supplies { box: 220 }))
+  tab = open_with(first_fork(Supplies { box: 220 }))
   expect tab.texts(css(".trouble"))
     == ["To fall together, they'd need 15 dominoes more than the box holds."]
   expect tab.texts(css(".change")) == ["B +38", "D +11"]
@@ -114,7 +112,7 @@ test "the box is blamed, and not the floor, when a long detour would fit" {
 }
 
 test "a line between two others is given room beyond its tower" {
-  tab = open_with(fork_to([(2000, 150), (1300, 600), (2000, 1050)], Supplies {}))
+  tab = open_with(hemmed_in_fork())
   expect tab.texts(css(".change")) == ["C +31"]
   tab.click("Use these detours")
   expect tab.texts(css(".finale li b")) == ["3.00 s", "3.00 s", "3.00 s"]

@@ -5,11 +5,12 @@ import ./helpers { Place, Pointer, enter, entry, finales, lane_counts, open_with
 import ./rules/plan { Plan }
 import ./rules/sketches { lines_from, the_pair }
 import ./rules/tools { Tool }
+import ./rules/vector { at }
 import ./views/palette
 
 with test_tabs
 
-fn three_lines() -> Plan { lines_from([(150, 600), (450, 800), (750, 1000)]) }
+fn three_lines() -> Plan { lines_from([at(150, 600), at(450, 800), at(750, 1000)]) }
 
 // A finger is on a tablet, and a mouse is on a laptop.
 fn open_for(pointer: Pointer, saved: Plan) -> BrowserTab {

@@ -2,9 +2,9 @@ import test_tabs { BrowserTab, css }
 import ./helpers {
   drag_through, enter, lane_counts, open_empty_floor, open_with, places, start_over, tap_with,
 }
-import ./rules/sketches { fork_to }
+import ./rules/sketches { first_fork, fork_to }
 import ./rules/supplies { Supplies }
-import ./rules/vector { Area, Vector }
+import ./rules/vector { Area, Vector, at }
 
 with test_tabs
 
@@ -67,20 +67,16 @@ test "furniture is saved, printed, scaled and put aside, even on an empty floor"
   expect furniture(tab) == ["200 200 400 300"] and tab.is_visible(css(".furniture"))
 }
 
-fn open_first_fork() -> BrowserTab {
-  open_with(fork_to([(1000, 300), (2250, 600), (1700, 1000)], Supplies {}))
-}
-
 fn all_places(tab: BrowserTab) -> List<Vector> { [1, 2, 3, 4].flat_map(line => places(tab, line)) }
 
 // The second piece lies right across the detour that B has to begin with.
 test "a detour makes way for furniture, and stays put when another is shortened" {
   set_time_limit(120s)
   (from, to) = each(((0, 0), (650, 450)), ((1100, 0), (2400, 540)))
-  tab = open_first_fork()
+  tab = open_with(first_fork(Supplies {}))
   tab.click("Use these detours")
   furnish(tab, from, to)
-  piece = Area.around([from, to].map(((x, y)) => Vector { x: F64(x), y: F64(y) }), 0.0)
+  piece = Area.around([from, to].map(((x, y)) => at(x, y)), 0.0)
   is_shortened = lane_counts(tab)[1] != "B 63"
   expect tab.is_visible("There's less room now, so the detour was shortened on B.") == is_shortened
   if is_shortened { tab.click("Use these detours") }
@@ -99,7 +95,7 @@ test "a detour makes way for furniture, and stays put when another is shortened"
 test "a line on furniture is marked and warned of, and keeps its count and its time" {
   set_time_limit(120s)
   warning = "Furniture is in the way of line C. Move it, or go round it."
-  tab = open_first_fork()
+  tab = open_with(first_fork(Supplies {}))
   furnish(tab, (1400, 560), (1500, 640))
   mark = tab.attribute(css(".obstruction"), "d") else panic("there's no mark")
   expect mark.starts_with("M1387.5 600.0") and mark.ends_with("L1512.5 600.0")
@@ -120,7 +116,7 @@ test "a line on furniture is marked and warned of, and keeps its count and its t
 
 test "a line that's boxed in by furniture is named, with the room that it lacks" {
   set_time_limit(120s)
-  tab = open_with(fork_to([(600, 150), (2250, 600)], Supplies {}))
+  tab = open_with(fork_to([at(600, 150), at(2250, 600)], Supplies {}))
   expect lane_counts(tab) == ["A 17", "B 15", "C 63"]
   tab.press_in("Detour on line B", "pageup")
   furnish(tab, (0, 0), (540, 540))

@@ -2,7 +2,7 @@
 import test_tabs { BrowserTab, css, open_tab }
 import ./helpers { drag_through, enter, open_empty_floor, open_with, places, tap_with }
 import ./rules/examples { Example }
-import ./rules/sketches { fork_to, plain_run, three_hands, with_random_waits }
+import ./rules/sketches { first_fork, hemmed_in_fork, plain_run, three_hands, with_random_waits }
 import ./rules/supplies { Supplies }
 import ./rules/vector { Area, Vector }
 
@@ -85,8 +85,8 @@ test "tags and captions cover no domino, no spot and no other, with or without d
     each(
       Example.three_towers.plan(Supplies {}),
       Example.two_hands.plan(Supplies {}),
-      fork_to([(1000, 300), (2250, 600), (1700, 1000)], Supplies {}),
-      fork_to([(2000, 150), (1300, 600), (2000, 1050)], Supplies {}),
+      first_fork(Supplies {}),
+      hemmed_in_fork(),
       plain_run(12, Supplies {}),
       with_random_waits(three_hands(57, Supplies {}), 57, 200),
     )

@@ -1,4 +1,4 @@
-fn at(x: F64, y: F64) -> Vector { Vector { x, y } }
+import ./vector { at }
 
 test "a curve is divided by its length, and not by its corners" {
   corner = [at(0, 0), at(30, 0), at(30, 10)]

@@ -2,7 +2,7 @@
 import ./curve
 import ./plan { Plan }
 import ./supplies { Supplies }
-import ./vector { Vector }
+import ./vector { at }
 
 pub table Example | title: Str {
   three_towers    | "Three towers"
@@ -35,7 +35,7 @@ fn three_towers(edit drawn: Plan) {
   sketch(edit drawn, [(1340, 610), (1600, 530), (1880, 610)])
   sketch(edit drawn, [(1340, 610), (1560, 800), (1760, 1040), (2060, 900), (1880, 610)])
   sketch(edit drawn, [(1880, 610), (2140, 540), (2230, 280)])
-  for corner in [(1560, 230), (2230, 280), (1300, 980)] { drawn.place(at(corner), :tower) }
+  for tower in [at(1560, 230), at(2230, 280), at(1300, 980)] { drawn.place(tower, :tower) }
 }
 
 fn two_hands(edit drawn: Plan) {
@@ -45,13 +45,11 @@ fn two_hands(edit drawn: Plan) {
   sketch(edit drawn, [(620, 620), (640, 260), (1300, 220)])
   sketch(edit drawn, [(1900, 620), (1860, 420), (2040, 200), (2260, 200)])
   sketch(edit drawn, [(800, 1040), (1560, 1040)])
-  drawn.place(at((2260, 1020)), :push)
-  for corner in [(1300, 220), (2260, 200), (1560, 1040)] { drawn.place(at(corner), :tower) }
+  drawn.place(at(2260, 1020), :push)
+  for tower in [at(1300, 220), at(2260, 200), at(1560, 1040)] { drawn.place(tower, :tower) }
 }
-
-fn at(corner: (Int, Int)) -> Vector { Vector { x: F64(corner.0), y: F64(corner.1) } }
 
 // Draws a line that swings past each of the corners.
 fn sketch(edit drawn: Plan, corners: [(Int, Int)]) {
-  _ = drawn.draw(curve.smoothed(curve.spaced(corners.map(at), 20.0), 50))
+  _ = drawn.draw(curve.smoothed(curve.spaced(corners.map(((x, y)) => at(x, y)), 20.0), 50))
 }

@@ -2,8 +2,7 @@ import ./advice
 import ./examples { Example }
 import ./sketches { doodle, large_grid, plain_run, random_sketch }
 import ./supplies { Supplies }
-
-fn at(x: F64, y: F64) -> Vector { Vector { x, y } }
+import ./vector { at }
 
 fn one_line(supplies: Supplies) -> Plan {
   var drawn = Plan(supplies)
@@ -32,7 +31,7 @@ test "a wait is laid out in the beats of today's trial, and changes no count" {
 
 test "a line stops at the foot of a tower" {
   var drawn = one_line(Supplies {})
-  drawn.place(at(each(200.0, 1200.0), 600), :tower)
+  drawn.place(at(each(200, 1200), 600), :tower)
   expect straight_pieces(drawn) == 37
 }
 
@@ -51,7 +50,7 @@ data Stroke { corners: [(Step, Step); 3], has_tower: Bool }
 fn scribbled(strokes: [Stroke], supplies: Supplies) -> Plan {
   var drawn = Plan(supplies)
   for stroke in strokes {
-    corners = stroke.corners.map(((x, y)) => at(F64(x) * 200.0, F64(y) * 100.0))
+    corners = stroke.corners.map(((x, y)) => at(x * 200, y * 100))
     _ = drawn.draw(corners)
     if stroke.has_tower { drawn.place(corners[2], :tower) }
   }
@@ -92,7 +91,7 @@ test "a detour changes nothing else about the layout" (strokes: [Stroke; 3]) {
 
 test "the longest detour keeps off a tower that stands beside its line" {
   var drawn = one_line(Supplies {})
-  tower = at(each(400.0, 500.0, 600.0, 700.0), each(420.0, 780.0))
+  tower = at(each(400, 500, 600, 700), each(420, 780))
   drawn.place(tower, :tower)
   layout = Layout(drawn)
   track = layout.tracks[0]

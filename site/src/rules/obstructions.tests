@@ -1,13 +1,12 @@
 import random
 import ./curve
-import ./sketches { doodle, fork_to }
+import ./sketches { doodle, first_fork }
 import ./supplies { Supplies }
-
-fn at(x: Int, y: Int) -> Vector { Vector { x: F64(x), y: F64(y) } }
+import ./vector { at }
 
 // Line C runs along y = 600, from the fork at x = 600 to tower 2 at x = 2250.
 fn named_under(pieces: [(Int, Int, Int, Int)]) -> Text {
-  var drawn = fork_to([(1000, 300), (2250, 600), (1700, 1000)], Supplies {})
+  var drawn = first_fork(Supplies {})
   drawn.place(at(200, 1000), :push)
   for (left, top, right, bottom) in pieces { drawn.furnish(at(left, top), at(right, bottom)) }
 

@@ -1,4 +1,4 @@
-fn at(x: F64, y: F64) -> Vector { Vector { x, y } }
+import ./vector { at }
 
 // Each line's number, and the positions of the spots at its ends.
 fn joins(plan: Plan) -> List<(Int, Int, Int)> {
@@ -41,7 +41,7 @@ test "a stroke that's too short, or only runs outside the floor, changes nothing
 
 test "towers keep their numbers, and a new one takes the first that's free" {
   var plan = one_line()
-  for x in [1200.0, 1600.0, 2000.0] { plan.place(at(x, 600), :tower) }
+  for x in [1200, 1600, 2000] { plan.place(at(x, 600), :tower) }
   plan.erase_spot(2)
   expect plan.spots.map(spot => spot.tower_number) == [0, 1, 3]
   plan.place(at(2000, 600), :tower)
@@ -142,7 +142,7 @@ type Edit =
   | erase_line(u8)
   | erase_spot(u8)
 
-fn Place.vector(self) -> Vector { at(F64(@x) * 90.0, F64(@y) * 45.0) }
+fn Place.vector(self) -> Vector { at(@x * 90, @y * 45) }
 
 fn apply(edit plan: Plan, change: Edit) {
   (spots, lines) = (plan.spots.size, plan.lines.size)

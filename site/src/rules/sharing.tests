@@ -1,25 +1,24 @@
 import ./advice { advise }
 import ./layout { Layout }
-import ./sketches { fork_to, plain_run, three_hands, with_random_waits }
+import ./sketches { first_fork, fork_to, hemmed_in_fork, plain_run, three_hands, with_random_waits }
 import ./supplies { Supplies }
-import ./vector { Vector }
+import ./vector { at }
 
 test "the lines that need room get it, however far they have to go" {
   (spacing_mm, wanted) = each((25, [0, 46, 0, 19]), (35, [0, 33, 0, 14]))
-  drawn = fork_to([(1000, 300), (2250, 600), (1700, 1000)], Supplies { spacing_mm })
+  drawn = first_fork(Supplies { spacing_mm })
   advice = advise(Layout(drawn).design)
   expect advice.obstacle is none and advice.suggestion.map(it => it.detours) == wanted
 }
 
 test "the box has no say in how the floor is shared" {
-  towers = [(1000, 300), (2250, 600), (1700, 1000)]
-  expect Layout(fork_to(towers, Supplies { box: 220 })).tracks
-    == Layout(fork_to(towers, Supplies { box: 900, tower_pieces: 50 })).tracks
+  expect Layout(first_fork(Supplies { box: 220 })).tracks
+    == Layout(first_fork(Supplies { box: 900, tower_pieces: 50 })).tracks
 }
 
 test "a line that lies between two others passes its tower, whichever way it was drawn" {
-  var drawn = fork_to([(2000, 150), (2000, 1050)], Supplies {})
-  (fork, tower) = (Vector { x: 600.0, y: 600.0 }, Vector { x: 1300.0, y: 600.0 })
+  var drawn = fork_to([at(2000, 150), at(2000, 1050)], Supplies {})
+  (fork, tower) = (at(600, 600), at(1300, 600))
   _ = drawn.draw(if each(true, false) { [fork, tower] } else { [tower, fork] })
   drawn.place(tower, :tower)
   laid = Layout(drawn)
@@ -45,7 +44,7 @@ test "a line doesn't take floor that another needs, if it can go elsewhere" {
 }
 
 test "a hemmed-in line has room to follow when the others are held back by hand" {
-  design = Layout(fork_to([(2000, 150), (1300, 600), (2000, 1050)], Supplies {})).design
+  design = Layout(hemmed_in_fork()).design
   expect advise(design.with_detour(1, 30)).suggestion.map(it => it.detours) == [0, 30, 61, 30]
   var kept = 0
   for seed in 0..50 {

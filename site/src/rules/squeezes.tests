@@ -1,8 +1,7 @@
 import random
 import ./curve
 import ./supplies { Supplies }
-
-fn at(x: Int, y: Int) -> Vector { Vector { x: F64(x), y: F64(y) } }
+import ./vector { at }
 
 fn drawing(strokes: [List<(Int, Int)>]) -> Plan {
   var drawn = Plan(Supplies {})

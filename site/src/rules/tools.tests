@@ -1,7 +1,6 @@
 import ./network { Role }
 import ./supplies { Supplies }
-
-fn at(x: Int, y: Int) -> Vector { Vector { x: F64(x), y: F64(y) } }
+import ./vector { at }
 
 // A line comes down to each of two spots, and a third line has its loose end at (1500, 900).
 fn two_spots(spots: [(Vector, Role)]) -> Plan {

@@ -2,6 +2,9 @@
 pub data Vector { x: F64 = 0.0, y: F64 = 0.0 }
 pub Vector is vector
 
+// A place that's given in whole numbers.
+pub fn at(x: Int, y: Int) -> Vector { Vector { x: F64(x), y: F64(y) } }
+
 pub fn Vector.dot(self, other: Vector) -> F64 { @x * other.x + @y * other.y }
 pub fn Vector.length(self) -> F64 { @dot(self).sqrt() }
 pub fn Vector.distance_to(self, other: Vector) -> F64 { (other - self).length() }
