@@ -1,5 +1,8 @@
-import test_tabs { css, open_tab, role }
-import ./helpers { drag_through, drawn, enter, lane_counts, open_empty_floor, open_with, tap_with }
+import test_tabs { css, open_tab }
+import ./helpers {
+  detour_entry, drag_through, drawn, enter, finales, lane_counts, open_empty_floor, open_with,
+  tap_with,
+}
 import ./rules/sketches { first_fork, hemmed_in_fork, large_grid }
 import ./rules/supplies { Supplies }
 
@@ -17,7 +20,7 @@ test "the suggested detours bring the towers together" {
 
   tab.click("Use these detours")
   expect tab.is_visible("All 3 towers fall together!") and tab.count(css(".proposed")) == 0
-  expect tab.texts(css(".finale li b")) == ["3.56 s", "3.56 s", "3.56 s"]
+  expect finales(tab) == ["3.56 s", "3.56 s", "3.56 s"]
   expect drawn(tab, 2, "standing") == 74 and drawn(tab, 3, "standing") == 74
   tab.click("Undo")
   expect lane_counts(tab)[1..3] == ["B 48", "C 38"]
@@ -92,7 +95,7 @@ test "a short line goes as far as it has to, just where it was dotted" {
   expect tab.texts(css(".change")) == ["B +46", "D +19"]
   dotted = tab.attribute(css(".proposed.tone-1"), "d")
   tab.click("Use these detours")
-  expect tab.texts(css(".finale li b")) == ["3.28 s", "3.28 s", "3.28 s"]
+  expect finales(tab) == ["3.28 s", "3.28 s", "3.28 s"]
   expect tab.is_visible("115 dominoes to spare")
   tab.focus("Detour on line B")
   expect dotted is not none and tab.attribute(css(".glow"), "d") == dotted
@@ -115,7 +118,7 @@ test "a line between two others is given room beyond its tower" {
   tab = open_with(hemmed_in_fork())
   expect tab.texts(css(".change")) == ["C +31"]
   tab.click("Use these detours")
-  expect tab.texts(css(".finale li b")) == ["3.00 s", "3.00 s", "3.00 s"]
+  expect finales(tab) == ["3.00 s", "3.00 s", "3.00 s"]
   expect tab.is_visible("136 dominoes to spare")
 }
 
@@ -136,8 +139,7 @@ test "the dominoes that are said to be missing are just enough" {
 test "a dotted detour goes through the dominoes that the line would have, and only if it's new" {
   tab = open_tab("/")
   tab.press_in("Detour on line C", "home")
-  tab.type(role(:field, "Detour"), "36")
-  tab.press("enter")
+  enter(tab, detour_entry(), "36")
   expect tab.count(css(".proposed")) == 1 and tab.texts(css(".proposal")) == ["+26"]
   dotted = tab.attribute(css(".proposed"), "d") else panic("nothing is dotted")
   tab.click("Use these detours")

@@ -1,7 +1,7 @@
 // Using the tools on a page that's scrolled.
 import random
 import test_tabs { BoundingBox, BrowserTab, css, wait }
-import ./helpers { Place, Pointer, enter, entry, finales, lane_counts, open_with }
+import ./helpers { Place, Pointer, enter, finales, lane_counts, open_with, wait_entry }
 import ./rules/plan { Plan }
 import ./rules/sketches { lines_from, the_pair }
 import ./rules/tools { Tool }
@@ -107,7 +107,7 @@ test "the floor stays put when the press enters a number that shortens the page"
   tab = open_for(pointer, the_pair())
   tab.resize(1000, 1000)
   tab.click(each("Move", "Draw"))
-  tab.type(entry("B"), "1.6")
+  tab.type(wait_entry("B"), "1.6")
   scroll_to_the_bottom(tab)
   drag_on_a_still_floor(tab, pointer, [(1900.0, 1150.0), (2100.0, 1150.0)])
 }

@@ -1,5 +1,5 @@
 import test_tabs { css, open_tab }
-import ./helpers { open_empty_floor }
+import ./helpers { open_empty_floor, start_over }
 
 with test_tabs
 
@@ -16,8 +16,7 @@ test "the list gives every line's count, and the sum of them all" {
 
 test "a stray line is counted, though it never falls" {
   tab = open_tab("/")
-  tab.click("Start over")
-  tab.click("Two hands and a stray line")
+  start_over(tab, "Two hands and a stray line")
   expect tab.texts(css(".piece-list td"))[30..]
     == ["F", "28", "28", "0", "Never", "Nothing topples it"]
 }

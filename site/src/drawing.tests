@@ -1,6 +1,7 @@
 import test_tabs { css, open_tab, wait }
 import ./helpers {
-  drag_through, drawn, hold_through, lane_counts, open_empty_floor, places, point_at, tap_with,
+  drag_through, drawn, hold_through, lane_counts, open_empty_floor, places, point_at, start_over,
+  tap_with,
 }
 
 with test_tabs
@@ -142,8 +143,7 @@ test "a drag is dropped when another tab takes away what it holds" {
   (tab, other) = (open_tab("/"), open_tab("/"))
   tab.click("Move")
   hold_through(tab, [(2230, 280), (2000, 200)])
-  other.click("Start over")
-  other.click("An empty floor")
+  start_over(other, "An empty floor")
   point_at(tab, 1900, 200)
   tab.pointer_up()
   expect lane_counts(tab).is_empty() and tab.is_visible("No towers yet")

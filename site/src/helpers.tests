@@ -1,6 +1,6 @@
 // Steps and questions that the page tests share.
 import json
-import test_tabs { BrowserTab, css, open_blank_tab }
+import test_tabs { BrowserTab, css, open_blank_tab, role }
 import ./rules/plan { Plan }
 import ./rules/vector { Vector }
 
@@ -60,41 +60,6 @@ pub fn open_empty_floor(has_touch: Bool = false) -> BrowserTab {
 // Points at a place on the floor, which is given in millimeters of the usual floor.
 pub fn point_at(tab: BrowserTab, x: Int, y: Int) { tab.point_at(css("#floor"), F64(x), F64(y)) }
 
-pub fn hold_through(tab: BrowserTab, places: [(Int, Int)]) {
-  for i, (x, y) in places {
-    point_at(tab, x, y)
-    if i == 0 { tab.pointer_down() }
-  }
-}
-
-pub fn drag_through(tab: BrowserTab, places: [(Int, Int)]) {
-  hold_through(tab, places)
-  tab.pointer_up()
-}
-
-pub fn tap_with(tab: BrowserTab, tool: Str, x: Int, y: Int) {
-  tab.click(tool)
-  drag_through(tab, [(x, y)])
-}
-
-// Line A has 81 dominoes and line B has 41, and each goes from a push to a tower.
-pub fn open_the_pair() -> BrowserTab {
-  tab = open_empty_floor()
-  drag_through(tab, [(150, 300), (2250, 300)])
-  drag_through(tab, [(1150, 900), (2250, 900)])
-  tap_with(tab, "Push", 1150, 900)
-  tap_with(tab, "Tower", 2250, 300)
-  tap_with(tab, "Tower", 2250, 900)
-  tab
-}
-
-// The entry of the push that's at the end of a line.
-pub fn entry(line: Str) -> Text { css(".push-wait:has(.tone-{line.bytes[0] - 'A'}) input") }
-
-pub fn finales(tab: BrowserTab) -> List<Text> { tab.texts(css(".finale li b")) }
-
-pub fn captions(tab: BrowserTab) -> List<Text> { tab.texts(css(".spot:has(.push) .caption")) }
-
 pub type Pointer = mouse | finger
 
 // A point of an element, as for `BrowserTab.point_at`.
@@ -128,9 +93,31 @@ pub fn Pointer.let_go(self, tab: BrowserTab) {
   }
 }
 
-// With one place, this is a tap.
-pub fn Pointer.drag(self, tab: BrowserTab, through: [Place]) {
-  @press(tab, through[0])
-  for place in through[1..] { @move(tab, place) }
-  @let_go(tab)
+// Presses at the first of some places on the floor, and moves through the rest.
+pub fn hold_through(tab: BrowserTab, places: [(Int, Int)], pointer: Pointer = :mouse) {
+  for i, (x, y) in places {
+    if i == 0 { pointer.press(tab, on_floor(x, y)) } else { pointer.move(tab, on_floor(x, y)) }
+  }
 }
+
+// With one place, this is a tap.
+pub fn drag_through(tab: BrowserTab, places: [(Int, Int)], pointer: Pointer = :mouse) {
+  hold_through(tab, places, pointer: pointer)
+  pointer.let_go(tab)
+}
+
+pub fn tap_with(tab: BrowserTab, tool: Str, x: Int, y: Int) {
+  tab.click(tool)
+  drag_through(tab, [(x, y)])
+}
+
+// The entry for the wait of the push that's at the end of a line.
+pub fn wait_entry(line: Str) -> Text { css(".push-wait:has(.tone-{line.bytes[0] - 'A'}) input") }
+
+// The entry for the selected line's detour.
+pub fn detour_entry() -> Text { role(:field, "Detour") }
+
+// When each tower falls, such as "3.28 s".
+pub fn finales(tab: BrowserTab) -> List<Text> { tab.texts(css(".finale li b")) }
+
+pub fn captions(tab: BrowserTab) -> List<Text> { tab.texts(css(".spot:has(.push) .caption")) }

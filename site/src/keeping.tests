@@ -2,9 +2,10 @@
 import random
 import test_tabs { BrowserTab, css, open_tab, wait }
 import ./helpers {
-  drag_through, enter, lane_counts, open_empty_floor, open_the_pair, start_over, tap_with,
+  drag_through, enter, lane_counts, open_empty_floor, open_with, start_over, tap_with,
 }
 import ./rules/examples { Example }
+import ./rules/sketches { the_pair }
 
 with test_tabs
 
@@ -115,7 +116,7 @@ test "two runs of mine change places, and neither is lost by Undo or Redo" {
 
 test "undoing a slip in the menu puts back the run that was kept, and Redo replaces it again" {
   set_time_limit(120s)
-  tab = open_the_pair()
+  tab = open_with(the_pair())
   start_over(tab, "An empty floor")
   tab.reload()
   drag_through(tab, [(200, 600), (900, 600)])

@@ -1,6 +1,6 @@
 // These read back where things are drawn, and not only how many there are.
 import test_tabs { BrowserTab, css, open_tab }
-import ./helpers { drag_through, enter, open_empty_floor, open_with, places, tap_with }
+import ./helpers { drag_through, enter, open_empty_floor, open_with, places, start_over, tap_with }
 import ./rules/examples { Example }
 import ./rules/sketches { first_fork, hemmed_in_fork, plain_run, three_hands, with_random_waits }
 import ./rules/supplies { Supplies }
@@ -51,8 +51,7 @@ test "the ruler, the playhead and the towers' marks are at their beats" {
 test "the squares keep their real size, and starting over keeps the measurements" {
   tab = open_tab("/")
   enter(tab, "Floor width, cm", "480")
-  tab.click("Start over")
-  tab.click("An empty floor")
+  start_over(tab, "An empty floor")
   expect tab.value("Floor width, cm") == "480"
   expect tab.attribute(css(".tile:first-child"), "width") == "100"
 }

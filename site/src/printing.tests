@@ -1,6 +1,7 @@
 import test_tabs { BoundingBox, BrowserTab, css, open_tab, wait }
 import ./helpers {
-  drag_through, drawn, enter, entry, hold_through, open_empty_floor, open_with, point_at, tap_with,
+  drag_through, drawn, enter, hold_through, open_empty_floor, open_with, point_at, start_over,
+  tap_with, wait_entry,
 }
 import ./rules/layout { Layout }
 import ./rules/models { topple_one_by_one }
@@ -64,8 +65,7 @@ test "the printout is the same, however the run was being looked at, and however
 // A test's printout isn't split into sheets, so it can't see what a long list would run over.
 test "nothing is printed after the list, and so the total and the spacing come before it" {
   tab = open_tab("/")
-  tab.click("Start over")
-  tab.click(each("Three towers", "Two hands and a stray line"))
+  start_over(tab, each("Three towers", "Two hands and a stray line"))
   tab.set_printing(true)
   list = tab.bounding_box(css(".piece-list table"))
   expect tab.bounding_box(css(".sum")).y < list.y
@@ -115,7 +115,7 @@ test "a push that's down before its hand comes is warned of, on the screen and o
   tap_with(tab, "Push", 1340, 610)
   warning = "A front topples the push on lines D, E and F at 1.92 s, before its hand comes."
   for (seconds, count) in [("3", 1), ("1.92", 0), ("1.96", 1)] {
-    enter(tab, entry("E"), seconds)
+    enter(tab, wait_entry("E"), seconds)
     expect tab.texts(css(".caution")) == List<Text>.filled(count, warning)
     expect tab.count(css(".overtaken")) == count
     tab.set_printing(true)

@@ -1,12 +1,10 @@
-import test_tabs { BrowserTab, css, open_tab, role }
+import test_tabs { BrowserTab, css, open_tab }
 import ./helpers {
-  Pointer, clip_beats, drag_through, drawn, hold_through, lane_counts, on_lane, open_empty_floor,
-  places, tap_with,
+  Pointer, clip_beats, detour_entry, drag_through, drawn, enter, hold_through, lane_counts, on_lane,
+  open_empty_floor, places, tap_with,
 }
 
 with test_tabs
-
-fn detour_field() -> Text { role(:field, "Detour") }
 
 fn point_at_beat(tab: BrowserTab, line: Int, beat: F64) {
   Pointer.mouse.move(tab, on_lane(tab, line, beat))
@@ -24,7 +22,7 @@ test "stretching a clip adds real dominoes, and holds its tower back" {
   expect drawn(tab, 2, "standing") == 68
   tab.pointer_up()
   expect clip_beats(tab, 2) == (14, 82) and tab.is_visible("0 of 266 down")
-  expect tab.is_visible("Tower 1 · 3.32 s") and tab.value(detour_field()) == "20"
+  expect tab.is_visible("Tower 1 · 3.32 s") and tab.value(detour_entry()) == "20"
 
   tab.click("Undo")
   expect drawn(tab, 2, "standing") == 48 and tab.is_disabled("Undo")
@@ -67,10 +65,9 @@ test "the arrow keys and the field set a detour, up to the room that there is" {
   tab = open_tab("/")
   for key in ["right", "right", "right", "left"] { tab.press_in("Detour on line A", key) }
   expect lane_counts(tab)[0] == "A 15"
-  tab.type(detour_field(), "999")
-  tab.press("enter")
-  expect tab.is_visible("room for {tab.value(detour_field())}")
-  expect tab.value(detour_field()) == "{drawn(tab, 1, "standing") - 13}"
+  enter(tab, detour_entry(), "999")
+  expect tab.is_visible("room for {tab.value(detour_entry())}")
+  expect tab.value(detour_entry()) == "{drawn(tab, 1, "standing") - 13}"
 }
 
 test "a change in another tab is shown, and can't be undone from this one" {
@@ -100,8 +97,7 @@ test "every way to stretch finds its own line, after an earlier one is erased" {
 
   tab.press_in("Detour on line B", "right")
   expect lane_counts(tab) == ["B 30", "C 45"]
-  tab.type(detour_field(), "5")
-  tab.press("enter")
+  enter(tab, detour_entry(), "5")
   expect lane_counts(tab) == ["B 34", "C 45"]
   hold_and_stretch(tab, 2, 30.0, 36.0)
   tab.pointer_up()

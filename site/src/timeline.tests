@@ -1,12 +1,12 @@
 import test_tabs { css, open_tab, wait }
-import ./helpers { clip_beats, drawn }
+import ./helpers { clip_beats, drawn, lane_counts }
 
 with test_tabs
 
 // A line starts a beat after the one before it ends, since the joint between them is a domino too.
 test "each clip runs from when its line is set off until its last domino falls" {
   tab = open_tab("/")
-  expect tab.texts(css(".lane .name")) == ["A 13", "B 48", "C 38", "D 33", "E 21", "F 44", "G 18"]
+  expect lane_counts(tab) == ["A 13", "B 48", "C 38", "D 33", "E 21", "F 44", "G 18"]
   expect [1, 2, 3, 4, 5, 6, 7].map(line => clip_beats(tab, line))
     == [(0, 13), (14, 62), (14, 52), (14, 47), (48, 69), (48, 81), (70, 88)]
   expect tab.texts(css(".ending")) == [

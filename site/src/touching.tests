@@ -1,7 +1,7 @@
 // Several fingers on the screen at once.
 import random
 import test_tabs { BrowserTab, css, wait }
-import ./helpers { Place, Pointer, lane_counts, on_floor, on_lane, open_with }
+import ./helpers { Place, Pointer, drag_through, lane_counts, on_floor, on_lane, open_with }
 import ./rules/examples { Example }
 import ./rules/supplies { Supplies }
 import ./rules/tools { Tool }
@@ -44,7 +44,7 @@ test "three fingers change nothing, and one alone works again afterward" {
   }
 
   tab.tap("Erase")
-  Pointer.finger.drag(tab, [places[2]])
+  drag_through(tab, [(1100, 240)], pointer: :finger)
   expect not lane_counts(tab).has("B 48") and tab.is_visible("152 dominoes to spare")
 }
 

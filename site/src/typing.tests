@@ -1,8 +1,9 @@
 // Going straight on from an entry to the run, without pressing Enter.
 import json
-import test_tabs { BrowserTab, css, role }
+import test_tabs { BrowserTab, css }
 import ./helpers {
-  Place, Pointer, captions, entry, finales, lane_counts, on_floor, on_lane, open_with,
+  Place, Pointer, captions, detour_entry, drag_through, finales, lane_counts, on_floor, on_lane,
+  open_with, wait_entry,
 }
 import ./rules/sketches { the_pair }
 
@@ -13,8 +14,8 @@ fn open_on_a_tablet() -> BrowserTab { open_with(the_pair(), has_touch: true) }
 test "a typed wait counts before a finger drags its push, and is a step of its own" {
   tab = open_on_a_tablet()
   tab.tap("Move")
-  tab.type(entry("B"), "1.6")
-  Pointer.finger.drag(tab, [on_floor(1150, 900), on_floor(1150, 1000)])
+  tab.type(wait_entry("B"), "1.6")
+  drag_through(tab, [(1150, 900), (1150, 1000)], pointer: :finger)
   expect captions(tab) == ["Push", "Push after 1.60 s"] and lane_counts(tab) == ["A 81", "B 42"]
   expect finales(tab) == ["3.28 s", "3.32 s"]
   tab.tap("Undo")
@@ -26,18 +27,18 @@ test "a typed wait counts before a finger drags its push, and is a step of its o
 test "a bad wait is refused when a finger goes on to drag its push" {
   tab = open_on_a_tablet()
   tab.tap("Move")
-  tab.type(entry("B"), "11")
-  Pointer.finger.drag(tab, [on_floor(1150, 900), on_floor(1150, 1000)])
-  expect tab.value(entry("B")) == "0.00" and finales(tab) == ["3.28 s", "1.72 s"]
+  tab.type(wait_entry("B"), "11")
+  drag_through(tab, [(1150, 900), (1150, 1000)], pointer: :finger)
+  expect tab.value(wait_entry("B")) == "0.00" and finales(tab) == ["3.28 s", "1.72 s"]
   expect tab.has_text(css("body"), "This isn't valid")
 }
 
 test "a typed wait counts before a finger erases another line" {
   tab = open_on_a_tablet()
   tab.tap("Erase")
-  Pointer.finger.drag(tab, [on_floor(150, 300)])
-  tab.type(entry("B"), "1.6")
-  Pointer.finger.drag(tab, [on_floor(1000, 300)])
+  drag_through(tab, [(150, 300)], pointer: :finger)
+  tab.type(wait_entry("B"), "1.6")
+  drag_through(tab, [(1000, 300)], pointer: :finger)
   expect lane_counts(tab) == ["B 41"] and finales(tab) == ["never falls", "3.28 s"]
   expect tab.is_visible("290 dominoes to spare")
 }
@@ -45,7 +46,7 @@ test "a typed wait counts before a finger erases another line" {
 test "a typed detour counts before a finger taps another grip" {
   tab = open_on_a_tablet()
   tab.tap("Detour on line B")
-  tab.type(role(:field, "Detour"), "20")
+  tab.type(detour_entry(), "20")
   tab.tap("Detour on line A")
   expect lane_counts(tab) == ["A 81", "B 61"] and tab.is_visible("188 dominoes to spare")
   expect tab.texts(css(".lane.selected .letter")) == ["A"]
@@ -53,7 +54,7 @@ test "a typed detour counts before a finger taps another grip" {
 
 test "a typed wait counts before a finger stretches a clip" {
   tab = open_on_a_tablet()
-  tab.type(entry("B"), "1")
+  tab.type(wait_entry("B"), "1")
   Pointer.finger.press(tab, on_lane(tab, 2, 40.0))
   Pointer.finger.move(tab, on_lane(tab, 2, 80.0))
   Pointer.finger.let_go(tab)
@@ -98,12 +99,12 @@ fn effect(tab: BrowserTab, field: Str, text: Str, going: Going, pointer: Pointer
 test "in every entry, typing has the same effect whether a finger or a mouse goes on" {
   set_time_limit(120s)
   entries: List<(Text, Text, Text)> = [
-    (role(:field, "Detour"), "20", "2.5"),
+    (detour_entry(), "20", "2.5"),
     ("In the box", "150", "0"),
     ("Spacing, mm", "30", "12"),
     ("In each tower", "20", "-1"),
     ("Floor width, cm", "300", "100"),
-    (entry("B"), "0.4", "11"),
+    (wait_entry("B"), "0.4", "11"),
     ("Dominoes in trial", "40", ""),
     ("Seconds", "2", "soon"),
   ]

@@ -1,9 +1,10 @@
 // Pushes that wait.
 import test_tabs { BrowserTab, css, open_tab, wait }
 import ./helpers {
-  captions, clip_beats, drag_through, drawn, enter, entry, finales, lane_counts, open_empty_floor,
-  open_the_pair, start_over, tap_with,
+  captions, clip_beats, drag_through, drawn, enter, finales, lane_counts, open_empty_floor,
+  open_with, start_over, tap_with, wait_entry,
 }
+import ./rules/sketches { the_pair }
 
 with test_tabs
 
@@ -14,11 +15,11 @@ fn down_at(tab: BrowserTab, beat: Int) -> Int? {
 
 test "a wait brings the towers together, and takes no dominoes" {
   set_time_limit(120s)
-  tab = open_the_pair()
+  tab = open_with(the_pair())
   expect lane_counts(tab) == ["A 81", "B 41"] and finales(tab) == ["3.28 s", "1.68 s"]
   expect tab.is_visible("208 dominoes to spare") and tab.count(css(".offer")) == 1
-  expect tab.value(entry("A")) == "0.00" and tab.value(entry("B")) == "0.00"
-  enter(tab, entry("B"), "1.60")
+  expect tab.value(wait_entry("A")) == "0.00" and tab.value(wait_entry("B")) == "0.00"
+  enter(tab, wait_entry("B"), "1.60")
   expect finales(tab) == ["3.28 s", "3.28 s"] and tab.is_visible("Both towers fall together!")
   expect tab.is_visible("208 dominoes to spare") and tab.count(css(".offer")) == 0
   expect clip_beats(tab, 2) == (40, 81) and tab.is_visible("1.60 s to 3.24 s")
@@ -28,9 +29,9 @@ test "a wait brings the towers together, and takes no dominoes" {
 }
 
 test "half a beat rounds up, and the advice makes up the rest" {
-  tab = open_the_pair()
-  enter(tab, entry("B"), "0.50")
-  expect tab.value(entry("B")) == "0.50" and captions(tab) == ["Push", "Push after 0.52 s"]
+  tab = open_with(the_pair())
+  enter(tab, wait_entry("B"), "0.50")
+  expect tab.value(wait_entry("B")) == "0.50" and captions(tab) == ["Push", "Push after 0.52 s"]
   expect finales(tab) == ["3.28 s", "2.20 s"] and tab.texts(css(".change")) == ["B +27"]
   expect tab.is_visible("With these detours they fall together, with 181 dominoes to spare.")
   enter(tab, "In the box", "160")
@@ -40,27 +41,27 @@ test "half a beat rounds up, and the advice makes up the rest" {
 }
 
 test "a wait that's too long gets a detour on the other line, and is left as it is" {
-  tab = open_the_pair()
-  enter(tab, entry("B"), "2")
+  tab = open_with(the_pair())
+  enter(tab, wait_entry("B"), "2")
   expect finales(tab) == ["3.28 s", "3.68 s"] and tab.texts(css(".change")) == ["A +10"]
   expect tab.is_visible("With these detours they fall together, with 198 dominoes to spare.")
   tab.click("Use these detours")
-  expect finales(tab) == ["3.68 s", "3.68 s"] and tab.value(entry("B")) == "2"
+  expect finales(tab) == ["3.68 s", "3.68 s"] and tab.value(wait_entry("B")) == "2"
 }
 
 test "a new trial changes a wait's beats, and not its seconds" {
-  tab = open_the_pair()
-  enter(tab, entry("B"), "1.60")
+  tab = open_with(the_pair())
+  enter(tab, wait_entry("B"), "1.60")
   enter(tab, "Seconds", "1.45")
-  expect captions(tab) == ["Push", "Push after 1.60 s"] and tab.value(entry("B")) == "1.60"
+  expect captions(tab) == ["Push", "Push after 1.60 s"] and tab.value(wait_entry("B")) == "1.60"
   expect finales(tab) == ["4.10 s", "3.70 s"] and tab.texts(css(".change")) == ["B +8"]
   expect tab.is_visible("With these detours they fall together, with 200 dominoes to spare.")
 }
 
 test "the clock starts at 0, though every push waits" {
-  tab = open_the_pair()
-  enter(tab, entry("A"), "1")
-  enter(tab, entry("B"), "2.60")
+  tab = open_with(the_pair())
+  enter(tab, wait_entry("A"), "1")
+  enter(tab, wait_entry("B"), "2.60")
   expect down_at(tab, 24) == 0 and tab.texts(css(".clock")) == ["0.96 s"]
   expect down_at(tab, 25) == 1 and tab.texts(css(".fell .caption")) == ["Push after 1.00 s"]
   expect finales(tab) == ["4.28 s", "4.28 s"]
@@ -77,38 +78,38 @@ test "the clock starts at 0, though every push waits" {
 test "a wait moves the place where two fronts meet" {
   tab = open_tab("/")
   start_over(tab, "Two hands and a stray line")
-  enter(tab, entry("B"), "0.40")
+  enter(tab, wait_entry("B"), "0.40")
   expect finales(tab) == ["2.56 s", "2.28 s", "never falls"]
   expect tab.texts(css(".piece-list tr:has(.tone-2) td"))[4..]
     == ["1.08 s to 2.20 s", "Meets head on, 28 + 23"]
   expect tab.texts(css(".lane.stray .letter")) == ["F"]
-  enter(tab, entry("B"), "0.68")
+  enter(tab, wait_entry("B"), "0.68")
   expect tab.is_visible("2 of the 3 towers fall together")
     and tab.is_visible("132 dominoes to spare")
 }
 
 test "a wait goes from 0 to 10 seconds in hundredths, and anything else is refused" {
   set_time_limit(120s)
-  tab = open_the_pair()
-  enter(tab, entry("B"), "0.01")
+  tab = open_with(the_pair())
+  enter(tab, wait_entry("B"), "0.01")
   expect finales(tab) == ["3.28 s", "1.68 s"] and captions(tab) == ["Push", "Push"]
-  enter(tab, entry("B"), "10")
+  enter(tab, wait_entry("B"), "10")
   for text in ["10.01", "-1", "soon", "", "0.505"] {
-    enter(tab, entry("B"), text)
+    enter(tab, wait_entry("B"), text)
     expect finales(tab) == ["3.28 s", "11.68 s"]
   }
 
   tab.click("Undo")
-  expect tab.value(entry("B")) == "0.01"
+  expect tab.value(wait_entry("B")) == "0.01"
 }
 
 test "a wait is part of the run, until its push is erased" {
   set_time_limit(120s)
-  tab = open_the_pair()
-  enter(tab, entry("B"), "1.60")
+  tab = open_with(the_pair())
+  enter(tab, wait_entry("B"), "1.60")
   waiting: List<Text> = ["Push", "Push after 1.60 s"]
   tab.click("Undo")
-  expect captions(tab) == ["Push", "Push"] and tab.value(entry("B")) == "0.00"
+  expect captions(tab) == ["Push", "Push"] and tab.value(wait_entry("B")) == "0.00"
   tab.click("Redo")
   expect captions(tab) == waiting
   tab.reload()
@@ -119,11 +120,11 @@ test "a wait is part of the run, until its push is erased" {
   start_over(tab, "Three towers")
   expect captions(tab) == ["Push"]
   start_over(tab, "Bring back my last run")
-  expect captions(tab) == waiting and tab.value(entry("B")) == "1.60"
+  expect captions(tab) == waiting and tab.value(wait_entry("B")) == "1.60"
   tap_with(tab, each("Erase", "Tower"), 1150, 1000)
   expect tab.count(css(".push-wait")) == 1
   tap_with(tab, "Push", 1150, 1000)
-  expect captions(tab) == ["Push", "Push"] and tab.value(entry("B")) == "0.00"
+  expect captions(tab) == ["Push", "Push"] and tab.value(wait_entry("B")) == "0.00"
 }
 
 test "an example with only a wait changed is put aside" {
@@ -138,9 +139,9 @@ test "an example with only a wait changed is put aside" {
 test "a push that a front gets to before its hand falls once, then, and its entry says so" {
   tab = open_tab("/")
   tap_with(tab, "Push", 480, 600)
-  enter(tab, entry("B"), "0.56")
+  enter(tab, wait_entry("B"), "0.56")
   expect finales(tab) == ["2.52 s", "3.56 s", "2.12 s"] and tab.count(css(".overtaken")) == 0
-  enter(tab, entry("B"), "3")
+  enter(tab, wait_entry("B"), "3")
   expect finales(tab) == ["2.52 s", "3.56 s", "2.12 s"]
   expect tab.texts(css(".overtaken")) == ["A front topples it first, at 0.56 s."]
   expect captions(tab) == ["Push", "Push after 3.00 s"]
@@ -148,7 +149,7 @@ test "a push that a front gets to before its hand falls once, then, and its entr
 }
 
 test "each entry says which push it's for, and rings it on the screen while it has the focus" {
-  tab = open_the_pair()
+  tab = open_with(the_pair())
   tap_with(tab, "Push", 400, 1000)
   enter(tab, "Floor width, cm", "480")
   expect tab.texts(css(".push-wait p")) == [
@@ -158,16 +159,16 @@ test "each entry says which push it's for, and rings it on the screen while it h
   ]
 
   expect tab.count(css(".ring")) == 0
-  tab.focus(entry("A"))
+  tab.focus(wait_entry("A"))
   tab.press("tab")
-  expect tab.is_focused(entry("B")) and tab.attribute(css(".ring"), "cx") == "1150"
+  expect tab.is_focused(wait_entry("B")) and tab.attribute(css(".ring"), "cx") == "1150"
   tab.set_printing(true)
   expect not tab.is_visible(css(".ring")) and not tab.is_visible(css(".waits"))
 }
 
 test "the ring goes with its entry, when another tab erases the push" {
-  tab = open_the_pair()
-  tab.focus(entry("B"))
+  tab = open_with(the_pair())
+  tab.focus(wait_entry("B"))
   expect tab.count(css(".ring")) == 1
   tap_with(open_tab("/"), "Erase", 1150, 900)
   expect tab.count(css(".ring")) == 0
@@ -177,6 +178,6 @@ test "a finger can reach each entry on a phone" {
   tab = open_empty_floor(has_touch: true)
   start_over(tab, "Two hands and a stray line")
   tab.resize(360, 740)
-  tab.tap(entry("B"))
-  expect tab.is_focused(entry("B")) and not tab.overflows_horizontally(css("html"))
+  tab.tap(wait_entry("B"))
+  expect tab.is_focused(wait_entry("B")) and not tab.overflows_horizontally(css("html"))
 }
