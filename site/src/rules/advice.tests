@@ -173,18 +173,21 @@ test "where lines meet again, the advice is as close as any choice, and blames r
   _ = expect_the_best_advice(tangle.design())
 }
 
-test "so it is where fronts race round a ring" {
+test "where fronts race round a ring, the advice is as close as any choice, and blames rightly" {
   set_time_limit(120s)
   found =
     List.filled_by(400, seed => expect_the_best_advice(ring(seed).with_detour(seed % 8, seed % 3)))
   expect found.has(none) and found.has(some(:floor)) and found.has(some(:box(1)))
 }
 
-test "so it is where the pushes wait" (tangle: Tangle, waits: [SmallCount; 2]) {
+test "where the pushes wait, the advice is as close as any choice, and blames rightly" (
+  tangle: Tangle,
+  waits: [SmallCount; 2],
+) {
   _ = expect_the_best_advice(with_waits(tangle.design(), [(0, waits[0]), (2, waits[1])]))
 }
 
-test "so it is where hands race the fronts round a ring" {
+test "where hands race the fronts, the advice is as close as any choice, and blames rightly" {
   set_time_limit(120s)
   found = List.filled_by(
     400,

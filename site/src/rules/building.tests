@@ -110,7 +110,7 @@ test "no detour leaves the floor, turns sharply, or comes near anything that it 
 }
 
 // In these, lines share a tower, run along each other or double back, or a tower is by a wall.
-test "nor does one on a drawing that's already crowded" {
+test "every detour can be built on a drawing that's already crowded" {
   seed = each(5, 342, 404, 762, 1000, 1020, 1344, 1410, 2034, 3416, 5433, 6384)
   expect_buildable(stretched(doodle(seed), seed))
 }

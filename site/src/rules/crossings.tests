@@ -73,7 +73,7 @@ test "wherever a line runs over another, or over a spot, a mark names it" (dashe
   expect_every_crossing_marked(dashed(dashes))
 }
 
-test "so it is where the lines bend" (sketch: Sketch) {
+test "wherever a bent line runs over another, or over a spot, a mark names it" (sketch: Sketch) {
   expect_every_crossing_marked(sketch.plan(Supplies {}))
 }
 

@@ -12,12 +12,12 @@ test "no choice that brings the towers as close takes fewer dominoes" (
   expect_the_fewest(tangle.design(), spread)
 }
 
-test "nor does any where fronts race round a ring" {
+test "the search finds the fewest dominoes where fronts race round a ring" {
   set_time_limit(120s)
   for seed in 0..600 { expect_the_fewest(ring(seed), seed % 2) }
 }
 
-test "nor where hands race the fronts" {
+test "the search finds the fewest dominoes where hands race the fronts" {
   set_time_limit(120s)
   for seed in 0..600 { expect_the_fewest(waiting_ring(seed), seed / 5 % 2) }
 }
@@ -25,7 +25,7 @@ test "nor where hands race the fronts" {
 // One ring in thousands is like these, where the search's first try isn't the answer.
 const hard_rings = [5416, 6678, 8430, 20367, 29335, 32169, 41935, 50872, 55799, 58191]
 
-test "nor where the search has to choose which front gets to a joint first" {
+test "the search finds the fewest dominoes where it has to choose which front gets to a joint first" {
   for seed in hard_rings { expect_the_fewest(ring(seed), seed % 2) }
 }
 

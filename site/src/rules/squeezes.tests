@@ -24,7 +24,7 @@ test "a fork is marked only if its lines are still too close four spacings on" {
   expect marks(narrow, 25.0).all(it => it.points.all(point => 295.0 < point.x < 330.0))
 }
 
-test "so is a crossing" {
+test "a crossing is marked only if its lines are still too close four spacings on" {
   expect named(drawing([[(200, 600), (1200, 600)], [(200, 450), (1200, 750)]]), 25.0) == []
   expect named(drawing([[(200, 600), (1200, 600)], [(200, 520), (1200, 680)]]), 25.0) == [1, 2]
 }
