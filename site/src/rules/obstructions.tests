@@ -27,26 +27,44 @@ test "a push or a joint is named by its lines, if it has any" {
   expect named_under([(150, 950, 250, 1050)]) == "a push"
 }
 
-test "a line is marked if it runs over furniture, and not if it keeps a spacing away" {
-  var marked = 0
-  for seed in 0..200 {
-    var drawn = doodle(seed), rng = random.new(u64(seed))
-    corner = at(rng.below(2000), rng.below(900))
-    drawn.furnish(corner, corner + at(100 + rng.below(300), 100 + rng.below(200)))
-    (laid, area) = (layout.sketched(drawn), drawn.furniture[0].area())
-    found = of(drawn, laid).stretches
-    expect found.all(
-      it => area.distance_to(it.from) < laid.gap and area.distance_to(it.to) < laid.gap
-    )
-    for i, line in drawn.lines {
-      points = curve.spaced(laid.tracks[i].points.map(it => it * laid.gap), 1.0)
-      if not points.any(it => area.has(it)) { continue }
-      expect found.any(it => it.line == line.number)
-      marked += 1
-    }
+// Measures each push, joint and line against the plan's first piece of furniture. Gives whether
+// each line is marked.
+fn expect_exact_marks(drawn: Plan) -> List<Bool> {
+  area = drawn.furniture.first()?.area() else return []
+  laid = layout.sketched(drawn)
+  (found, reach) = (of(drawn, laid), laid.gap / 2.0)
+  for i, spot in drawn.spots {
+    if spot.role == :tower { continue }
+    expect found.spots.has(i) == (area.distance_to(spot.at.vector()) <= reach)
   }
 
-  expect marked > 30
+  ends = found.stretches.flat_map(it => [it.from, it.to])
+  expect ends.all(it => area.distance_to(it) < reach + 0.001)
+  List.filled_by(drawn.lines.size, i => {
+    marks = found.stretches.filter(it => it.line == drawn.lines[i].number)
+    points = laid.tracks[i].points.map(it => it * laid.gap)
+    for step in 1..points.size {
+      for point in curve.divided(points[step - 1..step + 1], 20) {
+        if area.distance_to(point) > reach - 0.001 { continue }
+        expect marks.any(it => point.distance_to_segment(it.from, it.to) < 0.001)
+      }
+    }
+
+    not marks.is_empty()
+  })
+}
+
+// A doodle, and a piece of furniture anywhere on the floor.
+fn cluttered(seed: Int) -> Plan {
+  var drawn = doodle(seed), rng = random.new(u64(seed))
+  corner = at(rng.below(2000), rng.below(900))
+  drawn.furnish(corner, corner + at(100 + rng.below(300), 100 + rng.below(200)))
+  drawn
+}
+
+test "just what's within half a spacing of furniture is marked, wherever that stands" {
+  are_marked = List.filled_by(200, seed => cluttered(seed)).flat_map(it => expect_exact_marks(it))
+  expect are_marked.count(it => it) > 30
 }
 
 // A doodle, and a piece of furniture with a corner close to one of its spots or bends.
@@ -60,33 +78,8 @@ fn grazed(seed: Int) -> Plan {
 }
 
 test "just what's within half a spacing of furniture is marked, on whichever side" {
-  var marked = 0, clear = 0
-  for seed in 0..400 {
-    drawn = grazed(seed)
-    area = drawn.furniture.first()?.area() else continue
-    laid = layout.sketched(drawn)
-    (found, reach) = (of(drawn, laid), laid.gap / 2.0)
-    for i, spot in drawn.spots {
-      if spot.role == :tower { continue }
-      expect found.spots.has(i) == (area.distance_to(spot.at.vector()) <= reach)
-    }
-
-    for i, line in drawn.lines {
-      marks = found.stretches.filter(it => it.line == line.number)
-      points = laid.tracks[i].points.map(it => it * laid.gap)
-      for step in 1..points.size {
-        for point in curve.divided(points[step - 1..step + 1], 20) {
-          if area.distance_to(point) > reach - 0.001 { continue }
-          expect marks.any(it => point.distance_to_segment(it.from, it.to) < 0.001)
-        }
-      }
-
-      expect marks.flat_map(it => [it.from, it.to]).all(it => area.distance_to(it) < reach + 0.001)
-      if marks.is_empty() { clear += 1 } else { marked += 1 }
-    }
-  }
-
-  expect marked > 200 and clear > 200
+  are_marked = List.filled_by(400, seed => grazed(seed)).flat_map(it => expect_exact_marks(it))
+  expect are_marked.count(it => it) > 200 and are_marked.count(it => not it) > 200
 }
 
 test "a push that's just half a spacing from a corner is marked, and its line is named" {
