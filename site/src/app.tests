@@ -1,5 +1,5 @@
 import test_tabs { css, open_tab, wait }
-import ./helpers { drawn, hold_through, lane_counts, point_at }
+import ./helpers { drag_through, drawn, hold_through, lane_counts, point_at, tap_with }
 
 with test_tabs
 
@@ -59,6 +59,29 @@ test "the keys step through the run, pick a tool and undo" {
   expect lane_counts(tab)[1] == "B 48"
   tab.press("ctrl+shift+z")
   expect lane_counts(tab)[1] == "B 74"
+}
+
+test "the page keys stretch by ten, each tool has its key, and a new line takes a free name" {
+  set_time_limit(120s)
+  tab = open_tab("/")
+  for key in ["pageup", "pageup", "pagedown"] { tab.press_in("Detour on line B", key) }
+
+  expect lane_counts(tab)[1] == "B 58" and tab.is_visible("94 dominoes to spare")
+  for _ in 0..2 { tab.press_in("Detour on line B", "pagedown") }
+
+  expect lane_counts(tab)[1] == "B 48"
+  for (key, tool) in [
+    ("m", "Move"), ("p", "Push"), ("t", "Tower"), ("f", "Furniture"), ("d", "Draw"),
+  ] {
+    tab.press(key)
+    expect tab.texts(css(".palette-tools [aria-pressed='true']")) == [tool]
+  }
+
+  tap_with(tab, "Erase", 1100, 240)
+  tab.click("Draw")
+  drag_through(tab, [(200, 100), (700, 100)])
+  expect lane_counts(tab)[1] == "B 19" and tab.is_visible("131 dominoes to spare")
+  expect tab.texts(css(".lane[data-line='2'] .ending")) == ["Nothing topples it"]
 }
 
 test "Undo in the middle of a drag calls the drag off" {

@@ -14,6 +14,15 @@ test "the list gives every line's count, and the sum of them all" {
     == ["277 in lines + 4 for pushes and joints + 27 in towers = 308 dominoes, set 25 mm apart."]
 }
 
+test "the list is sorted by a click on its heading, and the lanes keep their order" {
+  tab = open_tab("/")
+  for order in ["AGEDCFB", "BFCDEGA"] {
+    tab.click(css(".piece-list th button", text: "Dominoes"))
+    expect tab.texts(css(".piece-list .letter")).join("") == order
+    expect tab.texts(css(".lane .letter")).join("") == "ABCDEFG"
+  }
+}
+
 test "a stray line is counted, though it never falls" {
   tab = open_tab("/")
   start_over(tab, "Two hands and a stray line")

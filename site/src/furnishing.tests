@@ -1,17 +1,13 @@
 import test_tabs { BrowserTab, css }
 import ./helpers {
-  drag_through, enter, lane_counts, open_empty_floor, open_with, places, start_over, tap_with,
+  drag_through, enter, furnish, lane_counts, open_empty_floor, open_with, places, start_over,
+  tap_with,
 }
 import ./rules/sketches { first_fork, fork_to }
 import ./rules/supplies { Supplies }
 import ./rules/vector { Area, Vector, at }
 
 with test_tabs
-
-fn furnish(tab: BrowserTab, from: (Int, Int), to: (Int, Int)) {
-  tab.click("Furniture")
-  drag_through(tab, [from, to])
-}
 
 // Each piece's left, top, width and height.
 fn furniture(tab: BrowserTab) -> List<Text> {
@@ -153,4 +149,16 @@ test "furniture is in the way within half a spacing, off a corner as off a side"
   expect tab.count(css(".push")) == 1 and (tab.count(css(".obstruction")) > 0) == is_in_the_way
   warning = "Furniture is in the way of line A. Move it, or go round it."
   expect tab.texts(css(".caution")) == List<Text>.filled(if is_in_the_way { 1 } else { 0 }, warning)
+}
+
+test "pushes that have no lines are counted in the warning, after the towers" {
+  tab = open_empty_floor()
+  furnish(tab, (100, 100), (1000, 500))
+  for x in [300, 600] { tap_with(tab, "Push", x, 300) }
+
+  expect tab.texts(css(".caution"))
+    == ["Furniture is in the way of 2 pushes. Move it, or go round it."]
+  tap_with(tab, "Tower", 850, 300)
+  expect tab.texts(css(".caution"))
+    == ["Furniture is in the way of tower 1 and 2 pushes. Move it, or go round it."]
 }

@@ -111,6 +111,11 @@ pub fn tap_with(tab: BrowserTab, tool: Str, x: Int, y: Int) {
   drag_through(tab, [(x, y)])
 }
 
+pub fn furnish(tab: BrowserTab, from: (Int, Int), to: (Int, Int)) {
+  tab.click("Furniture")
+  drag_through(tab, [from, to])
+}
+
 // The entry for the wait of the push that's at the end of a line.
 pub fn wait_entry(line: Str) -> Text { css(".push-wait:has(.tone-{line.bytes[0] - 'A'}) input") }
 

@@ -1,5 +1,5 @@
 import test_tabs { css, open_tab, wait }
-import ./helpers { enter, lane_counts }
+import ./helpers { enter, lane_counts, open_empty_floor }
 
 with test_tabs
 
@@ -56,6 +56,26 @@ test "an entry that makes no sense is turned down" {
   }
 
   expect tab.is_visible("Tower 2 · 3.56 s") and tab.is_disabled("Undo")
+}
+
+test "each entry takes both ends of its range, and the run keeps its last good value beyond them" {
+  set_time_limit(120s)
+  (field, ends) = each(
+    ("In the box", [("1", "0"), ("99999", "100000")]),
+    ("In each tower", [("0", "-1"), ("999", "1000")]),
+    ("Floor width, cm", [("120", "119"), ("600", "601")]),
+    ("Spacing, mm", [("15", "14"), ("60", "61")]),
+    ("Dominoes in trial", [("5", "4"), ("999", "1000")]),
+    ("Seconds", [("0.1", "0.09"), ("99", "99.01")]),
+  )
+
+  tab = open_empty_floor()
+  for (end, beyond) in ends {
+    for text in [end, beyond] { enter(tab, field, text) }
+
+    tab.reload()
+    expect tab.value(field).to_float() == end.to_float()
+  }
 }
 
 test "the stopwatch times the trial, unless it's stopped at once" {

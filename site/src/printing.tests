@@ -1,7 +1,7 @@
 import test_tabs { BoundingBox, BrowserTab, css, open_tab, wait }
 import ./helpers {
-  drag_through, drawn, enter, hold_through, open_empty_floor, open_with, point_at, start_over,
-  tap_with, wait_entry,
+  drag_through, drawn, enter, furnish, hold_through, open_empty_floor, open_with, point_at,
+  start_over, tap_with, wait_entry,
 }
 import ./rules/layout { Layout }
 import ./rules/models { topple_one_by_one }
@@ -93,6 +93,27 @@ test "the printout warns of a stray line and a crossing" {
   ]
 
   expect warnings.all(it => tab.is_visible(it)) and tab.count(css(".caution")) == 2
+}
+
+test "the five kinds of warning come in the same order on the screen and on paper" {
+  set_time_limit(120s)
+  tab = open_empty_floor()
+  drag_through(tab, [(200, 600), (1400, 600)])
+  drag_through(tab, [(800, 200), (800, 1000)])
+  drag_through(tab, [(1500, 900), (2300, 900), (1600, 960)])
+  tap_with(tab, "Push", 1400, 600)
+  enter(tab, css(".push-wait:last-child input"), "3")
+  furnish(tab, (400, 550), (500, 650))
+  for is_printing in [false, true] {
+    tab.set_printing(is_printing)
+    expect tab.texts(css(".caution")) == [
+      "Nothing topples lines B and C. Draw a line there from one that falls, or add a push.",
+      "There's a crossing on lines A and B. The times assume that you build a bridge there.",
+      "There's too little room between dominoes on line C. Move them apart, or they'll knock each other over.",
+      "Furniture is in the way of line A. Move it, or go round it.",
+      "A front topples the push on line A at 1.92 s, before its hand comes.",
+    ]
+  }
 }
 
 test "both headlines and every warning on the screen are printed above the list, and no advice is" {

@@ -138,3 +138,18 @@ test "a short line on an empty floor can be stretched a long way, and back" {
   tab.click("Undo")
   expect places(tab, 1) == longest
 }
+
+test "the last 200 changes can be undone, and no more" {
+  set_time_limit(240s)
+  tab = open_empty_floor()
+  drag_through(tab, [(200, 600), (1200, 600)])
+  expect lane_counts(tab) == ["A 39"]
+  tab.focus("Detour on line A")
+  for _ in 0..201 { tab.press("right") }
+
+  expect lane_counts(tab) == ["A 240"] and tab.is_visible("108 dominoes to spare")
+  for _ in 0..200 { tab.press("ctrl+z") }
+
+  expect lane_counts(tab) == ["A 40"] and tab.is_visible("308 dominoes to spare")
+  expect tab.is_disabled("Undo")
+}

@@ -1,8 +1,8 @@
 // Pushes that wait.
 import test_tabs { BrowserTab, css, open_tab, wait }
 import ./helpers {
-  captions, clip_beats, drag_through, drawn, enter, finales, lane_counts, open_empty_floor,
-  open_with, start_over, tap_with, wait_entry,
+  captions, clip_beats, drag_through, drawn, enter, finales, hold_through, lane_counts,
+  open_empty_floor, open_with, start_over, tap_with, wait_entry,
 }
 import ./rules/sketches { the_pair }
 
@@ -146,6 +146,38 @@ test "a push that a front gets to before its hand falls once, then, and its entr
   expect tab.texts(css(".overtaken")) == ["A front topples it first, at 0.56 s."]
   expect captions(tab) == ["Push", "Push after 3.00 s"]
   expect down_at(tab, 14) == 15 and down_at(tab, 75) == 212
+}
+
+test "the warning of a toppled push follows a drag, and the note by its entry waits until it's let go" {
+  tab = open_empty_floor()
+  drag_through(tab, [(150, 600), (1150, 600)])
+  tap_with(tab, "Push", 1150, 600)
+  enter(tab, css(".push-wait:last-child input"), "3")
+  expect tab.count(css(".caution")) == 1
+  tab.click("Move")
+  hold_through(tab, [(1150, 600), (2250, 600)])
+  expect lane_counts(tab) == ["A 83"] and tab.count(css(".caution")) == 0
+  expect tab.texts(css(".overtaken")) == ["A front topples it first, at 1.60 s."]
+  tab.pointer_up()
+  expect tab.count(css(".overtaken")) == 0
+}
+
+test "a long wait is made up by long detours, where there's floor for them" {
+  set_time_limit(120s)
+  tab = open_empty_floor()
+  enter(tab, "In the box", "900")
+  for (from, to, y) in [(350, 2150, 200), (950, 1750, 600), (850, 1750, 1000)] {
+    tab.click("Draw")
+    drag_through(tab, [(from, y), (to, y)])
+    tap_with(tab, "Push", from, y)
+    tap_with(tab, "Tower", to, y)
+  }
+
+  expect lane_counts(tab) == ["A 69", "B 29", "C 33"]
+  enter(tab, wait_entry("A"), "4.8")
+  expect tab.texts(css(".change")) == ["B +160", "C +156"]
+  tab.click("Use these detours")
+  expect finales(tab) == ["7.60 s", "7.60 s", "7.60 s"] and tab.is_visible("423 dominoes to spare")
 }
 
 test "each entry says which push it's for, and rings it on the screen while it has the focus" {
