@@ -122,6 +122,16 @@ test "a stroke is dropped at Escape, or when the window is left" {
   expect lane_counts(tab).is_empty()
 }
 
+test "a stroke goes on when the focus only moves within the page" {
+  tab = open_empty_floor()
+  hold_through(tab, [(200, 600), (700, 600)])
+  for _ in 0..2 { tab.press("tab") }
+
+  point_at(tab, 1200, 600)
+  tab.pointer_up()
+  expect lane_counts(tab) == ["A 39"]
+}
+
 test "a stroke is dropped when the touch is interrupted, or a second finger lands" {
   tab = open_empty_floor(has_touch: true)
   floor = css("#floor")

@@ -1,7 +1,9 @@
 // Several fingers on the screen at once.
 import random
 import test_tabs { BrowserTab, css, wait }
-import ./helpers { Place, Pointer, drag_through, lane_counts, on_floor, on_lane, open_with }
+import ./helpers {
+  Place, Pointer, drag_through, hold_through, lane_counts, on_floor, on_lane, open_with,
+}
 import ./rules/examples { Example }
 import ./rules/supplies { Supplies }
 import ./rules/tools { Tool }
@@ -120,4 +122,14 @@ test "fingers that rest on the screen don't stop the mouse" {
 
   Pointer.mouse.let_go(tab)
   expect tab.is_visible("152 dominoes to spare")
+}
+
+test "a finger on the floor calls off the mouse's drag, and begins none of its own" {
+  tab = open_three_towers()
+  tab.tap("Erase")
+  hold_through(tab, [(1100, 240)])
+  expect lane_counts(tab).size == 6
+  drag_through(tab, [(1000, 610)], pointer: :finger)
+  Pointer.mouse.let_go(tab)
+  expect lane_counts(tab).size == 7 and tab.is_disabled("Undo")
 }
