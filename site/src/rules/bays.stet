@@ -1,132 +1,83 @@
-// Finds the bays beside each line, which hold a row of plain loops. They're the least room that a
-// line is given. Saved runs count on that, so a change here mustn't make any smaller. Lengths are
-// in gaps.
+// Bays, which are the older kind of detour, and the bulges that fill them. finding_bays.stet finds
+// them. `points` are always those of the line as it was drawn, and lengths are in gaps.
+import math { pi }
 import ./curve
-import ./ground { clearance, furniture_leeway }
-import ./loops { turn_radius }
-import ./track { Bay, Track, loop_width }
-import ./vector { Area, Vector }
+import ./piece { turn_radius }
+import ./vector { Vector }
 
-const tallest = 14.0
-const lowest = 2.0
+// A bulge makes four of the tightest turns, so it takes the place of eight gaps of the line.
+pub const bay_width = 8
 
-// The far corner of the floor, and the points on it that are taken by something other than a line.
-pub data Floor { corner: Vector, obstacles: List<Vector>, furniture: List<Area> }
+// Each bulge grows to this height before the next is begun, since a few deep bulges are easier to
+// build than many shallow ones.
+const full_bulge = 6.0
 
-// A bay while it's growing. `base` is where its middle meets the line.
-data Plot { line: Size, base: Vector, bay: Bay, limit: F64 }
+// A patch of clear floor beside a line, which holds one bulge. It begins at the line's point number
+// `first`, and reaches `height` in the direction `out`.
+pub data Bay { first: Size, out: Vector, height: F64 }
 
-// Gives bays to tracks that have none.
-pub fn share_out(edit tracks: List<Track>, floor: Floor) {
-  claim tracks.size == (old tracks).size
-
-  var plots = List<Plot>()
-  for line in 0..tracks.size { plots.append(plots_along(tracks, line, floor)) }
-  grow(edit plots)
-  for plot in plots {
-    if plot.bay.height >= lowest { tracks[plot.line].bays.push(plot.bay) }
-  }
+// How long a line is when every bay is full.
+pub fn full_length(points: [Vector], bays: [Bay]) -> F64 {
+  curve.length(with_bulges(points, bays, bays.map(bay => bay.height)))
 }
 
-// Loops go on alternate sides, which makes a detour wind, unless one side has far more room.
-fn plots_along(tracks: [Track], line: Size, floor: Floor) -> List<Plot> {
-  points = tracks[line].points
-  var others = floor.obstacles
-  for i, other in tracks {
-    if i != line { others.extend(other.points) }
+// The way that a line goes once its bulges have made it so long. They get longer as the level
+// rises, so halving its range finds the one that's wanted.
+pub fn path(points: [Vector], bays: [Bay], length: F64) -> List<Vector> {
+  var low = 0.0, high = full_bulge * F64(bays.size) + (bays.map(bay => bay.height).max() else 0.0)
+  for _ in 0..18 {
+    level = (low + high) / 2.0
+    tried = with_bulges(points, bays, heights_at(bays, level))
+    if curve.length(tried) < length { low = level } else { high = level }
   }
 
-  steps = points.size - 1
-  count = max(steps - 2, 0) / loop_width
-  var plots = List<Plot>(), side = 1.0
-  for i in 0..count {
-    first = (steps - count * loop_width) / 2 + i * loop_width
-    chord = points[first + loop_width] - points[first]
-
-    // A loop on a sharp bend would turn too tightly.
-    if chord.length() < 0.95 * F64(loop_width) { continue }
-    if is_by_furniture(points[first..first + loop_width + 1], floor) { continue }
-    base = points[first + loop_width / 2]
-    own = points[..max(first - 1, 0)] + points[min(first + loop_width + 2, points.size)..]
-    nearby = within_reach(others, base) + within_reach(own, base)
-    across = chord.unit().turned()
-    ahead = clear_height(base, across * side, nearby, floor.corner)
-    behind = clear_height(base, across * -side, nearby, floor.corner)
-    is_flipped = behind > ahead * 2.0
-    if is_flipped { side = -side }
-    bay = Bay { first, out: across * side, height: 0.0 }
-    plots.push(Plot { line, base, bay, limit: if is_flipped { behind } else { ahead } })
-    side = -side
-  }
-
-  plots
+  with_bulges(points, bays, heights_at(bays, high))
 }
 
-fn is_by_furniture(stretch: [Vector], floor: Floor) -> Bool {
-  floor.furniture.any(piece => {
-    near = Area.around([piece.low, piece.high], furniture_leeway)
-    curve.spaced(stretch, 0.25).any(point => near.has(point))
+// The bulges are begun one at a time, from the middle of the line outward, and then deepen
+// together.
+fn heights_at(bays: [Bay], level: F64) -> List<F64> {
+  count = bays.size
+  List.filled_by(count, i => {
+    turn = if 2 * i < count { count - 1 - 2 * i } else { 2 * i - count }
+    begun = (level - full_bulge * F64(turn)).clamp(0.0, full_bulge)
+    min(begun + max(level - full_bulge * F64(count), 0.0), bays[i].height)
   })
 }
 
-fn within_reach(points: [Vector], base: Vector) -> List<Vector> {
-  points.filter(point => point.distance_to(base) < tallest + 2.0 * clearance)
-}
-
-// How far a loop can go from `base` before it gets too near a wall or one of the points.
-fn clear_height(base: Vector, out: Vector, points: [Vector], corner: Vector) -> F64 {
-  var height = tallest
-  for point in points {
-    (along, away) = ((point - base).dot(out.turned()), (point - base).dot(out))
-    if along.abs() < turn_radius + clearance and away > 0.0 {
-      height = min(height, away - clearance)
-    }
-  }
-
-  while height > 0.0 and not is_off_the_walls(base + out * (height - turn_radius), corner) {
-    height -= 0.5
-  }
-
-  max(height, 0.0)
-}
-
-fn is_off_the_walls(turn_center: Vector, corner: Vector) -> Bool {
-  least = turn_radius + clearance / 2.0
-  least <= turn_center.x <= corner.x - least and least <= turn_center.y <= corner.y - least
-}
-
-// The bays all grow a little at a time, so that two that face each other meet halfway.
-fn grow(edit plots: List<Plot>) {
-  var height = 0.0
-  while height < tallest {
-    for i in 0..plots.size {
-      is_growing = plots[i].bay.height == height and height + 1.0 <= plots[i].limit
-      if is_growing and is_free(plots, i, height + 1.0) { plots[i].bay.height = height + 1.0 }
+// The line with a bulge of the given height in each bay.
+fn with_bulges(points: [Vector], bays: [Bay], heights: [F64]) -> List<Vector> {
+  var bulging = List<Vector>(), next = 0
+  for i, bay in bays {
+    if heights[i] < 0.001 { continue }
+    bulging.extend(points[next..bay.first])
+    for offset in bulge(heights[i]) {
+      bulging.push(point_along(points, F64(bay.first) + offset.x) + bay.out * offset.y)
     }
 
-    height += 1.0
-  }
-}
-
-// Whether the top of a loop this high would keep clear of every other bay.
-fn is_free(plots: [Plot], index: Size, height: F64) -> Bool {
-  center = plots[index].turn_center(height)
-  for i, other in plots {
-    if i == index or other.bay.height == 0.0 { continue }
-
-    // On a large floor most bays are far away, and this rules them out cheaply.
-    reach = other.bay.height + 2.0 * turn_radius + clearance
-    if (center.x - other.base.x).abs() > reach or (center.y - other.base.y).abs() > reach {
-      continue
-    }
-
-    distance = center.distance_to_segment(other.base, other.turn_center(other.bay.height))
-    if distance < 2.0 * turn_radius + clearance { return false }
+    next = bay.first + bay_width
   }
 
-  true
+  bulging.extend(points[next..])
+  bulging
 }
 
-fn Plot.turn_center(self, height: F64) -> Vector {
-  @base + @bay.out * max(height - turn_radius, 0.0)
+fn point_along(points: [Vector], steps: F64) -> Vector {
+  before = steps.floor().to_int_clamped(0, points.size - 2)
+  points[before].toward(points[before + 1], steps - F64(before))
+}
+
+// A bulge, with x along the line and y away from it. It's four equal arcs, and a tall one also has
+// two straight sides.
+fn bulge(height: F64) -> List<Vector> {
+  angle = min(2.0 * (height / (2.0 * turn_radius)).atan(), pi / 2.0)
+  radius = turn_radius / angle.sin()
+  arc = List.filled_by(7, i => {
+    turned = angle * F64(i) / 6.0
+    Vector { x: radius * turned.sin(), y: radius * (1.0 - turned.cos()) }
+  })
+
+  top = Vector { x: 2.0 * turn_radius, y: height }
+  way_out = arc + arc.reversed().map(point => top - point)
+  way_out + way_out.reversed().map(point => Vector { x: F64(bay_width) - point.x, y: point.y })
 }

@@ -52,7 +52,7 @@ fn expect_buildable(drawn: Plan) {
         // A short line's own steps may be a twentieth off, and a turn shortens them a little more.
         expect apart.is_near(1.0, 0.08)
 
-        // The tightest turn is 29 degrees for each gap. A loop in a bay is bent along with its
+        // The tightest turn is 29 degrees for each gap. A bulge in a bay is bent along with its
         // line.
         sharpest = if laid.tracks[one.line].bays.is_empty() { 31.0 } else { 45.0 }
         expect one.heading.dot(other.heading) > sharpest.to_radians().cos()

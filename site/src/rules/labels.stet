@@ -1,6 +1,6 @@
 // Finds a clear place on the floor for each tag and caption. Lengths are in the plan's units.
 import ./ground { Ground }
-import ./loops { Piece }
+import ./piece { Piece }
 import ./plan { Spot }
 import ./vector { Area, Vector }
 

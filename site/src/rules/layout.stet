@@ -1,8 +1,8 @@
 // Turns a plan into dominoes: where they stand, and the numbers that the timing is worked out from.
 import math { tau }
-import ./bays { Floor }
 import ./curve
 import ./design { Design }
+import ./finding_bays { Floor }
 import ./ground { Ground }
 import ./loops { Tower }
 import ./network { Count, Link, Network }
@@ -114,7 +114,7 @@ fn site_of(drawn: Plan) -> Site {
 
   gap = gap_of(drawn)
   var tracks = bare_tracks(drawn)
-  bays.share_out(edit tracks, floor(drawn, gap))
+  finding_bays.share_out(edit tracks, floor(drawn, gap))
   towers = drawn.lines.map(line => Towers {
     head: tower_at(drawn, line.from, gap),
     tail: tower_at(drawn, line.to, gap),

@@ -161,7 +161,7 @@ test "while it's dragged, a run has the counts and the shapes that it will have 
   expect compared > 70
 }
 
-test "a run that comes together with plain loops still does, from the same box" {
+test "a run that comes together with only its bays still does, from the same box" {
   set_time_limit(120s)
   var together = 0
   for seed in 0..150 {

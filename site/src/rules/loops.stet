@@ -1,12 +1,10 @@
-// The shapes that a detour is made of. A loop takes the place of a stretch of dominoes, and can be
-// drawn out to any reach. At each reach it encloses all its shorter selves. Lengths are in gaps,
-// and a gap is the distance from one domino to the next.
+// The shape of a branch, which is a loop: a hairpin, or a swing past a tower. A loop takes the
+// place of a stretch of dominoes, and can be drawn out to any reach. At each reach it encloses all
+// its shorter selves. Lengths are in gaps.
 import math { pi }
 import ./ground { Ground, Kind, clearance, tolerance, wall_clearance }
+import ./piece { Piece, turn_radius }
 import ./vector { Area, Vector }
-
-// This is about as tight as real dominoes can go.
-pub const turn_radius = 2.0
 
 // An arc is drawn in steps of at most this length, which is 15 degrees on the tightest turn.
 const arc_step = turn_radius * pi / 12.0
@@ -16,12 +14,6 @@ const sharpest = pi * 0.8
 
 // Rounding can make a loop seem to miss an exact fit by this much.
 const rounding = 0.000001
-
-pub data Piece { at: Vector, heading: Vector }
-
-pub fn turned_round(pieces: [Piece]) -> List<Piece> {
-  pieces.reversed().map(piece => Piece { ..piece, heading: -piece.heading })
-}
 
 // A turn, which is clockwise if its angle is positive, and then a straight run.
 data Leg { angle: F64, radius: F64, straight: F64 }
@@ -51,18 +43,21 @@ pub type Loop {
 }
 
 // The middle of the tightest turn that a piece could make to one side.
-fn Piece.pivot(self, side: F64) -> Vector { @at + @heading.turned() * (side * turn_radius) }
+fn pivot_of(piece: Piece, side: F64) -> Vector {
+  piece.at + piece.heading.turned() * (side * turn_radius)
+}
 
 // Whether two pieces are far enough apart for a loop to go out between them in a direction.
 pub fn is_wide_enough(start: Piece, end: Piece, side: F64, out: Vector) -> Bool {
-  (start.pivot(side) - end.pivot(side)).dot(out.turned()) * side >= 4.0 * turn_radius - rounding
+  (pivot_of(start, side) - pivot_of(end, side)).dot(out.turned()) * side
+    >= 4.0 * turn_radius - rounding
 }
 
 // A loop that goes out from one piece, and comes back beside itself to another.
 pub fn hairpin(start: Piece, end: Piece, side: F64, out: Vector) -> Loop? {
   if not is_wide_enough(start, end, side, out) { return none }
   across = out.turned() * -side
-  (near, far) = (start.pivot(side), end.pivot(side))
+  (near, far) = (pivot_of(start, side), pivot_of(end, side))
   origin = near.toward(far, 0.5)
   leaving = Foot {
     angle: start.heading.dot(across).atan2(start.heading.dot(out)),
@@ -83,7 +78,7 @@ pub fn hairpin(start: Piece, end: Piece, side: F64, out: Vector) -> Loop? {
 // further round the tower it arrives. With a `breadth` of 1 it passes as close as it can.
 pub fn swing(start: Piece, end: Vector, tower: Tower, side: F64, breadth: F64) -> Loop? {
   across = breadth * tower.radius.hypot(turn_radius)
-  pivot = start.pivot(side)
+  pivot = pivot_of(start, side)
   sine = (across + 2.0 * turn_radius) / pivot.distance_to(tower.center)
   if sine >= 1.0 { return none }
   toward = (tower.center - pivot).unit()

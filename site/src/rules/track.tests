@@ -9,8 +9,8 @@ fn two_bays() -> Track {
   }
 }
 
-// A loop adds a circle less its own width, which is 4.57 gaps, and two sides if it's over 4 high.
-test "the room is what the tallest loops add" {
+// A bulge adds a circle less its own width, which is 4.57 gaps, and two sides if it's over 4 high.
+test "the room is what the tallest bulges add" {
   expect two_bays().room() == 21
   expect Track { ..two_bays(), bays: [] }.room() == 0
 }
@@ -27,4 +27,4 @@ test "a detour of any length keeps the dominoes one gap apart, and in their bays
   }
 }
 
-test "a short detour is one loop" { expect two_bays().pieces(3).all(piece => piece.at.y <= 0.0) }
+test "a short detour is one bulge" { expect two_bays().pieces(3).all(piece => piece.at.y <= 0.0) }

@@ -1,11 +1,13 @@
-// Finds room for one line's detour. It takes the longest loop that it can, from the line or from a
-// loop that it already has, and then the next longest. Lengths are in gaps.
+// Finds the branches for one line's detour. It takes the longest loop that it can, from the line or
+// from a loop that it already has, and then the next longest. Lengths are in gaps.
 import math { pi }
+import ./branches { Branch }
 import ./curve
 import ./ground { Ground, Kind }
-import ./loops { Piece, Tower }
+import ./loops { Tower }
 import ./network { Count }
-import ./track { Branch, Track }
+import ./piece { Piece, turned_round }
+import ./track { Track }
 import ./vector { Vector }
 
 // A loop goes straight out from its stretch, or else along a wall or a diagonal.
@@ -169,7 +171,7 @@ fn Winder.branches_from(self, trail: Size) -> List<Branch> {
   var found = hairpins(pieces, 0, 1.0) + hairpins(pieces, 0, -1.0)
   if @towers.tail is some(tower) { found.append(swings(pieces, tower)) }
   if @towers.head is some(tower) {
-    for swing in swings(loops.turned_round(pieces), tower) {
+    for swing in swings(turned_round(pieces), tower) {
       found.push(Branch { ..swing, first: 0, last: swing.last - swing.first })
     }
   }

@@ -1,6 +1,6 @@
 // One line of dominoes on the floor.
-import ../rules/loops { Piece }
 import ../rules/network { Count }
+import ../rules/piece { Piece }
 import ../rules/sweep { Sweep }
 import ../rules/track { Track }
 import ../rules/vector { Vector }

@@ -1,7 +1,7 @@
 // The words on the floor: what they say, how large they are, and where they go.
 import ../rules/labels { Clutter }
-import ../rules/loops { Piece }
 import ../rules/network { Count }
+import ../rules/piece { Piece }
 import ../rules/plan { Spot }
 import ../rules/sweep { Sweep }
 import ../rules/vector { Vector }

@@ -1,5 +1,5 @@
 // SVG paths and transforms, in the plan's units.
-import ../rules/loops { Piece }
+import ../rules/piece { Piece }
 import ../rules/vector { Vector }
 
 pub fn pair(point: Vector) -> Text { "{point.x.to_fixed(1)} {point.y.to_fixed(1)}" }
