@@ -2,8 +2,8 @@
 // nothing of how the floor was shared. Lengths are in gaps.
 import random
 import ./curve
-import ./layout { Layout, tower_radius }
-import ./plan { Furniture, Plan }
+import ./layout { Layout }
+import ./plan { Furniture, Plan, tower_radius }
 import ./sketches { doodle, plain_run }
 import ./supplies { Supplies }
 import ./vector { Vector }

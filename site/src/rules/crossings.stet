@@ -1,8 +1,7 @@
 // Finds the places where a line runs over another line or over a spot, without being joined there.
 import ./curve
-import ./layout { tower_radius }
 import ./network { Count }
-import ./plan { Plan, Spot }
+import ./plan { Plan, Spot, tower_radius }
 import ./vector { Vector }
 
 // Crossings that are close together share a mark, which has all their places and lines' numbers.

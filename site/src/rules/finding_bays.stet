@@ -2,7 +2,7 @@
 // change here mustn't make any smaller. Lengths are in gaps.
 import ./bays { Bay, bay_width }
 import ./curve
-import ./ground { clearance, furniture_leeway }
+import ./floor { Floor, clearance, edge_of, furniture_leeway }
 import ./piece { turn_radius }
 import ./track { Track }
 import ./vector { Area, Vector }
@@ -10,28 +10,33 @@ import ./vector { Area, Vector }
 const tallest = 14.0
 const lowest = 2.0
 
-// The far corner of the floor, and the points on it that are taken by something other than a line.
-pub data Floor { corner: Vector, obstacles: List<Vector>, furniture: List<Area> }
-
 // A bay while it's growing. `base` is where its middle meets the line.
 data Plot { line: Size, base: Vector, bay: Bay, limit: F64 }
 
 // Gives bays to tracks that have none.
-pub fn share_out(edit tracks: List<Track>, floor: Floor) {
+pub fn add_to(edit tracks: List<Track>, floor: Floor) {
   claim tracks.size == (old tracks).size
 
+  obstacles = obstacles_on(floor)
   var plots = List<Plot>()
-  for line in 0..tracks.size { plots.append(plots_along(tracks, line, floor)) }
+  for line in 0..tracks.size { plots.append(plots_along(tracks, line, floor, obstacles)) }
   grow(edit plots)
   for plot in plots {
     if plot.bay.height >= lowest { tracks[plot.line].bays.push(plot.bay) }
   }
 }
 
+// Bays keep off every spot, the rim of each tower and the edge of each piece of furniture.
+fn obstacles_on(floor: Floor) -> List<Vector> {
+  floor.spots.map(spot => floor.middle_of(spot))
+    + floor.spots.filter(spot => spot.role == :tower).flat_map(tower => floor.rim_of(tower, 16))
+    + floor.furniture.flat_map(piece => edge_of(piece))
+}
+
 // Bays go on alternate sides, which makes a detour wind, unless one side has far more room.
-fn plots_along(tracks: [Track], line: Size, floor: Floor) -> List<Plot> {
+fn plots_along(tracks: [Track], line: Size, floor: Floor, obstacles: [Vector]) -> List<Plot> {
   points = tracks[line].points
-  var others = floor.obstacles
+  var others: List<Vector> = obstacles
   for i, other in tracks {
     if i != line { others.extend(other.points) }
   }

@@ -1,17 +1,16 @@
 // What's taken of the floor, and whether a loop would keep clear of it. Lengths are in gaps.
+import math { tau }
 import ./curve
+import ./floor { Floor, clearance, edge_of, furniture_leeway }
+import ./plan { tower_radius }
 import ./vector { Area, Vector }
 
-// How far a detour keeps from other dominoes and from a tower's rim, and how far from a wall.
-pub const clearance = 2.0
+// How far a loop keeps from a wall.
 pub const wall_clearance = 1.0
 
 // A domino is over a gap wide, so its middle keeps this far from furniture, and all of it keeps a
 // gap.
 const furniture_clearance = 1.7
-
-// No loop goes out from a stretch that's within a gap of furniture. This allows for the marks.
-pub const furniture_leeway = 1.05
 
 // A loop may come this much nearer, so that one that just fits isn't refused.
 pub const tolerance = 0.03
@@ -44,30 +43,29 @@ pub fn Ground.new(corner: Vector) -> Ground {
   Ground { corner, columns, rows, squares: List.filled_by(columns * rows, _ => List<Mark>()) }
 }
 
+// A floor with its spots and its furniture marked, and no lines yet.
+pub fn of(floor: Floor) -> Ground {
+  var taken = Ground { ..Ground(floor.corner), furniture: floor.furniture }
+  rim_marks = max((tau * tower_radius / floor.gap).ceil().to_int_clamped(), 16)
+  for i, spot in floor.spots {
+    if spot.role == :tower {
+      taken.mark(floor.rim_of(spot, rim_marks), :tower(i))
+    } else {
+      taken.mark([floor.middle_of(spot)], :dominoes)
+    }
+  }
+
+  for piece in floor.furniture { taken.mark(edge_of(piece), :furniture) }
+
+  taken
+}
+
 fn square_of(place: F64, count: Int) -> Int { (place / square).to_int_clamped(0, count - 1) }
 
 pub fn Ground.mark(edit self, points: [Vector], kind: Kind) {
   for at in points {
     @squares[square_of(at.y, @rows) * @columns + square_of(at.x, @columns)].push(Mark { at, kind })
   }
-}
-
-pub fn Ground.furnish(edit self, piece: Area) {
-  @furniture.push(piece)
-  @mark(edge_of(piece), :furniture)
-}
-
-// Points all round a rectangle, on its corners and no more than half a gap apart.
-pub fn edge_of(piece: Area) -> List<Vector> {
-  (low, high) = (piece.low, piece.high)
-  corners = [low, Vector { x: high.x, y: low.y }, high, Vector { x: low.x, y: high.y }, low]
-  var points = List<Vector>()
-  for i in 1..5 {
-    steps = (2.0 * corners[i - 1].distance_to(corners[i])).ceil().to_int_clamped(1)
-    points.extend(curve.divided(corners[i - 1..i + 1], steps)[1..])
-  }
-
-  points
 }
 
 // Whether something is true of every mark in an area.

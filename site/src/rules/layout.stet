@@ -1,19 +1,12 @@
 // Turns a plan into dominoes: where they stand, and the numbers that the timing is worked out from.
-import math { tau }
 import ./curve
 import ./design { Design }
-import ./finding_bays { Floor }
-import ./ground { Ground }
-import ./loops { Tower }
+import ./floor { Floor }
 import ./network { Count, Link, Network }
-import ./plan { Line, Plan, Spot }
+import ./plan { Line, Plan, tower_radius }
 import ./sharing { Site }
 import ./track { Track }
-import ./vector { Area, Vector }
-import ./winding { Towers }
-
-// A line stops this far from the middle of a tower.
-pub const tower_radius = 50.0
+import ./vector { Vector }
 
 // `gap` is the dominoes' spacing in the plan's units. There's a track for each of the plan's lines.
 pub data Layout { gap: F64, tracks: List<Track>, design: Design }
@@ -112,15 +105,8 @@ fn bare_tracks(drawn: Plan) -> List<Track> {
 fn site_of(drawn: Plan) -> Site {
   claim result.tracks.size == drawn.lines.size
 
-  gap = gap_of(drawn)
-  var tracks = bare_tracks(drawn)
-  finding_bays.share_out(edit tracks, floor(drawn, gap))
-  towers = drawn.lines.map(line => Towers {
-    head: tower_at(drawn, line.from, gap),
-    tail: tower_at(drawn, line.to, gap),
-  })
-
-  Site { tracks, towers, ground: ground_of(drawn, gap), straight: network_of(drawn, tracks) }
+  tracks = bare_tracks(drawn)
+  Site(Floor(drawn, gap_of(drawn)), tracks, network_of(drawn, tracks))
 }
 
 // A line's curve, without the parts that are under the towers at its ends.
@@ -131,52 +117,4 @@ fn between_towers(drawn: Plan, line: Line) -> List<Vector> {
   first = if drawn.spots[line.from].role == :tower { covered } else { 0 }
   last = if drawn.spots[line.to].role == :tower { covered } else { 0 }
   points[first..points.size - last]
-}
-
-fn tower_at(drawn: Plan, spot: Size, gap: F64) -> Tower? {
-  if drawn.spots[spot].role != :tower { return none }
-  Tower { spot, center: drawn.spots[spot].at.vector() / gap, radius: tower_radius / gap }
-}
-
-// Bays keep off every spot, the rim of each tower and the edge of each piece of furniture.
-fn floor(drawn: Plan, gap: F64) -> Floor {
-  var obstacles = drawn.spots.map(spot => spot.at.vector())
-  for spot in drawn.spots {
-    if spot.role == :tower { obstacles.append(rim_of(spot, 16)) }
-  }
-
-  furniture = furniture_of(drawn, gap)
-  Floor {
-    corner: Vector { x: plan.width, y: plan.depth } / gap,
-    obstacles: obstacles.map(point => point / gap) + furniture.flat_map(it => ground.edge_of(it)),
-    furniture,
-  }
-}
-
-fn furniture_of(drawn: Plan, gap: F64) -> List<Area> {
-  drawn.furniture.map(it => Area { low: it.low.vector() / gap, high: it.high.vector() / gap })
-}
-
-// The floor with only the spots and the furniture on it.
-fn ground_of(drawn: Plan, gap: F64) -> Ground {
-  var taken = Ground(Vector { x: plan.width, y: plan.depth } / gap)
-  for i, spot in drawn.spots {
-    if spot.role == :tower {
-      count = max((tau * tower_radius / gap).ceil().to_int_clamped(), 16)
-      taken.mark(rim_of(spot, count).map(point => point / gap), :tower(i))
-    } else {
-      taken.mark([spot.at.vector() / gap], :dominoes)
-    }
-  }
-
-  for piece in furniture_of(drawn, gap) { taken.furnish(piece) }
-
-  taken
-}
-
-fn rim_of(tower: Spot, count: Size) -> List<Vector> {
-  List.filled_by(count, i => {
-    angle = tau * F64(i) / F64(count)
-    tower.at.vector() + Vector { x: angle.cos(), y: angle.sin() } * tower_radius
-  })
 }

@@ -2,7 +2,8 @@
 // place of a stretch of dominoes, and can be drawn out to any reach. At each reach it encloses all
 // its shorter selves. Lengths are in gaps.
 import math { pi }
-import ./ground { Ground, Kind, clearance, tolerance, wall_clearance }
+import ./floor { clearance }
+import ./ground { Ground, Kind, tolerance, wall_clearance }
 import ./piece { Piece, turn_radius }
 import ./vector { Area, Vector }
 

@@ -1,7 +1,7 @@
 // Finds the lines and the spots that are drawn on furniture.
-import ./layout { Layout, tower_radius }
+import ./layout { Layout }
 import ./network { Count }
-import ./plan { Plan }
+import ./plan { Plan, tower_radius }
 import ./vector { Area, Vector }
 import ./words
 

@@ -9,6 +9,9 @@ import ./vector { Area, Vector }
 pub const width = 2400.0
 pub const depth = 1200.0
 
+// A line stops this far from the middle of a tower.
+pub const tower_radius = 50.0
+
 const margin = 40.0
 const bend_step = 20.0
 const shortest_line = 60.0

@@ -2,8 +2,12 @@
 // line keeps its share even while it's empty, so stretching one line never takes room from another.
 // The waits have a say only where the towers couldn't fall together otherwise.
 import ./design { Design }
+import ./finding_bays
+import ./floor { Floor }
 import ./ground { Ground }
+import ./loops { Tower }
 import ./network { Count, Network, at_once }
+import ./plan { tower_radius }
 import ./retiming
 import ./track { Track }
 import ./winding { Towers, Winder }
@@ -17,6 +21,22 @@ const least_spare_loop = 8
 // What there is to share the floor among. The tracks have their bays, and `ground` has all else
 // that's on the floor.
 pub data Site { tracks: List<Track>, towers: List<Towers>, ground: Ground, straight: Network }
+
+// There's a bare track for each of the run's links.
+pub fn Site.new(floor: Floor, take tracks: List<Track>, straight: Network) -> Site {
+  finding_bays.add_to(edit tracks, floor)
+  towers = straight.links.map(link => Towers {
+    head: tower_at(floor, link.from),
+    tail: tower_at(floor, link.to),
+  })
+
+  Site { tracks, towers, ground: ground.of(floor), straight }
+}
+
+fn tower_at(floor: Floor, spot: Size) -> Tower? {
+  if floor.spots[spot].role != :tower { return none }
+  Tower { spot, center: floor.middle_of(floor.spots[spot]), radius: tower_radius / floor.gap }
+}
 
 // The floor is shared as if no push waited, so that trying a wait or a new trial moves no domino,
 // unless it takes another sharing to bring the towers together. If `enough` has a count for each

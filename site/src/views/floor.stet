@@ -1,7 +1,6 @@
 // The floor, seen from above.
 import extra/zoomable { Zoomable }
-import ../rules/layout { tower_radius }
-import ../rules/plan
+import ../rules/plan { tower_radius }
 import ../state/gesture
 import ../state/pen
 import ../state/store

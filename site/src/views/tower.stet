@@ -1,5 +1,5 @@
 // A tower, which is drawn from the side so that it can be seen to come down.
-import ../rules/layout { tower_radius }
+import ../rules/plan { tower_radius }
 import ../rules/vector { Vector }
 import ./shapes
 
