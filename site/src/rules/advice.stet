@@ -1,6 +1,6 @@
 // Suggests detours that make the towers fall together, or as nearly as the box and the floor allow.
 import ./design { Design, needs }
-import ./network { Count, Network }
+import ./network { Count }
 import ./search { Found }
 import ./words
 
@@ -108,14 +108,12 @@ fn without_a_box(design: Design) -> Found? {
 
   // On a very large run the search may have been cut short, and then the quick way can do better.
   for start in [design, design.straightened()] {
-    found.push(delayed(start, last_finale(start.network()), start.rooms.sum()))
+    found.push(delayed(start, start.network().last_finale(), start.rooms.sum()))
   }
 
   best = try found.filter(it => it.network().spread() == 0).min_by(it => it.detours.sum())
   Found { ..searched, design: best }
 }
-
-fn last_finale(run: Network) -> Int { run.finales().max() else 0 }
 
 // The closest that the towers can be brought with the spare dominoes. This is none if there aren't
 // any to begin with, because the box is short.
@@ -199,7 +197,7 @@ fn next_stretch(design: Design, goal: Int) -> Stretch? {
 fn stretch_of(design: Design, line: Size, wanted: Int, goal: Int) -> Stretch? {
   detour = design.detours[line]
   before = design.network().finales()
-  last = last_finale(design.network())
+  last = design.network().last_finale()
   var pieces = min(wanted, design.rooms[line] - detour)
   for tower, beat in design.with_detour(line, detour + pieces).network().finales() {
     if beat > last { pieces = min(pieces, last - before[tower]) }

@@ -21,6 +21,12 @@ pub fn Design.new(straight: Network, rooms: [Count], tower_pieces: Count, box: C
   Design { straight, detours: List.filled(rooms.size, 0), rooms, tower_pieces, box }
 }
 
+// A design for asking only what the floor has room for. It has an empty box, and towers that take
+// no dominoes, since neither changes when anything falls.
+pub fn Design.for_timing(straight: Network, rooms: [Count]) -> Design {
+  Design(straight, rooms, 0, 0)
+}
+
 // Whether two designs differ in nothing but their detours.
 pub spec fn Design.has_same_lines(self, other: Design) -> Bool {
   @straight == other.straight

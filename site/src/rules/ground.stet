@@ -39,7 +39,8 @@ pub type Ground {
 }
 
 pub fn Ground.new(corner: Vector) -> Ground {
-  (columns, rows) = (square_of(corner.x, 9999) + 1, square_of(corner.y, 9999) + 1)
+  (columns, rows) =
+    ((corner.x / square).to_int_clamped(0) + 1, (corner.y / square).to_int_clamped(0) + 1)
   Ground { corner, columns, rows, squares: List.filled_by(columns * rows, _ => List<Mark>()) }
 }
 
@@ -68,8 +69,20 @@ pub fn Ground.mark(edit self, points: [Vector], kind: Kind) {
   }
 }
 
-// Whether something is true of every mark in an area.
-pub fn Ground.all_in(self, area: Area, is_true: fn(Mark) -> Bool) -> Bool {
+// Does something with each mark in an area.
+pub fn Ground.visit(self, area: Area, use: fn(Mark)) {
+  (left, right) = (square_of(area.low.x, @columns), square_of(area.high.x, @columns))
+  for row in square_of(area.low.y, @rows)..=square_of(area.high.y, @rows) {
+    for column in left..=right {
+      for mark in @squares[row * @columns + column] {
+        if area.has(mark.at) { use(mark) }
+      }
+    }
+  }
+}
+
+// Whether something is true of every mark in an area. Unlike `visit`, this can stop early.
+fn Ground.all_in(self, area: Area, is_true: fn(Mark) -> Bool) -> Bool {
   (left, right) = (square_of(area.low.x, @columns), square_of(area.high.x, @columns))
   for row in square_of(area.low.y, @rows)..=square_of(area.high.y, @rows) {
     for column in left..=right {

@@ -113,10 +113,6 @@ fn Clutter.cost_of(self, label: Area) -> Int {
 
 fn count_in(marks: Ground, area: Area) -> Int {
   var count = 0
-  _ = marks.all_in(area, _ => {
-    count += 1
-    true
-  })
-
+  marks.visit(area, _ => { count += 1 })
   count
 }

@@ -156,8 +156,9 @@ pub fn Loop.reach_for(self, length: F64) -> F64 {
   high
 }
 
-// Points along the loop from end to end. On its straight runs they're `stride` apart.
-pub fn Loop.outline(self, reach: F64, stride: F64 = 1.0) -> List<Piece> {
+// Points along the loop from end to end, no more than a gap apart. A sparse outline has only the
+// ends of each straight run, which makes the same shape quicker to measure against.
+pub fn Loop.outline(self, reach: F64, is_sparse: Bool = false) -> List<Piece> {
   var here = @start
   var pieces: List<Piece> = [here]
   for leg in @legs(reach) {
@@ -173,8 +174,10 @@ pub fn Loop.outline(self, reach: F64, stride: F64 = 1.0) -> List<Piece> {
     }
 
     from = here.at
-    for i in 1..=((leg.straight - 0.001) / stride).ceil().to_int_clamped(0) {
-      here.at = from + here.heading * min(F64(i) * stride, leg.straight)
+    gaps = (leg.straight - 0.001).ceil().to_int_clamped(0)
+    for i in 1..=(if is_sparse { min(gaps, 1) } else { gaps }) {
+      along = if is_sparse { leg.straight } else { min(F64(i), leg.straight) }
+      here.at = from + here.heading * along
       pieces.push(here)
     }
   }
@@ -200,7 +203,7 @@ pub fn Loop.reach_on(self, ground: Ground, ignores: fn(Kind) -> Bool) -> F64 {
   while passed < reach {
     ahead =
       Area.around([@origin + @out * passed, @origin + @out * (passed + 8.0)], @radius + clearance)
-    _ = ground.all_in(ahead, mark => {
+    ground.visit(ahead, mark => {
       berth = @radius + mark.kind.clearance() - tolerance / 2.0
       (x, y) = (mark.at.x - @origin.x, mark.at.y - @origin.y)
       (aside, along) = (x * across.x + y * across.y, x * @out.x + y * @out.y)
@@ -208,8 +211,6 @@ pub fn Loop.reach_on(self, ground: Ground, ignores: fn(Kind) -> Bool) -> F64 {
       if aside.abs() < berth and @faces(aside, along, lowest) and not ignores(mark.kind) {
         reach = min(reach, along - (berth * berth - aside * aside).sqrt())
       }
-
-      true
     })
 
     passed += 8.0

@@ -68,10 +68,11 @@ test "a swing of any length is smooth, keeps off its tower, and ends facing it" 
   expect expect_smooth(shape, 60.0).heading.x < -0.8
 }
 
-test "an outline with a long stride leaves out only the points along its straight runs" {
+test "a sparse outline leaves out only the points along its straight runs" {
   shape = hairpin(piece(0, 0, 0), piece(8, 0, 0), 1.0, facing(90)) else panic("it's wide enough")
   reach = each(-2.0, 0.5, 30.0)
-  lengths =
-    [1.0, 9999.0].map(stride => curve.length(shape.outline(reach, stride: stride).map(it => it.at)))
+  lengths = [false, true].map(
+    is_sparse => curve.length(shape.outline(reach, is_sparse: is_sparse).map(it => it.at))
+  )
   expect lengths[0].is_near(lengths[1], 0.001)
 }

@@ -151,6 +151,9 @@ pub fn Network.finales(self) -> List<Count> {
   finales
 }
 
+// The beat at which the last tower falls, or 0 if none does.
+pub fn Network.last_finale(self) -> Count { @finales().max() else 0 }
+
 spec fn tower_beats(roles: [Role], beats: [Count?], spots: Int) -> [Count] {
   range_list(0, min(spots, min(roles.size, beats.size)))
     .filter_map(spot => if roles[spot] == :tower { beats[spot] } else { none })

@@ -54,7 +54,7 @@ pub fn share_out(site: Site, enough: List<Count>?) -> List<Track> {
 
 fn will_do(tracks: [Track], straight: Network, enough: List<Count>?) -> Bool {
   rooms = tracks.map(it => it.room())
-  are_enough(rooms, enough) or retiming.soonest(Design(straight, rooms, 0, 0), 0) is not none
+  are_enough(rooms, enough) or retiming.soonest(Design.for_timing(straight, rooms), 0) is not none
 }
 
 fn are_enough(rooms: [Count], enough: List<Count>?) -> Bool {
@@ -145,10 +145,11 @@ fn Shares.grow_to(edit self, rooms: [Count], least: Int = 1) -> List<Size> {
 // Makes room for the towers to fall together. What one line can't take is asked of the others. If
 // that doesn't do it either, this gives what each line was last short of.
 fn Shares.meet_needs(edit self, straight: Network) -> List<Int> {
-  plenty: Count = straight.finales().max() else 0
+  // No tower is early by more than the last one takes.
+  plenty = straight.last_finale()
   var hoped = List.filled(@winders.size, plenty), missing = List<Int>.filled(@winders.size, 0)
   loop {
-    needed = retiming.soonest(Design(straight, hoped, 0, 0), 0) else return missing
+    needed = retiming.soonest(Design.for_timing(straight, hoped), 0) else return missing
     short = @grow_to(needed.detours)
     if short.is_empty() { return List.filled(missing.size, 0) }
     for line in short {

@@ -19,8 +19,8 @@ pub fn of(design: Design) -> List<Count> {
   }
 
   // No tower is early by more than the last one takes.
-  plenty: Count = design.straight.finales().max() else 0
-  roomy = Design(design.straight, design.rooms.map(room => Count(room + plenty)), 0, 0)
+  plenty = design.straight.last_finale()
+  roomy = Design.for_timing(design.straight, design.rooms.map(room => Count(room + plenty)))
   soonest = retiming.soonest(roomy, 0) else panic("every tower can be held back on its own lines")
   thrifty = overrunning_least(roomy, design)
   chosen = if thrifty.network().spread() == 0 { thrifty } else { soonest }

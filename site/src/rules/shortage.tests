@@ -3,7 +3,7 @@ import ./models { link }
 import ./network { Network, at_once }
 
 fn widened(design: Design, more: [Count]) -> Design {
-  Design(design.straight, List.filled_by(more.size, i => design.rooms[i] + more[i]), 0, 0)
+  Design.for_timing(design.straight, List.filled_by(more.size, i => design.rooms[i] + more[i]))
 }
 
 fn can_come_together(design: Design) -> Bool { retiming.soonest(design, 0) is not none }
@@ -16,7 +16,7 @@ fn forked(pieces: [Count], rooms: [Count]) -> Design {
     List.filled_by(5, i => link(ends[i].0, ends[i].1, pieces[i])),
   )
 
-  Design(straight, rooms, 0, 0)
+  Design.for_timing(straight, rooms)
 }
 
 // The towers fall at beats 12, 22 and 42.
@@ -45,7 +45,7 @@ test "on a large run, the room is enough, and where it only forks no figure coul
   meets_again = each(true, false)
   for seed in 0..30 {
     roomy = lattice(seed, 5, meets_again, 0)
-    design = Design(roomy.straight, roomy.rooms.map(room => room / 20), 0, 0)
+    design = Design.for_timing(roomy.straight, roomy.rooms.map(room => room / 20))
     more = of(design)
     expect not can_come_together(design) and can_come_together(widened(design, more))
     for line in 0..more.size {
@@ -66,8 +66,10 @@ test "where lines meet again, the room is enough, and some line is named if any 
 }
 
 test "the room that's asked for goes by the waits" {
-  pair =
-    Design(at_once([:push, :push, :tower, :tower], [link(0, 2, 81), link(1, 3, 41)]), [5, 7], 0, 0)
+  pair = Design.for_timing(
+    at_once([:push, :push, :tower, :tower], [link(0, 2, 81), link(1, 3, 41)]),
+    [5, 7],
+  )
   expect [0, 13, 40, 250].map(wait => of(with_waits(pair, [(1, wait)])))
     == [[0, 33], [0, 20], [0, 0], [205, 0]]
   for seed in 0..300 {

@@ -127,7 +127,7 @@ fn Winder.most_in(self, branch: Branch, ground: Ground) -> Count {
 fn Winder.fits(self, branch: Branch, pieces: Int, ground: Ground) -> Bool {
   var stretch = @stretch_of(branch)
   if branch.is_backward() { stretch.reverse() }
-  var outline = branch.shape.outline(branch.reach_for(pieces), stride: 9999.0).map(it => it.at)
+  var outline = branch.shape.outline(branch.reach_for(pieces), is_sparse: true).map(it => it.at)
 
   // The two have to end at the very same point.
   if branch.tower is some(tower) { stretch.push(tower.center) }

@@ -9,7 +9,7 @@ import ../state/store
 import ./shapes
 import ./warnings { Warnings }
 
-live last = store.run.finales().max() else 0
+live last = store.run.last_finale()
 
 live headline: Text = match store.finale {
   :no_towers => "No towers yet"
