@@ -2,9 +2,10 @@
 import ./curve
 import ./design { Design }
 import ./floor { Floor }
-import ./network { Count, Link, Network }
+import ./network { Link, Network }
 import ./plan { Line, Plan, tower_radius }
-import ./sharing { Site }
+import ./sharing
+import ./site { Site }
 import ./track { Track }
 import ./vector { Vector }
 
@@ -30,8 +31,14 @@ pub fn Layout.new(drawn: Plan) -> Layout {
 pub fn sketched(drawn: Plan) -> Layout {
   claim is_true_to(result, drawn)
 
-  measured(drawn.straightened(), enough: drawn.lines.map(line => line.detour))
-    .with_detours_of(drawn)
+  wanted = drawn.lines.map(line => line.detour)
+  tracks = if wanted.sum() == 0 {
+    bare_tracks(drawn)
+  } else {
+    sharing.share_until(site_of(drawn), wanted)
+  }
+
+  laid_along(drawn, tracks).with_detours_of(drawn)
 }
 
 // This is all that it takes to lay out a plan whose floor has been measured already.
@@ -68,15 +75,21 @@ pub spec fn is_true_to(laid: Layout, drawn: Plan) -> Bool {
 // The plan with each detour cut down to the room that there is for it.
 pub fn fitted(drawn: Plan) -> Plan { drawn.with_detours(Layout(drawn).design.detours) }
 
-pub fn measured(drawn: Plan, enough: List<Count>? = none) -> Layout {
+// A layout with the floor shared out in full, and no detours yet.
+pub fn measured(drawn: Plan) -> Layout {
   claim is_true_to(result, drawn)
 
-  (supplies, gap) = (drawn.supplies, gap_of(drawn))
-  is_bare = enough is some(counts) and counts.sum() == 0
-  tracks = if is_bare { bare_tracks(drawn) } else { sharing.share_out(site_of(drawn), enough) }
+  laid_along(drawn, sharing.share_out(site_of(drawn)))
+}
+
+fn laid_along(drawn: Plan, take tracks: List<Track>) -> Layout {
+  require tracks.size == drawn.lines.size
+  claim is_true_to(result, drawn)
+
+  supplies = drawn.supplies
   rooms = tracks.map(it => it.room())
   numbers = Design(network_of(drawn, tracks), rooms, supplies.tower_pieces, supplies.box)
-  Layout { gap, tracks, design: numbers }
+  Layout { gap: gap_of(drawn), tracks, design: numbers }
 }
 
 fn gap_of(drawn: Plan) -> F64 {

@@ -1,5 +1,6 @@
 import ./advice
 import ./examples { Example }
+import ./network { Count }
 import ./sketches { doodle, large_grid, plain_run, random_sketch }
 import ./supplies { Supplies }
 import ./vector { at }
@@ -123,7 +124,7 @@ test "a run that was saved with its longest detours opens with all of them" {
     (doodle(6384), [0, 5, 0, 0, 0, 0].map(it => Count(it))),
   )
 
-  expect site_of(drawn).tracks.map(it => it.room()) == longest
+  expect site_of(drawn).bay_rooms == longest
   expect Layout(drawn.with_detours(longest)).design.detours == longest
 }
 
@@ -132,7 +133,7 @@ test "no line has less room than its bays, and some lines need those for it" {
   var keeping = 0
   for drawn in List.filled_by(200, seed => doodle(seed)) + [large_grid()] {
     laid = Layout(drawn)
-    for line, bayed in site_of(drawn).tracks { expect laid.design.rooms[line] >= bayed.room() }
+    for line, room in site_of(drawn).bay_rooms { expect laid.design.rooms[line] >= room }
 
     keeping += laid.tracks.count(it => not it.bays.is_empty())
   }
@@ -167,8 +168,8 @@ test "a run that comes together with only its bays still does, from the same box
   for seed in 0..150 {
     supplies = Supplies { box: 200 + seed * 2 }
     for drawn in [plain_run(seed, supplies), random_sketch(seed).plan(supplies).straightened()] {
-      Site { tracks, straight, .. } = site_of(drawn)
-      plain = Design(straight, tracks.map(it => it.room()), supplies.tower_pieces, supplies.box)
+      Site { bay_rooms, straight, .. } = site_of(drawn)
+      plain = Design(straight, bay_rooms, supplies.tower_pieces, supplies.box)
       if advice.advise(plain).obstacle is not none { continue }
       expect advice.advise(Layout(drawn).design).obstacle is none
       together += 1

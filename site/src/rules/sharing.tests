@@ -1,5 +1,7 @@
 import ./advice { advise }
+import ./design { Design }
 import ./layout { Layout }
+import ./retiming
 import ./sketches { first_fork, fork_to, hemmed_in_fork, plain_run, three_hands, with_random_waits }
 import ./supplies { Supplies }
 import ./vector { at }

@@ -50,8 +50,8 @@ pub fn Winder.new(line: Size, track: Track, towers: Towers) -> Winder {
 }
 
 // Takes floor until there's room for so many dominoes, and says whether there is. No new loop is
-// begun for fewer than `least`.
-pub fn Winder.grow(edit self, edit ground: Ground, wanted: Int, least: Int = 1) -> Bool {
+// begun for fewer than `smallest_loop`.
+pub fn Winder.grow(edit self, edit ground: Ground, wanted: Int, smallest_loop: Int = 1) -> Bool {
   if @room < wanted and @is_open {
     begun = @track.branches.pop() else panic("no branch is open")
     @room -= begun.pieces
@@ -61,7 +61,7 @@ pub fn Winder.grow(edit self, edit ground: Ground, wanted: Int, least: Int = 1) 
 
   while @room < wanted {
     @survey(ground)
-    best = @best(ground, least) else return false
+    best = @best(ground, smallest_loop) else return false
     @add(best, edit ground, wanted)
   }
 
@@ -85,11 +85,11 @@ fn is_longer(one: Branch, other: Branch) -> Bool { one.pieces > other.pieces }
 
 // The floor only fills up, so a hope never grows. A branch that's still nearly as long as the next
 // one's hope will do.
-fn Winder.best(edit self, ground: Ground, least: Int) -> Branch? {
-  while @hopes.peek() is some(next) and next.pieces >= least {
+fn Winder.best(edit self, ground: Ground, smallest_loop: Int) -> Branch? {
+  while @hopes.peek() is some(next) and next.pieces >= smallest_loop {
     hope = try @hopes.pop(is_longer)
     if @track.branches.any(it => it.overlaps(hope)) { continue }
-    to_beat = max((@hopes.peek()?.pieces else 0) * 9 / 10, least)
+    to_beat = max((@hopes.peek()?.pieces else 0) * 9 / 10, smallest_loop)
     var branch = hope
     if @track.branches.is_empty() { branch.replaces += @shortfall }
     branch.pieces = min(branch.pieces, @hope_for(branch, ground))
