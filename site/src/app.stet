@@ -4,7 +4,7 @@ import widgets/toasts
 import widgets/tooltips
 import ./state/fingers
 import ./state/hold
-import ./state/store
+import ./state/saved
 import ./views/box { BoxPanel }
 import ./views/finale { Finale }
 import ./views/floor { Floor }
@@ -32,7 +32,7 @@ view Page() {
       </hgroup>
       <Toolbar/>
     </header>
-    if hold.held?.has_notice else store.is_unreadable {
+    if hold.held?.has_notice else saved.is_unreadable {
       <p class="alert warning" role="status">
         "Your saved run couldn't be read, so this is an example."
       </p>

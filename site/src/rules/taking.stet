@@ -4,7 +4,7 @@ import ./advice { advise }
 import ./layout { Layout, fitted }
 import ./plan { Plan }
 
-// These are the page's steps, as the claims on `take_advice` and `commit` in the store say. The
+// These are the page's steps, as the claims on `take_advice` and `commit` in edits.stet say. The
 // page itself never calls this.
 pub fn is_built_as_offered(drawn: Plan) -> Bool {
   claim result

@@ -2,9 +2,10 @@
 // it's let go, so one that's interrupted leaves no trace.
 import ../rules/plan { Plan }
 import ../rules/tools { Stroke }
+import ./edits
 import ./fingers
 import ./playhead
-import ./store
+import ./saved
 
 // `grabbed_at` is where the pointer went down, in beats. The timeline keeps its `span` meanwhile,
 // or it would slide about under the pointer.
@@ -37,14 +38,14 @@ pub fn of(event: PointerEvent) -> Drag? {
 pub fn carry_on(further: Drag) { @drag = further }
 
 pub fn preview(plan: Plan) {
-  if @draft is none and plan == store.saved { return }
+  if @draft is none and plan == saved.plan { return }
   playhead.rewind()
   @draft = plan
 }
 
 pub fn finish(event: PointerEvent) {
   if of(event) is none { return }
-  store.commit(@draft else store.saved)
+  edits.commit(@draft else saved.plan)
 }
 
 pub fn cancel() { (@drag, @draft) = (none, none) }

@@ -3,7 +3,7 @@
 // A press can take a lane, a row or the advice off the page. If that's scrolled to the bottom, the
 // browser would then move everything down, and the pointer would be on something else.
 import browser
-import ./store
+import ./saved
 
 // What the page was like before the press. The notice is the one above the floor.
 pub data Hold { page_height: F64, has_notice: Bool }
@@ -43,7 +43,7 @@ fn press(event: browser.PointerEvent, page: HTMLElement) {
 fn hold(page: HTMLElement) {
   if @held is not none { return }
   page_height = page.get_bounding_client_rect().height
-  @held = Hold { page_height, has_notice: store.is_unreadable }
+  @held = Hold { page_height, has_notice: saved.is_unreadable }
 }
 
 fn lift(event: browser.PointerEvent) {

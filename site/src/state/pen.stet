@@ -4,7 +4,8 @@ import ../rules/tools { Aim, Stroke, Tool }
 import ../rules/vector { Vector }
 import ./fingers
 import ./gesture
-import ./store
+import ./saved
+import ./selection
 
 // How far a pointer can miss by, in pixels on the screen.
 const slack_pixels = 14.0
@@ -27,7 +28,7 @@ fn point_of(event: PointerEvent) -> Vector {
 fn slack_of(event: PointerEvent) -> F64 { slack_pixels * plan.width / event.width }
 
 fn aim_of(event: PointerEvent) -> Aim {
-  tools.aim(store.saved, store.saved_layout, point_of(event), slack_of(event))
+  tools.aim(saved.plan, saved.laid, point_of(event), slack_of(event))
 }
 
 pub fn press(event: PointerEvent) {
@@ -37,7 +38,7 @@ pub fn press(event: PointerEvent) {
   // With nothing to move, the press is left to the frame round the floor, which pans and zooms.
   if @tool == :move and (aimed.thing == :floor or fingers.is_extra) {
     gesture.cancel()
-    return store.select(none)
+    return selection.select(none)
   }
 
   event.stop_propagation()
@@ -50,7 +51,7 @@ pub fn follow(event: PointerEvent) {
   some(:stroke(begun)) = gesture.of(event) else return
   var stroke = begun
   stroke.extend(point_of(event), aim_of(event))
-  gesture.preview(stroke.applied_to(store.saved))
+  gesture.preview(stroke.applied_to(saved.plan))
   gesture.carry_on(:stroke(stroke))
 }
 
@@ -58,9 +59,9 @@ pub fn release(event: PointerEvent) {
   some(:stroke(stroke)) = gesture.of(event) else return
   is_choosing = stroke.is_tap() and stroke.tool is :draw | :move
   if is_choosing and stroke.first.thing is :line(line) {
-    store.select(store.saved.lines[line].number)
+    selection.select(saved.plan.lines[line].number)
   } else {
-    store.select(none)
+    selection.select(none)
   }
 
   gesture.finish(event)

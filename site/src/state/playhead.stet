@@ -1,6 +1,7 @@
 // The moment of the run that's on show, and playing from there.
+import ./saved
+import ./shown
 import ./sound
-import ./store
 
 pub table Pace | label: Str | factor: F64 {
   slow         | "¼×"       | 0.25
@@ -21,8 +22,8 @@ pub live moment = if @position == 0.0 { -1.0 } else { @position }
 pub live beat = @moment.floor().to_int_clamped()
 
 pub live last_fall = max(
-  store.beats.filter_map(it => it).max() else 0,
-  store.sweeps.filter(it => it.is_toppled()).map(it => it.end()).max() else 0,
+  shown.beats.filter_map(it => it).max() else 0,
+  shown.sweeps.filter(it => it.is_toppled()).map(it => it.end()).max() else 0,
 )
 
 pub live end = @last_fall + collapse_beats
@@ -51,7 +52,7 @@ task play {
     // A hidden tab gets no frames, so a long gap counts as a short one.
     seconds = min(now - last_frame, 100.0) / 1000.0 * @pace.factor
     before = @beat
-    @position = min(@position + seconds * store.supplies.beats_a_second(), F64(@end))
+    @position = min(@position + seconds * saved.supplies.beats_a_second(), F64(@end))
     last_frame = now
     sound_between(before, @beat)
   }
@@ -60,7 +61,7 @@ task play {
 }
 
 fn sound_between(before: Int, now: Int) {
-  toppled = store.sweeps.sum(it => it.fallen(now).total() - it.fallen(before).total())
+  toppled = shown.sweeps.sum(it => it.fallen(now).total() - it.fallen(before).total())
   if toppled > 0 { sound.clack(toppled) }
-  if store.towers.any(tower => tower.beat is some(fell) and before < fell <= now) { sound.crash() }
+  if shown.towers.any(tower => tower.beat is some(fell) and before < fell <= now) { sound.crash() }
 }

@@ -1,10 +1,12 @@
 // Where the box's dominoes go.
 import ../rules/supplies { Supplies }
 import ../rules/words
-import ../state/store
+import ../state/edits
+import ../state/saved
+import ../state/shown
 
 pub view BoxPanel() {
-  live tally = store.design.tally()
+  live tally = shown.design.tally()
   live parts = [
     (Part.lines, @tally.lines),
     (Part.detours, @tally.detours),
@@ -37,16 +39,16 @@ pub view BoxPanel() {
         "In the box"
         <input
           inputmode="numeric"
-          value={store.supplies.box}
-          on.change={store.resupply(Supplies { ..store.supplies, box: value })}
+          value={saved.supplies.box}
+          on.change={edits.resupply(Supplies { ..saved.supplies, box: value })}
         />
       </label>
       <label>
         "In each tower"
         <input
           inputmode="numeric"
-          value={store.supplies.tower_pieces}
-          on.change={store.resupply(Supplies { ..store.supplies, tower_pieces: value })}
+          value={saved.supplies.tower_pieces}
+          on.change={edits.resupply(Supplies { ..saved.supplies, tower_pieces: value })}
         />
       </label>
     </div>

@@ -3,9 +3,12 @@ import icons { Icon }
 import ../rules/report { LineReport, Outcome }
 import ../rules/sweep { Sweep }
 import ../rules/words
+import ../state/edits
 import ../state/gesture { Stretch }
 import ../state/playhead
-import ../state/store
+import ../state/saved
+import ../state/selection
+import ../state/shown
 import ./shapes
 
 pub fn percent(beats: Int, span: Int) -> F64 { 100.0 * F64(beats) / F64(max(span, 1)) }
@@ -13,13 +16,13 @@ pub fn percent(beats: Int, span: Int) -> F64 { 100.0 * F64(beats) / F64(max(span
 pub view Lane(line: LineReport, span: Int) {
   live start = line.sweep.start()
   live end = line.sweep.end()
-  live lacking = store.shortages.first_where(it => it.number == line.number)?.pieces
+  live lacking = saved.shortages.first_where(it => it.number == line.number)?.pieces
 
   <li
     class="lane tone-{shapes.tone(line.number)}"
     class.stray={line.outcome is :never_falls}
     class.cramped={@lacking is not none}
-    class.selected={store.selected?.number == line.number}
+    class.selected={selection.line?.number == line.number}
     data-line={line.number}
   >
     <span class="name">
@@ -44,7 +47,7 @@ pub view Lane(line: LineReport, span: Int) {
         }
         if line.sweep.is_head_on() { <SecondFront sweep={line.sweep}/> }
       </div>
-      if store.proposed_detour(line.index) is some(pieces) {
+      if shown.proposed_detour(line.index) is some(pieces) {
         added = pieces - line.detour
         <div
           class="proposal"
@@ -75,7 +78,7 @@ fn press(event: PointerEvent, line: LineReport, span: Int) {
     gesture.begin(event, :scrub)
     follow(event, span)
   } else {
-    store.select(line.number)
+    selection.select(line.number)
     gesture.begin(event, :stretch(Stretch {
       line: line.index,
       grabbed_at: beat_under(event, span),
@@ -94,25 +97,25 @@ fn follow(event: PointerEvent, span: Int) {
 }
 
 fn stretch(line: Size, beats: Int) {
-  if beats == 0 { return gesture.preview(store.saved) }
-  design = store.saved_layout.design
+  if beats == 0 { return gesture.preview(saved.plan) }
+  design = saved.laid.design
   end = sweep.sweeps(design.network())[line].end()
-  gesture.preview(store.with_detour(line, design.detour_ending_at(line, end + beats)))
+  gesture.preview(saved.with_detour(line, design.detour_ending_at(line, end + beats)))
 }
 
 // The grip at a clip's end, which also takes the keys.
 view Handle(line: LineReport) {
   <span
     class="handle"
-    class.fixed={store.room_on(line) == 0}
+    class.fixed={shown.room_on(line) == 0}
     role="slider"
     tabindex="0"
     aria-label="Detour on line {words.line_name(line.number)}"
     aria-valuemin="0"
-    aria-valuemax={store.room_on(line)}
+    aria-valuemax={shown.room_on(line)}
     aria-valuenow={line.detour}
     aria-valuetext={words.dominoes(line.detour)}
-    on.focus={store.select(line.number)}
+    on.focus={selection.select(line.number)}
     on.keydown={
       pieces: Int = match event.key {
         "ArrowRight" | "ArrowUp" => line.detour + 1
@@ -120,11 +123,11 @@ view Handle(line: LineReport) {
         "PageUp" => line.detour + 10
         "PageDown" => line.detour - 10
         "Home" => 0
-        "End" => store.room_on(line)
+        "End" => shown.room_on(line)
         else => return
       }
       event.prevent_default()
-      store.commit(store.with_detour(line.index, pieces))
+      edits.commit(saved.with_detour(line.index, pieces))
     }
   ></span>
 }

@@ -4,43 +4,45 @@ import ../rules/advice { Obstacle }
 import ../rules/design { Design }
 import ../rules/shortage
 import ../rules/words
+import ../state/edits
 import ../state/gesture
-import ../state/store
+import ../state/saved
+import ../state/shown
 import ./shapes
 import ./warnings { Warnings }
 
-live last = store.run.last_finale()
+live last = shown.run.last_finale()
 
-live headline: Text = match store.finale {
+live headline: Text = match shown.finale {
   :no_towers => "No towers yet"
   :none_falls => "No tower falls"
   :one_falls => "One tower falls"
   :together(2) => "Both towers fall together!"
   :together(towers) => "All {towers} towers fall together!"
   :partly_together(falling, towers) => "{falling} of the {towers} towers fall together"
-  :apart(beats) => "The towers fall {words.time(store.supplies, beats)} apart"
+  :apart(beats) => "The towers fall {words.time(saved.supplies, beats)} apart"
 }
 
 pub view Finale() {
-  <section class="panel finale" class.together={store.is_together} aria-label="Finale">
+  <section class="panel finale" class.together={shown.is_together} aria-label="Finale">
     <h2 aria-live="polite">{@headline}</h2>
     <ul>
-      for tower in store.towers {
+      for tower in shown.towers {
         <li class.stray={tower.beat is none}>
           <Icon name={icons.flag}/>
           <span>"Tower {tower.number} "</span>
           if tower.beat is some(beat) {
             if beat < @last {
-              <small>"{words.time(store.supplies, @last - beat)} early "</small>
+              <small>"{words.time(saved.supplies, @last - beat)} early "</small>
             }
-            <b>{words.time(store.supplies, beat)}</b>
+            <b>{words.time(saved.supplies, beat)}</b>
           } else {
             <b>"never falls"</b>
           }
         </li>
       }
     </ul>
-    if store.towers.size < 2 {
+    if shown.towers.size < 2 {
       <p class="muted">
         "Put a tower at the end of two or more lines, and see if they fall together."
       </p>
@@ -48,15 +50,15 @@ pub view Finale() {
     <Warnings/>
     // The advice is for the saved plan, so it's out of date during a drag.
     <div class="advice" class.stale={gesture.draft is not none}>
-      match store.advised.obstacle {
+      match saved.advice.obstacle {
         some(:floor) => {
-          <p class="trouble">"{Obstacle.floor.sentence()} {shortage.sentence(store.shortages)}"</p>
+          <p class="trouble">"{Obstacle.floor.sentence()} {shortage.sentence(saved.shortages)}"</p>
           <p class="muted">"Spread the lines out, or move the last tower nearer."</p>
         }
         some(obstacle) => <p class="trouble">{obstacle.sentence()}</p>
         none => {}
       }
-      if store.advised.suggestion is some(suggestion) { <Suggestion suggestion={suggestion}/> }
+      if saved.advice.suggestion is some(suggestion) { <Suggestion suggestion={suggestion}/> }
     </div>
   </section>
 }
@@ -66,14 +68,14 @@ view Suggestion(suggestion: Design) {
   live result = if @spread == 0 {
     "together"
   } else {
-    "{words.time(store.supplies, @spread)} apart"
+    "{words.time(saved.supplies, @spread)} apart"
   }
 
   <p class="offer">
     "With these detours they fall {@result}, with {words.dominoes(suggestion.tally().spare)} to spare."
   </p>
   <p class="changes">
-    for line in store.saved_lines {
+    for line in saved.lines {
       change: Int = suggestion.detours[line.index] - line.detour
       if change == 0 { continue }
       <span class="change">
@@ -82,7 +84,7 @@ view Suggestion(suggestion: Design) {
       </span>
     }
   </p>
-  <button class="primary" on.click={store.take_advice()}>
+  <button class="primary" on.click={edits.take_advice()}>
     <Icon name={icons.wand_sparkles}/>"Use these detours"
   </button>
 }

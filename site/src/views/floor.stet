@@ -3,7 +3,8 @@ import extra/zoomable { Zoomable }
 import ../rules/plan { tower_radius }
 import ../state/gesture
 import ../state/pen
-import ../state/store
+import ../state/saved
+import ../state/shown
 import ./floor_line
 import ./floor_spot
 import ./lettering
@@ -38,7 +39,7 @@ view Picture() {
     on.pointerleave={pen.leave()}
   >
     <Tiles/>
-    for i, piece in store.shown.furniture key i {
+    for i, piece in shown.plan.furniture key i {
       <rect
         class="furniture"
         class.aimed={pen.tool is :move | :erase and pen.hover?.thing == some(:furniture(i))}
@@ -49,36 +50,36 @@ view Picture() {
       />
     }
     <Obstructions/>
-    if not store.squeezed.is_empty() { <Squeezes/> }
-    for i, line in store.shown.lines key line.number {
-      if store.proposed_detour(i) is some(detour) {
+    if not shown.squeezed.is_empty() { <Squeezes/> }
+    for i, line in shown.plan.lines key line.number {
+      if shown.proposed_detour(i) is some(detour) {
         <floor_line.Proposed
           number={line.number}
-          track={store.laid.tracks[i]}
+          track={shown.laid.tracks[i]}
           detour={detour}
-          gap={store.laid.gap}
+          gap={shown.laid.gap}
         />
       }
       <floor_line.Dominoes
         number={line.number}
-        track={store.laid.tracks[i]}
-        detour={store.design.detours[i]}
-        sweep={store.sweeps[i]}
-        gap={store.laid.gap}
+        track={shown.laid.tracks[i]}
+        detour={shown.design.detours[i]}
+        sweep={shown.sweeps[i]}
+        gap={shown.laid.gap}
       />
     }
-    for i, crossing in store.crossed key i {
+    for i, crossing in shown.crossed key i {
       <circle class="crossing" cx={crossing.at.x} cy={crossing.at.y} r="38"/>
     }
-    for i, spot in store.shown.spots key i {
+    for i, spot in shown.plan.spots key i {
       <floor_spot.Marker
         spot={spot}
-        falls_at={store.beats[i]}
+        falls_at={shown.beats[i]}
         caption_at={lettering.places.captions[i]}
       />
     }
-    for i, line in store.shown.lines key line.number {
-      <floor_line.Tag number={line.number} sweep={store.sweeps[i]} at={lettering.places.tags[i]}/>
+    for i, line in shown.plan.lines key line.number {
+      <floor_line.Tag number={line.number} sweep={shown.sweeps[i]} at={lettering.places.tags[i]}/>
     }
     <text class="scale" transform={shapes.translate(lettering.places.scale)}>
       "Each square is {tile_cm.to_fixed(0)} cm"
@@ -94,7 +95,7 @@ view Picture() {
     if waits.ringed is some(at) {
       <circle class="ring" cx={at.x} cy={at.y} r="31"/>
     }
-    if store.shown.spots.is_empty() {
+    if shown.plan.spots.is_empty() {
       <text class="invitation" x={plan.width / 2.0} y={plan.depth / 2.0}>
         "Draw your first line of dominoes here"
       </text>
@@ -104,15 +105,15 @@ view Picture() {
 
 // A solid patch under each stretch and each spot that's on furniture.
 view Obstructions() {
-  if not store.obstructed.stretches.is_empty() {
+  if not shown.obstructed.stretches.is_empty() {
     <path
       class="obstruction"
-      d={store.obstructed.stretches.map(it => shapes.path_through([it.from, it.to])).join("")}
-      stroke-width={store.laid.gap * 1.3 + 24.0}
+      d={shown.obstructed.stretches.map(it => shapes.path_through([it.from, it.to])).join("")}
+      stroke-width={shown.laid.gap * 1.3 + 24.0}
     />
   }
-  for i in store.obstructed.spots {
-    spot = store.shown.spots[i]
+  for i in shown.obstructed.spots {
+    spot = shown.plan.spots[i]
     <circle
       class="obstruction"
       cx={spot.at.x}
@@ -139,15 +140,15 @@ view Squeezes() {
   </defs>
   <path
     class="squeeze"
-    d={store.squeezed.map(it => "{shapes.path_through(it.points)}h0").join("")}
+    d={shown.squeezed.map(it => "{shapes.path_through(it.points)}h0").join("")}
     stroke="url(#stripes)"
-    stroke-width={store.laid.gap * 1.3 + 44.0}
+    stroke-width={shown.laid.gap * 1.3 + 44.0}
   />
 }
 
 // The tiles have a real size, so that the plan can be copied onto a real floor.
 view Tiles() {
-  live tile = plan.width * tile_cm / F64(store.supplies.floor_cm)
+  live tile = plan.width * tile_cm / F64(saved.supplies.floor_cm)
 
   <defs>
     <pattern id="tiles" width={@tile * 2.0} height={@tile * 2.0} patternUnits="userSpaceOnUse">

@@ -6,7 +6,7 @@ import ../rules/track { Track }
 import ../rules/vector { Vector }
 import ../rules/words
 import ../state/playhead
-import ../state/store
+import ../state/selection
 import ./lettering
 import ./shapes
 
@@ -27,7 +27,7 @@ pub view Dominoes(number: Count, track: Track, detour: Count, sweep: Sweep, gap:
     class.stray={not sweep.is_toppled()}
     data-line={number}
   >
-    if store.selected?.number == number {
+    if selection.line?.number == number {
       <path
         class="glow"
         d={shapes.path_through(@pieces.map(piece => piece.at * gap))}

@@ -3,7 +3,7 @@ import ../rules/network { Count }
 import ../rules/plan { Spot }
 import ../rules/vector { Vector }
 import ../state/playhead
-import ../state/store
+import ../state/shown
 import ./lettering
 import ./shapes
 import ./tower { Confetti, Tower }
@@ -29,7 +29,7 @@ pub view Marker(spot: Spot, falls_at: Count?, caption_at: Vector) {
         <path class="push-arrow" d="M-7 -12L13 0L-7 12Z"/>
       }
       :tower => {
-        if store.is_together and @collapse > 0.0 { <Confetti collapse={@collapse}/> }
+        if shown.is_together and @collapse > 0.0 { <Confetti collapse={@collapse}/> }
         <Tower collapse={@collapse}/>
       }
     }

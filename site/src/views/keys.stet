@@ -3,9 +3,10 @@ import widgets/dialog
 import widgets/shortcuts { Command }
 import ../rules/tools { Tool }
 import ../state/gesture
+import ../state/history
 import ../state/pen
 import ../state/playhead
-import ../state/store
+import ../state/selection
 
 type Action = play | step(beats: Int) | pick(Tool) | undo | redo | call_off | help
 
@@ -35,9 +36,9 @@ pub fn press(event: KeyEvent) {
     :play => playhead.play_or_pause()
     :step(beats) => playhead.scrub_to(max(playhead.beat, 0) + beats)
     :pick(tool) => pen.pick(tool)
-    :undo => store.step_back()
-    :redo => store.step_forward()
-    :call_off => if gesture.drag is none { store.select(none) } else { gesture.cancel() }
+    :undo => history.step_back()
+    :redo => history.step_forward()
+    :call_off => if gesture.drag is none { selection.select(none) } else { gesture.cancel() }
     :help => open_help()
   }
 }

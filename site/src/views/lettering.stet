@@ -6,7 +6,8 @@ import ../rules/plan { Spot }
 import ../rules/sweep { Sweep }
 import ../rules/vector { Vector }
 import ../rules/words
-import ../state/store
+import ../state/saved
+import ../state/shown
 
 // The style sheets make the words larger on a narrow screen.
 const narrow = "screen and (max-width: 700px)"
@@ -22,11 +23,11 @@ task follow_the_window {
 
 pub fn caption(spot: Spot, falls_at: Count?) -> Text {
   if spot.role != :tower {
-    wait = store.supplies.beats_in(spot.wait)
-    return if wait == 0 { "Push" } else { "Push after {words.time(store.supplies, wait)}" }
+    wait = saved.supplies.beats_in(spot.wait)
+    return if wait == 0 { "Push" } else { "Push after {words.time(saved.supplies, wait)}" }
   }
 
-  when = if falls_at is some(beat) { words.time(store.supplies, beat) } else { "never falls" }
+  when = if falls_at is some(beat) { words.time(saved.supplies, beat) } else { "never falls" }
   "Tower {spot.tower_number} · {when}"
 }
 
@@ -46,24 +47,24 @@ pub live places = placed()
 
 // The captions have the fewest places to go, so they choose first.
 fn placed() -> Places {
-  (drawn, laid) = (store.shown, store.laid)
+  (drawn, laid) = (shown.plan, shown.laid)
   lines = List.filled_by(laid.tracks.size, i => laid.tracks[i].pieces(laid.design.detours[i]))
   var dots = List<Piece>()
   for i, track in laid.tracks {
-    if store.proposed_detour(i) is some(detour) { dots.append(track.pieces(detour)) }
+    if shown.proposed_detour(i) is some(detour) { dots.append(track.pieces(detour)) }
   }
 
   var clutter = Clutter(laid.gap, lines.flat_map(it => it), dots, drawn.spots)
   (font, tag_scale) = if @is_narrow { (38.0, 1.5) } else { (30.0, 1.0) }
   var captions = List<Vector>(), tags = List<Vector>()
   for i, spot in drawn.spots {
-    size = size_of(caption(spot, store.beats[i]).char_count(), font)
+    size = size_of(caption(spot, shown.beats[i]).char_count(), font)
     captions.push(if spot.role == :joint { Vector {} } else { clutter.place_caption(spot, size) })
   }
 
   for i, track in laid.tracks {
     size =
-      Vector { x: tag_width(drawn.lines[i].number, store.sweeps[i]) + 4.0, y: 50.0 } * tag_scale
+      Vector { x: tag_width(drawn.lines[i].number, shown.sweeps[i]) + 4.0, y: 50.0 } * tag_scale
     tags.push(clutter.place_tag(lines[i], track.points[track.points.size / 2] * laid.gap, size))
   }
 

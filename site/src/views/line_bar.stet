@@ -1,20 +1,23 @@
 // The selected line's numbers, beside the timeline's buttons.
 import ../rules/report { LineReport }
 import ../rules/words
-import ../state/store
+import ../state/edits
+import ../state/saved
+import ../state/selection
+import ../state/shown
 import ./shapes
 
 pub view LineBar() {
-  if store.selected is some(line) {
+  if selection.line is some(line) {
     <Selected line={line} key={line.number}/>
-  } else if not store.lines.is_empty() {
+  } else if not shown.lines.is_empty() {
     <p class="hint">"Stretch a clip to add a detour."</p>
   }
 }
 
 view Selected(line: LineReport) {
   live name = words.line_name(line.number)
-  live room = store.room_on(line)
+  live room = shown.room_on(line)
 
   <div class="bar" role="group" aria-label="Line {@name}">
     <b class="letter tone-{shapes.tone(line.number)}">{@name}</b>
@@ -26,7 +29,7 @@ view Selected(line: LineReport) {
         <input
           type="number"
           value={Int(line.detour)}
-          on.change={store.commit(store.with_detour(line.index, value))}
+          on.change={edits.commit(saved.with_detour(line.index, value))}
         />
       </label>
       <span class="hint">"room for {@room}"</span>

@@ -2,7 +2,8 @@
 import fields
 import extra/data_table
 import ../rules/words
-import ../state/store
+import ../state/saved
+import ../state/shown
 import ./shapes
 
 data Row {
@@ -19,7 +20,7 @@ data Row {
 Row is fields.Fields
 
 pub view PieceList() {
-  live rows = store.lines.map(line => Row {
+  live rows = shown.lines.map(line => Row {
     number: line.number,
     straight: line.straight,
     detour: line.detour,
@@ -40,14 +41,14 @@ pub view PieceList() {
   ]
 
   live table = data_table.table(@rows, row => "{row.number}", @columns, is_paged: false)
-  live tally = store.design.tally()
+  live tally = shown.design.tally()
 
   <section class="panel piece-list" aria-label="Counting out">
     <h2>"Counting out"</h2>
     <p class="sum">
       "{@tally.lines + @tally.detours} in lines + {@tally.spots} for pushes and joints + {@tally.towers} in towers = "
       <b>{words.dominoes(@tally.needed())}</b>
-      ", set {store.supplies.spacing_mm} mm apart."
+      ", set {saved.supplies.spacing_mm} mm apart."
     </p>
     <data_table.Table table={@table} label="Dominoes for each line" empty="There are no lines yet.">
       view cell(row, field) {
@@ -57,7 +58,7 @@ pub view PieceList() {
           </b>
           "pieces" => <b>"{row.pieces}"</b>
           "start" if not row.is_toppled => "Never"
-          "start" => "{words.time(store.supplies, row.start)} to {words.time(store.supplies, row.end)}"
+          "start" => "{words.time(saved.supplies, row.start)} to {words.time(saved.supplies, row.end)}"
           "outcome" => <span class.stray={not row.is_toppled}>{row.outcome}</span>
           else => "{@table.cell_text(row, field)}"
         }

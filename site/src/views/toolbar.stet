@@ -3,8 +3,10 @@ import icons { Icon }
 import widgets/menus
 import ../rules/examples { Example }
 import ../state/gesture
+import ../state/history
+import ../state/kept
 import ../state/playhead
-import ../state/store
+import ../state/selection
 import ./keys
 
 pub view Toolbar() {
@@ -13,8 +15,8 @@ pub view Toolbar() {
       class="ghost icon"
       aria-label="Undo"
       data-tip="Undo"
-      disabled={not store.can_undo}
-      on.click={store.step_back()}
+      disabled={not history.can_undo}
+      on.click={history.step_back()}
     >
       <Icon name={icons.undo_2}/>
     </button>
@@ -22,8 +24,8 @@ pub view Toolbar() {
       class="ghost icon"
       aria-label="Redo"
       data-tip="Redo"
-      disabled={not store.can_redo}
-      on.click={store.step_forward()}
+      disabled={not history.can_redo}
+      on.click={history.step_forward()}
     >
       <Icon name={icons.redo_2}/>
     </button>
@@ -32,10 +34,10 @@ pub view Toolbar() {
         <Icon name={icons.file_plus}/><span class="wide-only">"Start over"</span>
       }
       for example in Example.all {
-        <menus.MenuItem on.click={store.start_over(example)}>{example.title}</menus.MenuItem>
+        <menus.MenuItem on.click={kept.start_over(example)}>{example.title}</menus.MenuItem>
       }
-      if store.kept is not none {
-        <menus.MenuItem on.click={store.bring_back()}>"Bring back my last run"</menus.MenuItem>
+      if kept.run is not none {
+        <menus.MenuItem on.click={kept.bring_back()}>"Bring back my last run"</menus.MenuItem>
       }
     </menus.Menu>
     <button class="ghost" aria-label="Print" on.click={print()}>
@@ -72,5 +74,5 @@ task hear_of_printing {
 fn stand_everything_up() {
   gesture.cancel()
   playhead.rewind()
-  store.select(none)
+  selection.select(none)
 }

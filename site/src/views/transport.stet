@@ -1,11 +1,12 @@
 // The buttons that play the run, and where it has got to.
 import icons { Icon }
 import ../state/playhead { Pace }
+import ../state/saved
+import ../state/shown
 import ../state/sound
-import ../state/store
 
 pub view Transport() {
-  live down = store.design.fallen(playhead.beat)
+  live down = shown.design.fallen(playhead.beat)
 
   <div class="transport">
     <button class="play" disabled={playhead.last_fall == 0} on.click={playhead.play_or_pause()}>
@@ -45,8 +46,8 @@ pub view Transport() {
       <Icon name={if sound.is_on { icons.volume_2 } else { icons.volume_x }}/>
     </button>
     <p class="readout">
-      <b class="clock">"{store.supplies.seconds(playhead.position).to_fixed(2)} s"</b>
-      <span class="down">"{@down} of {store.design.tally().needed()} down"</span>
+      <b class="clock">"{saved.supplies.seconds(playhead.position).to_fixed(2)} s"</b>
+      <span class="down">"{@down} of {shown.design.tally().needed()} down"</span>
     </p>
   </div>
 }

@@ -2,10 +2,11 @@
 import icons { Icon }
 import widgets/toasts
 import ../rules/supplies { Hundredths, Supplies, TrialTime }
-import ../state/store
+import ../state/edits
+import ../state/saved
 
 pub view Trial() {
-  live now = store.supplies
+  live now = saved.supplies
 
   <section class="panel trial" aria-label="Trial">
     <h2>"{@now.beats_a_second().to_fixed(1)} dominoes a second"</h2>
@@ -18,7 +19,7 @@ pub view Trial() {
         <input
           inputmode="numeric"
           value={@now.trial_pieces}
-          on.change={store.resupply(Supplies { ..@now, trial_pieces: value })}
+          on.change={edits.resupply(Supplies { ..@now, trial_pieces: value })}
         />
       </label>
       <div class="timed">
@@ -27,7 +28,7 @@ pub view Trial() {
           <input
             inputmode="decimal"
             value={@now.trial_seconds}
-            on.change={store.resupply(Supplies { ..@now, trial_seconds: value })}
+            on.change={edits.resupply(Supplies { ..@now, trial_seconds: value })}
           />
         </label>
         <Stopwatch/>
@@ -37,7 +38,7 @@ pub view Trial() {
         <input
           inputmode="numeric"
           value={@now.spacing_mm}
-          on.change={store.resupply(Supplies { ..@now, spacing_mm: value })}
+          on.change={edits.resupply(Supplies { ..@now, spacing_mm: value })}
         />
       </label>
       <label data-tip="The floor is half as deep as it's wide">
@@ -45,7 +46,7 @@ pub view Trial() {
         <input
           inputmode="numeric"
           value={@now.floor_cm}
-          on.change={store.resupply(Supplies { ..@now, floor_cm: value })}
+          on.change={edits.resupply(Supplies { ..@now, floor_cm: value })}
         />
       </label>
     </div>
@@ -73,7 +74,7 @@ view Stopwatch() {
 
 fn record(ms: F64) {
   if TrialTime.of(Hundredths.units((ms / 10.0).round().to_int_clamped())) is some(trial_seconds) {
-    store.resupply(Supplies { ..store.supplies, trial_seconds })
+    edits.resupply(Supplies { ..saved.supplies, trial_seconds })
   } else {
     toasts.show("A trial has to take from 0.1 to 99 seconds. Time it again.", kind: :warning)
   }

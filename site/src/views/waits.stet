@@ -1,13 +1,14 @@
 // An entry for each push, which says how long its hand waits.
 import ../rules/plan { Point, Spot }
 import ../rules/words
-import ../state/store
+import ../state/edits
+import ../state/saved
 import ./shapes
 
 // Where the push is whose entry has the focus.
 pub var ringed: Point? = none
 
-live places = store.saved.spots.map(spot => (spot.at, spot.role))
+live places = saved.plan.spots.map(spot => (spot.at, spot.role))
 
 // An entry that's taken away, as by another tab, is never told that it has lost the focus.
 task drop_the_ring {
@@ -19,16 +20,16 @@ task drop_the_ring {
 // These follow the saved plan, so that the page doesn't shift under a drag.
 pub view Waits() {
   <div class="waits">
-    for i, spot in store.saved.spots key (i, spot.at) {
+    for i, spot in saved.plan.spots key (i, spot.at) {
       if spot.role == :push { <Entry index={i} push={spot}/> }
     }
   </div>
 }
 
 view Entry(index: Size, push: Spot) {
-  live lines = store.saved.lines_at(index)
-  live hand = store.supplies.beats_in(push.wait)
-  live falls_at = store.saved_beats.get(index)
+  live lines = saved.plan.lines_at(index)
+  live hand = saved.supplies.beats_in(push.wait)
+  live falls_at = saved.beats.get(index)
 
   <div class="push-wait" role="group" aria-labelledby="push-{index}">
     <p id="push-{index}">
@@ -45,19 +46,19 @@ view Entry(index: Size, push: Spot) {
       <input
         inputmode="decimal"
         value={push.wait}
-        on.change={store.set_wait(index, value)}
+        on.change={edits.set_wait(index, value)}
         on.focus={@ringed = push.at}
         on.blur={@ringed = none}
       />
     </label>
     if @falls_at is some(some(beat)) and beat < @hand {
       <small class="overtaken">
-        "A front topples it first, at {words.time(store.supplies, beat)}."
+        "A front topples it first, at {words.time(saved.supplies, beat)}."
       </small>
     }
   </div>
 }
 
 fn cm(units: Int) -> Text {
-  (F64(units * store.supplies.floor_cm) / plan.width).to_fixed(0)
+  (F64(units * saved.supplies.floor_cm) / plan.width).to_fixed(0)
 }

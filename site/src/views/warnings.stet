@@ -3,20 +3,21 @@ import icons { Icon }
 import ../rules/network { Count }
 import ../rules/report
 import ../rules/words
-import ../state/store
+import ../state/saved
+import ../state/shown
 
-live stray_names = report.strays(store.lines).map(it => words.line_name(it))
+live stray_names = report.strays(shown.lines).map(it => words.line_name(it))
 
-live crossing_names = names_of(store.crossed.flat_map(it => it.lines))
-live squeezed_names = names_of(store.squeezed.flat_map(it => it.lines))
-live obstructed_names = store.obstructed.names(store.shown)
-live overtaken = report.overtaken(store.run)
+live crossing_names = names_of(shown.crossed.flat_map(it => it.lines))
+live squeezed_names = names_of(shown.squeezed.flat_map(it => it.lines))
+live obstructed_names = shown.obstructed.names(shown.plan)
+live overtaken = report.overtaken(shown.run)
 
 pub view Warnings() {
   if not @stray_names.is_empty() {
     <p class="caution stray">
       <Icon name={icons.triangle_alert}/>
-      if store.shown.spots.any(spot => spot.role == :push) {
+      if shown.plan.spots.any(spot => spot.role == :push) {
         "Nothing topples {lines(@stray_names)}. Draw a line there from one that falls, or add a push."
       } else {
         "There's no push, so nothing falls. Add one with the Push tool."
@@ -42,10 +43,10 @@ pub view Warnings() {
     </p>
   }
   for push in @overtaken {
-    names = names_of(store.shown.lines_at(push.spot))
+    names = names_of(shown.plan.lines_at(push.spot))
     <p class="caution">
       <Icon name={icons.circle_alert}/>
-      "A front topples the push on {lines(names)} at {words.time(store.supplies, push.beat)}, before its hand comes."
+      "A front topples the push on {lines(names)} at {words.time(saved.supplies, push.beat)}, before its hand comes."
     </p>
   }
 }
