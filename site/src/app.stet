@@ -2,8 +2,8 @@
 import browser
 import widgets/toasts
 import widgets/tooltips
-import ./state/fingers
 import ./state/hold
+import ./state/pointers
 import ./state/saved
 import ./views/box { BoxPanel }
 import ./views/finale { Finale }
@@ -18,10 +18,7 @@ view Page() {
   <div
     class="app"
     style.min-height="{hold.held?.page_height else 0.0}px"
-    on.mount={
-      hold.listen(element)
-      fingers.listen()
-    }
+    on.mount={pointers.listen(element)}
     on.keydown={keys.press(event)}
   >
     <header class="masthead">

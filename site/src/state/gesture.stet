@@ -1,9 +1,14 @@
 // The one drag that's under way, whether it's on the floor or the timeline. Nothing is saved until
 // it's let go, so one that's interrupted leaves no trace.
+//
+// Only one pointer drags at a time, since two mean a pinch or a slip.
+// - A second finger, anywhere on the page, calls off the first one's drag. No finger begins another
+//   until all have lifted.
+// - Any other pointer that presses on the run during a drag calls that off, and begins none.
+import browser
 import ../rules/plan { Plan }
 import ../rules/tools { Stroke }
 import ./edits
-import ./fingers
 import ./playhead
 import ./saved
 
@@ -20,10 +25,18 @@ var is_touch = false
 // The plan as it would be if the drag ended now.
 pub var draft: Plan? = none
 
-// A second pointer calls off the first one's drag, and a finger begins one only if it's alone.
-// Anything else means a pinch or a slip.
+// Whether the latest press was by a finger that came down while another was on the screen.
+pub var is_pinch = false
+
+// This hears of every press on the page, before any view does.
+pub fn hear_of_press(event: browser.PointerEvent) {
+  // No finger is the primary one again until all have lifted.
+  @is_pinch = not event.is_primary
+  if @is_pinch and @is_touch { cancel() }
+}
+
 pub fn begin(event: PointerEvent, begun: Drag) {
-  is_second = fingers.is_extra or (@drag is not none and event.id != @pointer)
+  is_second = @is_pinch or (@drag is not none and event.id != @pointer)
   cancel()
   if event.button == 0 and not is_second {
     (@drag, @pointer, @is_touch) = (begun, event.id, event.touch)
@@ -49,15 +62,3 @@ pub fn finish(event: PointerEvent) {
 }
 
 pub fn cancel() { (@drag, @draft) = (none, none) }
-
-pub fn cancel_touch() {
-  if @is_touch { cancel() }
-}
-
-// A button that's let go in another window is never reported.
-task cancel_on_leaving {
-  loop {
-    await Window.wait_for(["blur"])
-    cancel()
-  }
-}

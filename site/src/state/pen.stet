@@ -2,7 +2,6 @@
 import ../rules/plan
 import ../rules/tools { Aim, Stroke, Tool }
 import ../rules/vector { Vector }
-import ./fingers
 import ./gesture
 import ./saved
 import ./selection
@@ -35,8 +34,8 @@ pub fn press(event: PointerEvent) {
   @hover = none
   aimed = aim_of(event)
 
-  // With nothing to move, the press is left to the frame round the floor, which pans and zooms.
-  if @tool == :move and (aimed.thing == :floor or fingers.is_extra) {
+  // With Move, the frame round the floor gets the presses that pan or zoom it.
+  if @tool == :move and (aimed.thing == :floor or gesture.is_pinch) {
     gesture.cancel()
     return selection.select(none)
   }
