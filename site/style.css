@@ -54,7 +54,6 @@ aside p { margin: 0 }
 .fields input:invalid { border-color: var(--alarm) }
 .panel { border: 1px solid var(--border); border-radius: 14px; background: var(--card) }
 
-.letter { display: inline-block; min-width: 21px; padding-inline: 3px; border-radius: 5px; background: var(--tone); color: white; font-size: 0.85rem; line-height: 21px; text-align: center }
 .toolbar { --gap: 2px; flex-wrap: nowrap }
 
 /* In one column, the finale comes straight after the timeline. */

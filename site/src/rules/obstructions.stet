@@ -80,14 +80,13 @@ fn shares_between(low: F64, high: F64, from: F64, to: F64) -> (F64, F64)? {
 // of each of its lines, so those are named for it.
 pub fn Obstructions.names(self, drawn: Plan) -> Text {
   ending = @spots.filter(it => drawn.spots[it].role != :tower).flat_map(it => drawn.lines_at(it))
-  lines =
-    Set.of(@stretches.map(it => it.line) + ending).keys().sorted().map(it => words.line_name(it))
+  lines = @stretches.map(it => it.line) + ending
   towers =
     @spots.filter(it => drawn.spots[it].role == :tower).map(it => drawn.spots[it].tower_number)
   lone_pushes = @spots.count(it => drawn.spots[it].role == :push and drawn.lines_at(it).is_empty())
 
   var parts = List<Text>()
-  if not lines.is_empty() { parts.push(words.named("line", lines)) }
+  if not lines.is_empty() { parts.push(words.lines(lines)) }
   if not towers.is_empty() {
     parts.push(words.named("tower", towers.sorted().map(it => "{it}")))
   }

@@ -25,4 +25,10 @@ pub fn named(kind: Str, names: [Text]) -> Text {
   "{kind}{if names.size == 1 { "" } else { "s" }} {listed(names)}"
 }
 
+// The lines that have these numbers, in order and each once, such as "lines B and C".
+pub fn lines(numbers: [Count]) -> Text {
+  named("line", Set.of(numbers).keys().sorted().map(number => line_name(number)))
+}
+
 expect [1, 26, 27, 53].map(number => line_name(number)) == ["A", "Z", "AA", "BA"]
+expect lines([27, 2, 27]) == "lines B and AA" and lines([3, 3]) == "line C"

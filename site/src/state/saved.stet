@@ -27,8 +27,8 @@ pub live bare = @plan.straightened()
 pub live bare_layout = layout.measured(@bare)
 
 pub live laid = @bare_layout.with_detours_of(@plan)
-pub live beats = @laid.design.network().beats()
 pub live lines = report.lines(@plan, @laid.design)
+pub live overtaken = report.overtaken(@laid.design.network())
 pub live advice = advise(@laid.design)
 
 // The lines that are short of room, in the order of their names, if the floor is in the way.

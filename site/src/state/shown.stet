@@ -26,6 +26,7 @@ pub live beats = @run.beats()
 pub live sweeps = sweep.sweeps(@run)
 pub live lines = report.lines(@plan, @design)
 pub live towers = report.towers(@plan, @beats)
+pub live overtaken = report.overtaken(@run)
 
 pub live crossed = crossings.of(@plan)
 pub live squeezed = squeezes.of(@plan, @laid.gap, @crossed)

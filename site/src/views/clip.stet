@@ -9,6 +9,7 @@ import ../state/playhead
 import ../state/saved
 import ../state/selection
 import ../state/shown
+import ./letter { Letter }
 import ./shapes
 
 pub fn percent(beats: Int, span: Int) -> F64 { 100.0 * F64(beats) / F64(max(span, 1)) }
@@ -26,7 +27,7 @@ pub view Lane(line: LineReport, span: Int) {
     data-line={line.number}
   >
     <span class="name">
-      <b class="letter">{words.line_name(line.number)}</b>" {line.sweep.pieces}"
+      <Letter number={line.number}/>" {line.sweep.pieces}"
     </span>
     <div
       class="track"

@@ -8,7 +8,7 @@ import ../state/edits
 import ../state/gesture
 import ../state/saved
 import ../state/shown
-import ./shapes
+import ./letter { Letter }
 import ./warnings { Warnings }
 
 live last = shown.run.last_finale()
@@ -79,7 +79,7 @@ view Suggestion(suggestion: Design) {
       change: Int = suggestion.detours[line.index] - line.detour
       if change == 0 { continue }
       <span class="change">
-        <b class="letter tone-{shapes.tone(line.number)}">{words.line_name(line.number)}</b>
+        <Letter number={line.number}/>
         " {if change > 0 { "+" } else { "−" }}{change.abs()}"
       </span>
     }

@@ -5,7 +5,7 @@ import ../state/edits
 import ../state/saved
 import ../state/selection
 import ../state/shown
-import ./shapes
+import ./letter { Letter }
 
 pub view LineBar() {
   if selection.line is some(line) {
@@ -16,11 +16,10 @@ pub view LineBar() {
 }
 
 view Selected(line: LineReport) {
-  live name = words.line_name(line.number)
   live room = shown.room_on(line)
 
-  <div class="bar" role="group" aria-label="Line {@name}">
-    <b class="letter tone-{shapes.tone(line.number)}">{@name}</b>
+  <div class="bar" role="group" aria-label="Line {words.line_name(line.number)}">
+    <Letter number={line.number}/>
     if @room == 0 {
       <span class="hint">"No room for a detour"</span>
     } else {

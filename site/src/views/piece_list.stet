@@ -1,13 +1,14 @@
 // How many dominoes to count out for each line.
 import fields
 import extra/data_table
+import ../rules/network { Count }
 import ../rules/words
 import ../state/saved
 import ../state/shown
-import ./shapes
+import ./letter { Letter }
 
 data Row {
-  number: Int,
+  number: Count,
   straight: Int,
   detour: Int,
   pieces: Int,
@@ -53,9 +54,7 @@ pub view PieceList() {
     <data_table.Table table={@table} label="Dominoes for each line" empty="There are no lines yet.">
       view cell(row, field) {
         match field {
-          "number" => <b class="letter tone-{shapes.tone(row.number)}">
-            {words.line_name(max(row.number, 0))}
-          </b>
+          "number" => <Letter number={row.number}/>
           "pieces" => <b>"{row.pieces}"</b>
           "start" if not row.is_toppled => "Never"
           "start" => "{words.time(saved.supplies, row.start)} to {words.time(saved.supplies, row.end)}"

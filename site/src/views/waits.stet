@@ -3,7 +3,7 @@ import ../rules/plan { Point, Spot }
 import ../rules/words
 import ../state/edits
 import ../state/saved
-import ./shapes
+import ./letter { Letter }
 
 // Where the push is whose entry has the focus.
 pub var ringed: Point? = none
@@ -28,8 +28,7 @@ pub view Waits() {
 
 view Entry(index: Size, push: Spot) {
   live lines = saved.plan.lines_at(index)
-  live hand = saved.supplies.beats_in(push.wait)
-  live falls_at = saved.beats.get(index)
+  live toppled_at = saved.overtaken.first_where(it => it.spot == index)?.beat
 
   <div class="push-wait" role="group" aria-labelledby="push-{index}">
     <p id="push-{index}">
@@ -37,7 +36,7 @@ view Entry(index: Size, push: Spot) {
         if @lines.is_empty() { "Push with no line" } else { "Push at" }
       </b>
       for number in @lines {
-        " " <b class="letter tone-{shapes.tone(number)}">{words.line_name(number)}</b>
+        " " <Letter number={number}/>
       }
       <small>" {cm(push.at.x)} cm across, {cm(push.at.y)} cm down"</small>
     </p>
@@ -51,7 +50,7 @@ view Entry(index: Size, push: Spot) {
         on.blur={@ringed = none}
       />
     </label>
-    if @falls_at is some(some(beat)) and beat < @hand {
+    if @toppled_at is some(beat) {
       <small class="overtaken">
         "A front topples it first, at {words.time(saved.supplies, beat)}."
       </small>

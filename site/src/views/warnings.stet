@@ -1,58 +1,49 @@
 // What would go wrong if the run were built as it's drawn.
 import icons { Icon }
-import ../rules/network { Count }
 import ../rules/report
 import ../rules/words
 import ../state/saved
 import ../state/shown
 
-live stray_names = report.strays(shown.lines).map(it => words.line_name(it))
-
-live crossing_names = names_of(shown.crossed.flat_map(it => it.lines))
-live squeezed_names = names_of(shown.squeezed.flat_map(it => it.lines))
-live obstructed_names = shown.obstructed.names(shown.plan)
-live overtaken = report.overtaken(shown.run)
+live strays = report.strays(shown.lines)
+live crossed = shown.crossed.flat_map(it => it.lines)
+live squeezed = shown.squeezed.flat_map(it => it.lines)
+live obstructed = shown.obstructed.names(shown.plan)
 
 pub view Warnings() {
-  if not @stray_names.is_empty() {
-    <p class="caution stray">
-      <Icon name={icons.triangle_alert}/>
+  if not @strays.is_empty() {
+    <Caution is_stray={true}>
       if shown.plan.spots.any(spot => spot.role == :push) {
-        "Nothing topples {lines(@stray_names)}. Draw a line there from one that falls, or add a push."
+        "Nothing topples {words.lines(@strays)}. Draw a line there from one that falls, or add a push."
       } else {
         "There's no push, so nothing falls. Add one with the Push tool."
       }
-    </p>
+    </Caution>
   }
-  if not @crossing_names.is_empty() {
-    <p class="caution">
-      <Icon name={icons.circle_alert}/>
-      "There's a crossing on {lines(@crossing_names)}. The times assume that you build a bridge there."
-    </p>
+  if not @crossed.is_empty() {
+    <Caution>
+      "There's a crossing on {words.lines(@crossed)}. The times assume that you build a bridge there."
+    </Caution>
   }
-  if not @squeezed_names.is_empty() {
-    <p class="caution">
-      <Icon name={icons.circle_alert}/>
-      "There's too little room between dominoes on {lines(@squeezed_names)}. Move them apart, or they'll knock each other over."
-    </p>
+  if not @squeezed.is_empty() {
+    <Caution>
+      "There's too little room between dominoes on {words.lines(@squeezed)}. Move them apart, or they'll knock each other over."
+    </Caution>
   }
-  if not @obstructed_names.is_empty() {
-    <p class="caution">
-      <Icon name={icons.circle_alert}/>
-      "Furniture is in the way of {@obstructed_names}. Move it, or go round it."
-    </p>
+  if not @obstructed.is_empty() {
+    <Caution>"Furniture is in the way of {@obstructed}. Move it, or go round it."</Caution>
   }
-  for push in @overtaken {
-    names = names_of(shown.plan.lines_at(push.spot))
-    <p class="caution">
-      <Icon name={icons.circle_alert}/>
-      "A front topples the push on {lines(names)} at {words.time(saved.supplies, push.beat)}, before its hand comes."
-    </p>
+  for push in shown.overtaken {
+    lines = words.lines(shown.plan.lines_at(push.spot))
+    <Caution>
+      "A front topples the push on {lines} at {words.time(saved.supplies, push.beat)}, before its hand comes."
+    </Caution>
   }
 }
 
-fn names_of(numbers: [Count]) -> List<Text> {
-  Set.of(numbers).keys().sorted().map(it => words.line_name(it))
+view Caution(children: view(), is_stray: Bool = false) {
+  <p class="caution" class.stray={is_stray}>
+    <Icon name={if is_stray { icons.triangle_alert } else { icons.circle_alert }}/>
+    children()
+  </p>
 }
-
-fn lines(names: [Text]) -> Text { words.named("line", names) }
