@@ -1,6 +1,5 @@
 // Suggests detours that make the towers fall together, or as nearly as the box and the floor allow.
 import ./design { Design, needs }
-import ./network { Count }
 import ./search { Found }
 import ./words
 
