@@ -8,10 +8,11 @@ import ./rules/supplies { Supplies }
 
 with test_tabs
 
-// The towers fall at beats 63, 89 and 53, and there are 25 beats in a second.
+// This is README.md's example. The towers fall at beats 63, 89 and 53, and there are 25 beats in a
+// second.
 test "the suggested detours bring the towers together" {
   tab = open_tab("/")
-  expect tab.is_visible("The towers fall 1.44 s apart")
+  expect tab.is_visible("The towers fall 1.44 s apart") and tab.is_visible("104 dominoes to spare")
   expect tab.texts(css(".finale li"))
     == ["Tower 1 1.04 s early 2.52 s", "Tower 2 3.56 s", "Tower 3 1.44 s early 2.12 s"]
   expect tab.texts(css(".change")) == ["B +26", "C +36"]
@@ -20,7 +21,7 @@ test "the suggested detours bring the towers together" {
 
   tab.click("Use these detours")
   expect tab.is_visible("All 3 towers fall together!") and tab.count(css(".proposed")) == 0
-  expect finales(tab) == ["3.56 s", "3.56 s", "3.56 s"]
+  expect finales(tab) == ["3.56 s", "3.56 s", "3.56 s"] and tab.is_visible("42 dominoes to spare")
   expect drawn(tab, 2, "standing") == 74 and drawn(tab, 3, "standing") == 74
   tab.click("Undo")
   expect lane_counts(tab)[1..3] == ["B 48", "C 38"]
